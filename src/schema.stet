@@ -1,0 +1,74 @@
+// The steward's tables: their columns, and how they refer to one another.
+import error
+import ./value { Kind }
+
+pub const max_tables = 200
+pub const max_columns = 100
+
+const name_bytes = ascii_set_where(c => c is 'a'..='z' | 'A'..='Z' | '0'..='9' | '_')
+
+fn is_name(text: Str) -> Bool {
+  1 <= text.size <= 64 and text.bytes.all(b => name_bytes.has(b))
+}
+
+pub type Name = Text where is_name(it), "must be 1 to 64 letters, digits or underscores"
+
+pub data Column { name: Name, kind: Kind, references: Name? = none }
+
+// Columns are only ever added at the end, so a position always means the same column.
+pub data Table { columns: List<Column>, key_position: Size } where key_position < columns.size
+
+pub fn Table.key(self) -> read Column { @columns[@key_position] }
+
+pub fn Table.position_of(self, name: Str) -> Size? {
+  @columns.find_where(column => column.name == name)
+}
+
+pub type Schema = Map<Text, Table>
+
+pub fn invalid(field: Str, take reason: error.Sentence) -> error.Error {
+  error.with_field(error.bad_request(reason), field)
+}
+
+// Returns the table that these columns make, or fails if it doesn't fit beside the others.
+pub fn new_table(schema: Schema, name: Str, key: Str, columns: [Column]) -> Table {
+  if schema.has(name) {
+    fail error.conflict("there's already a table with that name")
+  }
+
+  if schema.size >= max_tables {
+    fail error.conflict("there can be at most {max_tables} tables")
+  }
+
+  key_position = columns.find_where(column => column.name == key)
+    else fail invalid("key", "must name one of the columns")
+  table = Table { columns: copy columns, key_position }
+  if table.key().kind is not :text | :integer {
+    fail invalid("key", "must be a text or an integer column")
+  }
+
+  // A key can then only refer to an older table, so a chain of such keys always ends.
+  if table.key().references == name { fail invalid("key", "can't refer to its own table") }
+
+  check_columns(schema, name, table)
+  table
+}
+
+fn check_columns(schema: Schema, name: Str, table: Table) {
+  if table.columns.size > max_columns { fail invalid("columns", "can be at most {max_columns}") }
+
+  for position, column in table.columns {
+    if table.position_of(column.name) != position { fail invalid(column.name, "is declared twice") }
+
+    target = column.references else continue
+    key_kind = if target == name {
+      table.key().kind
+    } else {
+      schema.get(target)?.key().kind else fail invalid(column.name, "refers to an unknown table")
+    }
+
+    if column.kind != key_kind {
+      fail invalid(column.name, "must have the type of the key that it refers to")
+    }
+  }
+}

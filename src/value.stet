@@ -1,0 +1,3 @@
+// What a column can hold.
+
+pub type Kind = text | integer | number | boolean | date
