@@ -1,5 +1,6 @@
 // The steward's tables: their columns, and how they refer to one another.
 import error
+import ./marks { Mark, Treatment }
 import ./value { Kind }
 
 pub const max_tables = 200
@@ -13,7 +14,8 @@ fn is_name(text: Str) -> Bool {
 
 pub type Name = Text where is_name(it), "must be 1 to 64 letters, digits or underscores"
 
-pub data Column { name: Name, kind: Kind, references: Name? = none }
+pub data Column { name: Name, kind: Kind, references: Name? = none, mark: Mark = :unclassified }
+  where marks.suits(mark, kind)
 
 // Columns are only ever added at the end, so a position always means the same column.
 pub data Table { columns: List<Column>, key_position: Size } where key_position < columns.size
@@ -71,4 +73,35 @@ fn check_columns(schema: Schema, name: Str, table: Table) {
       fail invalid(column.name, "must have the type of the key that it refers to")
     }
   }
+}
+
+// Returns the table `name` with one more column.
+pub fn with_column(schema: Schema, name: Str, column: Column) -> Table {
+  var table = copy error.found(schema.get(name))
+  table.columns.push(column)
+  check_columns(schema, name, table)
+  table
+}
+
+pub fn Table.mark(edit self, name: Str, mark: Mark) {
+  position = @position_of(name) else fail invalid(name, "isn't a column of this table")
+  kind = @columns[position].kind
+  if not marks.suits(mark, kind) {
+    fail invalid(name, "a column of type {kind} can't be marked {mark}")
+  }
+
+  @columns[position].mark = mark
+}
+
+// Returns how slices show a column, or none if they withhold it.
+pub fn treatment(schema: Schema, column: Column) -> Treatment? {
+  claim if result is some(shown) { marks.allows(column.mark, shown) }
+  claim if column.mark is :unclassified | :drop { result is none }
+  claim if column.references is none { result == marks.own_treatment(column.mark) }
+
+  name = column.references else return marks.own_treatment(column.mark)
+  target = schema.get(name) else panic("a reference names a declared table")
+
+  // allow(may-not-terminate): a key refers only to an older table, as `new_table` sees to.
+  marks.reference_treatment(column.mark, treatment(schema, target.key()))
 }

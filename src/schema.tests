@@ -34,3 +34,18 @@ test "a key is a text or an integer column, which may refer to another table" {
 test "two columns can't share a name" {
   expect refusal("id", id_column()) == "id: is declared twice"
 }
+
+fn reference_shown_as(key_mark: Mark, own_mark: Mark) -> Treatment? {
+  var tables = with_clients()
+  edit clients = tables.get("clients") else panic("it's there")
+  clients.mark("id", key_mark)
+  treatment(tables, Column { name: "a", kind: :integer, references: "clients", mark: own_mark })
+}
+
+test "a reference is shown as its key is, or not at all" {
+  expect reference_shown_as(:keep, :keep) == :kept
+  expect reference_shown_as(:replace, each(:keep, :replace)) == :replaced
+  expect reference_shown_as(:keep, :replace) is none
+  expect reference_shown_as(each(:drop, :unclassified), each(:keep, :replace)) is none
+  expect reference_shown_as(each(:keep, :replace), each(:drop, :unclassified)) is none
+}
