@@ -61,3 +61,49 @@ test "a mark has to suit its column, or none of the request's marks is saved" wi
     expect steward().get("/tables").text_at("tables.0.columns.3.mark") == "unclassified"
   })
 }
+
+const cases_table = `
+  {"name":"cases","key":"ref","columns":[
+    {"name":"ref","type":"text"},
+    {"name":"client","type":"integer","references":"clients"},
+    {"name":"follows","type":"text","references":"cases"},
+    {"name":"status","type":"text"},
+    {"name":"opened","type":"date"}]}
+  `
+
+fn load(table: Str, rows: Str) -> Reply {
+  steward().post("/tables/{table}/rows", "\{\"rows\":{rows}}")
+}
+
+test "a batch is loaded whole or not at all, and never with a broken reference" with scenarios {
+  with_server(() => {
+    for table in [clients_table, cases_table] { _ = steward().post("/tables", table) }
+    expect load("clients", `[{"id":1},{"id":2}]`).int_at("rows") == 2
+    expect load("clients", `[{"id":2,"town":"Hull"}]`).int_at("rows") == 2
+
+    expect load("cases", `[{"ref":"a","client":1},{"ref":"b","client":3}]`).text_at("message")
+      == "rows[1].client: refers to a row that isn't loaded"
+    expect load("cases", `[]`).int_at("rows") == 0
+    expect load("cases", `[{"ref":"a","follows":"b"},{"ref":"b","follows":"a"}]`).int_at("rows")
+      == 2
+  })
+}
+
+test "a bad row is refused by its position, and its values aren't repeated" with scenarios {
+  with_server(() => {
+    _ = steward().post("/tables", clients_table)
+    for (rows, field) in [
+      (`[{"id":1,"phone":"secret"}]`, "rows[0].phone"),
+      (`[{"id":1,"born":"secret"}]`, "rows[0].born"),
+      (`[{"id":"secret"}]`, "rows[0].id"),
+      (`[{"name":"secret"}]`, "rows[0].id"),
+      (`[{"id":1},{"id":1,"name":"secret"}]`, "rows[1]"),
+      (`["secret"]`, "rows[0]"),
+      ("[\{\"id\":1,\"name\":\"{"secret".repeat(6_000)}\"}]", "rows[0]"),
+    ] {
+      refused = load("clients", rows)
+      expect refused.status() == 400 and refused.text_at("field") == field
+      expect not refused.contains("secret")
+    }
+  })
+}

@@ -1,23 +1,33 @@
 // The stored data, and the rules that every change to it has to pass.
 import server/saved_state { Tx }
 import server/store
-import ./schema { Schema, Table }
+import ./records { Records }
 
 pub const steward_role = 1
 
-pub type State { pub tables: store.Table<Text, Table> = store.Table() }
+pub type State { pub records: Records = Records {} }
 pub State is store.Tables
 
 pub const database = saved_state.Database<State>.new()
 
-pub fn State.schema(self) -> Schema { @tables.all().to_map() }
-
 pub State is saved_state.Stored {
   fn rules(before: State, after: State, edit tx: Tx) {
     // A new table won't compile until it's listed here.
-    State { tables } = after
-
-    by_steward = tx.role >= steward_role or tables.all_changes(before.tables, (_, _, _) => false)
-    tx.guard_rule("only a steward changes the records", by_steward)
+    State { records: _ } = after
+    record_rules(before.records, after.records, edit tx)
   }
+}
+
+fn record_rules(before: Records, after: Records, edit tx: Tx) {
+  Records { tables, rows } = after
+
+  is_untouched = tables.all_changes(before.tables, (_, _, _) => false)
+    and rows.all_changes(before.rows, (_, _, _) => false)
+  tx.guard_rule("only a steward changes the records", tx.role >= steward_role or is_untouched)
+
+  links_hold = rows.all_changes(before.rows, (_, _, new) => {
+    new is some(row) and row.links.all(link => after.has(link.to))
+  })
+
+  tx.guard_rule("a row is never removed, and refers only to rows that are loaded", links_hold)
 }

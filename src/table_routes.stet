@@ -1,9 +1,10 @@
-// The steward's routes for declaring tables and marking their columns.
+// The steward's routes for declaring tables, marking their columns and loading their rows.
 import error
 import json { Json }
 import server/http { Created, Reply, Request, Response, Staff }
 import server/verbs { Verbs }
 import ./marks { Mark, Treatment }
+import ./records { Records }
 import ./schema { Column, Name, Schema }
 import ./state { database }
 import ./value { Kind }
@@ -13,6 +14,9 @@ pub fn add_routes(edit router: http.Router<Text>) {
   router.write("POST /tables", declare_table)
   router.write("POST /tables/:name/columns", add_column)
   router.write("PATCH /tables/:name/marks", mark_columns)
+  router.with(http.Options { max_body: 2_000_000, cpu: 5s }, group => {
+    group.write("POST /tables/:name/rows", load_rows)
+  })
 }
 
 data NewColumn { name: Name, kind: Kind, references: Name? = none }
@@ -29,10 +33,10 @@ ColumnView is Json {
   writes_null = true
 }
 
-data TableView is Json { name: Text, key: Text, columns: List<ColumnView> }
+data TableView is Json { name: Text, key: Text, rows: Int, columns: List<ColumnView> }
 data TableList is Json { tables: List<TableView> }
 
-fn table_view(tables: Schema, name: Str) -> TableView {
+fn table_view(records: Records, tables: Schema, name: Str) -> TableView {
   table = tables.get(name) else panic("the table is declared")
   columns = table.columns.map(column => ColumnView {
     name: column.name,
@@ -42,28 +46,35 @@ fn table_view(tables: Schema, name: Str) -> TableView {
     released_as: schema.treatment(tables, column),
   })
 
-  TableView { name, key: table.key().name, columns }
+  TableView { name, key: table.key().name, rows: records.rows.count_under(name), columns }
 }
+
+fn view_of(records: Records, name: Str) -> TableView { table_view(records, records.schema(), name) }
 
 fn list_tables(_: Staff<Text>, request: Request) -> TableList {
   database.read(request, state => {
-    tables = state.schema()
-    TableList { tables: tables.keys().map(name => table_view(tables, name)) }
+    tables = state.records.schema()
+    TableList { tables: tables.keys().map(name => table_view(state.records, tables, name)) }
   })
 }
 
 fn declare_table(steward: Staff<Text>, request: Request, new: NewTable) -> Response {
   database.write(request, steward, (state, _) => {
-    table = schema.new_table(state.schema(), new.name, new.key, new.columns.map(it => it.column()))
-    state.tables.insert(new.name, table)
-    Created(table_view(state.schema(), new.name)).respond()
+    table = schema.new_table(
+      state.records.schema(),
+      new.name,
+      new.key,
+      new.columns.map(it => it.column()),
+    )
+    state.records.tables.insert(new.name, table)
+    Created(view_of(state.records, new.name)).respond()
   })
 }
 
 fn add_column(steward: Staff<Text>, request: Request, name: Str, new: NewColumn) -> Response {
   database.write(request, steward, (state, _) => {
-    state.tables.put(name, schema.with_column(state.schema(), name, new.column()))
-    Created(table_view(state.schema(), name)).respond()
+    state.records.tables.put(name, schema.with_column(state.records.schema(), name, new.column()))
+    Created(view_of(state.records, name)).respond()
   })
 }
 
@@ -71,9 +82,19 @@ data NewMarks is Json { marks: Map<Text, Mark> }
 
 fn mark_columns(steward: Staff<Text>, request: Request, name: Str, new: NewMarks) -> Response {
   database.write(request, steward, (state, _) => {
-    var table = error.found(state.tables.get(name))
+    var table = error.found(state.records.tables.get(name))
     for column, mark in new.marks { table.mark(column, mark) }
-    state.tables.put(name, table)
-    http.json_of(200, table_view(state.schema(), name))
+    state.records.tables.put(name, table)
+    http.json_of(200, view_of(state.records, name))
+  })
+}
+
+type Batch = List<json.RawJson> where it.size <= 5_000, "can be at most 5,000 at a time"
+data NewRows is Json { rows: Batch }
+
+fn load_rows(steward: Staff<Text>, request: Request, name: Str, new: NewRows) -> Response {
+  database.write(request, steward, (state, _) => {
+    state.records.load(name, new.rows)
+    http.json_of(200, view_of(state.records, name))
   })
 }

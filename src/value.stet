@@ -1,3 +1,48 @@
-// What a column can hold.
+// What a column can hold, and how that's read from JSON.
+import json
+import time { Date }
 
 pub type Kind = text | integer | number | boolean | date
+
+// A placeholder such as 1900-01-01 or 9999-12-31 is refused, since anyone who saw it shifted could
+// work out the shift, and then every real date.
+pub type RealDate = Date where 1901 <= it.year <= 2199
+
+// A number is kept as it was written, so it's never rounded. `time_of_day` is what follows the date
+// in a timestamp, such as "T09:30:00+01:00", and is empty for a plain date.
+pub type Value =
+  | null
+  | text(Text)
+  | integer(Int)
+  | number(Text)
+  | boolean(Bool)
+  | date(day: Date, time_of_day: Text)
+
+// Returns none if the JSON isn't null or a value of this kind.
+pub fn read(node: json.Node, kind: Kind) -> Value? {
+  match (node.value(), kind) {
+    (:null, _) => Value.null
+    (:text(text), :text) => Value.text(text)
+    (:number(digits), :integer) => Value.integer(try digits.to_int())
+    (:number(digits), :number) => Value.number(digits)
+    (:bool(flag), :boolean) => Value.boolean(flag)
+    (:text(text), :date) => read_date(text)
+    else => none
+  }
+}
+
+fn read_date(text: Str) -> Value? {
+  date_part = text.first_bytes(10)
+  day = try RealDate.of(try Date.parse(date_part))
+  if text != date_part and time.parse(text) is none { return none }
+  Value.date(day, text[date_part.size..])
+}
+
+// What `read` accepts for each kind, in words for an error.
+pub table expected(kind: Kind) -> Literal {
+  :text    => "a string"
+  :integer => "a whole number that fits in 64 bits"
+  :number  => "a number"
+  :boolean => "true or false"
+  :date    => "a date or an RFC 3339 time in the years 1901 to 2199 (send null for a placeholder)"
+}

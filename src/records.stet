@@ -1,0 +1,92 @@
+// The charity's real records.
+import error
+import json
+import server/store
+import ./schema { Schema, Table, invalid }
+import ./value { Value }
+
+pub const max_row_bytes = 32_768
+pub const max_key_bytes = 200
+
+pub data RowId { table: Text, key: Text }
+pub RowId is Ordered
+
+// A reference that isn't null, from the column at `position`.
+pub data Link { position: Size, to: RowId }
+
+pub data Row { cells: List<Value>, links: List<Link> }
+
+// A row has null in a column that was added after it was loaded.
+pub fn Row.cell(self, position: Size) -> Value {
+  if position < @cells.size { @cells[position] } else { :null }
+}
+
+pub type Records {
+  pub tables: store.Table<Text, Table> = store.Table(),
+  pub rows: store.Table<(Text, Text), Row> = store.Table(),  // by table and key
+}
+
+pub Records is store.Tables
+
+pub fn Records.schema(self) -> Schema { @tables.all().to_map() }
+
+pub fn Records.has(self, id: RowId) -> Bool { @rows.has((id.table, id.key)) }
+
+// Returns none if the value can't be a key.
+pub fn row_id(table: Str, key: Value) -> RowId? {
+  match key {
+    :integer(number) => RowId { table, key: "{number}" }
+    :text(text) if text.size <= max_key_bytes => RowId { table, key: text }
+    else => none
+  }
+}
+
+// Adds these rows, each in place of any that has its key. They may refer to one another in any
+// order. If this fails, the caller has to discard its edits, as a change to the store does.
+pub fn Records.load(edit self, name: Str, sent: [json.RawJson]) {
+  table = error.found(@tables.get(name))
+  var loaded = Map<RowId, List<Link>>()
+  for index, raw in sent {
+    path = "rows[{index}]"
+    row = read_row(table, raw.text(), path)
+    id = row_id(name, row.cell(table.key_position))
+      else fail invalid("{path}.{table.key().name}", "needs a key of at most {max_key_bytes} bytes")
+    if loaded.has(id) { fail invalid(path, "has the key of an earlier row") }
+    loaded[id] = row.links
+    @rows.put((id.table, id.key), row)
+  }
+
+  for index, links in loaded.values() {
+    if links.first_where(link => not @has(link.to)) is some(broken) {
+      column = table.columns[broken.position].name
+      fail invalid("rows[{index}].{column}", "refers to a row that isn't loaded")
+    }
+  }
+}
+
+fn read_row(table: Table, text: Str, path: Str) -> Row {
+  if text.size > max_row_bytes { fail invalid(path, "can be at most {max_row_bytes} bytes") }
+  document = json.parse(text) catch _ { fail invalid(path, "isn't valid JSON") }
+  members = document.root().as_object() else fail invalid(path, "must be an object")
+
+  var cells = List.filled(table.columns.size, Value.null)
+  for member in members {
+    name = member.name
+    position =
+      table.position_of(name) else fail invalid("{path}.{name}", "isn't a column of this table")
+    kind = table.columns[position].kind
+    cells[position] = value.read(member.value, kind)
+      else fail invalid("{path}.{name}", "must be {value.expected(kind)}")
+  }
+
+  var links = List<Link>()
+  for position, column in table.columns {
+    target = column.references else continue
+    if cells[position] is :null { continue }
+    to = row_id(target, cells[position])
+      else fail invalid("{path}.{column.name}", "is too long to be a key")
+    links.push(Link { position, to })
+  }
+
+  Row { cells, links }
+}
