@@ -16,7 +16,7 @@ pub type Value =
   | integer(Int)
   | number(Text)
   | boolean(Bool)
-  | date(day: Date, time_of_day: Text)
+  | date(day: RealDate, time_of_day: Text)
 
 // Returns none if the JSON isn't null or a value of this kind.
 pub fn read(node: json.Node, kind: Kind) -> Value? {

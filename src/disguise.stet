@@ -1,0 +1,88 @@
+// One grant's secrets: the stand-in that it has given each value, and how far it shifts dates.
+import random { Rng }
+import sha256
+import time { Date }
+import server/store
+import ./made_up
+import ./value { RealDate, Value }
+
+// Whole weeks, so that a weekday stays what it was.
+pub type WeeksBack = Int where 4 <= it <= 260
+
+// A real value is remembered by its hash, so a long text takes no more room than a short one.
+pub type Fingerprint = [u8; 32]
+
+pub type Disguise {
+  pub readonly weeks_back: WeeksBack,
+  pub readonly stand_ins: Map<Fingerprint, Value> = Map(),
+  pub readonly stands_for: Map<Value, Fingerprint> = Map(),
+}
+  // No two values share a stand-in.
+  claim every real, stand_in in @stand_ins { @stands_for.get(stand_in) == real }
+
+pub Disguise is store.Row
+
+pub fn Disguise.new(weeks_back: WeeksBack) -> Disguise { Disguise { weeks_back } }
+
+// The shift comes straight from Random, and not from the generator that makes the stand-ins, whose
+// output a volunteer sees.
+pub fn Disguise.draw() -> Disguise { Disguise(4 + Random.below(257)) }
+
+pub fn fingerprint(real: Value) -> Fingerprint {
+  match real {
+    :text(text) => sha256.sha256("text {text}")
+    :integer(number) => sha256.sha256("integer {number}")
+    :null | :number(_) | :boolean(_) | :date(_, _) => panic("only text and integers are replaced")
+  }
+}
+
+// Whether this is `earlier` with, at most, some more stand-ins.
+pub fn Disguise.extends(self, earlier: Disguise) -> Bool {
+  @weeks_back == earlier.weeks_back
+    and earlier.stand_ins.all((real, stand_in) => @stand_ins.get(real) == stand_in)
+}
+
+// Returns the stand-in for a text or an integer, and invents one if the value is new.
+pub fn Disguise.stand_in(edit self, real: Value, edit rng: Rng) -> Value {
+  claim @stand_ins.get(fingerprint(real)) == result
+  claim @extends(old self)
+  claim if not (old self).stand_ins.has(fingerprint(real)) { result != real }
+
+  key = fingerprint(real)
+  if @stand_ins.get(key) is some(known) { return known }
+
+  var tries = 0
+  loop {
+    invented = made_up.like(real, tries, edit rng)
+    if invented != real and not @stands_for.has(invented) {
+      @stand_ins[key] = invented
+      @stands_for[invented] = key
+      return invented
+    }
+
+    tries += 1
+  }
+}
+
+pub fn shifted(day: RealDate, weeks_back: WeeksBack) -> Date {
+  claim time.days_between(result, day) == 7 * weeks_back
+  claim result != day
+  claim never panics
+
+  day.plus_days(-7 * weeks_back) else panic("a loaded date is centuries after the first one")
+}
+
+pub proof fn days_between_dates_are_preserved(
+  first: RealDate,
+  second: RealDate,
+  weeks_back: WeeksBack,
+) {
+  claim time.days_between(shifted(first, weeks_back), shifted(second, weeks_back))
+    == time.days_between(first, second)
+}
+
+pub proof fn no_stand_in_is_shared(disguise: Disguise, first: Fingerprint, second: Fingerprint) {
+  require first != second and disguise.stand_ins.has(first)
+
+  claim disguise.stand_ins.get(first) != disguise.stand_ins.get(second)
+}
