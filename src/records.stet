@@ -2,7 +2,7 @@
 import error
 import json
 import server/store
-import ./schema { Schema, Table, invalid }
+import ./schema { ColumnId, Schema, Table, invalid }
 import ./value { Value }
 
 pub const max_row_bytes = 32_768
@@ -21,9 +21,22 @@ pub fn Row.cell(self, position: Size) -> Value {
   if position < @cells.size { @cells[position] } else { :null }
 }
 
+// `links` has the table and key that a row refers to, and then the column that does.
+pub data RowIndexes { links: store.Index<(Text, Text, Text, Int)> }
+
+pub RowIndexes is store.Indexes<(Text, Text), Row> {
+  fn add_keys(edit self, id: (Text, Text), row: Row) {
+    for link in row.links {
+      @links.add((link.to.table, link.to.key, id.0, link.position))
+    }
+  }
+}
+
+// Rows and opt-outs are found by their table and key.
 pub type Records {
   pub tables: store.Table<Text, Table> = store.Table(),
-  pub rows: store.Table<(Text, Text), Row> = store.Table(),  // by table and key
+  pub rows: store.Table<(Text, Text), Row, store.InMemory, RowIndexes> = store.Table(),
+  pub opted_out: store.Table<(Text, Text), Moment> = store.Table(),
 }
 
 pub Records is store.Tables
@@ -31,6 +44,18 @@ pub Records is store.Tables
 pub fn Records.schema(self) -> Schema { @tables.all().to_map() }
 
 pub fn Records.has(self, id: RowId) -> Bool { @rows.has((id.table, id.key)) }
+
+pub fn Records.row(self, id: RowId) -> Row {
+  @rows.get((id.table, id.key)) else panic("a row is never removed")
+}
+
+pub fn Records.has_opted_out(self, id: RowId) -> Bool { @opted_out.has((id.table, id.key)) }
+
+// The rows that refer to `target` from this column.
+pub fn Records.referrers(self, target: RowId, column: ColumnId) -> List<RowId> {
+  link = (target.table, target.key, column.table, Int(column.position))
+  @rows.all_with_key(it => it.links, link).keys().map(((table, key)) => RowId { table, key })
+}
 
 // Returns none if the value can't be a key.
 pub fn row_id(table: Str, key: Value) -> RowId? {

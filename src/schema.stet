@@ -26,6 +26,8 @@ pub fn Table.position_of(self, name: Str) -> Size? {
   @columns.find_where(column => column.name == name)
 }
 
+pub data ColumnId { table: Text, position: Size }
+
 pub type Schema = Map<Text, Table>
 
 pub fn invalid(field: Str, take reason: error.Sentence) -> error.Error {

@@ -19,7 +19,7 @@ pub State is saved_state.Stored {
 }
 
 fn record_rules(before: Records, after: Records, edit tx: Tx) {
-  Records { tables, rows } = after
+  Records { tables, rows, opted_out: _ } = after
 
   is_untouched = tables.all_changes(before.tables, (_, _, _) => false)
     and rows.all_changes(before.rows, (_, _, _) => false)

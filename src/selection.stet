@@ -1,0 +1,187 @@
+// Finds the rows of a slice, by following references from its starting rows.
+import ./records { Link, Records, RowId }
+import ./schema { ColumnId, Schema }
+
+pub type MaxRows = Int where 1 <= it <= 1_000
+
+// Which references a walk takes.
+pub data Paths {
+  withheld: Set<ColumnId>,            // A slice doesn't show these, so it needs no rows for them.
+  // A row comes along if one of these refers to a starting row, or to a row that came along so.
+  inward: Map<Text, List<ColumnId>>,  // by the table that they refer to
+}
+
+// `including` names the tables whose rows come along with the rows that they refer to.
+pub fn Paths.new(tables: Schema, including: [Text]) -> Paths {
+  var paths = Paths { withheld: Set(), inward: Map() }
+  for table, declared in tables {
+    for position, column in declared.columns {
+      target = column.references else continue
+      if schema.treatment(tables, column) is none {
+        _ = paths.withheld.add(ColumnId { table, position })
+      } else if including.has(table) {
+        paths.inward.get_or_insert(target, []).push(ColumnId { table, position })
+      }
+    }
+  }
+
+  paths
+}
+
+pub type Selection {
+  // The starting rows, and the rows that come along with them.
+  pub readonly members: Set<RowId> = Set(),
+  // Those, and all that they lead to, even by a reference that's withheld. A case still concerns
+  // its client if the slice doesn't say who that is.
+  pub readonly concerns: Set<RowId> = Set(),
+}
+  claim every id in @members { @concerns.has(id) }
+
+pub fn Selection.new() -> Selection { Selection {} }
+
+pub type Obstacle = opted_out | too_large
+
+spec fn links_of(records: Records, id: RowId) -> [Link] {
+  if records.rows.row((id.table, id.key)) is some(row) { row.links } else { [] }
+}
+
+// No row among `ids` has opted out, and each of their references leads to another of them, unless
+// it's in `skipped`. So no chain of those references leads to a row that has opted out.
+pub spec fn is_closed(records: Records, ids: Set<RowId>, skipped: Set<ColumnId>) -> Bool {
+  every id in ids {
+    records.opted_out.row((id.table, id.key)) is none
+      and every link in links_of(records, id) { is_skipped(id, link, skipped) or ids.has(link.to) }
+  }
+}
+
+pub spec fn Selection.is_sound(self, records: Records) -> Bool {
+  is_closed(records, @concerns, Set())
+}
+
+fn is_skipped(from: RowId, link: Link, skipped: Set<ColumnId>) -> Bool {
+  skipped.has(ColumnId { table: from.table, position: link.position })
+}
+
+// Returns the rows that `held` lacks of `from` and all that it leads to. Fails if one of them has
+// opted out, or if there'd be too many.
+fn missing_rows(
+  records: Records,
+  held: Set<RowId>,
+  from: RowId,
+  skipped: Set<ColumnId>,
+  max_rows: MaxRows,
+) -> Set<RowId> {
+  claim if succeeds { held.has(from) or result.has(from) }
+  claim if succeeds { result.size == 0 or held.size + result.size <= max_rows }
+  claim if succeeds {
+    every id in result {
+      records.opted_out.row((id.table, id.key)) is none and every link in links_of(records, id) {
+        is_skipped(id, link, skipped) or held.has(link.to) or result.has(link.to)
+      }
+    }
+  }
+
+  // It takes no row that isn't needed.
+  claim every around: Set<RowId> {
+    if succeeds and around.has(from) and is_closed(records, around, Set()) {
+      every id in result { around.has(id) }
+    }
+  }
+
+  var found = Set<RowId>(), pending: List<RowId> = [from]
+  while pending.pop() is some(id) {
+    invariant held.has(from) or found.has(from) or pending.has(from)
+    invariant every around: Set<RowId> {
+      if around.has(from) and is_closed(records, around, Set()) {
+        every done in found { around.has(done) } and every next in pending { around.has(next) }
+      }
+    }
+
+    invariant every done in found {
+      records.opted_out.row((done.table, done.key)) is none
+        and every link in links_of(records, done) {
+          is_skipped(done, link, skipped)
+            or held.has(link.to)
+            or found.has(link.to)
+            or pending.has(link.to)
+        }
+    }
+
+    if held.has(id) or found.has(id) { continue }
+    if records.has_opted_out(id) { fail Obstacle.opted_out }
+    if held.size + found.size >= max_rows { fail Obstacle.too_large }
+
+    _ = found.add(id)
+    followed = records.row(id).links.filter(link => not is_skipped(id, link, skipped))
+    pending.append(followed.map(link => link.to))
+  }
+
+  found
+}
+
+fn Selection.add_member(edit self, records: Records, id: RowId, max_rows: MaxRows) {
+  claim if (old self).is_sound(records) { @is_sound(records) }
+
+  @concerns.add_all(missing_rows(records, @concerns, id, Set(), max_rows))
+  _ = @members.add(id)
+}
+
+// Adds a starting row with all that belongs to it, or else nothing, and then says why not.
+pub fn Selection.add_start(
+  edit self,
+  records: Records,
+  paths: Paths,
+  start: RowId,
+  max_rows: MaxRows,
+) -> Obstacle? {
+  claim if (old self).is_sound(records) { @is_sound(records) }
+  claim if result is not none { identical(self, old self) }
+
+  var larger = copy self
+  larger.add_family(records, paths, start, max_rows) catch obstacle { return obstacle }
+  self = larger
+  none
+}
+
+fn Selection.add_family(
+  edit self,
+  records: Records,
+  paths: Paths,
+  start: RowId,
+  max_rows: MaxRows,
+) {
+  claim if (old self).is_sound(records) { @is_sound(records) }
+
+  @add_member(records, start, max_rows)
+
+  var parents: List<RowId> = [start]
+  while parents.pop() is some(parent) {
+    for column in paths.inward.get(parent.table) else continue {
+      for child in records.referrers(parent, column) {
+        if @members.has(child) { continue }
+
+        // A note that also names someone who has opted out is left out, but its case isn't.
+        @add_member(records, child, max_rows) catch :opted_out { continue }
+        parents.push(child)
+      }
+    }
+  }
+}
+
+// Returns the rows that the slice shows: the members, and all that their visible references need.
+pub fn Selection.shown(self, records: Records, paths: Paths) -> Set<RowId> {
+  claim is_closed(records, result, paths.withheld)
+  claim every id in @members { result.has(id) }
+  claim if @is_sound(records) {
+    every id in result { @concerns.has(id) }
+  }
+
+  var shown = Set<RowId>()
+  for id in @members {
+    shown.add_all(missing_rows(records, shown, id, paths.withheld, 1_000) catch _ {
+      panic("these rows are all among those that the selection concerns")
+    })
+  }
+
+  shown
+}
