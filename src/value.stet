@@ -46,3 +46,14 @@ pub table expected(kind: Kind) -> Literal {
   :boolean => "true or false"
   :date    => "a date or an RFC 3339 time in the years 1901 to 2199 (send null for a placeholder)"
 }
+
+pub fn Value.json(self) -> Text {
+  match self {
+    :null => "null"
+    :text(text) => json.quote(text)
+    :integer(number) => "{number}"
+    :number(digits) => digits
+    :boolean(flag) => "{flag}"
+    :date(day, time_of_day) => json.quote("{day}{time_of_day}")
+  }
+}
