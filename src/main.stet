@@ -1,5 +1,6 @@
 // A service that grants volunteer programmers a masked slice of a charity's records. NOTES.md lists
 // what must always hold, and README.md has the routes.
+import codec
 import cores
 import settings
 import system
@@ -7,16 +8,27 @@ import server/auth
 import server/config
 import server/http
 import server/saved_state
-import ./state { database, steward_role }
+import ./grant_routes
+import ./state { database, steward_role, volunteer_role }
 import ./table_routes
 
 fn add_routes(edit router: http.Router<Text>) {
   table_routes.add_routes(edit router)
+  grant_routes.add_routes(edit router)
   router.health("/healthz", () => true)
 }
 
 fn sign_in(stewards: config.Tokens, request: http.SignInRequest) -> auth.SignIn<Text> {
-  auth.by_proof(auth.verify_token(request.bearer(), stewards), steward_role)
+  if auth.verify_token(request.bearer(), stewards) is some(proof) {
+    return auth.by_proof(proof, steward_role)
+  }
+
+  auth.by_hash(request.bearer(), hash => {
+    state = database.state()
+    (id, grant) =
+      state.grants.grants.find(it => it.token_hash, codec.hex(hash)) else return :unknown
+    if grant.is_live(Clock.now()) { :found(id, volunteer_role) } else { :unknown }
+  })
 }
 
 fn main() {

@@ -1,4 +1,5 @@
 // These tests run the real server on a simulated network, disk and clock.
+import time
 import server/scenarios { Reply, TestClient, anonymous, as_user, kill, start }
 
 const steward_token = "a-long-token-for-the-steward"
@@ -105,5 +106,90 @@ test "a bad row is refused by its position, and its values aren't repeated" with
       expect refused.status() == 400 and refused.text_at("field") == field
       expect not refused.contains("secret")
     }
+  })
+}
+
+// Ann and Bo each have a case. Nobody has classified `health`.
+fn set_up_charity() {
+  for table in [clients_table, cases_table] { _ = steward().post("/tables", table) }
+  _ = mark("clients", `{"id":"replace","name":"replace","born":"shift","town":"keep"}`)
+  _ = mark("cases", `{"ref":"replace","client":"replace","status":"keep","opened":"shift"}`)
+  _ = load("clients", `[{"id":1,"name":"Ann Price","born":"1980-05-01","town":"Hull"}]`)
+  _ = load("clients", `[{"id":2,"name":"Bo Adeyemi","town":"Leeds","health":"asthma"}]`)
+  _ = load("cases", `[{"ref":"H-001","client":1,"status":"open","opened":"2026-03-02"}]`)
+  expect load("cases", `[{"ref":"H-002","client":2,"status":"closed"}]`).status() == 200
+}
+
+const all_cases = `{"table":"cases"}`
+const anns_case = `{"table":"cases","matching":{"status":"open"}}`
+const bos_case = `{"table":"cases","matching":{"status":"closed"}}`
+
+fn grant_request(name: Str, slice: Str) -> Text {
+  "\{\"volunteer\":\"{name}\",\"task\":\"Fix the report\",\"hours\":48,\"slice\":{slice}}"
+}
+
+data Volunteer { client: TestClient, grant_id: Text }
+
+fn granted(name: Str, slice: Str = all_cases) -> Volunteer {
+  reply = steward().post("/grants", grant_request(name, slice))
+  Volunteer { client: as_user(name).with_login(reply), grant_id: reply.text_at("id") }
+}
+
+fn Volunteer.fetch(self) -> Reply { @client.post("/slice", "") }
+
+fn date_at(reply: Reply, path: Str) -> time.Date {
+  time.Date.parse(reply.text_at(path)) else panic("it isn't a date")
+}
+
+test "a volunteer fetches a masked case with its client" with scenarios {
+  with_server(() => {
+    set_up_charity()
+    slice = granted("vi", anns_case).fetch()
+    (case, client) = ("tables.cases.rows.0", "tables.clients.rows.0")
+    expect slice.int_at("tables.clients.rows.size") == 1
+    expect slice.int_at("{case}.client") == slice.int_at("{client}.id")
+    expect slice.text_at("{client}.town") == "Hull"
+    expect time.days_between(date_at(slice, "{client}.born"), date_at(slice, "{case}.opened"))
+      == 16_741
+    expect slice.header("cache-control") == "no-store"
+    for hidden in ["Ann Price", "H-001", "1980-05-01", "2026-03-02", "health", "follows", "Leeds"] {
+      expect not slice.contains(hidden)
+    }
+  })
+}
+
+test "stand-ins outlast a crash and a reload, and another grant has its own" with scenarios {
+  with_server(() => {
+    set_up_charity()
+    (vi, wu) = (granted("vi", anns_case), granted("wu", anns_case))
+    first = vi.fetch()
+    expect wu.fetch().json_at("tables.clients.rows.0.id")
+      != first.json_at("tables.clients.rows.0.id")
+
+    kill()
+    start([])
+    expect vi.fetch().body == first.body
+
+    _ = load("clients", `[{"id":1,"name":"Ann Price","born":"1980-05-01","town":"York"}]`)
+    expect vi.fetch().body
+      == first.body.replace("Hull", "York").replace(`"version":1`, `"version":2`)
+  })
+}
+
+test "a grant that would be empty is refused" with scenarios {
+  with_server(() => {
+    set_up_charity()
+    slice = each(`{"table":"cases","max_rows":1}`, `{"table":"cases","matching":{"status":"lost"}}`)
+    expect steward().post("/grants", grant_request("vi", slice)).text_at("error") == "empty_slice"
+  })
+}
+
+test "a grant allows a thousand fetches" with scenarios {
+  set_time_limit(120s)
+  with_server(() => {
+    set_up_charity()
+    vi = granted("vi")
+    for _ in 0..1_000 { expect vi.fetch().status() == 200 }
+    expect vi.fetch().text_at("error") == "too_many_fetches"
   })
 }

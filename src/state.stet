@@ -1,11 +1,13 @@
 // The stored data, and the rules that every change to it has to pass.
 import server/saved_state { Tx }
 import server/store
+import ./grants { Grants }
 import ./records { Records }
 
+pub const volunteer_role = 0
 pub const steward_role = 1
 
-pub type State { pub records: Records = Records {} }
+pub type State { pub records: Records = Records {}, pub grants: Grants = Grants {} }
 pub State is store.Tables
 
 pub const database = saved_state.Database<State>.new()
@@ -13,8 +15,13 @@ pub const database = saved_state.Database<State>.new()
 pub State is saved_state.Stored {
   fn rules(before: State, after: State, edit tx: Tx) {
     // A new table won't compile until it's listed here.
-    State { records: _ } = after
+    State { records: _, grants: _ } = after
     record_rules(before.records, after.records, edit tx)
+  }
+
+  // A grant may end after a request has signed in with it.
+  fn check_caller(self, user: saved_state.AppUser, now: Moment) {
+    if user.role < steward_role and not @grants.is_live(user.id, now) { fail grants.grant_ended() }
   }
 }
 

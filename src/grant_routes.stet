@@ -1,0 +1,90 @@
+// The steward's routes for grants, and the one route that a volunteer has.
+import codec
+import error
+import json { Json }
+import server/auth
+import server/http { Request, Response, SignedIn, Staff }
+import server/verbs { Verbs }
+import ./grants { Grant, Grants }
+import ./state { database, steward_role }
+import ./task { Wanted }
+
+pub fn add_routes(edit router: http.Router<Text>) {
+  router.with(http.Options { cpu: 5s }, group => {
+    group.write("POST /grants", add_grant)
+    group.write("POST /slice", fetch_slice)  // It isn't a GET, since it adds to the log.
+  })
+}
+
+type Label = Text where not it.is_blank() and it.size <= 200, "must be 1 to 200 bytes"
+type Hours = Int where 1 <= it <= 8_760
+
+data NewGrant is Json { volunteer: Label, task: Label, hours: Hours, slice: Wanted }
+
+data GrantView is Json {
+  id: Text,
+  volunteer: Text,
+  task: Text,
+  granted_by: Text,
+  expires_at: Moment,
+  version: Int,
+  starting_rows: Int,
+  rows: Map<Text, Int>,
+  fetches: Int,
+}
+
+fn grant_view(all: Grants, id: Str) -> GrantView {
+  grant = error.found(all.grants.get(id))
+  version = all.version(id)
+  edition = all.editions.get((id, version)) else panic("a grant starts with an edition")
+  GrantView {
+    id,
+    volunteer: grant.volunteer,
+    task: grant.purpose,
+    granted_by: grant.granted_by,
+    expires_at: grant.expires_at,
+    version,
+    starting_rows: grant.task.start_keys.size,
+    rows: edition.row_counts,
+    fetches: all.fetches.count_under(id),
+  }
+}
+
+fn add_grant(steward: Staff<Text>, request: Request, new: NewGrant) -> Response {
+  // Picking reads a whole table, so it's done outside the change. The picked rows are tested again
+  // whenever the slice is built.
+  rng = grants.new_rng()
+  picked = database.read(request, state => {
+    var own_rng = copy rng
+    task.pick(state.records, new.slice, edit own_rng)
+  })
+
+  token = auth.new_token()
+  database.write(request, steward, (state, tx) => {
+    id = tx.new_id()
+    state.grants.add(state.records, id, Grant {
+      volunteer: new.volunteer,
+      purpose: new.task,
+      granted_by: tx.user_id,
+      granted_at: tx.now,
+      expires_at: tx.now + 1h * new.hours,
+      token_hash: codec.hex(token.hash),
+      task: picked,
+    })
+
+    http.json_of(201, grant_view(state.grants, id)).with_token("token", token)
+  })
+}
+
+// A volunteer is signed in as their grant. This uses `change` and not `write`, which would keep the
+// reply and send it again for a repeated idempotency key, even after an opt-out.
+fn fetch_slice(volunteer: SignedIn<Text>) -> Response {
+  if volunteer.role >= steward_role { fail error.forbidden("only a grant's token fetches a slice") }
+
+  body = database.change(volunteer, (state, tx) => {
+    built = state.grants.fetch(state.records, tx.user_id, tx.now)
+    "\{\"version\":{built.version},\"tables\":{built.json}}"
+  })
+
+  http.json(200, body)
+}

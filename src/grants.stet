@@ -1,0 +1,130 @@
+// Grants, the editions of their slices, and the log of who fetched which.
+import error
+import random { Rng }
+import sha256
+import server/store
+import ./disguise { Disguise }
+import ./marks { Treatment }
+import ./records { Records, RowId }
+import ./schema { ColumnId }
+import ./slice { Slice }
+import ./task { Task }
+
+// This keeps one volunteer from filling the log, or holding up the steward's changes for long.
+pub const max_fetches = 1_000
+
+pub data Grant {
+  volunteer: Text,
+  purpose: Text,
+  granted_by: Text,
+  granted_at: Moment,
+  expires_at: Moment,
+  token_hash: Text,
+  task: Task,
+  ended_at: Moment? = none,
+}
+
+pub fn Grant.is_live(self, now: Moment) -> Bool {
+  claim result == (now < @expires_at and @ended_at is none)
+
+  @ended_at is none and now < @expires_at
+}
+
+// What one version of a slice had in it, without its values. It outlives the grant, since the
+// volunteer's copy may.
+pub data Edition {
+  built_at: Moment,
+  content_hash: [u8; 32],
+  row_counts: Map<Text, Int>,
+  concerns: List<RowId>,
+  columns: List<(ColumnId, Treatment)>,
+}
+
+pub data GrantIndexes { token_hash: store.Index<Text> }
+
+pub GrantIndexes is store.Indexes<Text, Grant> {
+  fn add_keys(edit self, _id: Text, grant: Grant) { @token_hash.add_unique(grant.token_hash) }
+}
+
+// Each key starts with a grant's id. An edition's goes on with its version, which counts from 1,
+// and a fetch's with that version and then the fetch's number.
+pub type Grants {
+  pub grants: store.Table<Text, Grant, store.InMemory, GrantIndexes> = store.Table(),
+  pub disguises: store.Table<Text, Disguise> = store.Table(),
+  pub editions: store.Table<(Text, Int), Edition> = store.Table(),
+  pub fetches: store.Table<(Text, Int, Int), Moment> = store.Table(),
+}
+
+pub Grants is store.Tables
+
+pub fn Grants.is_live(self, id: Str, now: Moment) -> Bool {
+  @grants.get(id) is some(grant) and grant.is_live(now)
+}
+
+pub fn Grants.version(self, id: Str) -> Int { @editions.count_under(id) }
+
+pub fn new_rng() -> Rng { random.new(Random.bytes(8).load_le64(0)) }
+
+// If this fails, the caller has to discard its edits, as a change to the store does.
+pub fn Grants.add(edit self, records: Records, id: Str, grant: Grant) {
+  @grants.insert(id, grant)
+  @disguises.insert(id, Disguise.draw())
+  if @rebuild(records, id, grant.granted_at).slice.tables.is_empty() {
+    fail error.conflict(
+      "the slice would be empty: no row matches and fits, or none of its columns is released",
+      code: "empty_slice",
+    )
+  }
+}
+
+pub data Built { version: Int, slice: Slice, json: Text }
+
+// Builds the grant's slice from the records as they are now. If it has changed, it's a new edition.
+fn Grants.rebuild(edit self, records: Records, id: Str, now: Moment) -> Built {
+  grant = @grants.get(id) else panic("a grant is never removed")
+  gathered = grant.task.gather(records)
+
+  var secrets = @disguises.get(id) else panic("a grant has a disguise until it ends")
+  var rng = new_rng()
+  known_values = secrets.stand_ins.size
+  masked = slice.build(records, gathered.shown, edit secrets, edit rng)
+  if secrets.stand_ins.size != known_values { @disguises.put(id, secrets) }
+
+  json = masked.json()
+  edition = new_edition(masked, json, gathered.concerns, now)
+  latest = @editions.get((id, @version(id)))
+  if latest?.content_hash != edition.content_hash or latest?.concerns != edition.concerns {
+    @editions.insert((id, @version(id) + 1), edition)
+  }
+
+  Built { version: @version(id), slice: masked, json }
+}
+
+fn new_edition(masked: Slice, json: Str, concerns: Set<RowId>, now: Moment) -> Edition {
+  var row_counts = Map<Text, Int>(), columns = List<(ColumnId, Treatment)>()
+  for table, content in masked.tables {
+    row_counts[table] = content.rows.size
+    for released in content.columns {
+      columns.push((ColumnId { table, position: released.position }, released.treatment))
+    }
+  }
+
+  content_hash = sha256.sha256(json)
+  Edition { built_at: now, content_hash, row_counts, concerns: concerns.keys().sorted(), columns }
+}
+
+// Returns the grant's slice, and logs the fetch. No masked copy is kept, so a slice can't be served
+// as it was before an opt-out or a new mark.
+pub fn Grants.fetch(edit self, records: Records, id: Str, now: Moment) -> Built {
+  if not @is_live(id, now) { fail grant_ended() }
+  earlier = @fetches.count_under(id)
+  if earlier >= max_fetches {
+    fail error.forbidden("a grant allows {max_fetches} fetches", code: "too_many_fetches")
+  }
+
+  built = @rebuild(records, id, now)
+  @fetches.insert((id, built.version, earlier + 1), now)
+  built
+}
+
+pub fn grant_ended() -> error.Error { error.new(401, code: "grant_ended") }
