@@ -4,8 +4,9 @@ import error
 import json { Json }
 import server/auth
 import server/http { Request, Response, SignedIn, Staff }
+import server/jobs
 import server/verbs { Verbs }
-import ./grants { Grant, Grants }
+import ./grants { Grant, Grants, Status }
 import ./state { database, steward_role }
 import ./task { Wanted }
 
@@ -14,6 +15,21 @@ pub fn add_routes(edit router: http.Router<Text>) {
     group.write("POST /grants", add_grant)
     group.write("POST /slice", fetch_slice)  // It isn't a GET, since it adds to the log.
   })
+
+  router.read("GET /grants", list_grants)
+  router.read("GET /grants/:id", show_grant)
+  router.read("GET /grants/:id/fetches", list_fetches)
+  router.write("POST /grants/:id/end", end_grant)
+
+  // Each fetch tests the expiry itself. This erases the secrets, and makes the ending final even if
+  // the clock is set back.
+  router.background(
+    () => jobs.when_due(
+      database,
+      state => state.grants.grants.times(it => it.expires),
+      (state, tx, id) => state.grants.end(id, tx.now),
+    )
+  )
 }
 
 type Label = Text where not it.is_blank() and it.size <= 200, "must be 1 to 200 bytes"
@@ -27,13 +43,14 @@ data GrantView is Json {
   task: Text,
   granted_by: Text,
   expires_at: Moment,
+  status: Status,
   version: Int,
   starting_rows: Int,
   rows: Map<Text, Int>,
   fetches: Int,
 }
 
-fn grant_view(all: Grants, id: Str) -> GrantView {
+fn grant_view(all: Grants, id: Str, now: Moment) -> GrantView {
   grant = error.found(all.grants.get(id))
   version = all.version(id)
   edition = all.editions.get((id, version)) else panic("a grant starts with an edition")
@@ -43,6 +60,7 @@ fn grant_view(all: Grants, id: Str) -> GrantView {
     task: grant.purpose,
     granted_by: grant.granted_by,
     expires_at: grant.expires_at,
+    status: grant.status(now),
     version,
     starting_rows: grant.task.start_keys.size,
     rows: edition.row_counts,
@@ -72,7 +90,47 @@ fn add_grant(steward: Staff<Text>, request: Request, new: NewGrant) -> Response 
       task: picked,
     })
 
-    http.json_of(201, grant_view(state.grants, id)).with_token("token", token)
+    http.json_of(201, grant_view(state.grants, id, tx.now)).with_token("token", token)
+  })
+}
+
+type PageSize = Int where 1 <= it <= 200
+data Paging is http.Query { from: Text = "", limit: PageSize = 50 }
+
+data GrantList is Json { grants: List<GrantView>, next: Text? }
+
+fn list_grants(_: Staff<Text>, request: Request, paging: Paging) -> GrantList {
+  now = Clock.now()
+  database.read(request, state => {
+    newest_first = state.grants.grants.all().reversed()
+    page =
+      newest_first.page(paging.from, paging.limit, (id, _) => grant_view(state.grants, id, now))
+    GrantList { grants: page.items, next: page.next }
+  })
+}
+
+fn show_grant(_: Staff<Text>, request: Request, id: Str) -> GrantView {
+  now = Clock.now()
+  database.read(request, state => grant_view(state.grants, id, now))
+}
+
+data FetchView is Json { version: Int, at: Moment }
+data FetchList is Json { volunteer: Text, fetches: List<FetchView> }
+
+fn list_fetches(_: Staff<Text>, request: Request, id: Str) -> FetchList {
+  database.read(request, state => {
+    grant = error.found(state.grants.grants.get(id))
+    logged = state.grants.fetches.all().under(id).to_list()
+    fetches = logged.map((((_, version, _), at)) => FetchView { version, at })
+    FetchList { volunteer: grant.volunteer, fetches }
+  })
+}
+
+fn end_grant(steward: Staff<Text>, request: Request, id: Str) -> Response {
+  database.write(request, steward, (state, tx) => {
+    tx.allow_when_full()
+    state.grants.end(id, tx.now)
+    http.json_of(200, grant_view(state.grants, id, tx.now))
   })
 }
 

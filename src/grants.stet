@@ -30,6 +30,13 @@ pub fn Grant.is_live(self, now: Moment) -> Bool {
   @ended_at is none and now < @expires_at
 }
 
+pub type Status = live | expired | ended
+
+pub fn Grant.status(self, now: Moment) -> Status {
+  if @is_live(now) { return :live }
+  if @ended_at is some(time) and time < @expires_at { :ended } else { :expired }
+}
+
 // What one version of a slice had in it, without its values. It outlives the grant, since the
 // volunteer's copy may.
 pub data Edition {
@@ -40,10 +47,13 @@ pub data Edition {
   columns: List<(ColumnId, Treatment)>,
 }
 
-pub data GrantIndexes { token_hash: store.Index<Text> }
+pub data GrantIndexes { token_hash: store.Index<Text>, expires: store.Due }
 
 pub GrantIndexes is store.Indexes<Text, Grant> {
-  fn add_keys(edit self, _id: Text, grant: Grant) { @token_hash.add_unique(grant.token_hash) }
+  fn add_keys(edit self, _id: Text, grant: Grant) {
+    @token_hash.add_unique(grant.token_hash)
+    if grant.ended_at is none { @expires.add(grant.expires_at) }
+  }
 }
 
 // Each key starts with a grant's id. An edition's goes on with its version, which counts from 1,
@@ -75,6 +85,16 @@ pub fn Grants.add(edit self, records: Records, id: Str, grant: Grant) {
       code: "empty_slice",
     )
   }
+}
+
+// Withdraws the grant for good, and forgets which values its stand-ins stood for.
+pub fn Grants.end(edit self, id: Str, now: Moment) {
+  var grant = error.found(@grants.get(id))
+  if grant.ended_at is not none { return }
+
+  grant.ended_at = min(now, grant.expires_at)
+  @grants.put(id, grant)
+  @disguises.remove(id)
 }
 
 pub data Built { version: Int, slice: Slice, json: Text }

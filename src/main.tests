@@ -1,6 +1,6 @@
 // These tests run the real server on a simulated network, disk and clock.
 import time
-import server/scenarios { Reply, TestClient, anonymous, as_user, kill, start }
+import server/scenarios { Reply, TestClient, anonymous, as_user, kill, start, wait }
 
 const steward_token = "a-long-token-for-the-steward"
 
@@ -191,5 +191,41 @@ test "a grant allows a thousand fetches" with scenarios {
     vi = granted("vi")
     for _ in 0..1_000 { expect vi.fetch().status() == 200 }
     expect vi.fetch().text_at("error") == "too_many_fetches"
+  })
+}
+
+fn Volunteer.grant(self) -> Reply { steward().get("/grants/{@grant_id}") }
+
+test "a grant expires, even if the server is down at the time" with scenarios {
+  with_server(() => {
+    set_up_charity()
+    vi = granted("vi")
+    wait(48h - 1s)
+    expect vi.fetch().status() == 200 and vi.grant().text_at("status") == "live"
+
+    is_down = each(false, true)
+    if is_down { kill() }
+    wait(1s)
+    if is_down { start([]) }
+    expect vi.fetch().status() == 401 and vi.grant().text_at("status") == "expired"
+  })
+}
+
+test "ending a task withdraws its grant alone, and keeps its log" with scenarios {
+  with_server(() => {
+    set_up_charity()
+    (vi, wu) = (granted("vi"), granted("wu"))
+    _ = vi.fetch()
+    for _ in 0..2 {
+      expect steward().post("/grants/{vi.grant_id}/end", "").text_at("status") == "ended"
+    }
+
+    expect vi.fetch().status() == 401 and wu.fetch().status() == 200
+    expect steward().get("/grants/{vi.grant_id}/fetches").int_at("fetches.size") == 1
+
+    page = steward().get("/grants?limit=1")
+    expect page.text_at("grants.0.volunteer") == "wu"
+    expect steward().get("/grants?from={page.text_at("next")}").text_at("grants.0.status")
+      == "ended"
   })
 }

@@ -17,6 +17,7 @@ pub State is saved_state.Stored {
     // A new table won't compile until it's listed here.
     State { records: _, grants: _ } = after
     record_rules(before.records, after.records, edit tx)
+    grant_rules(before.grants, after.grants, edit tx)
   }
 
   // A grant may end after a request has signed in with it.
@@ -37,4 +38,37 @@ fn record_rules(before: Records, after: Records, edit tx: Tx) {
   })
 
   tx.guard_rule("a row is never removed, and refers only to rows that are loaded", links_hold)
+}
+
+fn grant_rules(before: Grants, after: Grants, edit tx: Tx) {
+  Grants { grants: granted, disguises, editions, fetches } = after
+
+  is_own_live_grant = fetches.all_changes(before.fetches, ((id, _, _), _, _) => {
+    id == tx.user_id and before.is_live(id, tx.now)
+  })
+
+  tx.guard_rule(
+    "a volunteer fetches only under their own grant, while it's live",
+    is_own_live_grant,
+  )
+
+  is_not_prolonged = granted.all_changes(before.grants, (_, old_grant, new_grant) => {
+    earlier = old_grant else return true
+    later = new_grant else return false
+    later.expires_at == earlier.expires_at
+      and (earlier.ended_at is none or later.ended_at is not none)
+  })
+
+  tx.guard_rule("a grant is never removed, prolonged or revived", is_not_prolonged)
+
+  log_is_kept = fetches.all_old_rows(before.fetches, _ => false)
+    and editions.all_old_rows(before.editions, _ => false)
+  tx.guard_rule("the log of what was fetched is never edited", log_is_kept)
+
+  disguise_is_kept = disguises.all_changes(before.disguises, (id, old_disguise, new_disguise) => {
+    earlier = old_disguise else return true
+    if new_disguise is some(later) { later.extends(earlier) } else { not after.is_live(id, tx.now) }
+  })
+
+  tx.guard_rule("a live grant keeps its stand-ins and its shift", disguise_is_kept)
 }

@@ -1,0 +1,84 @@
+// These tests break each rule on purpose. The routes never do, so nothing else would notice if a
+// rule were weakened or removed.
+import ./disguise { Disguise }
+import ./grants { Grant }
+import ./sample
+import ./task { Task }
+
+const expiry = Moment.epoch() + 1h
+
+// The grants "vi" and "wu" each have case 3, and have been fetched once. "wu" has ended.
+fn with_grants() -> State {
+  var state = State { records: sample.charity() }
+  task = Task {
+    table: "cases",
+    start_keys: ["3"],
+    matched_positions: [],
+    including: [],
+    max_rows: 9,
+  }
+
+  for id in ["vi", "wu"] {
+    state.grants.add(state.records, id, Grant {
+      volunteer: id,
+      purpose: "",
+      granted_by: "sam",
+      granted_at: Moment.epoch(),
+      expires_at: expiry,
+      token_hash: id,
+      task,
+    })
+
+    _ = state.grants.fetch(state.records, id, Moment.epoch())
+  }
+
+  state.grants.end("wu", Moment.epoch())
+  state
+}
+
+// Returns the rule that this edit breaks, or "". Sam is the steward.
+fn broken(user_id: Str, make_edit: fn(edit State), now: Moment = Moment.epoch()) -> Text {
+  before = with_grants()
+  role = if user_id == "sam" { steward_role } else { volunteer_role }
+  var after = copy before, tx = saved_state.fake_tx(user_id, now, role: role)
+  make_edit(edit after)
+  saved_state.run_rules(before, after, edit tx)
+  "{tx.broken_rule?.text() else ""}"
+}
+
+test "only a steward changes the records, and never breaks a reference" {
+  expect broken("sam", state => sample.mark(edit state.records, "clients", "name", :keep)) == ""
+  expect broken("vi", state => sample.mark(edit state.records, "clients", "name", :keep))
+    .contains("only a steward")
+  expect broken("sam", state => state.records.rows.remove(("clients", "1")))
+    .contains("never removed")
+}
+
+test "a fetch needs the caller's own live grant" {
+  expect broken("vi", state => state.grants.fetches.insert(("vi", 1, 2), expiry), expiry - 1ms)
+    == ""
+  (user_id, grant_id, now) =
+    each(("vi", "vi", expiry), ("wu", "wu", Moment.epoch()), ("wu", "vi", Moment.epoch()))
+  expect broken(user_id, state => state.grants.fetches.insert((grant_id, 1, 2), now), now)
+    .contains("their own grant")
+}
+
+test "a grant is never removed, prolonged or revived" {
+  way = each(0..3)
+  expect broken("sam", state => match way {
+    0 => state.grants.grants.remove("wu")
+    1 => _ = state.grants.grants.update("vi", grant => grant.expires_at += 1h)
+    else => _ = state.grants.grants.update("wu", grant => grant.ended_at = none)
+  }).contains("prolonged")
+}
+
+test "the log is never edited" {
+  expect broken("vi", state => state.grants.fetches.remove(("vi", 1, 1))).contains("never edited")
+  expect broken("sam", state => state.grants.editions.remove(("wu", 1))).contains("never edited")
+}
+
+test "a grant keeps its stand-ins until it ends, and no longer" {
+  expect broken("sam", state => state.grants.disguises.put("vi", Disguise(4))).contains("stand-ins")
+  expect broken("sam", state => state.grants.disguises.remove("vi")).contains("stand-ins")
+  expect with_grants().grants.disguises.all().keys() == ["vi"]
+}
