@@ -94,8 +94,8 @@ fn add_grant(steward: Staff<Text>, request: Request, new: NewGrant) -> Response 
   })
 }
 
-type PageSize = Int where 1 <= it <= 200
-data Paging is http.Query { from: Text = "", limit: PageSize = 50 }
+pub type PageSize = Int where 1 <= it <= 200
+pub data Paging is http.Query { from: Text = "", limit: PageSize = 50 }
 
 data GrantList is Json { grants: List<GrantView>, next: Text? }
 

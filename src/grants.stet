@@ -22,6 +22,7 @@ pub data Grant {
   token_hash: Text,
   task: Task,
   ended_at: Moment? = none,
+  stale_since: Moment? = none,  // set from a recall until the slice has been rebuilt
 }
 
 pub fn Grant.is_live(self, now: Moment) -> Bool {
@@ -47,21 +48,39 @@ pub data Edition {
   columns: List<(ColumnId, Treatment)>,
 }
 
-pub data GrantIndexes { token_hash: store.Index<Text>, expires: store.Due }
+pub data Rebuild {}
+
+pub data GrantIndexes {
+  token_hash: store.Index<Text>,
+  expires: store.Due,
+  rebuilds: store.Due<Rebuild>,
+}
 
 pub GrantIndexes is store.Indexes<Text, Grant> {
   fn add_keys(edit self, _id: Text, grant: Grant) {
     @token_hash.add_unique(grant.token_hash)
-    if grant.ended_at is none { @expires.add(grant.expires_at) }
+    if grant.ended_at is none {
+      @expires.add(grant.expires_at)
+      @rebuilds.add(grant.stale_since)
+    }
   }
 }
 
-// Each key starts with a grant's id. An edition's goes on with its version, which counts from 1,
-// and a fetch's with that version and then the fetch's number.
+pub type EditionId = (Text, Int)  // a grant's id, and a version that counts from 1
+
+pub data EditionIndexes { concerns: store.Index<(Text, Text)> }
+
+pub EditionIndexes is store.Indexes<EditionId, Edition> {
+  fn add_keys(edit self, _id: EditionId, edition: Edition) {
+    for row in edition.concerns { @concerns.add((row.table, row.key)) }
+  }
+}
+
+// A disguise has its grant's id, and a fetch has its edition's id and then its own number.
 pub type Grants {
   pub grants: store.Table<Text, Grant, store.InMemory, GrantIndexes> = store.Table(),
   pub disguises: store.Table<Text, Disguise> = store.Table(),
-  pub editions: store.Table<(Text, Int), Edition> = store.Table(),
+  pub editions: store.Table<EditionId, Edition, store.InMemory, EditionIndexes> = store.Table(),
   pub fetches: store.Table<(Text, Int, Int), Moment> = store.Table(),
 }
 
@@ -97,11 +116,16 @@ pub fn Grants.end(edit self, id: Str, now: Moment) {
   @disguises.remove(id)
 }
 
+pub fn Grants.rebuild_soon(edit self, id: Str, now: Moment) {
+  _ = @grants.update(id, grant => grant.stale_since = now)
+}
+
 pub data Built { version: Int, slice: Slice, json: Text }
 
 // Builds the grant's slice from the records as they are now. If it has changed, it's a new edition.
-fn Grants.rebuild(edit self, records: Records, id: Str, now: Moment) -> Built {
+pub fn Grants.rebuild(edit self, records: Records, id: Str, now: Moment) -> Built {
   grant = @grants.get(id) else panic("a grant is never removed")
+  if grant.stale_since is not none { @grants.put(id, Grant { ..grant, stale_since: none }) }
   gathered = grant.task.gather(records)
 
   var secrets = @disguises.get(id) else panic("a grant has a disguise until it ends")

@@ -9,12 +9,14 @@ import server/config
 import server/http
 import server/saved_state
 import ./grant_routes
+import ./recall_routes
 import ./state { database, steward_role, volunteer_role }
 import ./table_routes
 
 fn add_routes(edit router: http.Router<Text>) {
   table_routes.add_routes(edit router)
   grant_routes.add_routes(edit router)
+  recall_routes.add_routes(edit router)
   router.health("/healthz", () => true)
 }
 

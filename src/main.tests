@@ -1,4 +1,5 @@
 // These tests run the real server on a simulated network, disk and clock.
+import json
 import time
 import server/scenarios { Reply, TestClient, anonymous, as_user, kill, start, wait }
 
@@ -227,5 +228,75 @@ test "ending a task withdraws its grant alone, and keeps its log" with scenarios
     expect page.text_at("grants.0.volunteer") == "wu"
     expect steward().get("/grants?from={page.text_at("next")}").text_at("grants.0.status")
       == "ended"
+  })
+}
+
+fn opt_out_ann() -> Reply { steward().post("/opt-outs", `{"table":"clients","key":1}`) }
+
+fn fetchers(reply: Reply, path: Str = "fetched_by") -> List<Text> {
+  List.filled_by(reply.int_at("{path}.size"), at => reply.text_at("{path}.{at}.volunteer"))
+}
+
+test "an opt-out rebuilds the affected slices, and lists who fetched them" with scenarios {
+  with_server(() => {
+    set_up_charity()
+    (vi, idle) = (granted("vi"), granted("idle"))
+    (gone, other) = (granted("gone"), granted("other", bos_case))
+    for volunteer in [vi, gone, other] { _ = volunteer.fetch() }
+    before = vi.fetch()
+    _ = steward().post("/grants/{gone.grant_id}/end", "")
+
+    recall = opt_out_ann()
+    expect fetchers(recall) == ["vi", "gone"] and recall.int_at("fetched_by.0.fetches") == 2
+    expect recall.json_at("rebuilt") == json.encode([vi.grant_id, idle.grant_id])
+    expect steward().get("/recalls").json_at("recalls.0") == recall.body
+
+    wait(5s)
+    expect idle.grant().int_at("version") == 2 and idle.grant().int_at("rows.cases") == 1
+    expect other.grant().int_at("version") == 1
+
+    after = vi.fetch()
+    expect not after.contains("Hull") and after.int_at("tables.cases.rows.size") == 1
+    for table in ["cases", "clients"] {
+      expect before.body.contains(after.json_at("tables.{table}.rows.0"))
+    }
+
+    // Vi's last fetch didn't have Ann in it.
+    expect opt_out_ann().json_at("fetched_by") == recall.json_at("fetched_by")
+  })
+}
+
+test "neither a repeated request nor a reload brings back a client who opted out" with scenarios {
+  with_server(() => {
+    set_up_charity()
+    repeating = granted("vi").client.with_header("idempotency-key", "k")
+    expect repeating.post("/slice", "").contains("Hull")
+    _ = opt_out_ann()
+    _ = load("clients", `[{"id":1,"town":"Hull"}]`)
+    again = repeating.post("/slice", "")
+    expect again.contains("Leeds") and not again.contains("Hull")
+    expect steward().post("/grants", grant_request("wu", anns_case)).status() == 409
+  })
+}
+
+test "a fetched case is recalled if it was the client's then, or is now" with scenarios {
+  with_server(() => {
+    set_up_charity()
+    _ = mark("cases", `{"client":"drop"}`)
+    for volunteer in [granted("then", anns_case), granted("now", bos_case)] {
+      _ = volunteer.fetch()
+    }
+
+    _ = load("cases", `[{"ref":"H-001","client":2},{"ref":"H-002","client":1}]`)
+    expect fetchers(opt_out_ann()) == ["then", "now"]
+  })
+}
+
+test "an opt-out has to name a loaded row" with scenarios {
+  with_server(() => {
+    set_up_charity()
+    expect steward().post("/opt-outs", `{"table":"clients","key":3}`).status() == 404
+    expect steward().post("/opt-outs", `{"table":"clients","key":"1"}`).status() == 400
+    expect steward().post("/opt-outs", `{"table":"people","key":1}`).status() == 400
   })
 }

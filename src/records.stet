@@ -57,6 +57,18 @@ pub fn Records.referrers(self, target: RowId, column: ColumnId) -> List<RowId> {
   @rows.all_with_key(it => it.links, link).keys().map(((table, key)) => RowId { table, key })
 }
 
+// `target`, and every row that leads to it by a chain of references.
+pub fn Records.rows_leading_to(self, target: RowId) -> Set<RowId> {
+  var found = Set.of([target]), pending: List<RowId> = [target]
+  while pending.pop() is some(id) {
+    for (table, key) in @rows.all_by(it => it.links).under((id.table, id.key)).keys() {
+      if found.add(RowId { table, key }) { pending.push(RowId { table, key }) }
+    }
+  }
+
+  found
+}
+
 // Returns none if the value can't be a key.
 pub fn row_id(table: Str, key: Value) -> RowId? {
   match key {

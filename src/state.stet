@@ -2,12 +2,18 @@
 import server/saved_state { Tx }
 import server/store
 import ./grants { Grants }
+import ./recalls { Recall }
 import ./records { Records }
 
 pub const volunteer_role = 0
 pub const steward_role = 1
 
-pub type State { pub records: Records = Records {}, pub grants: Grants = Grants {} }
+pub type State {
+  pub records: Records = Records {},
+  pub grants: Grants = Grants {},
+  pub recalls: store.Table<Text, Recall> = store.Table(),
+}
+
 pub State is store.Tables
 
 pub const database = saved_state.Database<State>.new()
@@ -15,9 +21,18 @@ pub const database = saved_state.Database<State>.new()
 pub State is saved_state.Stored {
   fn rules(before: State, after: State, edit tx: Tx) {
     // A new table won't compile until it's listed here.
-    State { records: _, grants: _ } = after
+    State { records: _, grants: _, recalls } = after
     record_rules(before.records, after.records, edit tx)
     grant_rules(before.grants, after.grants, edit tx)
+
+    tx.guard_rule("a recall is never edited", recalls.all_old_rows(before.recalls, _ => false))
+
+    respects_opt_outs = after.grants.editions.all_changes(before.grants.editions, (_, _, new) => {
+      edition = new else return true
+      not edition.concerns.any(id => after.records.has_opted_out(id))
+    })
+
+    tx.guard_rule("no new edition concerns a row that has opted out", respects_opt_outs)
   }
 
   // A grant may end after a request has signed in with it.
@@ -27,7 +42,7 @@ pub State is saved_state.Stored {
 }
 
 fn record_rules(before: Records, after: Records, edit tx: Tx) {
-  Records { tables, rows, opted_out: _ } = after
+  Records { tables, rows, opted_out } = after
 
   is_untouched = tables.all_changes(before.tables, (_, _, _) => false)
     and rows.all_changes(before.rows, (_, _, _) => false)
@@ -38,6 +53,7 @@ fn record_rules(before: Records, after: Records, edit tx: Tx) {
   })
 
   tx.guard_rule("a row is never removed, and refers only to rows that are loaded", links_hold)
+  tx.guard_rule("an opt-out is final", opted_out.all_old_rows(before.opted_out, _ => false))
 }
 
 fn grant_rules(before: Grants, after: Grants, edit tx: Tx) {

@@ -7,7 +7,8 @@ import ./task { Task }
 
 const expiry = Moment.epoch() + 1h
 
-// The grants "vi" and "wu" each have case 3, and have been fetched once. "wu" has ended.
+// The grants "vi" and "wu" each have case 3, and have been fetched once. "wu" has ended, and
+// client 1 has opted out.
 fn with_grants() -> State {
   var state = State { records: sample.charity() }
   task = Task {
@@ -33,6 +34,9 @@ fn with_grants() -> State {
   }
 
   state.grants.end("wu", Moment.epoch())
+  ann = sample.row("clients", 1)
+  recall = recalls.opt_out(edit state.records, edit state.grants, ann, "sam", Moment.epoch())
+  state.recalls.insert("ann", recall)
   state
 }
 
@@ -81,4 +85,14 @@ test "a grant keeps its stand-ins until it ends, and no longer" {
   expect broken("sam", state => state.grants.disguises.put("vi", Disguise(4))).contains("stand-ins")
   expect broken("sam", state => state.grants.disguises.remove("vi")).contains("stand-ins")
   expect with_grants().grants.disguises.all().keys() == ["vi"]
+}
+
+test "an opt-out and its recall are final, and no later edition has the client" {
+  expect broken("sam", state => state.records.opted_out.remove(("clients", "1"))).contains("final")
+  expect broken("sam", state => state.recalls.remove("ann")).contains("recall")
+  expect broken("sam", state => {
+    var edition = state.grants.editions.get(("vi", 1)) else panic("it's there")
+    edition.concerns.push(sample.row("clients", 1))
+    state.grants.editions.insert(("vi", 2), edition)
+  }).contains("opted out")
 }

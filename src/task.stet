@@ -84,10 +84,7 @@ fn read_conditions(
       fail invalid(field, "must be a column that's kept")
     }
 
-    kind = table.columns[position].kind
-    document = json.parse(raw.text()) catch _ { fail invalid(field, "isn't valid JSON") }
-    wanted =
-      value.read(document.root(), kind) else fail invalid(field, "must be {value.expected(kind)}")
+    wanted = value.read_field(field, raw, table.columns[position].kind)
     conditions.push(Condition { position, value: wanted })
   }
 

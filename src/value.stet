@@ -1,6 +1,7 @@
 // What a column can hold, and how that's read from JSON.
 import json
 import time { Date }
+import ./schema
 
 pub type Kind = text | integer | number | boolean | date
 
@@ -29,6 +30,12 @@ pub fn read(node: json.Node, kind: Kind) -> Value? {
     (:text(text), :date) => read_date(text)
     else => none
   }
+}
+
+// Like `read`, but refuses the request, and names its `field`.
+pub fn read_field(field: Str, raw: json.RawJson, kind: Kind) -> Value {
+  document = json.parse(raw.text()) catch _ { fail schema.invalid(field, "isn't valid JSON") }
+  read(document.root(), kind) else fail schema.invalid(field, "must be {expected(kind)}")
 }
 
 fn read_date(text: Str) -> Value? {

@@ -1,0 +1,93 @@
+// The steward's routes for opting a client out, and for reading recalls.
+import error
+import json { Json }
+import server/http { Created, Reply, Request, Response, Staff }
+import server/jobs
+import server/verbs { Verbs }
+import ./grant_routes { Paging }
+import ./recalls { Recall }
+import ./records { Records, RowId }
+import ./schema { Name, invalid }
+import ./state { database }
+import ./value
+
+pub fn add_routes(edit router: http.Router<Text>) {
+  router.with(http.Options { cpu: 5s }, group => group.write("POST /opt-outs", opt_out))
+  router.read("GET /recalls", list_recalls)
+
+  // Each slice is rebuilt in a change of its own, so an opt-out is saved however many it affects.
+  // A fetch that comes first rebuilds its own slice.
+  router.background(() => {
+    jobs.when_due(
+      database,
+      state => state.grants.grants.times(it => it.rebuilds),
+      (state, tx, id) => { _ = state.grants.rebuild(state.records, id, tx.now) },
+    )
+  })
+}
+
+data RowView is Json { table: Text, key: Text }
+
+data ExposureView is Json {
+  volunteer: Text,
+  grant: Text,
+  versions: List<Int>,
+  fetches: Int,
+  last_fetched_at: Moment,
+}
+
+pub data RecallView is Json {
+  id: Text,
+  at: Moment,
+  by: Text,
+  opted_out: RowView?,
+  rebuilt: List<Text>,
+  fetched_by: List<ExposureView>,
+}
+
+pub fn recall_view(id: Str, recall: Recall) -> RecallView {
+  fetched_by = recall.fetched_by.map(exposure => ExposureView {
+    volunteer: exposure.volunteer,
+    grant: exposure.grant_id,
+    versions: exposure.versions,
+    fetches: exposure.fetches,
+    last_fetched_at: exposure.last_fetched_at,
+  })
+
+  opted_out = match recall.cause {
+    :opt_out(row) => RowView { table: row.table, key: row.key }
+  }
+
+  RecallView { id, at: recall.at, by: recall.by, opted_out, rebuilt: recall.rebuilt, fetched_by }
+}
+
+data OptOut is Json { table: Name, key: json.RawJson }
+
+// A key that isn't loaded is refused, or a typing mistake would leave the real client in.
+fn find_row(loaded: Records, wanted: OptOut) -> RowId {
+  table = loaded.tables.get(wanted.table) else fail invalid("table", "isn't a declared table")
+  key = value.read_field("key", wanted.key, table.key().kind)
+  if records.row_id(wanted.table, key) is some(id) and loaded.has(id) { return id }
+  fail error.not_found("no row has that key")
+}
+
+fn opt_out(steward: Staff<Text>, request: Request, wanted: OptOut) -> Response {
+  database.write(request, steward, (state, tx) => {
+    tx.allow_when_full()
+    row = find_row(state.records, wanted)
+    recall = recalls.opt_out(edit state.records, edit state.grants, row, tx.user_id, tx.now)
+    id = tx.new_id()
+    state.recalls.insert(id, recall)
+    Created(recall_view(id, recall)).respond()
+  })
+}
+
+data RecallList is Json { recalls: List<RecallView>, next: Text? }
+
+fn list_recalls(_: Staff<Text>, request: Request, paging: Paging) -> RecallList {
+  database.read(request, state => {
+    newest_first = state.recalls.all().reversed()
+    page = newest_first.page(paging.from, paging.limit, (id, recall) => recall_view(id, recall))
+    RecallList { recalls: page.items, next: page.next }
+  })
+}

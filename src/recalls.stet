@@ -1,0 +1,75 @@
+// A recall is what follows an opt-out: the affected slices are rebuilt, and those who fetched them
+// are listed.
+import ./grants { EditionId, Grants }
+import ./records { Records, RowId }
+
+pub type Cause = opt_out(RowId)
+
+// What one volunteer fetched under one grant, of the versions that are recalled.
+pub data Exposure {
+  grant_id: Text,
+  volunteer: Text,
+  versions: List<Int>,
+  fetches: Int,
+  last_fetched_at: Moment,
+}
+
+pub data Recall {
+  at: Moment,
+  by: Text,
+  cause: Cause,
+  rebuilt: List<Text>,  // the ids of the affected grants that were still live
+  fetched_by: List<Exposure>,
+}
+
+// Keeps this row, and all that lead to it, out of every slice from now on.
+pub fn opt_out(edit records: Records, edit all: Grants, id: RowId, by: Str, now: Moment) -> Recall {
+  if not records.has_opted_out(id) { records.opted_out.insert((id.table, id.key), now) }
+
+  // An edition knows whom it concerned when it was built. A row may have been linked to the client
+  // only since, so this also looks for the rows that lead to them now.
+  var affected = Set<EditionId>()
+  for row in records.rows_leading_to(id) {
+    affected.extend(all.editions.all_with_key(it => it.concerns, (row.table, row.key)).keys())
+  }
+
+  recall(edit all, affected, :opt_out(id), by, now)
+}
+
+fn recall(
+  edit all: Grants,
+  affected: Set<EditionId>,
+  cause: Cause,
+  by: Str,
+  now: Moment,
+) -> Recall {
+  var versions_by_grant = Map<Text, List<Int>>()
+  for (grant_id, version) in affected.keys().sorted() {
+    versions_by_grant.get_or_insert(grant_id, []).push(version)
+  }
+
+  var rebuilt = List<Text>(), fetched_by = List<Exposure>()
+  for grant_id, versions in versions_by_grant {
+    if exposure(all, grant_id, versions) is some(found) { fetched_by.push(found) }
+    if all.is_live(grant_id, now) {
+      all.rebuild_soon(grant_id, now)
+      rebuilt.push(grant_id)
+    }
+  }
+
+  Recall { at: now, by, cause, rebuilt, fetched_by }
+}
+
+// Returns none if none of these versions was fetched.
+fn exposure(all: Grants, grant_id: Str, versions: [Int]) -> Exposure? {
+  fetched = versions.filter(version => all.fetches.count_under((grant_id, version)) > 0)
+  latest = all.fetches.all().under((grant_id, try fetched.last())).reversed().limit(1).values()
+  grant = all.grants.get(grant_id) else panic("a grant is never removed")
+  Exposure {
+    grant_id,
+    volunteer: grant.volunteer,
+    versions: fetched,
+    fetches: fetched.sum(version => all.fetches.count_under((grant_id, version))),
+    last_fetched_at: latest[0],
+  }
+}
