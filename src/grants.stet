@@ -68,11 +68,17 @@ pub GrantIndexes is store.Indexes<Text, Grant> {
 
 pub type EditionId = (Text, Int)  // a grant's id, and a version that counts from 1
 
-pub data EditionIndexes { concerns: store.Index<(Text, Text)> }
+pub data EditionIndexes {
+  concerns: store.Index<(Text, Text)>,      // a row's table and key
+  columns: store.Index<(Text, Int, Text)>,  // a column's table and position, and its treatment
+}
 
 pub EditionIndexes is store.Indexes<EditionId, Edition> {
   fn add_keys(edit self, _id: EditionId, edition: Edition) {
     for row in edition.concerns { @concerns.add((row.table, row.key)) }
+    for (column, shown) in edition.columns {
+      @columns.add((column.table, Int(column.position), shown.name))
+    }
   }
 }
 

@@ -40,7 +40,8 @@ fn mark(table: Str, marks: Str) -> Reply {
 test "a column is unclassified until it's marked, even one that's added later" with scenarios {
   with_server(() => {
     expect steward().post("/tables", clients_table).text_at("columns.1.mark") == "unclassified"
-    expect mark("clients", `{"name":"replace"}`).text_at("columns.1.released_as") == "replaced"
+    expect mark("clients", `{"name":"replace"}`).text_at("table.columns.1.released_as")
+      == "replaced"
 
     added = steward().post("/tables/clients/columns", `{"name":"phone","type":"text"}`)
     expect added.text_at("columns.5.mark") == "unclassified"
@@ -298,5 +299,48 @@ test "an opt-out has to name a loaded row" with scenarios {
     expect steward().post("/opt-outs", `{"table":"clients","key":3}`).status() == 404
     expect steward().post("/opt-outs", `{"table":"clients","key":"1"}`).status() == 400
     expect steward().post("/opt-outs", `{"table":"people","key":1}`).status() == 400
+  })
+}
+
+test "a column that becomes sensitive is recalled from the slices that showed it" with scenarios {
+  with_server(() => {
+    set_up_charity()
+    (vi, wu) = (granted("vi"), granted("wu", `{"table":"clients"}`))
+    for volunteer in [vi, wu] { _ = volunteer.fetch() }
+
+    marked =
+      mark("cases", each(`{"status":"replace"}`, `{"status":"drop"}`, `{"status":"unclassified"}`))
+    expect marked.json_at("recall.sensitive_columns") == `["cases.status"]`
+    expect fetchers(marked, "recall.fetched_by") == ["vi"]
+
+    wait(5s)
+    expect vi.grant().int_at("version") == 2 and wu.grant().int_at("version") == 1
+    expect vi.fetch().int_at("tables.cases.rows.size") == 2 and not vi.fetch().contains("closed")
+  })
+}
+
+test "a recall lists those who saw more than is now allowed, and showing more recalls nothing"
+    with scenarios {
+  with_server(() => {
+    set_up_charity()
+    _ = granted("early").fetch()
+    _ = mark("clients", `{"town":"replace"}`)
+    late = granted("late")
+    _ = late.fetch()
+    expect not mark("clients", `{"town":"keep","health":"replace"}`).contains("recall")
+    expect fetchers(mark("clients", `{"town":"replace"}`), "recall.fetched_by") == ["early"]
+    expect fetchers(mark("clients", `{"town":"drop"}`), "recall.fetched_by") == ["early", "late"]
+    expect late.fetch().contains("health")
+  })
+}
+
+test "dropping a key withdraws the references to it, and the rows that they brought"
+    with scenarios {
+  with_server(() => {
+    set_up_charity()
+    vi = granted("vi")
+    expect mark("clients", `{"id":"drop"}`).json_at("recall.sensitive_columns")
+      == `["cases.client","clients.id"]`
+    expect vi.fetch().contains("closed") and not vi.fetch().contains("client")
   })
 }

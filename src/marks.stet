@@ -50,3 +50,11 @@ pub spec fn allows(mark: Mark, treatment: Treatment) -> Bool {
     :shifted => mark is :shift
   }
 }
+
+// Whether showing a column as `shown` gives away something that `permitted` would hide.
+pub table shows_more(shown: Treatment, permitted: Treatment?) -> Bool {
+  _     | none        => true
+  _     | some(:kept) => false
+  :kept | _           => true
+  _     | _           => false
+}

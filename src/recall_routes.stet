@@ -40,7 +40,8 @@ pub data RecallView is Json {
   id: Text,
   at: Moment,
   by: Text,
-  opted_out: RowView?,
+  opted_out: RowView? = none,
+  sensitive_columns: List<Text>? = none,
   rebuilt: List<Text>,
   fetched_by: List<ExposureView>,
 }
@@ -54,11 +55,13 @@ pub fn recall_view(id: Str, recall: Recall) -> RecallView {
     last_fetched_at: exposure.last_fetched_at,
   })
 
-  opted_out = match recall.cause {
-    :opt_out(row) => RowView { table: row.table, key: row.key }
+  var view = RecallView { id, at: recall.at, by: recall.by, rebuilt: recall.rebuilt, fetched_by }
+  match recall.cause {
+    :opt_out(row) => view.opted_out = RowView { table: row.table, key: row.key }
+    :sensitive_columns(names) => view.sensitive_columns = names
   }
 
-  RecallView { id, at: recall.at, by: recall.by, opted_out, rebuilt: recall.rebuilt, fetched_by }
+  view
 }
 
 data OptOut is Json { table: Name, key: json.RawJson }

@@ -1,9 +1,11 @@
-// A recall is what follows an opt-out: the affected slices are rebuilt, and those who fetched them
-// are listed.
+// A recall is what follows an opt-out, or a column's becoming sensitive: the affected slices are
+// rebuilt, and those who fetched them are listed.
 import ./grants { EditionId, Grants }
+import ./marks { Treatment, shows_more }
 import ./records { Records, RowId }
+import ./schema { Schema }
 
-pub type Cause = opt_out(RowId)
+pub type Cause = opt_out(RowId) | sensitive_columns(List<Text>)  // each as "table.column"
 
 // What one volunteer fetched under one grant, of the versions that are recalled.
 pub data Exposure {
@@ -34,6 +36,39 @@ pub fn opt_out(edit records: Records, edit all: Grants, id: RowId, by: Str, now:
   }
 
   recall(edit all, affected, :opt_out(id), by, now)
+}
+
+// Recalls what showed more of a column than the marks in `after` allow, or returns none if no
+// column shows less than it did `before`. It looks at every table, since a key's mark also decides
+// how the references to it are shown.
+pub fn after_marking(
+  edit all: Grants,
+  before: Schema,
+  after: Schema,
+  by: Str,
+  now: Moment,
+) -> Recall? {
+  var names = List<Text>(), affected = Set<EditionId>()
+  for name, table in before {
+    marked = after.get(name) else panic("a table is never removed")
+    for position, column in table.columns {
+      permitted = schema.treatment(after, marked.columns[position])
+      if not (schema.treatment(before, column) is some(was) and shows_more(was, permitted)) {
+        continue
+      }
+
+      names.push("{name}.{column.name}")
+      for shown in Treatment.all {
+        if not shows_more(shown, permitted) { continue }
+        affected.extend(
+          all.editions.all_with_key(it => it.columns, (name, position, shown.name)).keys()
+        )
+      }
+    }
+  }
+
+  if names.is_empty() { return none }
+  recall(edit all, affected, :sensitive_columns(names), by, now)
 }
 
 fn recall(

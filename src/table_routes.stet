@@ -4,6 +4,8 @@ import json { Json }
 import server/http { Created, Reply, Request, Response, Staff }
 import server/verbs { Verbs }
 import ./marks { Mark, Treatment }
+import ./recall_routes { RecallView, recall_view }
+import ./recalls
 import ./records { Records }
 import ./schema { Column, Name, Schema }
 import ./state { database }
@@ -13,8 +15,8 @@ pub fn add_routes(edit router: http.Router<Text>) {
   router.read("GET /tables", list_tables)
   router.write("POST /tables", declare_table)
   router.write("POST /tables/:name/columns", add_column)
-  router.write("PATCH /tables/:name/marks", mark_columns)
   router.with(http.Options { max_body: 2_000_000, cpu: 5s }, group => {
+    group.write("PATCH /tables/:name/marks", mark_columns)
     group.write("POST /tables/:name/rows", load_rows)
   })
 }
@@ -79,13 +81,25 @@ fn add_column(steward: Staff<Text>, request: Request, name: Str, new: NewColumn)
 }
 
 data NewMarks is Json { marks: Map<Text, Mark> }
+data Marked is Json { table: TableView, recall: RecallView? = none }
 
 fn mark_columns(steward: Staff<Text>, request: Request, name: Str, new: NewMarks) -> Response {
-  database.write(request, steward, (state, _) => {
+  database.write(request, steward, (state, tx) => {
+    tx.allow_when_full()
+    before = state.records.schema()
     var table = error.found(state.records.tables.get(name))
     for column, mark in new.marks { table.mark(column, mark) }
     state.records.tables.put(name, table)
-    http.json_of(200, view_of(state.records, name))
+
+    var marked = Marked { table: view_of(state.records, name) }
+    after = state.records.schema()
+    if recalls.after_marking(edit state.grants, before, after, tx.user_id, tx.now) is some(recall) {
+      id = tx.new_id()
+      state.recalls.insert(id, recall)
+      marked.recall = recall_view(id, recall)
+    }
+
+    http.json_of(200, marked)
   })
 }
 
