@@ -1,4 +1,4 @@
-// The steward's routes for grants, and the one route that a volunteer has.
+// The steward's routes for grants, and the two that a volunteer has.
 import codec
 import error
 import json { Json }
@@ -16,6 +16,7 @@ pub fn add_routes(edit router: http.Router<Text>) {
     group.write("POST /slice", fetch_slice)  // It isn't a GET, since it adds to the log.
   })
 
+  router.read("GET /my-grant", show_own_grant)
   router.read("GET /grants", list_grants)
   router.read("GET /grants/:id", show_grant)
   router.read("GET /grants/:id/fetches", list_fetches)
@@ -134,11 +135,29 @@ fn end_grant(steward: Staff<Text>, request: Request, id: Str) -> Response {
   })
 }
 
-// A volunteer is signed in as their grant. This uses `change` and not `write`, which would keep the
-// reply and send it again for a repeated idempotency key, even after an opt-out.
-fn fetch_slice(volunteer: SignedIn<Text>) -> Response {
-  if volunteer.role >= steward_role { fail error.forbidden("only a grant's token fetches a slice") }
+// A volunteer is signed in as their grant.
+fn require_volunteer(caller: SignedIn<Text>) {
+  if caller.role >= steward_role { fail error.forbidden("this route needs a grant's token") }
+}
 
+data OwnGrantView is Json { volunteer: Text, task: Text, expires_at: Moment, version: Int }
+
+fn show_own_grant(volunteer: SignedIn<Text>, request: Request) -> OwnGrantView {
+  require_volunteer(volunteer)
+  now = Clock.now()
+  view = database.read(request, state => grant_view(state.grants, volunteer.id, now))
+  OwnGrantView {
+    volunteer: view.volunteer,
+    task: view.task,
+    expires_at: view.expires_at,
+    version: view.version,
+  }
+}
+
+// This uses `change` and not `write`, which would keep the reply and send it again for a repeated
+// idempotency key, even after an opt-out.
+fn fetch_slice(volunteer: SignedIn<Text>) -> Response {
+  require_volunteer(volunteer)
   body = database.change(volunteer, (state, tx) => {
     built = state.grants.fetch(state.records, tx.user_id, tx.now)
     "\{\"version\":{built.version},\"tables\":{built.json}}"

@@ -293,6 +293,19 @@ test "a fetched case is recalled if it was the client's then, or is now" with sc
   })
 }
 
+test "a volunteer can see that their slice has been rebuilt, without fetching it" with scenarios {
+  with_server(() => {
+    set_up_charity()
+    vi = granted("vi")
+    expect vi.client.get("/my-grant").int_at("version") == 1
+    _ = opt_out_ann()
+    wait(5s)
+    expect vi.client.get("/my-grant").int_at("version") == 2 and vi.grant().int_at("fetches") == 0
+    expect steward().get("/my-grant").status() == 403
+      and steward().post("/slice", "").status() == 403
+  })
+}
+
 test "an opt-out has to name a loaded row" with scenarios {
   with_server(() => {
     set_up_charity()
