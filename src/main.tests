@@ -1,7 +1,10 @@
 // These tests run the real server on a simulated network, disk and clock.
 import json
+import tasks
 import time
-import server/scenarios { Reply, TestClient, anonymous, as_user, kill, start, wait }
+import server/access_test { Customer }
+import server/request_search
+import server/scenarios { Reply, TestClient, anonymous, as_user, kill, move_clock, start, wait }
 
 const steward_token = "a-long-token-for-the-steward"
 
@@ -223,6 +226,7 @@ test "ending a task withdraws its grant alone, and keeps its log" with scenarios
     }
 
     expect vi.fetch().status() == 401 and wu.fetch().status() == 200
+    expect vi.client.get("/my-grant").status() == 401
     expect steward().get("/grants/{vi.grant_id}/fetches").int_at("fetches.size") == 1
 
     page = steward().get("/grants?limit=1")
@@ -356,4 +360,114 @@ test "dropping a key withdraws the references to it, and the rows that they brou
       == `["cases.client","clients.id"]`
     expect vi.fetch().contains("closed") and not vi.fetch().contains("client")
   })
+}
+
+test "an expired grant stays withdrawn if the clock is set back" with scenarios {
+  with_server(() => {
+    set_up_charity()
+    vi = granted("vi")
+    wait(49h)
+    move_clock(-24h)
+    expect vi.fetch().status() == 401
+  })
+}
+
+test "whoever gets a client's rows while they opt out is listed" with scenarios {
+  with_server(() => {
+    set_up_charity()
+    (vi, wu) = (granted("vi"), granted("wu"))
+    replies = simulate(only: [], () => tasks.map_index(3, at => match at {
+      0 => vi.fetch()
+      1 => opt_out_ann()
+      else => wu.fetch()
+    }))
+
+    listed = fetchers(replies[1])
+    expect replies[0].contains("Hull") == listed.has("vi")
+    expect replies[2].contains("Hull") == listed.has("wu")
+  })
+}
+
+test "a grant that's made during an opt-out doesn't have the client" with scenarios {
+  with_server(() => {
+    set_up_charity()
+    replies = simulate(only: [], () => tasks.map_index(2, at => {
+      if at == 0 {
+        steward().post("/grants", grant_request("vi", all_cases))
+      } else {
+        opt_out_ann()
+      }
+    }))
+
+    slice = as_user("vi").with_login(replies[0]).post("/slice", "")
+    expect slice.contains("Leeds") and not slice.contains("Hull")
+  })
+}
+
+test "whatever fails, a served slice is logged and an acknowledged opt-out holds" with scenarios {
+  set_time_limit(5m)
+  with_server(() => {
+    set_up_charity()
+    vi = granted("vi")
+    (served, opted_out) = simulate(() => {
+      replies = (vi.fetch(), opt_out_ann())
+      wait(1s)  // The slice is rebuilt in this time.
+      replies
+    })
+
+    later = vi.fetch()
+    if opted_out.end is :status(201) { expect not later.contains("Hull") }
+
+    recall = opt_out_ann()
+    if served.end is :status(200) {
+      expect fetchers(recall) == ["vi"]
+      for at in 0..later.int_at("tables.cases.rows.size") {
+        expect served.body.contains(later.json_at("tables.cases.rows.{at}"))
+      }
+    }
+  })
+}
+
+fn with_charity(scene: fn()) {
+  with_server(() => {
+    set_up_charity()
+    scene()
+  })
+}
+
+// A customer is a volunteer, with a client of their own. The steward's requests here also show the
+// next two tests how to use each route. There are no `leavers`, who would share the customer's
+// records, since each token is a grant of its own. The scenes above test a withdrawn one.
+fn set_up_volunteer(name: Str) -> Customer {
+  _ = steward().post(
+    "/tables",
+    json.object()
+      .put("name", name)
+      .put("key", "id")
+      .put("columns", [json.object().put("name", "id").put("type", "text").finish_raw()])
+      .finish(),
+  )
+  _ = steward().post("/tables/{name}/columns", `{"name":"town","type":"text"}`)
+  _ = mark(name, `{"id":"keep","town":"keep"}`)
+  _ = load(name, "[\{\"id\":\"{name}\",\"town\":\"{name}\"},\{\"id\":\"leaving\"}]")
+
+  slice = json.object().put("table", name).finish()
+  (volunteer, spare) = (granted(name, slice), granted("{name} spare", slice))
+  _ = volunteer.fetch()
+  _ = steward().post("/grants/{spare.grant_id}/end", "")
+  _ = steward().post("/opt-outs", json.object().put("table", name).put("key", "leaving").finish())
+  Customer {
+    people: [volunteer.client],
+    staff: [steward()],
+    staff_only: ["/tables/*", "/grants/*", "/opt-outs", "/recalls"],
+  }
+}
+
+test "a volunteer reaches nothing but their own slice" with scenarios {
+  set_time_limit(5m)
+  access_test.run(with_server, set_up_volunteer)
+}
+
+test "no sequence of requests breaks a rule" (seed: request_search.Seed) with scenarios {
+  request_search.run(with_charity, seed, set_up_volunteer)
 }
