@@ -1,0 +1,111 @@
+// Runs the largest slice that the limits allow through the built server: 1,000 rows of 100 columns
+// and nearly 32 KB each. PROGRAM has the server's path, and URL its address.
+import exec
+import json { Json }
+import settings
+import web
+
+const steward_token = "a-long-token-for-the-steward"
+const row_count = 1_000
+const text_columns = 99
+
+data Granted is Json { token: Text }
+data Exposure is Json { volunteer: Text, fetches: Int }
+data Recall is Json { fetched_by: List<Exposure> }
+
+// Starts the server, and waits until it says that it's ready.
+fn start() -> exec.Child {
+  program = settings.program("PROGRAM") else panic("PROGRAM isn't set")
+  options = exec.Start {
+    output: :pipe,
+    error: :inherit,
+    env: [exec.Variable { name: "STEWARD_TOKENS", value: "sam:{steward_token}" }],
+    overrides: exec.any_environment(),
+  }
+
+  :started(server) = exec.start(program, options) else panic("the server didn't start")
+  if Exec.stream(server, :output)?.next() is none { panic("the server didn't start") }
+  server
+}
+
+fn client(url: Url, token: Str) -> web.Client {
+  web.Client { site: web.site(url), auth: web.bearer_from_secret(copy token, url) }
+}
+
+fn send(api: web.Client, method: Str, path: Url, body: Str) -> List<u8> {
+  request = web.Request { method, body: :bytes("application/json", body), max_body: 64 << 20 }
+  api.request(path, request).body
+}
+
+// One JSON fragment for each text column, with commas between them.
+fn each_column(fragment: fn(Int) -> Text) -> Text {
+  List.filled_by(text_columns, fragment).join(",")
+}
+
+fn mark_all(steward: web.Client, mark: Str) {
+  marks = each_column(column => "\"c{column}\":\"{mark}\"")
+  _ = send(steward, "PATCH", "/tables/notes/marks", "\{\"marks\":\{\"id\":\"replace\",{marks}}}")
+}
+
+fn load(steward: web.Client) {
+  columns = each_column(column => "\{\"name\":\"c{column}\",\"type\":\"text\"}")
+  key = `{"name":"id","type":"integer"}`
+  _ = send(
+    steward,
+    "POST",
+    "/tables",
+    "\{\"name\":\"notes\",\"key\":\"id\",\"columns\":[{key},{columns}]}",
+  )
+
+  for first in 0..row_count by 50 {
+    rows = List.filled_by(50, offset => {
+      id = first + offset
+      cells = each_column(column => "\"c{column}\":\"{"secret {id} {column}".pad_end(320)}\"")
+      "\{\"id\":{id},{cells}}"
+    })
+
+    _ = send(steward, "POST", "/tables/notes/rows", "\{\"rows\":[{rows.join(",")}]}")
+  }
+}
+
+fn rows_in(slice: [u8]) -> Int {
+  json.parse(slice).at("tables").at("notes").at("rows").items().count()
+}
+
+fn main() {
+  url = settings.url("URL") else panic("URL isn't set")
+  var server = start()
+  steward = client(url, steward_token)
+  load(steward)
+  mark_all(steward, "keep")
+
+  wanted = `{"table":"notes","starting_rows":1000,"max_rows":1000}`
+  grant = send(
+    steward,
+    "POST",
+    "/grants",
+    "\{\"volunteer\":\"vi\",\"task\":\"Fix it\",\"hours\":1,\"slice\":{wanted}}",
+  )
+  volunteer = client(url, json.decode<Granted>(grant).token)
+  if rows_in(send(volunteer, "POST", "/slice", "")) != row_count { panic("rows are missing") }
+
+  mark_all(steward, "replace")
+  masked = send(volunteer, "POST", "/slice", "")
+  if masked.contains("secret") { panic("a real value was served") }
+
+  // The stand-ins and the log are really on the disk.
+  _ = exec.stop(server, :kill, 0s)
+  server = start()
+  if send(volunteer, "POST", "/slice", "") != masked { panic("the stand-ins changed") }
+
+  recall = json.decode<Recall>(send(steward, "POST", "/opt-outs", `{"table":"notes","key":7}`))
+  if recall.fetched_by != [Exposure { volunteer: "vi", fetches: 3 }] {
+    panic("a fetch isn't listed")
+  }
+
+  if rows_in(send(volunteer, "POST", "/slice", "")) != row_count - 1 {
+    panic("the opt-out was missed")
+  }
+
+  if exec.stop(server, :term, 10s) is not :exited(0) { panic("the server didn't stop cleanly") }
+}
