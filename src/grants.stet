@@ -130,6 +130,11 @@ pub data Built { version: Int, slice: Slice, json: Text }
 
 // Builds the grant's slice from the records as they are now. If it has changed, it's a new edition.
 pub fn Grants.rebuild(edit self, records: Records, id: Str, now: Moment) -> Built {
+  // Nobody who has opted out is in a slice.
+  claim before slice.build(_, ids, _, _) {
+    every row in ids { records.opted_out.row((row.table, row.key)) is none }
+  }
+
   grant = @grants.get(id) else panic("a grant is never removed")
   if grant.stale_since is not none { @grants.put(id, Grant { ..grant, stale_since: none }) }
   gathered = grant.task.gather(records)
@@ -166,6 +171,14 @@ fn new_edition(masked: Slice, json: Str, concerns: Set<RowId>, now: Moment) -> E
 // Returns the grant's slice, and logs the fetch. No masked copy is kept, so a slice can't be served
 // as it was before an opt-out or a new mark.
 pub fn Grants.fetch(edit self, records: Records, id: Str, now: Moment) -> Built {
+  claim if succeeds {
+    (old @grants).row(id) is some(grant) and now < grant.expires_at and grant.ended_at is none
+  }
+
+  claim if succeeds {
+    any number: Int { @fetches.row((id, result.version, number)) == now }
+  }
+
   if not @is_live(id, now) { fail grant_ended() }
   earlier = @fetches.count_under(id)
   if earlier >= max_fetches {

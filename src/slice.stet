@@ -14,6 +14,10 @@ pub data Released { position: Size, column: Column, treatment: Treatment }
 pub data MaskedTable { columns: List<Released>, key: Size?, rows: List<List<Value>> }
 
 pub type Slice { pub readonly tables: Map<Text, MaskedTable> }
+  // Every column in a slice has been classified, and shows no more than its mark allows.
+  claim every _, table in @tables {
+    every released in table.columns { marks.allows(released.column.mark, released.treatment) }
+  }
 
 pub fn released_columns(tables: Schema, table: Table) -> List<Released> {
   claim every released in result {
@@ -59,6 +63,7 @@ fn date_text(day: time.Date, time_of_day: Str) -> Value { :text("{day}{time_of_d
 // Masks these rows, which have to include all that their released references point to.
 pub fn build(records: Records, ids: Set<RowId>, edit secrets: Disguise, edit rng: Rng) -> Slice {
   claim has_no_loose_reference(result.tables)
+  claim secrets.extends(old secrets)
 
   declared = records.schema()
   var tables = Map<Text, MaskedTable>()
@@ -84,6 +89,9 @@ pub fn build(records: Records, ids: Set<RowId>, edit secrets: Disguise, edit rng
 }
 
 fn mask_row(row: Row, columns: [Released], edit secrets: Disguise, edit rng: Rng) -> List<Value> {
+  claim secrets.extends(old secrets)
+  claim result.size == columns.size
+
   var cells = List<Value>()
   for released in columns {
     cells.push(mask(row.cell(released.position), released.treatment, edit secrets, edit rng))

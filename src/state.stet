@@ -1,7 +1,7 @@
 // The stored data, and the rules that every change to it has to pass.
 import server/saved_state { Tx }
 import server/store
-import ./grants { Grants }
+import ./grants { Grant, Grants }
 import ./recalls { Recall }
 import ./records { Records }
 
@@ -19,20 +19,43 @@ pub State is store.Tables
 pub const database = saved_state.Database<State>.new()
 
 pub State is saved_state.Stored {
+  // Each rule is tested at every change. Those with a `proved require` are proved for every route
+  // and job too, which needs them to be stated here and not in a helper.
   fn rules(before: State, after: State, edit tx: Tx) {
-    // A new table won't compile until it's listed here.
+    // A new table won't compile until it's listed here, or in one of the helpers.
     State { records: _, grants: _, recalls } = after
-    record_rules(before.records, after.records, edit tx)
-    grant_rules(before.grants, after.grants, edit tx)
+    Grants { editions, fetches, .. } = after.grants
+    guard_records(before.records, after.records, edit tx)
 
-    tx.guard_rule("a recall is never edited", recalls.all_old_rows(before.recalls, _ => false))
+    none_undone = after.records.opted_out.all_old_rows(before.records.opted_out, _ => false)
+    kept_opt_outs = tx.keeps_rule("an opt-out is final", none_undone)
+    proved require kept_opt_outs
 
-    respects_opt_outs = after.grants.editions.all_changes(before.grants.editions, (_, _, new) => {
-      edition = new else return true
-      not edition.concerns.any(id => after.records.has_opted_out(id))
+    is_own_live_grant = fetches.all_changes(before.grants.fetches, ((id, _, _), _, _) => {
+      id == tx.user_id and before.grants.is_live(id, tx.now)
     })
 
-    tx.guard_rule("no new edition concerns a row that has opted out", respects_opt_outs)
+    kept_access = tx.keeps_rule(
+      "a volunteer fetches only under their own grant, while it's live",
+      is_own_live_grant,
+    )
+    proved require kept_access
+
+    is_not_prolonged = after.grants.grants.all_changes(
+      before.grants.grants,
+      (_, earlier, later) => { lasts_no_longer(earlier, later) },
+    )
+
+    kept_endings = tx.keeps_rule("a grant is never removed, prolonged or revived", is_not_prolonged)
+    proved require kept_endings
+
+    only_added = fetches.all_old_rows(before.grants.fetches, _ => false)
+      and editions.all_old_rows(before.grants.editions, _ => false)
+    kept_log = tx.keeps_rule("the log of what was fetched is never edited", only_added)
+    proved require kept_log
+
+    tx.guard_rule("a recall is never edited", recalls.all_old_rows(before.recalls, _ => false))
+    guard_slices(before, after, edit tx)
   }
 
   // A grant may end after a request has signed in with it.
@@ -41,8 +64,15 @@ pub State is saved_state.Stored {
   }
 }
 
-fn record_rules(before: Records, after: Records, edit tx: Tx) {
-  Records { tables, rows, opted_out } = after
+fn lasts_no_longer(old_grant: Grant?, new_grant: Grant?) -> Bool {
+  earlier = old_grant else return true
+  later = new_grant else return false
+  later.expires_at == earlier.expires_at
+    and (earlier.ended_at is none or later.ended_at is not none)
+}
+
+fn guard_records(before: Records, after: Records, edit tx: Tx) {
+  Records { tables, rows, opted_out: _ } = after
 
   is_untouched = tables.all_changes(before.tables, (_, _, _) => false)
     and rows.all_changes(before.rows, (_, _, _) => false)
@@ -53,38 +83,29 @@ fn record_rules(before: Records, after: Records, edit tx: Tx) {
   })
 
   tx.guard_rule("a row is never removed, and refers only to rows that are loaded", links_hold)
-  tx.guard_rule("an opt-out is final", opted_out.all_old_rows(before.opted_out, _ => false))
 }
 
-fn grant_rules(before: Grants, after: Grants, edit tx: Tx) {
-  Grants { grants: granted, disguises, editions, fetches } = after
+fn guard_slices(before: State, after: State, edit tx: Tx) {
+  Grants { grants: _, disguises, editions, fetches: _ } = after.grants
 
-  is_own_live_grant = fetches.all_changes(before.fetches, ((id, _, _), _, _) => {
-    id == tx.user_id and before.is_live(id, tx.now)
+  respects_opt_outs = editions.all_changes(before.grants.editions, (_, _, new) => {
+    edition = new else return true
+    not edition.concerns.any(id => after.records.has_opted_out(id))
   })
 
-  tx.guard_rule(
-    "a volunteer fetches only under their own grant, while it's live",
-    is_own_live_grant,
+  tx.guard_rule("no new edition concerns a row that has opted out", respects_opt_outs)
+
+  disguise_is_kept = disguises.all_changes(
+    before.grants.disguises,
+    (id, old_disguise, new_disguise) => {
+      earlier = old_disguise else return true
+      if new_disguise is some(later) {
+        later.extends(earlier)
+      } else {
+        not after.grants.is_live(id, tx.now)
+      }
+    },
   )
-
-  is_not_prolonged = granted.all_changes(before.grants, (_, old_grant, new_grant) => {
-    earlier = old_grant else return true
-    later = new_grant else return false
-    later.expires_at == earlier.expires_at
-      and (earlier.ended_at is none or later.ended_at is not none)
-  })
-
-  tx.guard_rule("a grant is never removed, prolonged or revived", is_not_prolonged)
-
-  log_is_kept = fetches.all_old_rows(before.fetches, _ => false)
-    and editions.all_old_rows(before.editions, _ => false)
-  tx.guard_rule("the log of what was fetched is never edited", log_is_kept)
-
-  disguise_is_kept = disguises.all_changes(before.disguises, (id, old_disguise, new_disguise) => {
-    earlier = old_disguise else return true
-    if new_disguise is some(later) { later.extends(earlier) } else { not after.is_live(id, tx.now) }
-  })
 
   tx.guard_rule("a live grant keeps its stand-ins and its shift", disguise_is_kept)
 }

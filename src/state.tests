@@ -1,7 +1,6 @@
 // These tests break each rule on purpose. The routes never do, so nothing else would notice if a
 // rule were weakened or removed.
 import ./disguise { Disguise }
-import ./grants { Grant }
 import ./sample
 import ./task { Task }
 
