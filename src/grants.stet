@@ -13,6 +13,9 @@ import ./task { Task }
 // This keeps one volunteer from filling the log, or holding up the steward's changes for long.
 pub const max_fetches = 1_000
 
+// Twice what the largest slice needs. Reloads add more, and a request has to hold them all.
+const max_stand_ins = 200_000
+
 pub data Grant {
   volunteer: Text,
   purpose: Text,
@@ -143,6 +146,13 @@ pub fn Grants.rebuild(edit self, records: Records, id: Str, now: Moment) -> Buil
   var rng = new_rng()
   known_values = secrets.stand_ins.size
   masked = slice.build(records, gathered.shown, edit secrets, edit rng)
+  if secrets.stand_ins.size > max_stand_ins {
+    fail error.conflict(
+      "its rows have changed too much, so ask for a new grant",
+      code: "grant_full",
+    )
+  }
+
   if secrets.stand_ins.size != known_values { @disguises.put(id, secrets) }
 
   json = masked.json()

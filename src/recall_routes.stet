@@ -21,7 +21,10 @@ pub fn add_routes(edit router: http.Router<Text>) {
     jobs.when_due(
       database,
       state => state.grants.grants.times(it => it.rebuilds),
-      (state, tx, id) => { _ = state.grants.rebuild(state.records, id, tx.now) },
+      (state, tx, id) => {
+        // Trying a full grant again wouldn't help, and its fetches are refused for the same reason.
+        _ = state.grants.rebuild(state.records, id, tx.now) catch error.Error { status: 409, .. } {}
+      },
     )
   })
 }

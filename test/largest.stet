@@ -47,7 +47,7 @@ fn mark_all(steward: web.Client, mark: Str) {
   _ = send(steward, "PATCH", "/tables/notes/marks", "\{\"marks\":\{\"id\":\"replace\",{marks}}}")
 }
 
-fn load(steward: web.Client) {
+fn declare(steward: web.Client) {
   columns = each_column(column => "\{\"name\":\"c{column}\",\"type\":\"text\"}")
   key = `{"name":"id","type":"integer"}`
   _ = send(
@@ -56,11 +56,15 @@ fn load(steward: web.Client) {
     "/tables",
     "\{\"name\":\"notes\",\"key\":\"id\",\"columns\":[{key},{columns}]}",
   )
+}
 
+// Each `round` gives every cell a new value.
+fn load(steward: web.Client, round: Int) {
   for first in 0..row_count by 50 {
     rows = List.filled_by(50, offset => {
       id = first + offset
-      cells = each_column(column => "\"c{column}\":\"{"secret {id} {column}".pad_end(320)}\"")
+      cells =
+        each_column(column => "\"c{column}\":\"{"secret {round} {id} {column}".pad_end(320)}\"")
       "\{\"id\":{id},{cells}}"
     })
 
@@ -76,7 +80,8 @@ fn main() {
   url = settings.url("URL") else panic("URL isn't set")
   var server = start()
   steward = client(url, steward_token)
-  load(steward)
+  declare(steward)
+  load(steward, 0)
   mark_all(steward, "keep")
 
   wanted = `{"table":"notes","starting_rows":1000,"max_rows":1000}`
@@ -105,6 +110,14 @@ fn main() {
 
   if rows_in(send(volunteer, "POST", "/slice", "")) != row_count - 1 {
     panic("the opt-out was missed")
+  }
+
+  // The grant has room for one more set of values, and says so when that's used up.
+  load(steward, 1)
+  _ = send(volunteer, "POST", "/slice", "")
+  load(steward, 2)
+  if volunteer.send("/slice", web.Request { method: "POST" }).status() != 409 {
+    panic("a full grant wasn't refused")
   }
 
   if exec.stop(server, :term, 10s) is not :exited(0) { panic("the server didn't stop cleanly") }
