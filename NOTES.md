@@ -13,3 +13,19 @@
 5. Once a client has opted out, none of their rows is served again.
 6. Nothing is served under a grant that has expired or been ended, and a volunteer reaches nothing but their own slice.
 7. Everyone who fetched a slice is listed when it's recalled, even if their grant is over.
+
+## Other rules
+- A reference is shown just as the key that it points to is. It's withheld if that key is, or if it's marked `replace` while the key is kept. A withheld reference brings no rows into a slice.
+- Rows behind a withheld reference still count toward `max_rows`, and their opt-outs still apply.
+- A starting row comes with all that it needs, or not at all. Picking stops once 100 haven't fitted. A grant whose slice would be empty is refused.
+- An included row that leads to someone who has opted out is left out, and the row that it refers to stays.
+- A slice follows the records: each fetch builds it from the current rows and marks. Its version goes up when a build differs from the last.
+- If a column in a grant's `matching` stops being kept, its slice is empty until the column is kept again, since the choice of rows would give the value away.
+- A stand-in depends on the value's look, and not its column: nine digits for an integer, an address at example.org for an email, the same pattern for a short code in capitals and digits, and otherwise a two-word name. Null stays null.
+- A grant shifts all dates back by the same 4 to 260 whole weeks. A time of day and its offset are shown as they were loaded.
+- A date outside 1901 to 2199 is refused, since a shifted placeholder such as 9999-12-31 would give the shift away.
+- A volunteer who fetched a column while it was kept can match its values to their later stand-ins. The recall lists them, and ending their grant is up to the steward.
+- A grant holds at most 200,000 stand-ins, which only reloads can reach. Past that its fetches get 409, and it takes a new grant. Its stand-ins are erased when it ends.
+- An opt-out is final, has to name a loaded row, and doesn't erase that row from the service. Sending it again makes a new recall.
+- Rows are loaded after those that they refer to, or in the same batch. For tables that refer to each other, add the second reference as a column later, and load the rows again.
+- Tables, columns and rows can't be removed, and a column's type and reference can't be changed.
