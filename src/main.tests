@@ -439,19 +439,31 @@ fn with_charity(scene: fn()) {
 // next two tests how to use each route. There are no `leavers`, who would share the customer's
 // records, since each token is a grant of its own. The scenes above test a withdrawn one.
 fn set_up_volunteer(name: Str) -> Customer {
+  columns = [("id", "text"), ("fee", "number"), ("won", "boolean"), ("opened", "date")].map(
+    ((column, kind)) => {
+      json.object().put("name", column).put("type", kind).finish_raw()
+    }
+  )
+
   _ = steward().post(
     "/tables",
-    json.object()
-      .put("name", name)
-      .put("key", "id")
-      .put("columns", [json.object().put("name", "id").put("type", "text").finish_raw()])
-      .finish(),
+    json.object().put("name", name).put("key", "id").put("columns", columns).finish(),
   )
-  _ = steward().post("/tables/{name}/columns", `{"name":"town","type":"text"}`)
-  _ = mark(name, `{"id":"keep","town":"keep"}`)
+  for column in [
+    `{"name":"town","type":"text"}`,
+    `{"name":"costs","type":"number"}`,
+    `{"name":"appealed","type":"boolean"}`,
+    `{"name":"closed","type":"date"}`,
+    "\{\"name\":\"follows\",\"type\":\"text\",\"references\":\"{name}\"}",
+  ] {
+    _ = steward().post("/tables/{name}/columns", column)
+  }
+
+  _ = mark(name, `{"opened":"shift","id":"keep","town":"keep"}`)
   _ = load(name, "[\{\"id\":\"{name}\",\"town\":\"{name}\"},\{\"id\":\"leaving\"}]")
 
-  slice = json.object().put("table", name).finish()
+  slice =
+    json.object().put("table", name).object("matching", json.object().put("town", name)).finish()
   (volunteer, spare) = (granted(name, slice), granted("{name} spare", slice))
   _ = volunteer.fetch()
   _ = steward().post("/grants/{spare.grant_id}/end", "")
