@@ -189,6 +189,25 @@ test "a grant that would be empty is refused" with scenarios {
   })
 }
 
+test "a grant that matches on two columns needs both, and is recalled if either becomes sensitive"
+    with scenarios {
+  with_server(() => {
+    set_up_charity()
+    _ = mark("cases", `{"ref":"keep"}`)
+    neither = `{"table":"cases","matching":{"status":"open","ref":"H-002"}}`
+    expect steward().post("/grants", grant_request("vi", neither)).text_at("error") == "empty_slice"
+
+    _ = load("cases", `[{"ref":"H-003","client":2,"status":"open"}]`)
+    vi = granted("vi", `{"table":"cases","matching":{"status":"open","ref":"H-003"}}`)
+    slice = vi.fetch()
+    expect slice.int_at("tables.cases.rows.size") == 1 and slice.contains("H-003")
+
+    marked = mark("cases", each(`{"status":"replace"}`, `{"ref":"replace"}`))
+    expect fetchers(marked, "recall.fetched_by") == ["vi"]
+    expect vi.fetch().json_at("tables") == `{}`
+  })
+}
+
 test "a grant allows a thousand fetches" with scenarios {
   set_time_limit(120s)
   with_server(() => {
@@ -459,11 +478,14 @@ fn set_up_volunteer(name: Str) -> Customer {
     _ = steward().post("/tables/{name}/columns", column)
   }
 
-  _ = mark(name, `{"opened":"shift","id":"keep","town":"keep"}`)
+  for marks in [`{"id":"replace"}`, `{"id":"keep","town":"keep"}`, `{"opened":"shift"}`] {
+    _ = mark(name, marks)
+  }
+
   _ = load(name, "[\{\"id\":\"{name}\",\"town\":\"{name}\"},\{\"id\":\"leaving\"}]")
 
-  slice =
-    json.object().put("table", name).object("matching", json.object().put("town", name)).finish()
+  matching = json.object().put("town", name).put("id", name)
+  slice = json.object().put("table", name).object("matching", matching).finish()
   (volunteer, spare) = (granted(name, slice), granted("{name} spare", slice))
   _ = volunteer.fetch()
   _ = steward().post("/grants/{spare.grant_id}/end", "")

@@ -6,6 +6,8 @@ fn picked(records: Records, wanted: Str, seed: Int = 0) -> Task {
   pick(records, json.decode<Wanted>(wanted), edit rng)
 }
 
+fn clients_matching(values: Str) -> Text { "\{\"table\":\"clients\",\"matching\":{values}}" }
+
 test "as many starting rows are picked as are wanted, match and fit" (seed: Int) {
   records = charity()
   expect picked(records, `{"table":"cases","starting_rows":2}`, seed).start_keys.size == 2
@@ -32,13 +34,47 @@ test "a client who has opted out is neither picked nor gathered again" {
 test "rows are matched only on a kept column, and only for as long as it's kept" {
   var records = charity()
   hidden = each(`{"health":"asthma"}`, `{"name":"Ann"}`)
-  expect picked(records, "\{\"table\":\"clients\",\"matching\":{hidden}}") fails error.Error {
-    status: 400,
-    ..,
-  }
+  expect picked(records, clients_matching(hidden)) fails error.Error { status: 400, .. }
 
   task = picked(records, `{"table":"clients","matching":{"town":"Hull"}}`)
   expect task.gather(records).shown.size == 1
   mark(edit records, "clients", "town", :replace)
   expect task.gather(records).shown.is_empty()
+}
+
+test "a starting row has to match in every column that's named" {
+  var records = charity()
+  mark(edit records, "clients", "name", :keep)
+  sample.load(
+    edit records,
+    "clients",
+    `[{"id":3,"name":"Ann","town":"York"},{"id":4,"name":"Ann"}]`,
+  )
+  sample.load(edit records, "clients", `[{"id":5,"name":"Bo","town":"Hull"}]`)
+
+  (matching, keys): (Str, List<Text>) = each(
+    (`{"name":"Ann"}`, ["1", "3", "4"]),
+    (`{"town":"Hull"}`, ["1", "5"]),
+    (`{"name":"Ann","town":"Hull"}`, ["1"]),
+    (`{"town":"Hull","name":"Ann"}`, ["1"]),
+    (`{"name":"Ann","town":null}`, ["4"]),
+    (`{"name":"Bo","town":"York"}`, []),
+  )
+
+  expect picked(records, clients_matching(matching)).start_keys.sorted() == keys
+}
+
+test "each of two matching columns has to be kept, and to stay kept" {
+  var records = charity()
+  mark(edit records, "clients", "name", :keep)
+  wanted = clients_matching(`{"name":"Ann","town":"Hull"}`)
+  task = picked(records, wanted)
+
+  column = each("name", "town")
+  mark(edit records, "clients", column, each(:replace, :drop, :unclassified))
+  expect picked(records, wanted) fails error.Error { status: 400, .. }
+  expect task.gather(records).shown.is_empty()
+
+  mark(edit records, "clients", column, :keep)
+  expect task.gather(records).shown == Set.of([row("clients", 1)])
 }
