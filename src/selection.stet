@@ -4,6 +4,8 @@ import ./schema { ColumnId, Schema }
 
 pub type MaxRows = Int where 1 <= it <= 1_000
 
+const largest_slice: MaxRows = 1_000
+
 // Which references a walk takes.
 pub data Paths {
   withheld: Set<ColumnId>,            // A slice doesn't show these, so it needs no rows for them.
@@ -63,16 +65,14 @@ fn is_skipped(from: RowId, link: Link, skipped: Set<ColumnId>) -> Bool {
 }
 
 // Returns the rows that `held` lacks of `from` and all that it leads to. Fails if one of them has
-// opted out, or if there'd be too many.
+// opted out, or if they alone would be too many for any slice.
 fn missing_rows(
   records: Records,
   held: Set<RowId>,
   from: RowId,
   skipped: Set<ColumnId>,
-  max_rows: MaxRows,
 ) -> Set<RowId> {
   claim if succeeds { held.has(from) or result.has(from) }
-  claim if succeeds { result.size == 0 or held.size + result.size <= max_rows }
   claim if succeeds {
     every id in result {
       records.opted_out.row((id.table, id.key)) is none and every link in links_of(records, id) {
@@ -109,7 +109,7 @@ fn missing_rows(
 
     if held.has(id) or found.has(id) { continue }
     if records.has_opted_out(id) { fail Obstacle.opted_out }
-    if held.size + found.size >= max_rows { fail Obstacle.too_large }
+    if found.size >= largest_slice { fail Obstacle.too_large }
 
     _ = found.add(id)
     followed = records.row(id).links.filter(link => not is_skipped(id, link, skipped))
@@ -121,8 +121,13 @@ fn missing_rows(
 
 fn Selection.add_member(edit self, records: Records, id: RowId, max_rows: MaxRows) {
   claim if (old self).is_sound(records) { @is_sound(records) }
+  claim @concerns.size <= max(old @concerns.size, max_rows)
 
-  @concerns.add_all(missing_rows(records, @concerns, id, Set(), max_rows))
+  // The room is tested last, since a row that's left out for an opt-out doesn't need any.
+  missing = missing_rows(records, @concerns, id, Set())
+  if @concerns.size + missing.size > max_rows { fail Obstacle.too_large }
+
+  @concerns.add_all(missing)
   _ = @members.add(id)
 }
 
@@ -178,7 +183,7 @@ pub fn Selection.shown(self, records: Records, paths: Paths) -> Set<RowId> {
 
   var shown = Set<RowId>()
   for id in @members {
-    shown.add_all(missing_rows(records, shown, id, paths.withheld, 1_000) catch _ {
+    shown.add_all(missing_rows(records, shown, id, paths.withheld) catch _ {
       panic("these rows are all among those that the selection concerns")
     })
   }

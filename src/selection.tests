@@ -42,3 +42,10 @@ test "a note about someone who has opted out is left out of another client's cas
   opt_out(edit records, 1)
   expect slice_from(records, 3, ["notes"]) == "cases/3 clients/2 notes/1"
 }
+
+test "a note that's left out for an opt-out takes no room, even in a slice that's full" {
+  var records = charity()
+  opt_out(edit records, 1)
+  expect slice_from(records, 3, ["notes"], max_rows: 3) == "cases/3 clients/2 notes/1"
+  expect slice_from(records, 1, max_rows: 1) == "opted_out"
+}
