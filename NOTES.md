@@ -19,7 +19,7 @@
 - Rows behind a withheld reference still count toward `max_rows`, and their opt-outs still apply.
 - A starting row comes with all that it needs, or not at all. Picking stops once 100 haven't fitted. A grant whose slice would be empty is refused.
 - An included row that leads to someone who has opted out is left out, and the row that it refers to stays. It takes no room, unless it leads to over 1,000 other rows, where the search for an opt-out stops.
-- A slice follows the records: each fetch builds it from the current rows and marks. Its version goes up when a build differs from the last.
+- A slice follows the records: each fetch builds it from the current rows and marks. Its version goes up when a build shows something other than the last did, and not when only a withheld value has changed.
 - If a column in a grant's `matching` stops being kept, its slice is empty until the column is kept again, since the choice of rows would give the value away.
 - A stand-in depends on the value's look, and not its column: nine digits for an integer, an address at example.org for an email, the same pattern for a short code in capitals and digits, and otherwise a two-word name. Null stays null.
 - A grant shifts all dates back by the same 4 to 260 whole weeks. A time of day and its offset are shown as they were loaded.

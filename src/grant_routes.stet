@@ -53,8 +53,8 @@ data GrantView is Json {
 
 fn grant_view(all: Grants, id: Str, now: Moment) -> GrantView {
   grant = error.found(all.grants.get(id))
-  version = all.version(id)
-  edition = all.editions.get((id, version)) else panic("a grant starts with an edition")
+  latest = all.latest_edition(id)
+  edition = all.editions.get((id, latest)) else panic("a grant starts with an edition")
   GrantView {
     id,
     volunteer: grant.volunteer,
@@ -62,7 +62,7 @@ fn grant_view(all: Grants, id: Str, now: Moment) -> GrantView {
     granted_by: grant.granted_by,
     expires_at: grant.expires_at,
     status: grant.status(now),
-    version,
+    version: all.version(id, latest),
     starting_rows: grant.task.start_keys.size,
     rows: edition.row_counts,
     fetches: all.fetches.count_under(id),
@@ -122,7 +122,11 @@ fn list_fetches(_: Staff<Text>, request: Request, id: Str) -> FetchList {
   database.read(request, state => {
     grant = error.found(state.grants.grants.get(id))
     logged = state.grants.fetches.all().under(id).to_list()
-    fetches = logged.map((((_, version, _), at)) => FetchView { version, at })
+    fetches = logged.map((((_, edition, _), at)) => FetchView {
+      version: state.grants.version(id, edition),
+      at,
+    })
+
     FetchList { volunteer: grant.volunteer, fetches }
   })
 }

@@ -41,7 +41,7 @@ pub fn Grant.status(self, now: Moment) -> Status {
   if @ended_at is some(time) and time < @expires_at { :ended } else { :expired }
 }
 
-// What one version of a slice had in it, without its values. It outlives the grant, since the
+// What one build of a slice had in it, without its values. It outlives the grant, since the
 // volunteer's copy may.
 pub data Edition {
   built_at: Moment,
@@ -49,6 +49,7 @@ pub data Edition {
   row_counts: Map<Text, Int>,
   concerns: List<RowId>,
   columns: List<(ColumnId, Treatment)>,
+  repeats: Int = 0,  // how many editions up to this one showed just what the one before them did
 }
 
 pub data Rebuild {}
@@ -69,7 +70,7 @@ pub GrantIndexes is store.Indexes<Text, Grant> {
   }
 }
 
-pub type EditionId = (Text, Int)  // a grant's id, and a version that counts from 1
+pub type EditionId = (Text, Int)  // a grant's id, and a number that counts from 1
 
 pub data EditionIndexes {
   concerns: store.Index<(Text, Text)>,      // a row's table and key
@@ -99,7 +100,14 @@ pub fn Grants.is_live(self, id: Str, now: Moment) -> Bool {
   @grants.get(id) is some(grant) and grant.is_live(now)
 }
 
-pub fn Grants.version(self, id: Str) -> Int { @editions.count_under(id) }
+pub fn Grants.latest_edition(self, id: Str) -> Int { @editions.count_under(id) }
+
+// The version that a volunteer is told of. It doesn't count the editions that differ only in whom
+// they concern, or it would give away that a withheld reference has changed.
+pub fn Grants.version(self, id: Str, number: Int) -> Int {
+  repeats = @editions.read((id, number), it => it.repeats) else panic("an edition is never removed")
+  number - repeats
+}
 
 pub fn new_rng() -> Rng { random.new(Random.bytes(8).load_le64(0)) }
 
@@ -129,7 +137,7 @@ pub fn Grants.rebuild_soon(edit self, id: Str, now: Moment) {
   _ = @grants.update(id, grant => grant.stale_since = now)
 }
 
-pub data Built { version: Int, slice: Slice, json: Text }
+pub data Built { edition: Int, version: Int, slice: Slice, json: Text }
 
 // Builds the grant's slice from the records as they are now. If it has changed, it's a new edition.
 pub fn Grants.rebuild(edit self, records: Records, id: Str, now: Moment) -> Built {
@@ -156,13 +164,21 @@ pub fn Grants.rebuild(edit self, records: Records, id: Str, now: Moment) -> Buil
   if secrets.stand_ins.size != known_values { @disguises.put(id, secrets) }
 
   json = masked.json()
-  edition = new_edition(masked, json, gathered.concerns, now)
-  latest = @editions.get((id, @version(id)))
-  if latest?.content_hash != edition.content_hash or latest?.concerns != edition.concerns {
-    @editions.insert((id, @version(id) + 1), edition)
+  edition = @record_edition(id, new_edition(masked, json, gathered.concerns, now))
+  Built { edition, version: @version(id, edition), slice: masked, json }
+}
+
+// Saves the edition unless it's just like the grant's latest, and returns its number.
+fn Grants.record_edition(edit self, id: Str, take edition: Edition) -> Int {
+  number = @latest_edition(id)
+  if @editions.get((id, number)) is some(latest) {
+    looks_alike = latest.content_hash == edition.content_hash
+    if looks_alike and latest.concerns == edition.concerns { return number }
+    edition.repeats = if looks_alike { latest.repeats + 1 } else { latest.repeats }
   }
 
-  Built { version: @version(id), slice: masked, json }
+  @editions.insert((id, number + 1), edition)
+  number + 1
 }
 
 fn new_edition(masked: Slice, json: Str, concerns: Set<RowId>, now: Moment) -> Edition {
@@ -186,7 +202,7 @@ pub fn Grants.fetch(edit self, records: Records, id: Str, now: Moment) -> Built 
   }
 
   claim if succeeds {
-    any number: Int { @fetches.row((id, result.version, number)) == now }
+    any number: Int { @fetches.row((id, result.edition, number)) == now }
   }
 
   if not @is_live(id, now) { fail grant_ended() }
@@ -196,7 +212,7 @@ pub fn Grants.fetch(edit self, records: Records, id: Str, now: Moment) -> Built 
   }
 
   built = @rebuild(records, id, now)
-  @fetches.insert((id, built.version, earlier + 1), now)
+  @fetches.insert((id, built.edition, earlier + 1), now)
   built
 }
 

@@ -5,6 +5,7 @@ import time
 import server/access_test { Customer }
 import server/request_search
 import server/scenarios { Reply, TestClient, anonymous, as_user, kill, move_clock, start, wait }
+import server/two_worlds
 
 const steward_token = "a-long-token-for-the-steward"
 
@@ -316,6 +317,29 @@ test "a fetched case is recalled if it was the client's then, or is now" with sc
   })
 }
 
+test "a case is recalled for a client whose it was at just one fetch, under the version that was served"
+    with scenarios {
+  with_server(() => {
+    set_up_charity()
+    _ = mark("cases", `{"client":"drop"}`)
+    vi = granted("vi", bos_case)
+    for client in [2, 1, 2] {
+      _ = load("cases", "[\{\"ref\":\"H-002\",\"client\":{client},\"status\":\"closed\"}]")
+      expect vi.fetch().int_at("version") == 1
+    }
+
+    recall = opt_out_ann()
+    expect recall.json_at("fetched_by.0.versions") == "[1]"
+    expect recall.int_at("fetched_by.0.fetches") == 1
+    expect steward().get("/grants/{vi.grant_id}/fetches").int_at("fetches.2.version") == 1
+
+    marked = mark("cases", `{"status":"drop"}`)
+    expect marked.json_at("recall.fetched_by.0.versions") == "[1]"
+    expect marked.int_at("recall.fetched_by.0.fetches") == 3
+    expect vi.fetch().int_at("version") == 2 and vi.grant().int_at("version") == 2
+  })
+}
+
 test "a volunteer can see that their slice has been rebuilt, without fetching it" with scenarios {
   with_server(() => {
     set_up_charity()
@@ -504,4 +528,47 @@ test "a volunteer reaches nothing but their own slice" with scenarios {
 
 test "no sequence of requests breaks a rule" (seed: request_search.Seed) with scenarios {
   request_search.run(with_charity, seed, set_up_volunteer)
+}
+
+// Vi fetches her slice, and then one world loads `first` and the other loads `second`. This fails
+// if she can tell which, then or after a recall.
+fn expect_hidden(table: Str, first: Str, second: Str) {
+  two_worlds.run(with_charity, worlds => {
+    _ = mark("clients", `{"born":"drop"}`)
+    vi = granted("vi")
+    _ = vi.fetch()
+    _ = worlds.secretly_either(
+      owner: steward(),
+      outsiders: [vi.client, anonymous()],
+      () => load(table, first),
+      () => {
+        // The owner has to see a difference, and no route shows a steward more than a count.
+        _ = load("clients", `[{"id":9}]`)
+        load(table, second)
+      },
+    )
+
+    expect vi.fetch().int_at("tables.cases.rows.size") == 2
+    _ = mark("clients", `{"town":"replace"}`)
+    wait(5s)
+    _ = vi.client.get("/my-grant")
+    expect vi.client.post("/opt-outs", `{"table":"clients","key":9}`).status() == 403
+    expect vi.fetch().int_at("tables.cases.rows.size") == 2
+  })
+}
+
+test "a volunteer can't tell what's in a column that's dropped or unclassified" with scenarios {
+  set_time_limit(5m)
+  ann = `"id":1,"name":"Ann Price","town":"Hull"`
+
+  // The last is a value that has a stand-in, from another column.
+  secret = each(`"born":"1999-12-31"`, `"health":"asthma"`, `"health":"Bo Adeyemi"`)
+  expect_hidden("clients", "[\{{ann}}]", "[\{{ann},{secret}}]")
+}
+
+test "a volunteer can't tell that a withheld reference has changed" with scenarios {
+  set_time_limit(5m)
+  two_cases =
+    `[{"ref":"H-003","client":2},{"ref":"H-002","client":2,"status":"closed","follows":null}]`
+  expect_hidden("cases", two_cases, two_cases.replace("null", `"H-003"`))
 }

@@ -78,14 +78,14 @@ fn recall(
   by: Str,
   now: Moment,
 ) -> Recall {
-  var versions_by_grant = Map<Text, List<Int>>()
-  for (grant_id, version) in affected.keys().sorted() {
-    versions_by_grant.get_or_insert(grant_id, []).push(version)
+  var editions_by_grant = Map<Text, List<Int>>()
+  for (grant_id, edition) in affected.keys().sorted() {
+    editions_by_grant.get_or_insert(grant_id, []).push(edition)
   }
 
   var rebuilt = List<Text>(), fetched_by = List<Exposure>()
-  for grant_id, versions in versions_by_grant {
-    if exposure(all, grant_id, versions) is some(found) { fetched_by.push(found) }
+  for grant_id, editions in editions_by_grant {
+    if exposure(all, grant_id, editions) is some(found) { fetched_by.push(found) }
     if all.is_live(grant_id, now) {
       all.rebuild_soon(grant_id, now)
       rebuilt.push(grant_id)
@@ -95,16 +95,18 @@ fn recall(
   Recall { at: now, by, cause, rebuilt, fetched_by }
 }
 
-// Returns none if none of these versions was fetched.
-fn exposure(all: Grants, grant_id: Str, versions: [Int]) -> Exposure? {
-  fetched = versions.filter(version => all.fetches.count_under((grant_id, version)) > 0)
+// Returns none if none of these editions was fetched.
+fn exposure(all: Grants, grant_id: Str, editions: [Int]) -> Exposure? {
+  fetched = editions.filter(edition => all.fetches.count_under((grant_id, edition)) > 0)
   latest = all.fetches.all().under((grant_id, try fetched.last())).reversed().limit(1).values()
   grant = all.grants.get(grant_id) else panic("a grant is never removed")
+  var versions = fetched.map(edition => all.version(grant_id, edition))
+  versions.dedup()
   Exposure {
     grant_id,
     volunteer: grant.volunteer,
-    versions: fetched,
-    fetches: fetched.sum(version => all.fetches.count_under((grant_id, version))),
+    versions,
+    fetches: fetched.sum(edition => all.fetches.count_under((grant_id, edition))),
     last_fetched_at: latest[0],
   }
 }
