@@ -10,4 +10,7 @@ limits src/main.stet
   // A slice is only built for a grant, and only the volunteer's route fetches one.
   only src/grants may use src/slice.build
   only src/grant_routes may use src/grants.Grants.fetch
+
+  // A seeded generator can be predicted, so it may pick rows but not invent stand-ins.
+  only src/grant_routes, src/task, deps/otlp may use random
   nobody may use saved_state.Tx.skip_proof

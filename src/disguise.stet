@@ -1,5 +1,4 @@
 // One grant's secrets: the stand-in that it has given each value, and how far it shifts dates.
-import random { Rng }
 import sha256
 import time { Date }
 import server/store
@@ -24,8 +23,6 @@ pub Disguise is store.Row
 
 pub fn Disguise.new(weeks_back: WeeksBack) -> Disguise { Disguise { weeks_back } }
 
-// The shift comes straight from Random, and not from the generator that makes the stand-ins, whose
-// output a volunteer sees.
 pub fn Disguise.draw() -> Disguise { Disguise(4 + Random.below(257)) }
 
 pub fn fingerprint(real: Value) -> Fingerprint {
@@ -43,7 +40,7 @@ pub fn Disguise.extends(self, earlier: Disguise) -> Bool {
 }
 
 // Returns the stand-in for a text or an integer, and invents one if the value is new.
-pub fn Disguise.stand_in(edit self, real: Value, edit rng: Rng) -> Value {
+pub fn Disguise.stand_in(edit self, real: Value) -> Value {
   claim @stand_ins.get(fingerprint(real)) == result
   claim @extends(old self)
   claim if not (old self).stand_ins.has(fingerprint(real)) { result != real }
@@ -53,7 +50,7 @@ pub fn Disguise.stand_in(edit self, real: Value, edit rng: Rng) -> Value {
 
   var tries = 0
   loop {
-    invented = made_up.like(real, tries, edit rng)
+    invented = made_up.like(real, tries)
     if invented != real and not @stands_for.has(invented) {
       @stand_ins[key] = invented
       @stands_for[invented] = key

@@ -2,6 +2,7 @@
 import codec
 import error
 import json { Json }
+import random
 import server/auth
 import server/http { Request, Response, SignedIn, Staff }
 import server/jobs
@@ -72,7 +73,7 @@ fn grant_view(all: Grants, id: Str, now: Moment) -> GrantView {
 fn add_grant(steward: Staff<Text>, request: Request, new: NewGrant) -> Response {
   // Picking reads a whole table, so it's done outside the change. The picked rows are tested again
   // whenever the slice is built.
-  rng = grants.new_rng()
+  rng = random.new(Random.bytes(8).load_le64(0))
   picked = database.read(request, state => {
     var own_rng = copy rng
     task.pick(state.records, new.slice, edit own_rng)

@@ -1,6 +1,5 @@
 // Grants, the editions of their slices, and the log of who fetched which.
 import error
-import random { Rng }
 import sha256
 import server/store
 import ./disguise { Disguise }
@@ -109,8 +108,6 @@ pub fn Grants.version(self, id: Str, number: Int) -> Int {
   number - repeats
 }
 
-pub fn new_rng() -> Rng { random.new(Random.bytes(8).load_le64(0)) }
-
 // If this fails, the caller has to discard its edits, as a change to the store does.
 pub fn Grants.add(edit self, records: Records, id: Str, grant: Grant) {
   @grants.insert(id, grant)
@@ -142,7 +139,7 @@ pub data Built { edition: Int, version: Int, slice: Slice, json: Text }
 // Builds the grant's slice from the records as they are now. If it has changed, it's a new edition.
 pub fn Grants.rebuild(edit self, records: Records, id: Str, now: Moment) -> Built {
   // Nobody who has opted out is in a slice.
-  claim before slice.build(_, ids, _, _) {
+  claim before slice.build(_, ids, _) {
     every row in ids { records.opted_out.row((row.table, row.key)) is none }
   }
 
@@ -151,9 +148,8 @@ pub fn Grants.rebuild(edit self, records: Records, id: Str, now: Moment) -> Buil
   gathered = grant.task.gather(records)
 
   var secrets = @disguises.get(id) else panic("a grant has a disguise until it ends")
-  var rng = new_rng()
   known_values = secrets.stand_ins.size
-  masked = slice.build(records, gathered.shown, edit secrets, edit rng)
+  masked = slice.build(records, gathered.shown, edit secrets)
   if secrets.stand_ins.size > max_stand_ins {
     fail error.conflict(
       "its rows have changed too much, so ask for a new grant",

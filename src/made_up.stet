@@ -1,5 +1,7 @@
 // Invents values that look like real ones. Only a value's general look goes into what's invented.
-import random { Rng }
+//
+// Every choice comes from Random. A volunteer could work out a seeded generator from its output,
+// and so learn the order in which values were masked, which follows the real keys.
 import ./value { Value }
 
 const max_code_bytes = 24
@@ -8,13 +10,13 @@ const vowels = "aeiou"
 
 // `tries` is how many earlier suggestions were taken. Codes grow with it, so that short ones can't
 // run out.
-pub fn like(real: Value, tries: Int, edit rng: Rng) -> Value {
+pub fn like(real: Value, tries: Int) -> Value {
   match real {
     // Nine digits fit the 32-bit integer columns of a volunteer's own database.
-    :integer(_) => :integer(rng.between(100_000_000, 999_999_999))
-    :text(text) if is_email(text) => :text("{word(edit rng)}.{word(edit rng)}@example.org")
-    :text(text) if is_code(text) => :text(code_like(text + "0".repeat(tries / 4), edit rng))
-    :text(_) => :text("{name(edit rng)} {name(edit rng)}")
+    :integer(_) => :integer(100_000_000 + Random.below(900_000_000))
+    :text(text) if is_email(text) => :text("{word()}.{word()}@example.org")
+    :text(text) if is_code(text) => :text(code_like(text + "0".repeat(tries / 4)))
+    :text(_) => :text("{name()} {name()}")
     :null | :number(_) | :boolean(_) | :date(_, _) => panic("only text and integers are replaced")
   }
 }
@@ -28,12 +30,12 @@ fn is_code(text: Str) -> Bool {
     and text.bytes.all(byte => byte is '0'..='9' | 'A'..='Z' | ' ' | '-' | '/' | '+' | '(' | ')')
 }
 
-fn code_like(pattern: Str, edit rng: Rng) -> Text {
+fn code_like(pattern: Str) -> Text {
   var code = ""
   for byte in pattern.bytes {
     code.push_char(match byte {
-      '0'..='9' => one_of("0123456789", edit rng)
-      'A'..='Z' => one_of("ABCDEFGHIJKLMNOPQRSTUVWXYZ", edit rng)
+      '0'..='9' => one_of("0123456789")
+      'A'..='Z' => one_of("ABCDEFGHIJKLMNOPQRSTUVWXYZ")
       else => Char(byte)
     })
   }
@@ -41,19 +43,19 @@ fn code_like(pattern: Str, edit rng: Rng) -> Text {
   code
 }
 
-fn word(edit rng: Rng) -> Text {
+fn word() -> Text {
   var letters = ""
-  for _ in 0..rng.between(2, 3) {
-    letters.push_char(one_of(consonants, edit rng))
-    letters.push_char(one_of(vowels, edit rng))
+  for _ in 0..2 + Random.below(2) {
+    letters.push_char(one_of(consonants))
+    letters.push_char(one_of(vowels))
   }
 
   letters
 }
 
-fn name(edit rng: Rng) -> Text {
-  letters = word(edit rng)
+fn name() -> Text {
+  letters = word()
   letters[..1].upper_ascii() + letters[1..]
 }
 
-fn one_of(letters: Str, edit rng: Rng) -> Char { Char(letters[rng.below(letters.size)]) }
+fn one_of(letters: Str) -> Char { Char(letters[Random.below(letters.size)]) }

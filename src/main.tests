@@ -530,11 +530,11 @@ test "no sequence of requests breaks a rule" (seed: request_search.Seed) with sc
   request_search.run(with_charity, seed, set_up_volunteer)
 }
 
-// Vi fetches her slice, and then one world loads `first` and the other loads `second`. This fails
-// if she can tell which, then or after a recall.
-fn expect_hidden(table: Str, first: Str, second: Str) {
+// Vi fetches a slice without the column `dropped`, and then one world loads `first` and the other
+// loads `second`. This fails if she can tell which, then or after `town` is recalled.
+fn expect_hidden(table: Str, dropped: Str, first: Str, second: Str, town_mark: Str = "replace") {
   two_worlds.run(with_charity, worlds => {
-    _ = mark("clients", `{"born":"drop"}`)
+    _ = mark(table, json.object().put(dropped, "drop").finish())
     vi = granted("vi")
     _ = vi.fetch()
     _ = worlds.secretly_either(
@@ -549,7 +549,7 @@ fn expect_hidden(table: Str, first: Str, second: Str) {
     )
 
     expect vi.fetch().int_at("tables.cases.rows.size") == 2
-    _ = mark("clients", `{"town":"replace"}`)
+    _ = mark("clients", json.object().put("town", town_mark).finish())
     wait(5s)
     _ = vi.client.get("/my-grant")
     expect vi.client.post("/opt-outs", `{"table":"clients","key":9}`).status() == 403
@@ -563,12 +563,26 @@ test "a volunteer can't tell what's in a column that's dropped or unclassified" 
 
   // The last is a value that has a stand-in, from another column.
   secret = each(`"born":"1999-12-31"`, `"health":"asthma"`, `"health":"Bo Adeyemi"`)
-  expect_hidden("clients", "[\{{ann}}]", "[\{{ann},{secret}}]")
+  expect_hidden("clients", "born", "[\{{ann}}]", "[\{{ann},{secret}}]")
 }
 
 test "a volunteer can't tell that a withheld reference has changed" with scenarios {
   set_time_limit(5m)
   two_cases =
     `[{"ref":"H-003","client":2},{"ref":"H-002","client":2,"status":"closed","follows":null}]`
-  expect_hidden("cases", two_cases, two_cases.replace("null", `"H-003"`))
+  expect_hidden("cases", "opened", two_cases, two_cases.replace("null", `"H-003"`))
+}
+
+// Both worlds get the same random numbers, so new stand-ins would be dealt to the swapped rows the
+// other way round, which tells nothing when they're really random. slice.tests covers that case.
+test "a volunteer can't tell which row has which dropped key" with scenarios {
+  set_time_limit(5m)
+  (anns, bos) = (`"client":1,"status":"open"`, `"client":2,"status":"closed"`)
+  expect_hidden(
+    "cases",
+    "ref",
+    "[\{\"ref\":\"H-001\",{anns}},\{\"ref\":\"H-002\",{bos}}]",
+    "[\{\"ref\":\"H-002\",{anns}},\{\"ref\":\"H-001\",{bos}}]",
+    town_mark: "drop",
+  )
 }

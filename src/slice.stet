@@ -1,6 +1,5 @@
 // Masks chosen rows. This is the only way by which a record reaches a volunteer.
 import json
-import random { Rng }
 import time
 import ./disguise { Disguise, fingerprint, shifted }
 import ./marks { Treatment }
@@ -36,7 +35,7 @@ pub fn released_columns(tables: Schema, table: Table) -> List<Released> {
   columns
 }
 
-fn mask(real: Value, treatment: Treatment, edit secrets: Disguise, edit rng: Rng) -> Value {
+fn mask(real: Value, treatment: Treatment, edit secrets: Disguise) -> Value {
   claim secrets.extends(old secrets)
   claim if real is :null or treatment is :kept { result == real }
   claim if real is not :null and treatment is :replaced {
@@ -50,7 +49,7 @@ fn mask(real: Value, treatment: Treatment, edit secrets: Disguise, edit rng: Rng
   if real is :null { return :null }
   match treatment {
     :kept => real
-    :replaced => secrets.stand_in(real, edit rng)
+    :replaced => secrets.stand_in(real)
     :shifted => {
       :date(day, time_of_day) = real else panic("only a date column is shifted")
       date_text(shifted(day, secrets.weeks_back), time_of_day)
@@ -61,7 +60,7 @@ fn mask(real: Value, treatment: Treatment, edit secrets: Disguise, edit rng: Rng
 fn date_text(day: time.Date, time_of_day: Str) -> Value { :text("{day}{time_of_day}") }
 
 // Masks these rows, which have to include all that their released references point to.
-pub fn build(records: Records, ids: Set<RowId>, edit secrets: Disguise, edit rng: Rng) -> Slice {
+pub fn build(records: Records, ids: Set<RowId>, edit secrets: Disguise) -> Slice {
   claim has_no_loose_reference(result.tables)
   claim secrets.extends(old secrets)
 
@@ -74,9 +73,7 @@ pub fn build(records: Records, ids: Set<RowId>, edit secrets: Disguise, edit rng
     if columns.is_empty() { continue }
 
     var rows = List<List<Value>>()
-    for id in own_ids {
-      rows.push(mask_row(records.row(id), columns, edit secrets, edit rng))
-    }
+    for id in own_ids { rows.push(mask_row(records.row(id), columns, edit secrets)) }
 
     // The order comes from what's shown, so it says nothing about the real keys.
     rows.sort_by(row => row.map(cell => cell.json()))
@@ -88,13 +85,13 @@ pub fn build(records: Records, ids: Set<RowId>, edit secrets: Disguise, edit rng
   Slice { tables }
 }
 
-fn mask_row(row: Row, columns: [Released], edit secrets: Disguise, edit rng: Rng) -> List<Value> {
+fn mask_row(row: Row, columns: [Released], edit secrets: Disguise) -> List<Value> {
   claim secrets.extends(old secrets)
   claim result.size == columns.size
 
   var cells = List<Value>()
   for released in columns {
-    cells.push(mask(row.cell(released.position), released.treatment, edit secrets, edit rng))
+    cells.push(mask(row.cell(released.position), released.treatment, edit secrets))
   }
 
   cells

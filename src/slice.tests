@@ -1,9 +1,10 @@
+import random
 import ./sample { charity, mark, row }
 
 fn case_3(records: Records) -> Slice {
-  var secrets = Disguise(4), rng = random.new(1)
+  var secrets = Disguise(4)
   ids = [row("cases", 3), row("clients", 1), row("clients", 2), row("notes", 1), row("notes", 2)]
-  build(records, Set.of(ids), edit secrets, edit rng)
+  build(records, Set.of(ids), edit secrets)
 }
 
 fn Slice.column(self, table: Str, name: Str) -> List<Value> {
@@ -54,4 +55,35 @@ test "a kept value is written just as it was sent" {
   )
 
   expect value.read(json.parse(text).root(), kind)?.json() == text
+}
+
+// Gives these keys to clients in the towns "a", "b" and so on, and masks them in that order.
+fn clients_with_keys(keys: [Int], key_mark: marks.Mark, edit secrets: Disguise) -> Slice {
+  var records = charity()
+  mark(edit records, "clients", "id", key_mark)
+  for at, key in keys {
+    client = json.object().put("id", key).put("town", "abcdef"[at..at + 1]).put("name", "n{at % 2}")
+    sample.load(edit records, "clients", "[{client.finish()}]")
+  }
+
+  build(records, Set.of(keys.sorted().map(key => row("clients", key))), edit secrets)
+}
+
+test "swapping the rows' withheld keys changes nothing in a slice" (seed: Int) {
+  var secrets = Disguise(4), keys = [1, 2, 3, 10, 20, -7], rng = random.new(seed)
+  key_mark: marks.Mark = each(:drop, :unclassified)
+  first = clients_with_keys(keys, key_mark, edit secrets)
+  rng.shuffle(edit keys)
+  expect clients_with_keys(keys, key_mark, edit secrets).json() == first.json()
+}
+
+test "rows whose keys are replaced come in each order about as often" {
+  var times_seen = Map<List<Value>, Int>()
+  for _ in 0..600 {
+    var secrets = Disguise(4)
+    towns = clients_with_keys([1, 2, 3], :replace, edit secrets).column("clients", "town")
+    times_seen.increment(towns)
+  }
+
+  expect times_seen.size == 6 and times_seen.all((_, times) => 60 <= times <= 140)
 }
