@@ -1,9 +1,10 @@
-// Runs random loads, marks, opt-outs and fetches beside a plain model, and reads each fetched slice
-// as a volunteer would. The model calls none of the code's helpers.
+// Runs random loads, marks, opt-outs, grants, fetches and endings beside a plain model, and reads
+// each slice as a volunteer would. The model calls none of the code's helpers.
+import error
 import json
 import random
 import time
-import ./grants { Grant }
+import ./grants { Built, Grant }
 import ./marks { Mark }
 import ./sample
 import ./schema { Column }
@@ -22,16 +23,52 @@ type Small = Int where 0 <= it <= 2
 
 data Place { sheet: Sheet, key: Small }
 data Cells { parent: Small?, peer: Small?, name: Small, day: u8 }
-type Step = load(Place, Cells) | mark(Sheet, Field, Mark) | opt_out(Place) | fetch
+
+// A grant's starting rows have to have `name`, and the tag of the row `key`, if those are given.
+type RowCount = Int where 1 <= it <= 9
+
+data Ask {
+  sheet: Sheet,
+  starting_rows: RowCount,
+  max_rows: RowCount,
+  including: List<Sheet>,
+  name: Small?,
+  key: Small?,
+}
+
+// A number picks one of the grants so far. `rebuild` is the job that follows a recall.
+type Step =
+  | load(Place, Cells)
+  | mark(Sheet, Field, Mark)
+  | opt_out(Place)
+  | grant(Ask)
+  | fetch(u8)
+  | rebuild(u8)
+  | end(u8)
+  | wait_an_hour
+
+data Build {
+  json: Text,
+  version: Int,
+  about: List<Place>,  // every row that a row in it led to at the time
+  fields: Set<(Sheet, Field, Mark)>,
+  fetched_at: Moment?,
+}
+
+data ModelGrant {
+  id: Text,
+  ask: Ask,
+  starts: List<Place>,
+  ends_at: Moment,
+  builds: List<Build> = [],
+  stand_ins: Map<Text, Text> = Map(),
+  shifts: Set<Int> = Set(),
+}
 
 data Model {
   rows: Map<Place, Cells> = Map(),
   marks: Map<(Sheet, Field), Mark> = Map(),
   opted_out: List<Place> = [],
-  fetched_about: Set<Place> = Set(),  // every row that a fetched row led to at the time
-  fetched_fields: Set<(Sheet, Field, Mark)> = Set(),
-  stand_ins: Map<Text, Text> = Map(),
-  shifts: Set<Int> = Set(),
 }
 
 fn Place.tag(self) -> Text { "{@sheet}/{@key}" }
@@ -78,52 +115,102 @@ fn Model.is_barred(self, place: Place) -> Bool {
   @reach([place], false).any(other => @opted_out.has(other))
 }
 
-// The grant starts from case 0, and includes notes.
-fn Model.expected_rows(self) -> List<Place> {
-  start = Place { sheet: :cases, key: 0 }
-  if @is_barred(start) { return [] }
-
+// A starting row, and the included rows that come along with it.
+fn Model.family(self, ask: Ask, start: Place) -> List<Place> {
+  included = @rows.keys().filter(place => ask.including.has(place.sheet) and not @is_barred(place))
   var members: List<Place> = [start]
-  for _ in 0..3 {
-    for note in @rows.keys().filter(place => place.sheet is :notes and not @is_barred(place)) {
+  for _ in included {
+    for place in included {
       for field in [Field.parent, Field.peer] {
-        if @shown_as(:notes, field) is :drop { continue }
-        if @target(note, field) is some(to) and members.has(to) { _ = members.push_unique(note) }
+        if @shown_as(place.sheet, field) is :drop { continue }
+        if @target(place, field) is some(to) and members.has(to) { _ = members.push_unique(place) }
       }
     }
   }
 
-  @reach(members, true)
+  members
 }
 
-fn Model.check_slice(edit self, text: Str) {
-  slice = json.parse(text)
-  var by_tag = Map<Text, json.Tree>()
-  for table in slice.root().entries() {
-    for row in table.value.at("rows").items() { by_tag[row.at("tag").text()] = row.tree() }
+// Those of `starts` that may be shown, and fit beside the ones before them.
+fn Model.fitting(self, ask: Ask, starts: [Place]) -> List<Place> {
+  var taken = List<Place>()
+  for start in starts.filter(place => not @is_barred(place)) {
+    if @rows_from(ask, taken + [start], false).size <= ask.max_rows { taken.push(start) }
   }
 
-  expected = @expected_rows()
+  taken
+}
+
+fn Model.rows_from(self, ask: Ask, starts: [Place], only_shown: Bool) -> List<Place> {
+  @reach(Set.of(starts.flat_map(start => @family(ask, start))).keys(), only_shown)
+}
+
+fn Model.may_match(self, ask: Ask) -> Bool {
+  ask.name is none or @shown_as(ask.sheet, :name) is :keep
+}
+
+// The rows are picked at random, so this checks that they're a choice that could be made.
+fn Model.check_pick(self, ask: Ask, starts: [Place]) {
+  candidates = @rows.keys().filter(place => {
+    place.sheet == ask.sheet
+      and (ask.name is none or ask.name == @rows[place].name)
+      and (ask.key is none or ask.key == place.key)
+  })
+
+  expect starts.all(start => candidates.has(start)) and Set.of(starts).size == starts.size
+  expect starts.size <= ask.starting_rows and @fitting(ask, starts) == starts
+  if starts.size < ask.starting_rows {
+    expect @fitting(ask, starts + candidates.filter(place => not starts.has(place))) == starts
+  }
+}
+
+fn ModelGrant.check_slice(edit self, model: Model, built: Built, fetched_at: Moment?) {
+  slice = json.parse(built.json)
+  var by_tag = Map<Text, json.Tree>()
+  for table in slice.root().entries() {
+    for row in table.value.at("rows").items() {
+      expect not by_tag.has(row.at("tag").text())
+      by_tag[row.at("tag").text()] = row.tree()
+    }
+  }
+
+  starts = if model.may_match(@ask) { model.fitting(@ask, @starts) } else { List<Place>() }
+  expected = model.rows_from(@ask, starts, true)
   expect by_tag.keys().sorted() == expected.map(place => place.tag()).sorted()
-  @fetched_about.extend(@reach(expected, false))
+
+  var fields = Set<(Sheet, Field, Mark)>()
   for place in expected {
-    for field in Field.all { @check_cell(place, field, by_tag) }
+    for field in Field.all {
+      @check_cell(model, place, field, by_tag)
+      _ = fields.add((place.sheet, field, model.shown_as(place.sheet, field)))
+    }
   }
 
   expect @shifts.size <= 1 and not @shifts.has(0)
   expect Set.of(@stand_ins.values()).size == @stand_ins.size
+
+  version = (@builds.last()?.version else 0)
+    + if @builds.last()?.json == built.json { 0 } else { 1 }
+  expect built.version == version
+  about = model.reach(expected, false)
+  @builds.push(Build { json: built.json, version, about, fields, fetched_at })
 }
 
-fn Model.check_cell(edit self, place: Place, field: Field, by_tag: Map<Text, json.Tree>) {
-  shown = @shown_as(place.sheet, field)
+fn ModelGrant.check_cell(
+  edit self,
+  model: Model,
+  place: Place,
+  field: Field,
+  by_tag: Map<Text, json.Tree>,
+) {
+  shown = model.shown_as(place.sheet, field)
   found = by_tag[place.tag()].get(field.name)?.json()
   expect (found is none) == (shown is :drop)
   cell = found else return
-  _ = @fetched_fields.add((place.sheet, field, shown))
 
-  cells = @rows[place]
+  cells = model.rows[place]
   match field {
-    :parent | :peer => match @target(place, field) {
+    :parent | :peer => match model.target(place, field) {
       none => expect cell == "null"
       some(to) => expect cell == by_tag[to.tag()].at("id").json()
     }
@@ -139,7 +226,16 @@ fn Model.check_cell(edit self, place: Place, field: Field, by_tag: Map<Text, jso
   }
 }
 
-fn load(edit loaded: Records, edit model: Model, place: Place, cells: Cells) {
+// The real records and grants, each beside its model.
+data World {
+  loaded: Records = Records {},
+  model: Model = Model {},
+  all: Grants = Grants {},
+  granted: List<ModelGrant> = [],
+  now: Moment = Moment.epoch(),
+}
+
+fn World.load(edit self, place: Place, cells: Cells) {
   row = json.object()
     .put("id", place.key)
     .put("tag", place.tag())
@@ -147,44 +243,126 @@ fn load(edit loaded: Records, edit model: Model, place: Place, cells: Cells) {
     .put("parent", cells.parent)
     .put("peer", cells.peer)
     .put("day", first_day().plus_days(cells.day))
-  sample.load(edit loaded, place.sheet.name, "[{row.finish()}]")
-  model.rows[place] = cells
+  sample.load(edit @loaded, place.sheet.name, "[{row.finish()}]")
+  @model.rows[place] = cells
 }
 
-fn set_up(edit loaded: Records, edit all: Grants, edit model: Model) {
-  for sheet in Sheet.all {
-    columns = [
-      Column { name: "id", kind: :integer, mark: :replace },
-      Column { name: "parent", kind: :integer, references: sheet.above, mark: :replace },
-      Column { name: "peer", kind: :integer, references: sheet.name, mark: :replace },
-      Column { name: "name", kind: :text, mark: :replace },
-      Column { name: "day", kind: :date, mark: :shift },
-      Column { name: "tag", kind: :text, mark: :keep },
-    ]
+// A case's name starts out kept, so that a grant can match on it.
+fn World.declare(edit self, sheet: Sheet) {
+  columns = [
+    Column { name: "id", kind: :integer, mark: :replace },
+    Column { name: "parent", kind: :integer, references: sheet.above, mark: :replace },
+    Column { name: "peer", kind: :integer, references: sheet.name, mark: :replace },
+    Column { name: "name", kind: :text, mark: if sheet is :cases { :keep } else { :replace } },
+    Column { name: "day", kind: :date, mark: :shift },
+    Column { name: "tag", kind: :text, mark: :keep },
+  ]
 
-    loaded.tables.insert(sheet.name, schema.new_table(loaded.schema(), sheet.name, "id", columns))
-    for at, field in Field.all { model.marks[(sheet, field)] = columns[at].mark }
-    for key in 0..3 {
-      load(
-        edit loaded,
-        edit model,
-        Place { sheet, key },
-        Cells { parent: key, peer: none, name: key, day: 0 },
-      )
-    }
+  @loaded.tables.insert(sheet.name, schema.new_table(@loaded.schema(), sheet.name, "id", columns))
+  for at, field in Field.all { @model.marks[(sheet, field)] = columns[at].mark }
+  for key in 0..3 {
+    @load(Place { sheet, key }, Cells { parent: key, peer: none, name: key % 2, day: 0 })
+  }
+}
+
+fn Ask.wanted(self) -> task.Wanted {
+  var matching = json.object()
+  if @name is some(name) { matching = matching.put("name", "{name}") }
+  if @key is some(key) {
+    matching = matching.put("tag", Place { sheet: @sheet, key }.tag())
   }
 
-  var rng = random.new(0)
-  wanted = `{"table":"cases","matching":{"tag":"cases/0"},"including":["notes"]}`
-  all.add(loaded, "g", Grant {
-    volunteer: "vi",
+  request = json.object()
+    .put("table", @sheet.name)
+    .put("starting_rows", @starting_rows)
+    .put("max_rows", @max_rows)
+    .put("including", @including.map(sheet => Text(sheet.name)))
+    .object("matching", matching)
+  json.decode<task.Wanted>(request.finish())
+}
+
+fn World.grant(edit self, ask: Ask) {
+  var rng = random.new(@now.seconds())
+  if not @model.may_match(ask) {
+    expect task.pick(@loaded, ask.wanted(), edit rng) fails error.Error { status: 400, .. }
+    return
+  }
+
+  picked = task.pick(@loaded, ask.wanted(), edit rng)
+  starts =
+    picked.start_keys.map(key => Place { sheet: ask.sheet, key: key.to_int() else panic("a key") })
+  @model.check_pick(ask, starts)
+
+  (id, ends_at) = (@granted.size.zero_pad(4), @now + 2h)
+  grant = Grant {
+    volunteer: "volunteer {id}",
     purpose: "",
     granted_by: "sam",
-    granted_at: Moment.epoch(),
-    expires_at: Moment.epoch() + 1h,
-    token_hash: "",
-    task: task.pick(loaded, json.decode<task.Wanted>(wanted), edit rng),
-  })
+    granted_at: @now,
+    expires_at: ends_at,
+    token_hash: id,
+    task: picked,
+  }
+
+  if starts.is_empty() {
+    var discarded = copy @all
+    expect discarded.add(@loaded, id, grant) fails error.Error { status: 409, .. }
+    return
+  }
+
+  @all.add(@loaded, id, grant)
+  @granted.push(ModelGrant { id, ask, starts, ends_at })
+  @rebuild(@granted.size - 1)
+}
+
+fn World.rebuild(edit self, at: Int) {
+  edit grant = @granted[at]
+  if @now < grant.ends_at {
+    grant.check_slice(@model, @all.rebuild(@loaded, grant.id, @now), none)
+  }
+}
+
+fn World.fetch(edit self, at: Int) {
+  edit grant = @granted[at]
+  if @now < grant.ends_at {
+    grant.check_slice(@model, @all.fetch(@loaded, grant.id, @now), @now)
+  } else {
+    expect @all.fetch(@loaded, grant.id, @now) fails error.Error { status: 401, .. }
+  }
+}
+
+fn World.end(edit self, at: Int) {
+  edit grant = @granted[at]
+  @all.end(grant.id, @now)
+  grant.ends_at = min(grant.ends_at, @now)
+}
+
+// The recall has to name just the grants with a build that `is_affected`, and every fetch of one.
+fn World.check_recall(self, recall: Recall?, is_affected: fn(Build) -> Bool) {
+  var rebuilt = List<Text>(), fetched_by = List<Exposure>()
+  for grant in @granted {
+    affected = grant.builds.filter(is_affected)
+    if @now < grant.ends_at and not affected.is_empty() { rebuilt.push(grant.id) }
+
+    fetched = affected.filter(build => build.fetched_at is not none)
+    fetched_by.push(Exposure {
+      grant_id: grant.id,
+      volunteer: "volunteer {grant.id}",
+      versions: Set.of(fetched.map(build => build.version)).keys(),
+      fetches: fetched.size,
+      last_fetched_at: fetched.last()?.fetched_at else continue,
+    })
+  }
+
+  expect (recall?.rebuilt else []) == rebuilt
+  expect (recall?.fetched_by else []) == fetched_by
+  expect rebuilt.all(id => @all.grants.get(id)?.stale_since == @now)
+}
+
+fn World.opt_out(edit self, place: Place) {
+  recall = opt_out(edit @loaded, edit @all, sample.row(place.sheet.name, place.key), "sam", @now)
+  @model.opted_out.push(place)
+  @check_recall(recall, build => @model.reach(build.about, false).has(place))
 }
 
 table openness(mark: Mark) -> Int {
@@ -193,36 +371,73 @@ table openness(mark: Mark) -> Int {
   :drop or :unclassified => 0
 }
 
+fn World.mark(edit self, sheet: Sheet, field: Field, wanted: Mark) {
+  // Dates take only `shift`, and other columns don't.
+  is_misplaced = if field is :day { wanted is :keep | :replace } else { wanted is :shift }
+  new: Mark = if not is_misplaced { wanted } else if field is :day { :shift } else { :keep }
+  (before, earlier) = (@loaded.schema(), copy @model)
+  sample.mark(edit @loaded, sheet.name, field.name, new)
+  @model.marks[(sheet, field)] = new
+
+  recall = after_marking(edit @all, before, @loaded.schema(), "sam", @now)
+  @check_recall(recall, build => build.fields.any(((table, column, seen)) => {
+    allowed = openness(@model.shown_as(table, column))
+    allowed < openness(seen) and allowed < openness(earlier.shown_as(table, column))
+  }))
+}
+
+fn World.take_step(edit self, step: Step) {
+  @now += 1m
+  match step {
+    :load(place, cells) => @load(place, cells)
+    :mark(sheet, field, wanted) => @mark(sheet, field, wanted)
+    :opt_out(place) => @opt_out(place)
+    :grant(ask) => @grant(ask)
+    :fetch(number) => @fetch(Int(number) % @granted.size)
+    :rebuild(number) => @rebuild(Int(number) % @granted.size)
+    :end(number) => @end(Int(number) % @granted.size)
+    :wait_an_hour => @now += 1h
+  }
+}
+
+// There's a grant of case 0 with its notes, and one that has room for just two of the three cases.
+fn new_world() -> World {
+  var world = World {}
+  for sheet in Sheet.all { world.declare(sheet) }
+
+  one_case = Ask {
+    sheet: :cases,
+    starting_rows: 1,
+    max_rows: 9,
+    including: [:notes],
+    name: none,
+    key: 0,
+  }
+
+  world.grant(one_case)
+  world.grant(Ask { ..one_case, starting_rows: 3, max_rows: 6, key: none })
+  world
+}
+
 test "slices and recalls agree with a plain model" (steps: List<Step>) {
   set_time_limit(120s)
-  var loaded = Records {}, all = Grants {}, model = Model {}
-  set_up(edit loaded, edit all, edit model)
-  now = Moment.epoch()
-  for step in steps + [Step.fetch] {
-    match step {
-      :fetch => model.check_slice(all.fetch(loaded, "g", now).json)
-      :load(place, cells) => load(edit loaded, edit model, place, cells)
-      :opt_out(place) => {
-        id = sample.row(place.sheet.name, place.key)
-        is_listed = not opt_out(edit loaded, edit all, id, "sam", now).fetched_by.is_empty()
-        expect is_listed == model.reach(model.fetched_about.keys(), false).has(place)
-        model.opted_out.push(place)
-      }
-      :mark(sheet, field, wanted) => {
-        // Dates take only `shift`, and other columns don't.
-        is_misplaced = if field is :day { wanted is :keep | :replace } else { wanted is :shift }
-        new: Mark = if not is_misplaced { wanted } else if field is :day { :shift } else { :keep }
-        (before, earlier) = (loaded.schema(), copy model)
-        sample.mark(edit loaded, sheet.name, field.name, new)
-        model.marks[(sheet, field)] = new
+  var world = new_world()
+  for step in steps { world.take_step(step) }
+  for at in 0..world.granted.size { world.fetch(at) }
 
-        recalled = after_marking(edit all, before, loaded.schema(), "sam", now)
-        expect (recalled?.fetched_by.is_empty() == false)
-          == model.fetched_fields.any(((table, column, seen)) => {
-            allowed = openness(model.shown_as(table, column))
-            allowed < openness(seen) and allowed < openness(earlier.shown_as(table, column))
-          })
-      }
-    }
+  // These recall the whole history, however the steps have left it.
+  for place in world.model.rows.keys() { world.opt_out(place) }
+  for sheet in reverse Sheet.all {
+    for field in reverse Field.all { world.mark(sheet, field, :drop) }
+  }
+}
+
+// Generated steps are seldom fetches, so this has everyone fetch between any two of them.
+test "they agree when every version is fetched" (asks: [Ask; 2], steps: List<Step>) {
+  set_time_limit(120s)
+  var world = new_world()
+  for step in asks.map(ask => Step.grant(ask)) + steps {
+    world.take_step(step)
+    for at in 0..world.granted.size { world.fetch(at) }
   }
 }
