@@ -17,7 +17,11 @@ pub data Link { position: Size, to: RowId }
 pub data Row { cells: List<Value>, links: List<Link> }
 
 // A row has null in a column that was added after it was loaded.
+pub spec fn Row.holds(self, position: Int) -> Value { @cells.get(position) else :null }
+
 pub fn Row.cell(self, position: Size) -> Value {
+  claim result == @holds(position)
+
   if position < @cells.size { @cells[position] } else { :null }
 }
 

@@ -2,6 +2,7 @@
 import json
 import time
 import ./disguise { Disguise, fingerprint, shifted }
+import ./faithful
 import ./marks { Treatment }
 import ./records { Records, Row, RowId }
 import ./schema { Column, Schema, Table }
@@ -19,11 +20,7 @@ pub type Slice { pub readonly tables: Map<Text, MaskedTable> }
   }
 
 pub fn released_columns(tables: Schema, table: Table) -> List<Released> {
-  claim every released in result {
-    table.columns.get(released.position) == released.column
-      and marks.allows(released.column.mark, released.treatment)
-  }
-
+  claim faithful.lists_columns(result, tables, table)
   claim every released in result { released.column.mark is not :unclassified | :drop }
 
   var columns = List<Released>()
@@ -57,37 +54,123 @@ fn mask(real: Value, treatment: Treatment, edit secrets: Disguise) -> Value {
   }
 }
 
-fn date_text(day: time.Date, time_of_day: Str) -> Value { :text("{day}{time_of_day}") }
+pub fn date_text(day: time.Date, time_of_day: Str) -> Value { :text("{day}{time_of_day}") }
 
 // Masks these rows, which have to include all that their released references point to.
 pub fn build(records: Records, ids: Set<RowId>, edit secrets: Disguise) -> Slice {
+  claim faithful.is_slice_of(result.tables, records.schema(), records, ids, secrets)
   claim has_no_loose_reference(result.tables)
   claim secrets.extends(old secrets)
 
   declared = records.schema()
   var tables = Map<Text, MaskedTable>()
   for name, table in declared {
-    own_ids = ids.filter(id => id.table == name)
-    if own_ids.is_empty() { continue }
-    columns = released_columns(declared, table)
-    if columns.is_empty() { continue }
+    invariant secrets.extends(old secrets)
+    invariant every done, masked in tables {
+      faithful.is_table_of(masked, done, declared, records, ids, secrets)
+    }
 
-    var rows = List<List<Value>>()
-    for id in own_ids { rows.push(mask_row(records.row(id), columns, edit secrets)) }
+    invariant every id in ids {
+      if faithful.releases_a_column(declared, id.table) {
+        tables.has(id.table) or _rest.has(id.table)
+      }
+    }
 
-    // The order comes from what's shown, so it says nothing about the real keys.
-    rows.sort_by(row => row.map(cell => cell.json()))
-    key = columns.find_where(released => released.position == table.key_position)
-    tables[name] = MaskedTable { columns, key, rows }
+    spec earlier = secrets
+    found = mask_table(declared, name, table, records, ids, edit secrets)
+    prove every done, masked in tables {
+      faithful.is_table_of(masked, done, declared, records, ids, secrets)
+    } by {
+      faithful.more_stand_ins(masked, done, declared, records, ids, earlier, secrets)
+    }
+
+    if take found is some(masked) { tables[name] = masked }
   }
 
   if not has_no_loose_reference(tables) { panic("a reference points outside the slice") }
   Slice { tables }
 }
 
+// Returns none if the table has none of these rows, or releases no column.
+fn mask_table(
+  declared: Schema,
+  name: Str,
+  table: Table,
+  records: Records,
+  ids: Set<RowId>,
+  edit secrets: Disguise,
+) -> MaskedTable? {
+  proved require declared.get(name) == table
+  claim secrets.extends(old secrets)
+  claim if result is some(masked) {
+    faithful.is_table_of(masked, name, declared, records, ids, secrets)
+  }
+
+  claim if result is some(masked) {
+    every released in masked.columns { marks.allows(released.column.mark, released.treatment) }
+  }
+
+  claim every id in ids {
+    if id.table == name and faithful.releases_a_column(declared, name) { result is not none }
+  }
+
+  own_ids = ids.keys().filter(id => id.table == name)
+  if own_ids.is_empty() { return none }
+  columns = released_columns(declared, table)
+  if columns.is_empty() { return none }
+
+  rows = mask_rows(records, own_ids, columns, edit secrets)
+  prove every id in ids {
+    if id.table == name { own_ids.has(id) }
+  }
+
+  key = columns.find_where(released => released.position == table.key_position)
+  prove every id in own_ids { ids.has(id) and id.table == name }
+  prove faithful.has_rows(MaskedTable { columns, key, rows }, name, records, ids, secrets)
+  MaskedTable { columns, key, rows }
+}
+
+fn mask_rows(
+  records: Records,
+  ids: [RowId],
+  columns: [Released],
+  edit secrets: Disguise,
+) -> List<List<Value>> {
+  claim secrets.extends(old secrets)
+  claim result.size == ids.size and faithful.is_in_order(result)
+  claim every cells in result {
+    any id in ids { faithful.shows_row(cells, columns, records, id, secrets) }
+  }
+
+  claim every id in ids {
+    any cells in result { faithful.shows_row(cells, columns, records, id, secrets) }
+  }
+
+  var rows = List<List<Value>>()
+  for done, id in ids {
+    invariant rows.size == done and secrets.extends(old secrets)
+    invariant every at in 0..done {
+      faithful.shows_row(rows[at], columns, records, ids[at], secrets)
+    }
+
+    rows.push(mask_row(records.row(id), columns, edit secrets))
+  }
+
+  put_in_order(edit rows)
+  rows
+}
+
+fn put_in_order(edit rows: List<List<Value>>) {
+  claim is_permutation(rows, old rows) and faithful.is_in_order(rows)
+
+  rows.sort_by(row => written(row))
+}
+
+pub fn written(cells: [Value]) -> List<Text> { cells.map(cell => cell.json()) }
+
 fn mask_row(row: Row, columns: [Released], edit secrets: Disguise) -> List<Value> {
   claim secrets.extends(old secrets)
-  claim result.size == columns.size
+  claim faithful.is_masked_row(result, row, columns, secrets)
 
   var cells = List<Value>()
   for released in columns {

@@ -1,0 +1,145 @@
+// What a slice has to be, given the records, the chosen rows and a grant's secrets. Only claims use
+// this, and `slice.build` is proved to meet it.
+import ./disguise { Disguise, fingerprint, shifted }
+import ./marks { Treatment }
+import ./records { Records, Row, RowId }
+import ./schema { Schema, Table }
+import ./slice { MaskedTable, Released, date_text, written }
+import ./value { Value }
+
+// Whether `cell` is what this treatment makes of `real`.
+pub spec fn is_masked(cell: Value, real: Value, treatment: Treatment, secrets: Disguise) -> Bool {
+  if real is :null { return cell is :null }
+  match treatment {
+    :kept => cell == real
+    :replaced => secrets.stand_ins.get(fingerprint(real)) == cell
+    :shifted => real is :date(day, time_of_day)
+      and cell == date_text(shifted(day, secrets.weeks_back), time_of_day)
+  }
+}
+
+// Each cell comes from its own column of `row`, under that column's treatment.
+pub spec fn is_masked_row(
+  cells: [Value],
+  row: Row,
+  columns: [Released],
+  secrets: Disguise,
+) -> Bool {
+  cells.size == columns.size and every at in 0..columns.size {
+    is_masked(cells[at], row.holds(columns[at].position), columns[at].treatment, secrets)
+  }
+}
+
+pub spec fn shows_row(
+  cells: [Value],
+  columns: [Released],
+  records: Records,
+  id: RowId,
+  secrets: Disguise,
+) -> Bool {
+  opaque
+  records.rows.row((id.table, id.key)) is some(row) and is_masked_row(cells, row, columns, secrets)
+}
+
+// There's a masked row for each of `ids` that's in the table `name`, and no other.
+pub spec fn has_rows(
+  masked: MaskedTable,
+  name: Str,
+  records: Records,
+  ids: Set<RowId>,
+  secrets: Disguise,
+) -> Bool {
+  every cells in masked.rows {
+    any id in ids {
+      id.table == name and shows_row(cells, masked.columns, records, id, secrets)
+    }
+  }
+    and every id in ids {
+      if id.table == name {
+        any cells in masked.rows { shows_row(cells, masked.columns, records, id, secrets) }
+      }
+    }
+}
+
+// The order comes from what's shown, so it says nothing about the real keys.
+pub spec fn is_in_order(rows: [List<Value>]) -> Bool {
+  every at in 1..rows.size { written(rows[at - 1]) <= written(rows[at]) }
+}
+
+// These are just the table's columns that aren't withheld, each with its treatment.
+pub spec fn lists_columns(columns: [Released], declared: Schema, table: Table) -> Bool {
+  every released in columns {
+    table.columns.get(released.position) == released.column
+      and schema.treatment(declared, released.column) == released.treatment
+      and marks.allows(released.column.mark, released.treatment)
+  }
+    and every position in 0..table.columns.size {
+      if schema.treatment(declared, table.columns[position]) is not none {
+        any released in columns { released.position == position }
+      }
+    }
+}
+
+pub spec fn has_columns(masked: MaskedTable, name: Str, declared: Schema) -> Bool {
+  declared.get(name) is some(table)
+    and lists_columns(masked.columns, declared, table)
+    and masked.key == masked.columns.find_where(released => released.position == table.key_position)
+}
+
+pub spec fn releases_a_column(declared: Schema, name: Str) -> Bool {
+  declared.get(name) is some(table)
+    and any column in table.columns { schema.treatment(declared, column) is not none }
+}
+
+pub spec fn is_table_of(
+  masked: MaskedTable,
+  name: Str,
+  declared: Schema,
+  records: Records,
+  ids: Set<RowId>,
+  secrets: Disguise,
+) -> Bool {
+  opaque
+  has_columns(masked, name, declared)
+    and has_rows(masked, name, records, ids, secrets)
+    and masked.rows.size == ids.keys().count(id => id.table == name)
+    and is_in_order(masked.rows)
+}
+
+pub spec fn is_slice_of(
+  tables: Map<Text, MaskedTable>,
+  declared: Schema,
+  records: Records,
+  ids: Set<RowId>,
+  secrets: Disguise,
+) -> Bool {
+  every name, masked in tables { is_table_of(masked, name, declared, records, ids, secrets) }
+    and every id in ids {
+      if releases_a_column(declared, id.table) { tables.has(id.table) }
+    }
+}
+
+pub proof fn more_stand_ins(
+  masked: MaskedTable,
+  name: Str,
+  declared: Schema,
+  records: Records,
+  ids: Set<RowId>,
+  earlier: Disguise,
+  later: Disguise,
+) {
+  require later.extends(earlier), is_table_of(masked, name, declared, records, ids, earlier)
+
+  claim is_table_of(masked, name, declared, records, ids, later)
+
+  prove every cells in masked.rows {
+    every id in ids {
+      if shows_row(cells, masked.columns, records, id, earlier) {
+        shows_row(cells, masked.columns, records, id, later)
+      }
+    }
+  }
+
+  prove has_rows(masked, name, records, ids, earlier)
+  prove has_rows(masked, name, records, ids, later)
+}
