@@ -66,18 +66,22 @@ pub spec fn is_in_order(rows: [List<Value>]) -> Bool {
   every at in 1..rows.size { written(rows[at - 1]) <= written(rows[at]) }
 }
 
-// These are just the table's columns that aren't withheld, each with its treatment.
+// These are just the table's columns that aren't withheld, in order, each with its treatment.
 pub spec fn lists_columns(columns: [Released], declared: Schema, table: Table) -> Bool {
   every released in columns {
     table.columns.get(released.position) == released.column
       and schema.treatment(declared, released.column) == released.treatment
       and marks.allows(released.column.mark, released.treatment)
   }
-    and every position in 0..table.columns.size {
-      if schema.treatment(declared, table.columns[position]) is not none {
-        any released in columns { released.position == position }
-      }
-    }
+    and columns.map(released => released.position)
+      == released_positions(declared, table, table.columns.size)
+}
+
+pub spec fn released_positions(declared: Schema, table: Table, end: Int) -> [Int] {
+  range_list(0, end).filter(
+    position => table.columns.get(position) is some(column)
+      and schema.treatment(declared, column) is not none
+  )
 }
 
 pub spec fn has_columns(masked: MaskedTable, name: Str, declared: Schema) -> Bool {
@@ -103,6 +107,8 @@ pub spec fn is_table_of(
   has_columns(masked, name, declared)
     and has_rows(masked, name, records, ids, secrets)
     and masked.rows.size == ids.keys().count(id => id.table == name)
+    and masked.rows.size > 0
+    and masked.columns.size > 0
     and is_in_order(masked.rows)
 }
 

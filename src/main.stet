@@ -9,6 +9,7 @@ import server/config
 import server/http
 import server/saved_state
 import ./grant_routes
+import ./privacy
 import ./recall_routes
 import ./state { database, steward_role, volunteer_role }
 import ./table_routes

@@ -25,6 +25,9 @@ pub fn released_columns(tables: Schema, table: Table) -> List<Released> {
 
   var columns = List<Released>()
   for position, column in table.columns {
+    invariant columns.map(released => released.position)
+      == faithful.released_positions(tables, table, position)
+
     treatment = schema.treatment(tables, column) else continue
     columns.push(Released { position, column, treatment })
   }

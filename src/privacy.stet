@@ -1,0 +1,96 @@
+// Proves that a slice doesn't depend on a value that's dropped or unclassified, given which rows
+// were chosen and the grant's secrets. Nothing calls this code.
+import ./disguise { Disguise }
+import ./faithful { is_slice_of, is_table_of, shows_row }
+import ./records { Records, RowId }
+import ./schema { Schema }
+import ./slice { MaskedTable }
+import ./value { Value }
+
+// This reads the marks itself, or a mistake in `schema.treatment` would change the rule too.
+pub spec fn differ_only_in_secret(
+  declared: Schema,
+  first: Records,
+  second: Records,
+  id: RowId,
+) -> Bool {
+  declared.get(id.table) is some(table)
+    and first.rows.row((id.table, id.key)) is some(one)
+    and second.rows.row((id.table, id.key)) is some(other)
+    and every position in 0..table.columns.size {
+      table.columns[position].mark is :unclassified | :drop
+        or one.holds(position) == other.holds(position)
+    }
+}
+
+// `one` has the same columns as `other` and as many rows, and each of its rows is in `other`.
+pub spec fn is_alike(one: MaskedTable, other: MaskedTable) -> Bool {
+  one.columns == other.columns
+    and one.key == other.key
+    and one.rows.size == other.rows.size
+    and every cells in one.rows { other.rows.has(cells) }
+}
+
+// The two may be swapped, so neither slice has a table or a row that the other lacks.
+pub proof fn hidden_values_change_no_slice(
+  declared: Schema,
+  ids: Set<RowId>,
+  secrets: Disguise,
+  first: Records,
+  first_slice: Map<Text, MaskedTable>,
+  second: Records,
+  second_slice: Map<Text, MaskedTable>,
+) {
+  require every id in ids { differ_only_in_secret(declared, first, second, id) }
+  require is_slice_of(first_slice, declared, first, ids, secrets)
+  require is_slice_of(second_slice, declared, second, ids, secrets)
+
+  claim every name, one in first_slice {
+    second_slice.get(name) is some(other) and is_alike(one, other)
+  } by {
+    prove is_table_of(one, name, declared, first, ids, secrets)
+    prove faithful.releases_a_column(declared, name)
+    prove any id in ids { id.table == name }
+    if second_slice.get(name) is some(other) {
+      tables_are_alike(declared, name, ids, secrets, first, one, second, other)
+    }
+  }
+}
+
+proof fn tables_are_alike(
+  declared: Schema,
+  name: Str,
+  ids: Set<RowId>,
+  secrets: Disguise,
+  first: Records,
+  one: MaskedTable,
+  second: Records,
+  other: MaskedTable,
+) {
+  require every id in ids { differ_only_in_secret(declared, first, second, id) }
+  require is_table_of(one, name, declared, first, ids, secrets)
+  require is_table_of(other, name, declared, second, ids, secrets)
+
+  claim is_alike(one, other)
+
+  prove faithful.has_columns(one, name, declared) and faithful.has_columns(other, name, declared)
+  prove one.columns.map(it => it.position) == other.columns.map(it => it.position)
+  prove one.columns.size == other.columns.size
+  prove every at in 0..one.columns.size { one.columns[at].position == other.columns[at].position }
+  prove every at in 0..one.columns.size { one.columns[at] == other.columns[at] }
+  prove one.columns == other.columns
+  prove every id in ids {
+    every cells in one.rows {
+      every twin in other.rows {
+        if id.table == name
+            and shows_row(cells, one.columns, first, id, secrets)
+            and shows_row(twin, other.columns, second, id, secrets) {
+          cells == twin
+        }
+      }
+    }
+  }
+
+  prove faithful.has_rows(one, name, first, ids, secrets)
+    and faithful.has_rows(other, name, second, ids, secrets)
+}
