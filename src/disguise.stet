@@ -39,10 +39,15 @@ pub fn Disguise.extends(self, earlier: Disguise) -> Bool {
     and earlier.stand_ins.all((real, stand_in) => @stand_ins.get(real) == stand_in)
 }
 
+// Building a slice only adds stand-ins, so if it leaves as many, there's nothing new to save.
+pub spec fn Disguise.grew_from(self, earlier: Disguise) -> Bool {
+  @extends(earlier) and (@stand_ins.size > earlier.stand_ins.size or identical(self, earlier))
+}
+
 // Returns the stand-in for a text or an integer, and invents one if the value is new.
 pub fn Disguise.stand_in(edit self, real: Value) -> Value {
   claim @stand_ins.get(fingerprint(real)) == result
-  claim @extends(old self)
+  claim @grew_from(old self)
   claim if not (old self).stand_ins.has(fingerprint(real)) { result != real }
 
   key = fingerprint(real)

@@ -3,9 +3,10 @@ import error
 import sha256
 import server/store
 import ./disguise { Disguise }
+import ./faithful
 import ./marks { Treatment }
 import ./records { Records, RowId }
-import ./schema { ColumnId }
+import ./schema { ColumnId, Schema }
 import ./slice { Slice }
 import ./task { Task }
 
@@ -136,11 +137,39 @@ pub fn Grants.rebuild_soon(edit self, id: Str, now: Moment) {
 
 pub data Built { edition: Int, version: Int, slice: Slice, json: Text }
 
+// Whether the slice is these rows, masked by the secrets that are saved for the grant.
+pub spec fn Grants.is_masked(
+  self,
+  id: Str,
+  masked: Slice,
+  declared: Schema,
+  records: Records,
+  rows: Set<RowId>,
+) -> Bool {
+  @disguises.row(id) is some(secrets)
+    and faithful.is_slice_of(masked.tables, declared, records, rows, secrets)
+}
+
+pub spec fn Grants.keeps_secrets(self, before: Grants, id: Str) -> Bool {
+  @disguises.row(id) is some(later)
+    and before.disguises.row(id) is some(earlier)
+    and later.extends(earlier)
+}
+
 // Builds the grant's slice from the records as they are now. If it has changed, it's a new edition.
 pub fn Grants.rebuild(edit self, records: Records, id: Str, now: Moment) -> Built {
   // Nobody who has opted out is in a slice.
   claim before slice.build(_, ids, _) {
     every row in ids { records.opted_out.row((row.table, row.key)) is none }
+  }
+
+  claim if succeeds {
+    (old @grants).row(id) is some(grant)
+      and @is_masked(id, result.slice, records.schema(), records, grant.task.gather(records).shown)
+  }
+
+  claim if succeeds {
+    result.json == result.slice.json() and @keeps_secrets(old self, id)
   }
 
   grant = @grants.get(id) else panic("a grant is never removed")
@@ -199,6 +228,15 @@ pub fn Grants.fetch(edit self, records: Records, id: Str, now: Moment) -> Built 
 
   claim if succeeds {
     any number: Int { @fetches.row((id, result.edition, number)) == now }
+  }
+
+  claim if succeeds {
+    (old @grants).row(id) is some(grant)
+      and @is_masked(id, result.slice, records.schema(), records, grant.task.gather(records).shown)
+  }
+
+  claim if succeeds {
+    result.json == result.slice.json() and @keeps_secrets(old self, id)
   }
 
   if not @is_live(id, now) { fail grant_ended() }

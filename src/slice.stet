@@ -36,7 +36,7 @@ pub fn released_columns(tables: Schema, table: Table) -> List<Released> {
 }
 
 fn mask(real: Value, treatment: Treatment, edit secrets: Disguise) -> Value {
-  claim secrets.extends(old secrets)
+  claim secrets.grew_from(old secrets)
   claim if real is :null or treatment is :kept { result == real }
   claim if real is not :null and treatment is :replaced {
     secrets.stand_ins.get(fingerprint(real)) == result
@@ -63,12 +63,12 @@ pub fn date_text(day: time.Date, time_of_day: Str) -> Value { :text("{day}{time_
 pub fn build(records: Records, ids: Set<RowId>, edit secrets: Disguise) -> Slice {
   claim faithful.is_slice_of(result.tables, records.schema(), records, ids, secrets)
   claim has_no_loose_reference(result.tables)
-  claim secrets.extends(old secrets)
+  claim secrets.grew_from(old secrets)
 
   declared = records.schema()
   var tables = Map<Text, MaskedTable>()
   for name, table in declared {
-    invariant secrets.extends(old secrets)
+    invariant secrets.grew_from(old secrets)
     invariant every done, masked in tables {
       faithful.is_table_of(masked, done, declared, records, ids, secrets)
     }
@@ -104,7 +104,7 @@ fn mask_table(
   edit secrets: Disguise,
 ) -> MaskedTable? {
   proved require declared.get(name) == table
-  claim secrets.extends(old secrets)
+  claim secrets.grew_from(old secrets)
   claim if result is some(masked) {
     faithful.is_table_of(masked, name, declared, records, ids, secrets)
   }
@@ -139,7 +139,7 @@ fn mask_rows(
   columns: [Released],
   edit secrets: Disguise,
 ) -> List<List<Value>> {
-  claim secrets.extends(old secrets)
+  claim secrets.grew_from(old secrets)
   claim result.size == ids.size and faithful.is_in_order(result)
   claim every cells in result {
     any id in ids { faithful.shows_row(cells, columns, records, id, secrets) }
@@ -151,7 +151,7 @@ fn mask_rows(
 
   var rows = List<List<Value>>()
   for done, id in ids {
-    invariant rows.size == done and secrets.extends(old secrets)
+    invariant rows.size == done and secrets.grew_from(old secrets)
     invariant every at in 0..done {
       faithful.shows_row(rows[at], columns, records, ids[at], secrets)
     }
@@ -172,7 +172,7 @@ fn put_in_order(edit rows: List<List<Value>>) {
 pub fn written(cells: [Value]) -> List<Text> { cells.map(cell => cell.json()) }
 
 fn mask_row(row: Row, columns: [Released], edit secrets: Disguise) -> List<Value> {
-  claim secrets.extends(old secrets)
+  claim secrets.grew_from(old secrets)
   claim faithful.is_masked_row(result, row, columns, secrets)
 
   var cells = List<Value>()
