@@ -6,6 +6,7 @@ import ./disguise { Disguise }
 import ./faithful
 import ./marks { Treatment }
 import ./records { Records, RowId }
+import ./references
 import ./schema { ColumnId, Schema }
 import ./slice { Slice }
 import ./task { Task }

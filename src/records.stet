@@ -25,6 +25,26 @@ pub fn Row.cell(self, position: Size) -> Value {
   if position < @cells.size { @cells[position] } else { :null }
 }
 
+// The row has the key that it's stored under, values of its columns' types, and a link for each
+// reference that isn't null.
+pub spec fn Row.fits(self, table: Table, id: RowId) -> Bool {
+  opaque
+  @cells.size <= table.columns.size
+    and row_id(id.table, @holds(table.key_position)) == id
+    and every position in 0..@cells.size {
+      @cells[position].is_of(table.columns[position].kind)
+        and if table.columns[position].references is some(target) {
+          @cells[position] is :null or @has_link(position, target)
+        }
+    }
+}
+
+pub spec fn Row.has_link(self, position: Int, target: Str) -> Bool {
+  any link in @links {
+    link.position == position and row_id(target, @holds(position)) == link.to
+  }
+}
+
 // `links` has the table and key that a row refers to, and then the column that does.
 pub data RowIndexes { links: store.Index<(Text, Text, Text, Int)> }
 
@@ -45,7 +65,33 @@ pub type Records {
 
 pub Records is store.Tables
 
-pub fn Records.schema(self) -> Schema { @tables.all().to_map() }
+// Each row fits its table, and each reference has the type of the key that it points to.
+pub spec fn Records.is_valid(self) -> Bool {
+  every id: RowId {
+    if @rows.row((id.table, id.key)) is some(row) {
+      @tables.row(id.table) is some(table) and row.fits(table, id)
+    }
+  }
+    and every name: Text {
+      if @tables.row(name) is some(table) {
+        every column in table.columns {
+          if column.references is some(target) {
+            @tables.row(target) is some(other) and other.key().kind == column.kind
+          }
+        }
+      }
+    }
+}
+
+pub spec fn Records.declares(self, declared: Schema) -> Bool {
+  every name: Text { declared.get(name) == @tables.row(name) }
+}
+
+pub fn Records.schema(self) -> Schema {
+  claim @declares(result)
+
+  @tables.all().to_map()
+}
 
 pub fn Records.has(self, id: RowId) -> Bool { @rows.has((id.table, id.key)) }
 

@@ -95,11 +95,20 @@ pub fn Table.mark(edit self, name: Str, mark: Mark) {
   @columns[position].mark = mark
 }
 
+pub spec fn withholds(schema: Schema, id: ColumnId) -> Bool {
+  schema.get(id.table) is some(table)
+    and table.columns.get(id.position) is some(column)
+    and treatment(schema, column) is none
+}
+
 // Returns how slices show a column, or none if they withhold it.
 pub fn treatment(schema: Schema, column: Column) -> Treatment? {
   claim if result is some(shown) { marks.allows(column.mark, shown) }
   claim if column.mark is :unclassified | :drop { result is none }
   claim if column.references is none { result == marks.own_treatment(column.mark) }
+  claim if result is not none and column.references is some(referred) {
+    schema.get(referred) is some(table) and result == treatment(schema, table.key())
+  }
 
   name = column.references else return marks.own_treatment(column.mark)
   target = schema.get(name) else panic("a reference names a declared table")

@@ -15,6 +15,8 @@ pub data Paths {
 
 // `including` names the tables whose rows come along with the rows that they refer to.
 pub fn Paths.new(tables: Schema, including: [Text]) -> Paths {
+  claim every column in result.withheld { schema.withholds(tables, column) }
+
   var paths = Paths { withheld: Set(), inward: Map() }
   for table, declared in tables {
     for position, column in declared.columns {
@@ -43,7 +45,7 @@ pub fn Selection.new() -> Selection { Selection {} }
 
 pub type Obstacle = opted_out | too_large
 
-spec fn links_of(records: Records, id: RowId) -> [Link] {
+pub spec fn links_of(records: Records, id: RowId) -> [Link] {
   if records.rows.row((id.table, id.key)) is some(row) { row.links } else { [] }
 }
 

@@ -5,6 +5,7 @@ import ./disguise { Disguise, fingerprint, shifted }
 import ./faithful
 import ./marks { Treatment }
 import ./records { Records, Row, RowId }
+import ./references
 import ./schema { Column, Schema, Table }
 import ./value { Kind, Value }
 
@@ -62,7 +63,11 @@ pub fn date_text(day: time.Date, time_of_day: Str) -> Value { :text("{day}{time_
 // Masks these rows, which have to include all that their released references point to.
 pub fn build(records: Records, ids: Set<RowId>, edit secrets: Disguise) -> Slice {
   claim faithful.is_slice_of(result.tables, records.schema(), records, ids, secrets)
-  claim has_no_loose_reference(result.tables)
+  claim references.all_resolve(result.tables)
+  claim if records.is_valid() and references.are_closed(records.schema(), records, ids) {
+    refuse_loose_reference never called
+  }
+
   claim secrets.grew_from(old secrets)
 
   declared = records.schema()
@@ -90,9 +95,17 @@ pub fn build(records: Records, ids: Set<RowId>, edit secrets: Disguise) -> Slice
     if take found is some(masked) { tables[name] = masked }
   }
 
-  if not has_no_loose_reference(tables) { panic("a reference points outside the slice") }
+  prove if records.is_valid() and references.are_closed(declared, records, ids) {
+    references.all_resolve(tables)
+  } by {
+    references.masking_keeps_them(tables, declared, records, ids, secrets)
+  }
+
+  if not has_no_loose_reference(tables) { refuse_loose_reference() }
   Slice { tables }
 }
+
+pub fn refuse_loose_reference() -> never { panic("a reference points outside the slice") }
 
 // Returns none if the table has none of these rows, or releases no column.
 fn mask_table(
@@ -185,11 +198,9 @@ fn mask_row(row: Row, columns: [Released], edit secrets: Disguise) -> List<Value
 
 // This looks only at the masked values, as a volunteer would.
 pub fn has_no_loose_reference(tables: Map<Text, MaskedTable>) -> Bool {
-  var keys = Map<Text, Set<Value>>()
-  for name, table in tables {
-    if table.key is some(key) { keys[name] = Set.of(table.rows.map(row => row[key])) }
-  }
+  claim result == references.all_resolve(tables)
 
+  keys = masked_keys(tables)
   for _, table in tables {
     for at, released in table.columns {
       target = released.column.references else continue
@@ -200,6 +211,38 @@ pub fn has_no_loose_reference(tables: Map<Text, MaskedTable>) -> Bool {
   }
 
   true
+}
+
+fn masked_keys(tables: Map<Text, MaskedTable>) -> Map<Text, Set<Value>> {
+  claim every name: Text {
+    every key: Value {
+      (result.get(name) is some(found) and found.has(key)) == references.has_key(tables, name, key)
+    }
+  }
+
+  var keys = Map<Text, Set<Value>>()
+  for name, table in tables {
+    invariant every done: Text {
+      every key: Value {
+        (keys.get(done) is some(found) and found.has(key))
+          == (not _rest.has(done) and references.has_key(tables, done, key))
+      }
+    }
+
+    if table.key is some(key) { keys[name] = column_values(table.rows, key) }
+  }
+
+  keys
+}
+
+fn column_values(rows: [List<Value>], at: Size) -> Set<Value> {
+  claim every cell: Value {
+    result.has(cell) == any cells in rows { cells.get(at) == cell }
+  }
+
+  var values = Set<Value>()
+  for row in rows { _ = values.add(row[at]) }
+  values
 }
 
 data ColumnView { name: Text, kind: Kind, references: Text?, released_as: Treatment }

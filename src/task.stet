@@ -2,6 +2,7 @@
 import json
 import random { Rng }
 import ./records { Records, Row, RowId }
+import ./references
 import ./schema { Name, Schema, Table, invalid }
 import ./selection { MaxRows, Paths, Selection }
 import ./value { Value }
@@ -99,6 +100,7 @@ pub data Gathered { shown: Set<RowId>, concerns: Set<RowId> }
 pub fn Task.gather(self, records: Records) -> Gathered {
   claim selection.is_closed(records, result.concerns, Set())
   claim every id in result.shown { result.concerns.has(id) }
+  claim references.are_closed(records.schema(), records, result.shown)
 
   tables = records.schema()
   table = tables.get(@table) else panic("a table is never removed")

@@ -19,6 +19,17 @@ pub type Value =
   | boolean(Bool)
   | date(day: RealDate, time_of_day: Text)
 
+pub spec fn Value.is_of(self, kind: Kind) -> Bool {
+  match self {
+    :null => true
+    :text(_) => kind is :text
+    :integer(_) => kind is :integer
+    :number(_) => kind is :number
+    :boolean(_) => kind is :boolean
+    :date(_, _) => kind is :date
+  }
+}
+
 // Returns none if the JSON isn't null or a value of this kind.
 pub fn read(node: json.Node, kind: Kind) -> Value? {
   match (node.value(), kind) {

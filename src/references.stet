@@ -1,0 +1,175 @@
+// Proves that masking rows which are closed under their released references leaves no reference
+// loose. So the check that ends `slice.build` never has to refuse a slice.
+import ./disguise { Disguise }
+import ./faithful { is_slice_of, is_table_of, shows_row }
+import ./records { Records, RowId, row_id }
+import ./schema { ColumnId, Schema, Table }
+import ./selection
+import ./slice { MaskedTable }
+import ./value { Value }
+import ./marks
+
+pub spec fn has_key(tables: Map<Text, MaskedTable>, name: Str, key: Value) -> Bool {
+  tables.get(name) is some(table)
+    and table.key is some(at)
+    and any cells in table.rows { cells.get(at) == key }
+}
+
+pub spec fn resolves(
+  tables: Map<Text, MaskedTable>,
+  table: MaskedTable,
+  cells: [Value],
+  at: Int,
+) -> Bool {
+  target = table.columns.get(at)?.column.references else return true
+  cell = cells.get(at) else return true
+  cell is :null or has_key(tables, target, cell)
+}
+
+// Every reference that isn't null is the key of a row in the slice.
+pub spec fn all_resolve(tables: Map<Text, MaskedTable>) -> Bool {
+  every _, table in tables {
+    every at in 0..table.columns.size {
+      every cells in table.rows { resolves(tables, table, cells, at) }
+    }
+  }
+}
+
+// Each of these rows' references leads to another of them, unless slices withhold it.
+pub spec fn are_closed(declared: Schema, records: Records, ids: Set<RowId>) -> Bool {
+  every id in ids {
+    every link in selection.links_of(records, id) {
+      ids.has(link.to)
+        or schema.withholds(declared, ColumnId { table: id.table, position: link.position })
+    }
+  }
+}
+
+pub proof fn masking_keeps_them(
+  tables: Map<Text, MaskedTable>,
+  declared: Schema,
+  records: Records,
+  ids: Set<RowId>,
+  secrets: Disguise,
+) {
+  require records.is_valid(), records.declares(declared), are_closed(declared, records, ids)
+  require is_slice_of(tables, declared, records, ids, secrets)
+
+  claim all_resolve(tables)
+
+  prove every name, masked in tables {
+    every at in 0..masked.columns.size {
+      every cells in masked.rows { resolves(tables, masked, cells, at) }
+    }
+  } by {
+    one_resolves(tables, declared, records, ids, secrets, name, masked, cells, at)
+  }
+}
+
+proof fn one_resolves(
+  tables: Map<Text, MaskedTable>,
+  declared: Schema,
+  records: Records,
+  ids: Set<RowId>,
+  secrets: Disguise,
+  name: Str,
+  masked: MaskedTable,
+  cells: List<Value>,
+  at: Int,
+) {
+  require records.is_valid(), records.declares(declared), are_closed(declared, records, ids)
+  require is_slice_of(tables, declared, records, ids, secrets)
+  require is_table_of(masked, name, declared, records, ids, secrets)
+  require masked.rows.has(cells), 0 <= at < masked.columns.size
+
+  claim resolves(tables, masked, cells, at)
+
+  target = masked.columns[at].column.references else return
+  if at >= cells.size or cells[at] is :null { return }
+  prove faithful.has_columns(masked, name, declared)
+    and faithful.has_rows(masked, name, records, ids, secrets)
+  id = ids.keys().first_where(
+    it => it.table == name and shows_row(cells, masked.columns, records, it, secrets)
+  ) else return
+  released = masked.columns[at]
+  row = records.rows.row((id.table, id.key)) else return
+  table = declared.get(id.table) else return
+  real = row.holds(released.position)
+  prove faithful.is_masked(cells[at], real, released.treatment, secrets)
+  prove table.columns.get(released.position) == released.column
+  prove row.fits(table, id)
+  prove real.is_of(released.column.kind) and row.has_link(released.position, target)
+  link = row.links.first_where(
+    it => it.position == released.position and row_id(target, real) == it.to
+  ) else return
+  prove ids.has(link.to) and link.to.table == target
+  pointed_to = declared.get(target) else return
+  prove pointed_to.key().kind == released.column.kind
+  prove schema.treatment(declared, pointed_to.key()) == released.treatment
+  prove faithful.releases_a_column(declared, target)
+  key_is_shown(
+    tables,
+    declared,
+    records,
+    ids,
+    secrets,
+    link.to,
+    real,
+    released.treatment,
+    cells[at],
+  )
+}
+
+proof fn key_is_shown(
+  tables: Map<Text, MaskedTable>,
+  declared: Schema,
+  records: Records,
+  ids: Set<RowId>,
+  secrets: Disguise,
+  id: RowId,
+  key: Value,
+  treatment: marks.Treatment,
+  cell: Value,
+) {
+  require records.is_valid(),
+    records.declares(declared),
+    is_slice_of(tables, declared, records, ids, secrets)
+  require ids.has(id),
+    row_id(id.table, key) == id,
+    faithful.is_masked(cell, key, treatment, secrets)
+  require declared.get(id.table) is some(table)
+    and key.is_of(table.key().kind)
+    and schema.treatment(declared, table.key()) == treatment
+
+  claim has_key(tables, id.table, cell)
+
+  table = declared.get(id.table) else return
+  prove faithful.releases_a_column(declared, id.table)
+  masked = tables.get(id.table) else return
+  prove is_table_of(masked, id.table, declared, records, ids, secrets)
+  prove faithful.has_columns(masked, id.table, declared)
+    and faithful.has_rows(masked, id.table, records, ids, secrets)
+  key_is_listed(masked, id.table, declared, table)
+  at = masked.key else return
+  prove masked.columns[at].position == table.key_position
+    and masked.columns[at].treatment == treatment
+  cells =
+    masked.rows.first_where(it => shows_row(it, masked.columns, records, id, secrets)) else return
+  row = records.rows.row((id.table, id.key)) else return
+  prove row.fits(table, id)
+  prove row.holds(table.key_position) == key
+  prove cells.get(at) == cell
+}
+
+proof fn key_is_listed(masked: MaskedTable, name: Str, declared: Schema, table: Table) {
+  require faithful.has_columns(masked, name, declared), declared.get(name) == table
+  require schema.treatment(declared, table.key()) is not none
+
+  claim masked.key is some(at)
+    and at < masked.columns.size
+    and masked.columns[at].position == table.key_position
+
+  prove range_list(0, table.columns.size)[table.key_position] == table.key_position
+  prove faithful.released_positions(declared, table, table.columns.size).has(table.key_position)
+  prove masked.columns.map(released => released.position).has(table.key_position)
+}
