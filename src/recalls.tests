@@ -258,7 +258,7 @@ fn World.declare(edit self, sheet: Sheet) {
     Column { name: "tag", kind: :text, mark: :keep },
   ]
 
-  @loaded.tables.insert(sheet.name, schema.new_table(@loaded.schema(), sheet.name, "id", columns))
+  @loaded.declare(sheet.name, "id", columns)
   for at, field in Field.all { @model.marks[(sheet, field)] = columns[at].mark }
   for key in 0..3 {
     @load(Place { sheet, key }, Cells { parent: key, peer: none, name: key % 2, day: 0 })

@@ -2,7 +2,8 @@
 import error
 import json
 import server/store
-import ./schema { ColumnId, Schema, Table, invalid }
+import ./marks { Mark }
+import ./schema { Column, ColumnId, Schema, Table, invalid }
 import ./value { Value }
 
 pub const max_row_bytes = 32_768
@@ -25,18 +26,19 @@ pub fn Row.cell(self, position: Size) -> Value {
   if position < @cells.size { @cells[position] } else { :null }
 }
 
-// The row has the key that it's stored under, values of its columns' types, and a link for each
-// reference that isn't null.
 pub spec fn Row.fits(self, table: Table, id: RowId) -> Bool {
   opaque
-  @cells.size <= table.columns.size
-    and row_id(id.table, @holds(table.key_position)) == id
-    and every position in 0..@cells.size {
-      @cells[position].is_of(table.columns[position].kind)
-        and if table.columns[position].references is some(target) {
-          @cells[position] is :null or @has_link(position, target)
-        }
-    }
+  row_id(id.table, @holds(table.key_position)) == id and @suits(table)
+}
+
+// The row has values of its columns' types, and a link for each reference that isn't null.
+pub spec fn Row.suits(self, table: Table) -> Bool {
+  @cells.size <= table.columns.size and every position in 0..@cells.size {
+    @cells[position].is_of(table.columns[position].kind)
+      and if table.columns[position].references is some(target) {
+        @cells[position] is :null or @has_link(position, target)
+      }
+  }
 }
 
 pub spec fn Row.has_link(self, position: Int, target: Str) -> Bool {
@@ -93,6 +95,43 @@ pub fn Records.schema(self) -> Schema {
   @tables.all().to_map()
 }
 
+pub proof fn new_records_are_valid() { claim Records {}.is_valid() }
+
+pub fn Records.declare(edit self, name: Str, key: Str, columns: [Column]) {
+  claim if (old self).is_valid() { @is_valid() }
+
+  @tables.insert(name, schema.new_table(@schema(), name, key, columns))
+}
+
+pub fn Records.add_column(edit self, name: Str, column: Column) {
+  claim if (old self).is_valid() { @is_valid() }
+
+  @replace_table(name, schema.with_column(@schema(), name, column))
+}
+
+pub fn Records.mark(edit self, name: Str, new_marks: Map<Text, Mark>) {
+  claim if (old self).is_valid() { @is_valid() }
+
+  var table = error.found(@tables.get(name))
+  spec earlier = table
+  for column, mark in new_marks {
+    invariant table.extends(earlier) and table.columns.size == earlier.columns.size
+
+    table.mark(column, mark)
+  }
+
+  @replace_table(name, table)
+}
+
+fn Records.replace_table(edit self, name: Str, table: Table) {
+  proved require @tables.row(name) is some(earlier) and table.extends(earlier)
+  claim if (old self).is_valid() and schema.refers_rightly((old self).schema(), name, table) {
+    @is_valid()
+  }
+
+  @tables.put(name, table)
+}
+
 pub fn Records.has(self, id: RowId) -> Bool { @rows.has((id.table, id.key)) }
 
 pub fn Records.row(self, id: RowId) -> Row {
@@ -131,6 +170,8 @@ pub fn row_id(table: Str, key: Value) -> RowId? {
 // Adds these rows, each in place of any that has its key. They may refer to one another in any
 // order. If this fails, the caller has to discard its edits, as a change to the store does.
 pub fn Records.load(edit self, name: Str, sent: [json.RawJson]) {
+  claim if (old self).is_valid() { @is_valid() }
+
   table = error.found(@tables.get(name))
   var loaded = Map<RowId, List<Link>>()
   for index, raw in sent {
@@ -152,12 +193,17 @@ pub fn Records.load(edit self, name: Str, sent: [json.RawJson]) {
 }
 
 fn read_row(table: Table, text: Str, path: Str) -> Row {
+  claim if succeeds { result.suits(table) }
+
   if text.size > max_row_bytes { fail invalid(path, "can be at most {max_row_bytes} bytes") }
   document = json.parse(text) catch _ { fail invalid(path, "isn't valid JSON") }
   members = document.root().as_object() else fail invalid(path, "must be an object")
 
   var cells = List.filled(table.columns.size, Value.null)
   for member in members {
+    invariant cells.size == table.columns.size
+    invariant every at in 0..cells.size { cells[at].is_of(table.columns[at].kind) }
+
     name = member.name
     position =
       table.position_of(name) else fail invalid("{path}.{name}", "isn't a column of this table")
@@ -168,6 +214,14 @@ fn read_row(table: Table, text: Str, path: Str) -> Row {
 
   var links = List<Link>()
   for position, column in table.columns {
+    invariant every at in 0..position {
+      if table.columns[at].references is some(referred) {
+        cells[at] is :null or any link in links {
+          link.position == at and row_id(referred, cells[at]) == link.to
+        }
+      }
+    }
+
     target = column.references else continue
     if cells[position] is :null { continue }
     to = row_id(target, cells[position])

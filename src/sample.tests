@@ -5,7 +5,7 @@ import ./records { Records, RowId }
 import ./schema { Column }
 
 fn declare(edit records: Records, name: Str, columns: [Column]) {
-  records.tables.insert(name, schema.new_table(records.schema(), name, "id", columns))
+  records.declare(name, "id", columns)
 }
 
 pub fn load(edit records: Records, table: Str, rows: Str) {
@@ -13,7 +13,7 @@ pub fn load(edit records: Records, table: Str, rows: Str) {
 }
 
 pub fn mark(edit records: Records, table: Str, column: Str, new: Mark) {
-  _ = records.tables.update(table, it => it.mark(column, new))
+  records.mark(table, Map.of_pairs([(Text(column), new)]))
 }
 
 // Client 1 has cases 1 and 2, which refer to each other, and client 2 has case 3. Notes 1 and 2

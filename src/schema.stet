@@ -36,6 +36,10 @@ pub fn invalid(field: Str, take reason: error.Sentence) -> error.Error {
 
 // Returns the table that these columns make, or fails if it doesn't fit beside the others.
 pub fn new_table(schema: Schema, name: Str, key: Str, columns: [Column]) -> Table {
+  claim if succeeds {
+    not schema.has(name) and refers_rightly(schema, name, result)
+  }
+
   if schema.has(name) {
     fail error.conflict("there's already a table with that name")
   }
@@ -58,7 +62,32 @@ pub fn new_table(schema: Schema, name: Str, key: Str, columns: [Column]) -> Tabl
   table
 }
 
+// Each reference of the table `name` has the type of the key that it points to.
+pub spec fn refers_rightly(schema: Schema, name: Str, table: Table) -> Bool {
+  every column in table.columns {
+    if column.references is some(target) {
+      if target == name {
+        table.key().kind == column.kind
+      } else {
+        schema.get(target) is some(other) and other.key().kind == column.kind
+      }
+    }
+  }
+}
+
+// Whether this is `earlier` with, at most, other marks and more columns.
+pub spec fn Table.extends(self, earlier: Table) -> Bool {
+  @key_position == earlier.key_position
+    and @columns.size >= earlier.columns.size
+    and every at in 0..earlier.columns.size {
+      @columns[at].kind == earlier.columns[at].kind
+        and @columns[at].references == earlier.columns[at].references
+    }
+}
+
 fn check_columns(schema: Schema, name: Str, table: Table) {
+  claim if succeeds { refers_rightly(schema, name, table) }
+
   if table.columns.size > max_columns { fail invalid("columns", "can be at most {max_columns}") }
 
   for position, column in table.columns {
@@ -79,6 +108,12 @@ fn check_columns(schema: Schema, name: Str, table: Table) {
 
 // Returns the table `name` with one more column.
 pub fn with_column(schema: Schema, name: Str, column: Column) -> Table {
+  claim if succeeds {
+    schema.get(name) is some(earlier)
+      and result.extends(earlier)
+      and refers_rightly(schema, name, result)
+  }
+
   var table = copy error.found(schema.get(name))
   table.columns.push(column)
   check_columns(schema, name, table)
@@ -86,6 +121,8 @@ pub fn with_column(schema: Schema, name: Str, column: Column) -> Table {
 }
 
 pub fn Table.mark(edit self, name: Str, mark: Mark) {
+  claim @extends(old self) and @columns.size == old @columns.size
+
   position = @position_of(name) else fail invalid(name, "isn't a column of this table")
   kind = @columns[position].kind
   if not marks.suits(mark, kind) {

@@ -56,6 +56,11 @@ pub State is saved_state.Stored {
 
     tx.guard_rule("a recall is never edited", recalls.all_old_rows(before.recalls, _ => false))
     guard_slices(before, after, edit tx)
+
+    // The proof that a slice has no loose reference starts from this.
+    if not tx.skips_proof {
+      proved require if before.records.is_valid() { after.records.is_valid() }
+    }
   }
 
   // A grant may end after a request has signed in with it.

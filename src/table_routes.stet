@@ -1,5 +1,4 @@
 // The steward's routes for declaring tables, marking their columns and loading their rows.
-import error
 import json { Json }
 import server/http { Created, Reply, Request, Response, Staff }
 import server/verbs { Verbs }
@@ -62,20 +61,14 @@ fn list_tables(_: Staff<Text>, request: Request) -> TableList {
 
 fn declare_table(steward: Staff<Text>, request: Request, new: NewTable) -> Response {
   database.write(request, steward, (state, _) => {
-    table = schema.new_table(
-      state.records.schema(),
-      new.name,
-      new.key,
-      new.columns.map(it => it.column()),
-    )
-    state.records.tables.insert(new.name, table)
+    state.records.declare(new.name, new.key, new.columns.map(it => it.column()))
     Created(view_of(state.records, new.name)).respond()
   })
 }
 
 fn add_column(steward: Staff<Text>, request: Request, name: Str, new: NewColumn) -> Response {
   database.write(request, steward, (state, _) => {
-    state.records.tables.put(name, schema.with_column(state.records.schema(), name, new.column()))
+    state.records.add_column(name, new.column())
     Created(view_of(state.records, name)).respond()
   })
 }
@@ -87,9 +80,7 @@ fn mark_columns(steward: Staff<Text>, request: Request, name: Str, new: NewMarks
   database.write(request, steward, (state, tx) => {
     tx.allow_when_full()
     before = state.records.schema()
-    var table = error.found(state.records.tables.get(name))
-    for column, mark in new.marks { table.mark(column, mark) }
-    state.records.tables.put(name, table)
+    state.records.mark(name, new.marks)
 
     var marked = Marked { table: view_of(state.records, name) }
     after = state.records.schema()

@@ -32,6 +32,8 @@ pub spec fn Value.is_of(self, kind: Kind) -> Bool {
 
 // Returns none if the JSON isn't null or a value of this kind.
 pub fn read(node: json.Node, kind: Kind) -> Value? {
+  claim if result is some(found) { found.is_of(kind) }
+
   match (node.value(), kind) {
     (:null, _) => Value.null
     (:text(text), :text) => Value.text(text)
