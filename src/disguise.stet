@@ -47,7 +47,7 @@ pub spec fn Disguise.grew_from(self, earlier: Disguise) -> Bool {
 // Returns the stand-in for a text or an integer, and invents one if the value is new.
 pub fn Disguise.stand_in(edit self, real: Value) -> Value {
   claim @stand_ins.get(fingerprint(real)) == result
-  claim @grew_from(old self)
+  claim @grew_from(old self) and @stand_ins.size <= old @stand_ins.size + 1
   claim if not (old self).stand_ins.has(fingerprint(real)) { result != real }
 
   key = fingerprint(real)

@@ -157,6 +157,11 @@ pub spec fn Grants.keeps_secrets(self, before: Grants, id: Str) -> Bool {
     and later.extends(earlier)
 }
 
+// The grant has no more stand-ins than the largest slice needs.
+pub spec fn Grants.has_room(self, id: Str) -> Bool {
+  @disguises.row(id) is some(secrets) and secrets.stand_ins.size <= 100_000
+}
+
 // Builds the grant's slice from the records as they are now. If it has changed, it's a new edition.
 pub fn Grants.rebuild(edit self, records: Records, id: Str, now: Moment) -> Built {
   // Nobody who has opted out is in a slice.
@@ -172,6 +177,10 @@ pub fn Grants.rebuild(edit self, records: Records, id: Str, now: Moment) -> Buil
   claim if succeeds {
     result.json == result.slice.json() and @keeps_secrets(old self, id)
   }
+
+  claim if succeeds { references.all_resolve(result.slice.tables) }
+  claim if records.is_valid() { slice.refuse_loose_reference never called }
+  claim if records.is_valid() and (old self).has_room(id) { succeeds }
 
   grant = @grants.get(id) else panic("a grant is never removed")
   if grant.stale_since is not none { @grants.put(id, Grant { ..grant, stale_since: none }) }
@@ -238,6 +247,17 @@ pub fn Grants.fetch(edit self, records: Records, id: Str, now: Moment) -> Built 
 
   claim if succeeds {
     result.json == result.slice.json() and @keeps_secrets(old self, id)
+  }
+
+  claim if succeeds { references.all_resolve(result.slice.tables) }
+  claim if records.is_valid() { slice.refuse_loose_reference never called }
+
+  // A valid fetch isn't refused.
+  claim if records.is_valid()
+      and (old self).is_live(id, now)
+      and (old self).has_room(id)
+      and (old @fetches).count_in(:under(id)) < 1_000 {
+    succeeds
   }
 
   if not @is_live(id, now) { fail grant_ended() }

@@ -76,7 +76,7 @@ pub spec fn Records.is_valid(self) -> Bool {
   }
     and every name: Text {
       if @tables.row(name) is some(table) {
-        every column in table.columns {
+        table.columns.size <= schema.max_columns and every column in table.columns {
           if column.references is some(target) {
             @tables.row(target) is some(other) and other.key().kind == column.kind
           }
@@ -125,7 +125,7 @@ pub fn Records.mark(edit self, name: Str, new_marks: Map<Text, Mark>) {
 
 fn Records.replace_table(edit self, name: Str, table: Table) {
   proved require @tables.row(name) is some(earlier) and table.extends(earlier)
-  claim if (old self).is_valid() and schema.refers_rightly((old self).schema(), name, table) {
+  claim if (old self).is_valid() and schema.is_well_formed((old self).schema(), name, table) {
     @is_valid()
   }
 

@@ -37,7 +37,7 @@ pub fn invalid(field: Str, take reason: error.Sentence) -> error.Error {
 // Returns the table that these columns make, or fails if it doesn't fit beside the others.
 pub fn new_table(schema: Schema, name: Str, key: Str, columns: [Column]) -> Table {
   claim if succeeds {
-    not schema.has(name) and refers_rightly(schema, name, result)
+    not schema.has(name) and is_well_formed(schema, name, result)
   }
 
   if schema.has(name) {
@@ -62,9 +62,9 @@ pub fn new_table(schema: Schema, name: Str, key: Str, columns: [Column]) -> Tabl
   table
 }
 
-// Each reference of the table `name` has the type of the key that it points to.
-pub spec fn refers_rightly(schema: Schema, name: Str, table: Table) -> Bool {
-  every column in table.columns {
+// The table `name` isn't too wide, and each of its references has the type of the key it points to.
+pub spec fn is_well_formed(schema: Schema, name: Str, table: Table) -> Bool {
+  table.columns.size <= max_columns and every column in table.columns {
     if column.references is some(target) {
       if target == name {
         table.key().kind == column.kind
@@ -86,7 +86,7 @@ pub spec fn Table.extends(self, earlier: Table) -> Bool {
 }
 
 fn check_columns(schema: Schema, name: Str, table: Table) {
-  claim if succeeds { refers_rightly(schema, name, table) }
+  claim if succeeds { is_well_formed(schema, name, table) }
 
   if table.columns.size > max_columns { fail invalid("columns", "can be at most {max_columns}") }
 
@@ -111,7 +111,7 @@ pub fn with_column(schema: Schema, name: Str, column: Column) -> Table {
   claim if succeeds {
     schema.get(name) is some(earlier)
       and result.extends(earlier)
-      and refers_rightly(schema, name, result)
+      and is_well_formed(schema, name, result)
   }
 
   var table = copy error.found(schema.get(name))

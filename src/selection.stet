@@ -90,6 +90,13 @@ fn missing_rows(
     }
   }
 
+  // It fails only for the reasons above.
+  claim every around: Set<RowId> {
+    if around.has(from) and is_closed(records, around, Set()) and around.size <= largest_slice {
+      succeeds
+    }
+  }
+
   var found = Set<RowId>(), pending: List<RowId> = [from]
   while pending.pop() is some(id) {
     invariant held.has(from) or found.has(from) or pending.has(from)
@@ -111,6 +118,12 @@ fn missing_rows(
 
     if held.has(id) or found.has(id) { continue }
     if records.has_opted_out(id) { fail Obstacle.opted_out }
+    prove every around: Set<RowId> {
+      if around.has(from) and is_closed(records, around, Set()) { found.size < around.size }
+    } by {
+      subset_size(found, around)
+    }
+
     if found.size >= largest_slice { fail Obstacle.too_large }
 
     _ = found.add(id)
@@ -119,6 +132,17 @@ fn missing_rows(
   }
 
   found
+}
+
+pub proof fn subset_size(some_ids: Set<RowId>, all_ids: Set<RowId>) {
+  require every id in some_ids { all_ids.has(id) }
+
+  claim some_ids.size <= all_ids.size
+  claim if some_ids.size == all_ids.size {
+    every id in all_ids { some_ids.has(id) }
+  }
+
+  pigeonhole(some_ids.keys(), id => id, all_ids.keys())
 }
 
 fn Selection.add_member(edit self, records: Records, id: RowId, max_rows: MaxRows) {
@@ -142,6 +166,7 @@ pub fn Selection.add_start(
   max_rows: MaxRows,
 ) -> Obstacle? {
   claim if (old self).is_sound(records) { @is_sound(records) }
+  claim @concerns.size <= max(old @concerns.size, max_rows)
   claim if result is not none { identical(self, old self) }
 
   var larger = copy self
@@ -158,6 +183,7 @@ fn Selection.add_family(
   max_rows: MaxRows,
 ) {
   claim if (old self).is_sound(records) { @is_sound(records) }
+  claim @concerns.size <= max(old @concerns.size, max_rows)
 
   @add_member(records, start, max_rows)
 
@@ -177,18 +203,20 @@ fn Selection.add_family(
 
 // Returns the rows that the slice shows: the members, and all that their visible references need.
 pub fn Selection.shown(self, records: Records, paths: Paths) -> Set<RowId> {
+  proved require @is_sound(records) and @concerns.size <= largest_slice
+  claim lose_rows never called
   claim is_closed(records, result, paths.withheld)
   claim every id in @members { result.has(id) }
-  claim if @is_sound(records) {
-    every id in result { @concerns.has(id) }
-  }
+  claim every id in result { @concerns.has(id) }
 
   var shown = Set<RowId>()
   for id in @members {
-    shown.add_all(missing_rows(records, shown, id, paths.withheld) catch _ {
-      panic("these rows are all among those that the selection concerns")
-    })
+    shown.add_all(missing_rows(records, shown, id, paths.withheld) catch _ { lose_rows() })
   }
 
   shown
+}
+
+fn lose_rows() -> never {
+  panic("these rows are all among those that the selection concerns")
 }

@@ -21,7 +21,7 @@ pub type Slice { pub readonly tables: Map<Text, MaskedTable> }
   }
 
 pub fn released_columns(tables: Schema, table: Table) -> List<Released> {
-  claim faithful.lists_columns(result, tables, table)
+  claim faithful.lists_columns(result, tables, table) and result.size <= table.columns.size
   claim every released in result { released.column.mark is not :unclassified | :drop }
 
   var columns = List<Released>()
@@ -38,6 +38,7 @@ pub fn released_columns(tables: Schema, table: Table) -> List<Released> {
 
 fn mask(real: Value, treatment: Treatment, edit secrets: Disguise) -> Value {
   claim secrets.grew_from(old secrets)
+  claim secrets.stand_ins.size <= old secrets.stand_ins.size + 1
   claim if real is :null or treatment is :kept { result == real }
   claim if real is not :null and treatment is :replaced {
     secrets.stand_ins.get(fingerprint(real)) == result
@@ -63,6 +64,10 @@ pub fn date_text(day: time.Date, time_of_day: Str) -> Value { :text("{day}{time_
 // Masks these rows, which have to include all that their released references point to.
 pub fn build(records: Records, ids: Set<RowId>, edit secrets: Disguise) -> Slice {
   claim faithful.is_slice_of(result.tables, records.schema(), records, ids, secrets)
+  claim if records.is_valid() {
+    secrets.stand_ins.size <= old secrets.stand_ins.size + schema.max_columns * ids.size
+  }
+
   claim references.all_resolve(result.tables)
   claim if records.is_valid() and references.are_closed(records.schema(), records, ids) {
     refuse_loose_reference never called
@@ -74,6 +79,13 @@ pub fn build(records: Records, ids: Set<RowId>, edit secrets: Disguise) -> Slice
   var tables = Map<Text, MaskedTable>()
   for name, table in declared {
     invariant secrets.grew_from(old secrets)
+    invariant if records.is_valid() {
+      secrets.stand_ins.size
+        <= old secrets.stand_ins.size
+          + schema.max_columns * ids.keys()
+            .count(id => declared.has(id.table) and not _rest.has(id.table))
+    }
+
     invariant every done, masked in tables {
       faithful.is_table_of(masked, done, declared, records, ids, secrets)
     }
@@ -117,6 +129,11 @@ fn mask_table(
   edit secrets: Disguise,
 ) -> MaskedTable? {
   proved require declared.get(name) == table
+  claim if table.columns.size <= schema.max_columns {
+    secrets.stand_ins.size
+      <= old secrets.stand_ins.size + schema.max_columns * ids.keys().count(id => id.table == name)
+  }
+
   claim secrets.grew_from(old secrets)
   claim if result is some(masked) {
     faithful.is_table_of(masked, name, declared, records, ids, secrets)
@@ -153,6 +170,7 @@ fn mask_rows(
   edit secrets: Disguise,
 ) -> List<List<Value>> {
   claim secrets.grew_from(old secrets)
+  claim secrets.stand_ins.size <= old secrets.stand_ins.size + ids.size * columns.size
   claim result.size == ids.size and faithful.is_in_order(result)
   claim every cells in result {
     any id in ids { faithful.shows_row(cells, columns, records, id, secrets) }
@@ -165,6 +183,7 @@ fn mask_rows(
   var rows = List<List<Value>>()
   for done, id in ids {
     invariant rows.size == done and secrets.grew_from(old secrets)
+    invariant secrets.stand_ins.size <= old secrets.stand_ins.size + done * columns.size
     invariant every at in 0..done {
       faithful.shows_row(rows[at], columns, records, ids[at], secrets)
     }
@@ -186,6 +205,7 @@ pub fn written(cells: [Value]) -> List<Text> { cells.map(cell => cell.json()) }
 
 fn mask_row(row: Row, columns: [Released], edit secrets: Disguise) -> List<Value> {
   claim secrets.grew_from(old secrets)
+  claim secrets.stand_ins.size <= old secrets.stand_ins.size + columns.size
   claim faithful.is_masked_row(result, row, columns, secrets)
 
   var cells = List<Value>()

@@ -101,6 +101,7 @@ pub fn Task.gather(self, records: Records) -> Gathered {
   claim selection.is_closed(records, result.concerns, Set())
   claim every id in result.shown { result.concerns.has(id) }
   claim references.are_closed(records.schema(), records, result.shown)
+  claim result.shown.size <= @max_rows
 
   tables = records.schema()
   table = tables.get(@table) else panic("a table is never removed")
@@ -112,5 +113,7 @@ pub fn Task.gather(self, records: Records) -> Gathered {
     }
   }
 
-  Gathered { shown: chosen.shown(records, paths), concerns: chosen.concerns }
+  shown = chosen.shown(records, paths)
+  proof selection.subset_size(shown, chosen.concerns)
+  Gathered { shown, concerns: chosen.concerns }
 }
