@@ -53,6 +53,15 @@ pub data Edition {
   repeats: Int = 0,  // how many editions up to this one showed just what the one before them did
 }
 
+// The edition names each of these rows, and each column of the slice with its treatment.
+pub spec fn Edition.describes(self, masked: Slice, rows: Set<RowId>) -> Bool {
+  every row in rows { @concerns.has(row) } and every table, content in masked.tables {
+    every released in content.columns {
+      @columns.has((ColumnId { table, position: released.position }, released.treatment))
+    }
+  }
+}
+
 pub data Rebuild {}
 
 pub data GrantIndexes {
@@ -80,6 +89,18 @@ pub data EditionIndexes {
 
 pub EditionIndexes is store.Indexes<EditionId, Edition> {
   fn add_keys(edit self, _id: EditionId, edition: Edition) {
+    claim every key: (Text, Text) {
+      @concerns.has(key)
+        == ((old @concerns).has(key) or any row in edition.concerns { key == (row.table, row.key) })
+    }
+
+    claim every key: (Text, Int, Text) {
+      @columns.has(key)
+        == ((old @columns).has(key) or any seen in edition.columns {
+          key.0 == seen.0.table and key.1 == seen.0.position and key.2 == seen.1.name
+        })
+    }
+
     for row in edition.concerns { @concerns.add((row.table, row.key)) }
     for (column, shown) in edition.columns {
       @columns.add((column.table, Int(column.position), shown.name))
@@ -99,6 +120,32 @@ pub Grants is store.Tables
 
 pub fn Grants.is_live(self, id: Str, now: Moment) -> Bool {
   @grants.get(id) is some(grant) and grant.is_live(now)
+}
+
+pub spec fn Grants.was_fetched(self, edition: EditionId) -> Bool {
+  any number: Int { @fetches.row((edition.0, edition.1, number)) is not none }
+}
+
+pub fn Grants.editions_about(self, row: RowId) -> List<EditionId> {
+  claim every id: EditionId {
+    result.has(id) == (@editions.row(id) is some(edition) and edition.concerns.has(row))
+  }
+
+  @editions.all_with_key(it => it.concerns, (row.table, row.key)).keys()
+}
+
+pub fn Grants.editions_showing(self, column: ColumnId, shown: Treatment) -> List<EditionId> {
+  claim every id: EditionId {
+    result.has(id) == (@editions.row(id) is some(edition) and edition.columns.has((column, shown)))
+  }
+
+  @editions.all_with_key(it => it.columns, (column.table, Int(column.position), shown.name)).keys()
+}
+
+pub fn Grants.fetch_count(self, edition: EditionId) -> Int {
+  claim (result > 0) == @was_fetched(edition)
+
+  @fetches.count_under(edition)
 }
 
 pub fn Grants.latest_edition(self, id: Str) -> Int { @editions.count_under(id) }
@@ -178,6 +225,12 @@ pub fn Grants.rebuild(edit self, records: Records, id: Str, now: Moment) -> Buil
     result.json == result.slice.json() and @keeps_secrets(old self, id)
   }
 
+  claim if succeeds {
+    (old @grants).row(id) is some(grant)
+      and @editions.row((id, result.edition)) is some(saved)
+      and saved.describes(result.slice, grant.task.gather(records).concerns)
+  }
+
   claim if succeeds { references.all_resolve(result.slice.tables) }
   claim if records.is_valid() { slice.refuse_loose_reference never called }
   claim if records.is_valid() and (old self).has_room(id) { succeeds }
@@ -205,9 +258,13 @@ pub fn Grants.rebuild(edit self, records: Records, id: Str, now: Moment) -> Buil
 
 // Saves the edition unless it's just like the grant's latest, and returns its number.
 fn Grants.record_edition(edit self, id: Str, take edition: Edition) -> Int {
+  claim @editions.row((id, result)) is some(saved)
+    and saved.concerns == old edition.concerns
+    and saved.columns == old edition.columns
+
   number = @latest_edition(id)
   if @editions.get((id, number)) is some(latest) {
-    looks_alike = latest.content_hash == edition.content_hash
+    looks_alike = latest.content_hash == edition.content_hash and latest.columns == edition.columns
     if looks_alike and latest.concerns == edition.concerns { return number }
     edition.repeats = if looks_alike { latest.repeats + 1 } else { latest.repeats }
   }
@@ -217,6 +274,8 @@ fn Grants.record_edition(edit self, id: Str, take edition: Edition) -> Int {
 }
 
 fn new_edition(masked: Slice, json: Str, concerns: Set<RowId>, now: Moment) -> Edition {
+  claim result.describes(masked, concerns)
+
   var row_counts = Map<Text, Int>(), columns = List<(ColumnId, Treatment)>()
   for table, content in masked.tables {
     row_counts[table] = content.rows.size
@@ -247,6 +306,12 @@ pub fn Grants.fetch(edit self, records: Records, id: Str, now: Moment) -> Built 
 
   claim if succeeds {
     result.json == result.slice.json() and @keeps_secrets(old self, id)
+  }
+
+  claim if succeeds {
+    (old @grants).row(id) is some(grant)
+      and @editions.row((id, result.edition)) is some(saved)
+      and saved.describes(result.slice, grant.task.gather(records).concerns)
   }
 
   claim if succeeds { references.all_resolve(result.slice.tables) }

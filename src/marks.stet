@@ -58,3 +58,7 @@ pub table shows_more(shown: Treatment, permitted: Treatment?) -> Bool {
   :kept | _           => true
   _     | _           => false
 }
+
+// A real value is recalled unless it may still be kept, and anything is once it's withheld.
+claim every permitted: Treatment? { shows_more(:kept, permitted) == (permitted != :kept) }
+claim every shown: Treatment { shows_more(shown, none) and not shows_more(shown, shown) }

@@ -3,7 +3,7 @@
 import ./grants { EditionId, Grants }
 import ./marks { Treatment, shows_more }
 import ./records { Records, RowId }
-import ./schema { Schema }
+import ./schema { ColumnId, Schema }
 
 pub type Cause = opt_out(RowId) | sensitive_columns(List<Text>)  // each as "table.column"
 
@@ -24,18 +24,70 @@ pub data Recall {
   fetched_by: List<Exposure>,
 }
 
+pub spec fn Exposure.names(self, all: Grants, grant_id: Str) -> Bool {
+  @grant_id == grant_id and all.grants.row(grant_id)?.volunteer == @volunteer
+}
+
+// If the edition was fetched, its volunteer is listed, whatever has become of their grant. If the
+// grant is live, it's among those to be rebuilt.
+pub spec fn Recall.covers(self, all: Grants, edition: EditionId) -> Bool {
+  (not all.was_fetched(edition) or any found in @fetched_by { found.names(all, edition.0) })
+    and (not all.is_live(edition.0, @at) or @rebuilt.has(edition.0))
+}
+
 // Keeps this row, and all that lead to it, out of every slice from now on.
 pub fn opt_out(edit records: Records, edit all: Grants, id: RowId, by: Str, now: Moment) -> Recall {
+  claim records.opted_out.row((id.table, id.key)) is not none and result.at == now
+  claim every edition: EditionId {
+    if (old all).editions.row(edition) is some(saved) and saved.concerns.has(id) {
+      result.covers(old all, edition)
+    }
+  }
+
+  claim every found in result.fetched_by {
+    any edition: EditionId {
+      edition.0 == found.grant_id
+        and (old all).was_fetched(edition)
+        and (old all).editions.row(edition) is some(saved)
+        and any row in saved.concerns { records.rows_leading_to(id).has(row) }
+    }
+  }
+
   if not records.has_opted_out(id) { records.opted_out.insert((id.table, id.key), now) }
 
   // An edition knows whom it concerned when it was built. A row may have been linked to the client
   // only since, so this also looks for the rows that lead to them now.
-  var affected = Set<EditionId>()
-  for row in records.rows_leading_to(id) {
-    affected.extend(all.editions.all_with_key(it => it.concerns, (row.table, row.key)).keys())
+  recall(edit all, about_any(all, records.rows_leading_to(id)), :opt_out(id), by, now)
+}
+
+fn about_any(all: Grants, rows: Set<RowId>) -> Set<EditionId> {
+  claim every id: EditionId {
+    result.has(id)
+      == (all.editions.row(id) is some(edition) and any row in edition.concerns { rows.has(row) })
   }
 
-  recall(edit all, affected, :opt_out(id), by, now)
+  var affected = Set<EditionId>()
+  for row in rows {
+    invariant every id: EditionId {
+      affected.has(id)
+        == (all.editions.row(id) is some(edition)
+          and any done in edition.concerns { rows.has(done) and not _rest.has(done) })
+    }
+
+    affected.extend(all.editions_about(row))
+  }
+
+  affected
+}
+
+// The column shows less than it did `before`, and less than it does when it's `shown` like this.
+pub spec fn is_withdrawn(before: Schema, after: Schema, id: ColumnId, shown: Treatment) -> Bool {
+  earlier = before.get(id.table)?.columns.get(id.position) else return false
+  later = after.get(id.table)?.columns.get(id.position) else return false
+  permitted = schema.treatment(after, later)
+  schema.treatment(before, earlier) is some(was)
+    and shows_more(was, permitted)
+    and shows_more(shown, permitted)
 }
 
 // Recalls what showed more of a column than the marks in `after` allow, or returns none if no
@@ -48,27 +100,82 @@ pub fn after_marking(
   by: Str,
   now: Moment,
 ) -> Recall? {
-  var names = List<Text>(), affected = Set<EditionId>()
-  for name, table in before {
-    marked = after.get(name) else panic("a table is never removed")
-    for position, column in table.columns {
-      permitted = schema.treatment(after, marked.columns[position])
-      if not (schema.treatment(before, column) is some(was) and shows_more(was, permitted)) {
-        continue
-      }
-
-      names.push("{name}.{column.name}")
-      for shown in Treatment.all {
-        if not shows_more(shown, permitted) { continue }
-        affected.extend(
-          all.editions.all_with_key(it => it.columns, (name, position, shown.name)).keys()
-        )
+  claim if result is some(made) { made.at == now }
+  claim every edition: EditionId {
+    if (old all).editions.row(edition) is some(saved) {
+      every seen in saved.columns {
+        if is_withdrawn(before, after, seen.0, seen.1) {
+          result is some(made) and made.covers(old all, edition)
+        }
       }
     }
   }
 
+  claim if result is some(made) {
+    every found in made.fetched_by {
+      any edition: EditionId {
+        edition.0 == found.grant_id
+          and (old all).was_fetched(edition)
+          and (old all).editions.row(edition) is some(saved)
+          and any seen in saved.columns { is_withdrawn(before, after, seen.0, seen.1) }
+      }
+    }
+  }
+
+  var names = List<Text>(), withdrawn = List<(ColumnId, Treatment)>()
+  columns = schema.column_ids(before)
+  for done, id in columns {
+    invariant names.is_empty() == withdrawn.is_empty()
+    invariant every seen in withdrawn { is_withdrawn(before, after, seen.0, seen.1) }
+    invariant every at in 0..done {
+      every shown: Treatment {
+        if is_withdrawn(before, after, columns[at], shown) { withdrawn.has((columns[at], shown)) }
+      }
+    }
+
+    ways = withdrawn_ways(before, after, id)
+    if ways.is_empty() { continue }
+    names.push("{id.table}.{before[id.table].columns[id.position].name}")
+    withdrawn.append(ways)
+  }
+
   if names.is_empty() { return none }
-  recall(edit all, affected, :sensitive_columns(names), by, now)
+  recall(edit all, showing_any(all, withdrawn), :sensitive_columns(names), by, now)
+}
+
+// The ways of showing a column that its new treatment rules out, if that shows less than the old.
+fn withdrawn_ways(before: Schema, after: Schema, id: ColumnId) -> List<(ColumnId, Treatment)> {
+  claim every shown: Treatment {
+    if is_withdrawn(before, after, id, shown) { result.has((id, shown)) }
+  }
+
+  claim every seen in result { is_withdrawn(before, after, seen.0, seen.1) }
+
+  permitted = schema.treatment(after, after[id.table].columns[id.position])
+  was = schema.treatment(before, before[id.table].columns[id.position]) else return []
+  if not shows_more(was, permitted) { return [] }
+  Treatment.all.filter(shown => shows_more(shown, permitted)).map(shown => (id, shown))
+}
+
+fn showing_any(all: Grants, columns: [(ColumnId, Treatment)]) -> Set<EditionId> {
+  claim every id: EditionId {
+    result.has(id)
+      == (all.editions.row(id) is some(edition)
+        and any seen in edition.columns { columns.has(seen) })
+  }
+
+  var affected = Set<EditionId>()
+  for done, (column, shown) in columns {
+    invariant every id: EditionId {
+      affected.has(id)
+        == (all.editions.row(id) is some(edition)
+          and any at in 0..done { edition.columns.has(columns[at]) })
+    }
+
+    affected.extend(all.editions_showing(column, shown))
+  }
+
+  affected
 }
 
 fn recall(
@@ -78,26 +185,78 @@ fn recall(
   by: Str,
   now: Moment,
 ) -> Recall {
-  var editions_by_grant = Map<Text, List<Int>>()
-  for (grant_id, edition) in affected.keys().sorted() {
-    editions_by_grant.get_or_insert(grant_id, []).push(edition)
-  }
-
-  var rebuilt = List<Text>(), fetched_by = List<Exposure>()
-  for grant_id, editions in editions_by_grant {
-    if exposure(all, grant_id, editions) is some(found) { fetched_by.push(found) }
-    if all.is_live(grant_id, now) {
-      all.rebuild_soon(grant_id, now)
-      rebuilt.push(grant_id)
+  claim every edition in affected { result.covers(old all, edition) }
+  claim result.at == now
+  claim every found in result.fetched_by {
+    any edition in affected {
+      edition.0 == found.grant_id and (old all).was_fetched(edition)
     }
   }
+
+  editions_by_grant = by_grant(affected)
+  fetched_by = exposures(all, editions_by_grant)
+  rebuilt = editions_by_grant.keys().filter(grant_id => all.is_live(grant_id, now))
+  for grant_id in rebuilt { all.rebuild_soon(grant_id, now) }
 
   Recall { at: now, by, cause, rebuilt, fetched_by }
 }
 
+fn by_grant(editions: Set<EditionId>) -> Map<Text, List<Int>> {
+  claim every edition in editions {
+    result.get(edition.0) is some(numbers) and numbers.has(edition.1)
+  }
+
+  claim every grant_id, numbers in result {
+    every number in numbers { editions.has((grant_id, number)) }
+  }
+
+  var groups = Map<Text, List<Int>>()
+  in_order = editions.keys().sorted()
+  for done, edition in in_order {
+    invariant every at in 0..done {
+      groups.get(in_order[at].0) is some(numbers) and numbers.has(in_order[at].1)
+    }
+
+    invariant every grant_id, numbers in groups {
+      every number in numbers { editions.has((grant_id, number)) }
+    }
+
+    groups.get_or_insert(edition.0, []).push(edition.1)
+  }
+
+  groups
+}
+
+fn exposures(all: Grants, editions_by_grant: Map<Text, List<Int>>) -> List<Exposure> {
+  claim every grant_id, numbers in editions_by_grant {
+    every number in numbers {
+      if all.was_fetched((grant_id, number)) {
+        any found in result { found.names(all, grant_id) }
+      }
+    }
+  }
+
+  claim every found in result {
+    editions_by_grant.get(found.grant_id) is some(numbers)
+      and any number in numbers { all.was_fetched((found.grant_id, number)) }
+  }
+
+  var listed = List<Exposure>()
+  for grant_id, editions in editions_by_grant {
+    if exposure(all, grant_id, editions) is some(found) { listed.push(found) }
+  }
+
+  listed
+}
+
 // Returns none if none of these editions was fetched.
 fn exposure(all: Grants, grant_id: Str, editions: [Int]) -> Exposure? {
-  fetched = editions.filter(edition => all.fetches.count_under((grant_id, edition)) > 0)
+  claim (result is not none) == any edition in editions { all.was_fetched((grant_id, edition)) }
+  claim if result is some(found) {
+    found.grant_id == grant_id and all.grants.row(grant_id)?.volunteer == found.volunteer
+  }
+
+  fetched = editions.filter(edition => all.fetch_count((grant_id, edition)) > 0)
   latest = all.fetches.all().under((grant_id, try fetched.last())).reversed().limit(1).values()
   grant = all.grants.get(grant_id) else panic("a grant is never removed")
   var versions = fetched.map(edition => all.version(grant_id, edition))
@@ -106,7 +265,7 @@ fn exposure(all: Grants, grant_id: Str, editions: [Int]) -> Exposure? {
     grant_id,
     volunteer: grant.volunteer,
     versions,
-    fetches: fetched.sum(edition => all.fetches.count_under((grant_id, edition))),
+    fetches: fetched.sum(edition => all.fetch_count((grant_id, edition))),
     last_fetched_at: latest[0],
   }
 }

@@ -148,6 +148,8 @@ pub fn Records.referrers(self, target: RowId, column: ColumnId) -> List<RowId> {
 
 // `target`, and every row that leads to it by a chain of references.
 pub fn Records.rows_leading_to(self, target: RowId) -> Set<RowId> {
+  claim result.has(target)
+
   var found = Set.of([target]), pending: List<RowId> = [target]
   while pending.pop() is some(id) {
     for (table, key) in @rows.all_by(it => it.links).under((id.table, id.key)).keys() {

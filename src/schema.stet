@@ -30,6 +30,30 @@ pub data ColumnId { table: Text, position: Size }
 
 pub type Schema = Map<Text, Table>
 
+pub fn column_ids(schema: Schema) -> List<ColumnId> {
+  claim every id: ColumnId {
+    if schema.get(id.table) is some(table) and id.position < table.columns.size { result.has(id) }
+  }
+
+  var ids = List<ColumnId>()
+  for name, table in schema {
+    invariant every id: ColumnId {
+      if schema.get(id.table) is some(done) and id.position < done.columns.size {
+        ids.has(id) or _rest.has(id.table)
+      }
+    }
+
+    own = List.filled_by(table.columns.size, position => ColumnId { table: name, position })
+    prove every id: ColumnId {
+      if id.table == name and id.position < own.size { own[id.position] == id and own.has(id) }
+    }
+
+    ids.append(own)
+  }
+
+  ids
+}
+
 pub fn invalid(field: Str, take reason: error.Sentence) -> error.Error {
   error.with_field(error.bad_request(reason), field)
 }
