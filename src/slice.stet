@@ -147,7 +147,7 @@ fn mask_table(
     if id.table == name and faithful.releases_a_column(declared, name) { result is not none }
   }
 
-  own_ids = ids.keys().filter(id => id.table == name)
+  own_ids = ids.filter(id => id.table == name).keys()
   if own_ids.is_empty() { return none }
   columns = released_columns(declared, table)
   if columns.is_empty() { return none }
