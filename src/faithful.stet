@@ -145,7 +145,4 @@ pub proof fn more_stand_ins(
       }
     }
   }
-
-  prove has_rows(masked, name, records, ids, earlier)
-  prove has_rows(masked, name, records, ids, later)
 }

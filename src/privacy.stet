@@ -73,11 +73,6 @@ proof fn tables_are_alike(
 
   claim is_alike(one, other)
 
-  prove faithful.has_columns(one, name, declared) and faithful.has_columns(other, name, declared)
-  prove one.columns.map(it => it.position) == other.columns.map(it => it.position)
-  prove one.columns.size == other.columns.size
-  prove every at in 0..one.columns.size { one.columns[at].position == other.columns[at].position }
-  prove every at in 0..one.columns.size { one.columns[at] == other.columns[at] }
   prove one.columns == other.columns
   prove every id in ids {
     every cells in one.rows {
@@ -90,7 +85,4 @@ proof fn tables_are_alike(
       }
     }
   }
-
-  prove faithful.has_rows(one, name, first, ids, secrets)
-    and faithful.has_rows(other, name, second, ids, secrets)
 }

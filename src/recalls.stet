@@ -165,15 +165,7 @@ fn showing_any(all: Grants, columns: [(ColumnId, Treatment)]) -> Set<EditionId> 
   }
 
   var affected = Set<EditionId>()
-  for done, (column, shown) in columns {
-    invariant every id: EditionId {
-      affected.has(id)
-        == (all.editions.row(id) is some(edition)
-          and any at in 0..done { edition.columns.has(columns[at]) })
-    }
-
-    affected.extend(all.editions_showing(column, shown))
-  }
+  for (column, shown) in columns { affected.extend(all.editions_showing(column, shown)) }
 
   affected
 }

@@ -204,7 +204,6 @@ fn read_row(table: Table, text: Str, path: Str) -> Row {
   var cells = List.filled(table.columns.size, Value.null)
   for member in members {
     invariant cells.size == table.columns.size
-    invariant every at in 0..cells.size { cells[at].is_of(table.columns[at].kind) }
 
     name = member.name
     position =

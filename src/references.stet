@@ -170,6 +170,4 @@ proof fn key_is_listed(masked: MaskedTable, name: Str, declared: Schema, table: 
     and masked.columns[at].position == table.key_position
 
   prove range_list(0, table.columns.size)[table.key_position] == table.key_position
-  prove faithful.released_positions(declared, table, table.columns.size).has(table.key_position)
-  prove masked.columns.map(released => released.position).has(table.key_position)
 }

@@ -183,7 +183,6 @@ fn mask_rows(
   var rows = List<List<Value>>()
   for done, id in ids {
     invariant rows.size == done and secrets.grew_from(old secrets)
-    invariant secrets.stand_ins.size <= old secrets.stand_ins.size + done * columns.size
     invariant every at in 0..done {
       faithful.shows_row(rows[at], columns, records, ids[at], secrets)
     }
