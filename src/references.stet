@@ -2,12 +2,12 @@
 // loose. So the check that ends `slice.build` never has to refuse a slice.
 import ./disguise { Disguise }
 import ./faithful { is_slice_of, is_table_of, shows_row }
+import ./marks
 import ./records { Records, RowId, row_id }
 import ./schema { ColumnId, Schema, Table }
 import ./selection
 import ./slice { MaskedTable }
 import ./value { Value }
-import ./marks
 
 pub spec fn has_key(tables: Map<Text, MaskedTable>, name: Str, key: Value) -> Bool {
   tables.get(name) is some(table)
@@ -66,6 +66,7 @@ pub proof fn masking_keeps_them(
   }
 }
 
+// A masked reference comes from a real one, whose link leads to another of the chosen rows.
 proof fn one_resolves(
   tables: Map<Text, MaskedTable>,
   declared: Schema,
@@ -120,6 +121,7 @@ proof fn one_resolves(
   )
 }
 
+// That row's key is the same value under the same treatment, so it's masked to the same cell.
 proof fn key_is_shown(
   tables: Map<Text, MaskedTable>,
   declared: Schema,

@@ -90,7 +90,7 @@ fn missing_rows(
     }
   }
 
-  // It fails only for the reasons above.
+  // It doesn't fail for a row of a sound selection.
   claim every around: Set<RowId> {
     if around.has(from) and is_closed(records, around, Set()) and around.size <= largest_slice {
       succeeds
