@@ -304,6 +304,20 @@ test "neither a repeated request nor a reload brings back a client who opted out
   })
 }
 
+test "a case stays out when a reload takes away its link to a client who opted out" with scenarios {
+  with_server(() => {
+    set_up_charity()
+    vi = granted("vi")
+    _ = opt_out_ann()
+
+    client = each("", `"client":null,`, `"client":2,`)
+    expect load("cases", "[\{\"ref\":\"H-001\",{client}\"status\":\"open\"}]").status() == 200
+    slice = vi.fetch()
+    expect slice.int_at("tables.cases.rows.size") == 1 and slice.contains("closed")
+    expect steward().post("/grants", grant_request("wu", anns_case)).status() == 409
+  })
+}
+
 test "a fetched case is recalled if it was the client's then, or is now" with scenarios {
   with_server(() => {
     set_up_charity()
