@@ -68,7 +68,7 @@ data ModelGrant {
 data Model {
   rows: Map<Place, Cells> = Map(),
   marks: Map<(Sheet, Field), Mark> = Map(),
-  opted_out: List<Place> = [],
+  barred: List<Place> = [],  // every row that has ever opted out, or led to one that had
 }
 
 fn Place.tag(self) -> Text { "{@sheet}/{@key}" }
@@ -112,7 +112,7 @@ fn Model.reach(self, from: [Place], only_shown: Bool) -> List<Place> {
 }
 
 fn Model.is_barred(self, place: Place) -> Bool {
-  @reach([place], false).any(other => @opted_out.has(other))
+  @reach([place], false).any(other => @barred.has(other))
 }
 
 // A starting row, and the included rows that come along with it.
@@ -361,7 +361,7 @@ fn World.check_recall(self, recall: Recall?, is_affected: fn(Build) -> Bool) {
 
 fn World.opt_out(edit self, place: Place) {
   recall = opt_out(edit @loaded, edit @all, sample.row(place.sheet.name, place.key), "sam", @now)
-  @model.opted_out.push(place)
+  @model.barred.push(place)
   @check_recall(recall, build => @model.reach(build.about, false).has(place))
 }
 
@@ -398,6 +398,8 @@ fn World.take_step(edit self, step: Step) {
     :end(number) => @end(Int(number) % @granted.size)
     :wait_an_hour => @now += 1h
   }
+
+  @model.barred = @model.rows.keys().filter(place => @model.is_barred(place))
 }
 
 // There's a grant of case 0 with its notes, and one that has room for just two of the three cases.

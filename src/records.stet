@@ -4,6 +4,7 @@ import json
 import server/store
 import ./marks { Mark }
 import ./schema { Column, ColumnId, Schema, Table, invalid }
+import ./selection { is_closed, links_of }
 import ./value { Value }
 
 pub const max_row_bytes = 32_768
@@ -83,6 +84,21 @@ pub spec fn Records.is_valid(self) -> Bool {
         }
       }
     }
+}
+
+// No chain of references leads from this row to one that has opted out.
+pub spec fn Records.is_clear(self, id: RowId) -> Bool {
+  any around: Set<RowId> { around.has(id) and is_closed(self, around, Set()) }
+}
+
+// A row that led to an opt-out `before` has all the links that it had, or has opted out itself. So
+// it still leads to one.
+pub spec fn Records.frees_no_row(self, before: Records) -> Bool {
+  every id: RowId {
+    before.is_clear(id)
+      or @opted_out.row((id.table, id.key)) is not none
+      or every link in links_of(before, id) { links_of(self, id).has(link) }
+  }
 }
 
 pub spec fn Records.declares(self, declared: Schema) -> Bool {
@@ -173,6 +189,7 @@ pub fn row_id(table: Str, key: Value) -> RowId? {
 // order. If this fails, the caller has to discard its edits, as a change to the store does.
 pub fn Records.load(edit self, name: Str, sent: [json.RawJson]) {
   claim if (old self).is_valid() { @is_valid() }
+  claim if succeeds { @frees_no_row(old self) }
 
   table = error.found(@tables.get(name))
   var loaded = Map<RowId, List<Link>>()

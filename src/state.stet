@@ -57,8 +57,10 @@ pub State is saved_state.Stored {
     tx.guard_rule("a recall is never edited", recalls.all_old_rows(before.recalls, _ => false))
     guard_slices(before, after, edit tx)
 
-    // The proof that a slice has no loose reference starts from this.
     if not tx.skips_proof {
+      proved require after.records.frees_no_row(before.records)
+
+      // The proof that a slice has no loose reference starts from this.
       proved require if before.records.is_valid() { after.records.is_valid() }
     }
   }
