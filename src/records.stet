@@ -187,28 +187,152 @@ pub fn row_id(table: Str, key: Value) -> RowId? {
 
 // Adds these rows, each in place of any that has its key. They may refer to one another in any
 // order. If this fails, the caller has to discard its edits, as a change to the store does.
-pub fn Records.load(edit self, name: Str, sent: [json.RawJson]) {
+pub fn Records.load(edit self, name: Str, sent: [json.RawJson], now: Moment) {
   claim if (old self).is_valid() { @is_valid() }
   claim if succeeds { @frees_no_row(old self) }
 
   table = error.found(@tables.get(name))
-  var loaded = Map<RowId, List<Link>>()
+  batch = read_batch(name, table, sent)
+  @opt_out_unlinked(batch, now)
+  @put_rows(batch)
+
+  for index, id in batch.keys() {
+    if batch[id].links.first_where(link => not @has(link.to)) is some(broken) {
+      column = table.columns[broken.position].name
+      fail invalid("rows[{index}].{column}", "refers to a row that isn't loaded")
+    }
+  }
+}
+
+fn Records.put_rows(edit self, batch: Map<RowId, Row>) {
+  claim every id: RowId {
+    @rows.row((id.table, id.key))
+      == if batch.has(id) { batch.get(id) } else { (old @rows).row((id.table, id.key)) }
+  }
+
+  for id, row in batch {
+    invariant every done: RowId {
+      @rows.row((done.table, done.key))
+        == if batch.has(done) and not _rest.has(done) {
+          batch.get(done)
+        } else {
+          (old @rows).row((done.table, done.key))
+        }
+    }
+
+    @rows.put((id.table, id.key), row)
+  }
+}
+
+// A row is kept out of slices by its links to a client who has opted out. If the batch is about to
+// take any of its links away, the row is opted out itself.
+fn Records.opt_out_unlinked(edit self, batch: Map<RowId, Row>, now: Moment) {
+  claim every id, row in batch {
+    (old self).is_clear(id)
+      or @opted_out.row((id.table, id.key)) is not none
+      or every link in links_of(old self, id) { row.links.has(link) }
+  }
+
+  unlinked = batch.keys().filter(id => not @links(id).all(link => batch[id].links.has(link)))
+  clear = @clear_rows_from(unlinked)
+  prove every id in clear { @is_clear(id) }
+  prove every id, row in batch {
+    unlinked.has(id) or every link in links_of(self, id) { row.links.has(link) }
+  }
+
+  for done, id in unlinked {
+    invariant every at in 0..done {
+      clear.has(unlinked[at]) or @opted_out.row((unlinked[at].table, unlinked[at].key)) is not none
+    }
+
+    if not clear.has(id) and not @has_opted_out(id) { @opted_out.insert((id.table, id.key), now) }
+  }
+}
+
+// A row that isn't loaded has none.
+fn Records.links(self, id: RowId) -> List<Link> {
+  claim result == links_of(self, id)
+
+  @rows.read((id.table, id.key), row => row.links) else []
+}
+
+// These rows and all that they lead to, less those that lead to an opt-out.
+fn Records.clear_rows_from(self, starts: [RowId]) -> Set<RowId> {
+  claim is_closed(self, result, Set())
+
+  var clear = Set<RowId>(), opted_out = Set<RowId>(), referrers = Map<RowId, List<RowId>>()
+  var pending = copy starts
+  while pending.pop() is some(id) {
+    invariant every done in clear {
+      @opted_out.row((done.table, done.key)) is none and every link in links_of(self, done) {
+        referrers.get(link.to) is some(found)
+          and found.has(done)
+          and (clear.has(link.to) or opted_out.has(link.to) or pending.has(link.to))
+      }
+    }
+
+    if @has_opted_out(id) {
+      _ = opted_out.add(id)
+    } else if clear.add(id) {
+      targets = @links(id).map(link => link.to)
+      add_referrer(edit referrers, id, targets)
+      pending.append(targets)
+    }
+  }
+
+  var barred = opted_out.keys()
+  while barred.pop() is some(id) {
+    invariant every done in clear {
+      @opted_out.row((done.table, done.key)) is none and every link in links_of(self, done) {
+        referrers.get(link.to) is some(found)
+          and found.has(done)
+          and (clear.has(link.to) or barred.has(link.to))
+      }
+    }
+
+    leading_here = referrers.get(id) else continue
+    for at, referrer in leading_here {
+      invariant every earlier in 0..at { not clear.has(leading_here[earlier]) }
+      invariant every done in clear {
+        @opted_out.row((done.table, done.key)) is none and every link in links_of(self, done) {
+          referrers.get(link.to) is some(found)
+            and found.has(done)
+            and (clear.has(link.to) or barred.has(link.to) or link.to == id)
+        }
+      }
+
+      if clear.swap_remove(referrer) { barred.push(referrer) }
+    }
+  }
+
+  clear
+}
+
+fn add_referrer(edit referrers: Map<RowId, List<RowId>>, from: RowId, targets: [RowId]) {
+  claim every to in targets { referrers.get(to) is some(found) and found.has(from) }
+  claim every to, earlier in old referrers {
+    every id in earlier { referrers.get(to) is some(found) and found.has(id) }
+  }
+
+  for to in targets { referrers.get_or_insert(to, []).push(from) }
+}
+
+fn read_batch(name: Str, table: Table, sent: [json.RawJson]) -> Map<RowId, Row> {
+  claim if succeeds {
+    every id, row in result { id.table == name and row.fits(table, id) }
+  }
+
+  var batch = Map<RowId, Row>()
   for index, raw in sent {
     path = "rows[{index}]"
     row = read_row(table, raw.text(), path)
     id = row_id(name, row.cell(table.key_position))
       else fail invalid("{path}.{table.key().name}", "needs a key of at most {max_key_bytes} bytes")
-    if loaded.has(id) { fail invalid(path, "has the key of an earlier row") }
-    loaded[id] = row.links
-    @rows.put((id.table, id.key), row)
+    if batch.has(id) { fail invalid(path, "has the key of an earlier row") }
+    batch[id] = row
   }
 
-  for index, links in loaded.values() {
-    if links.first_where(link => not @has(link.to)) is some(broken) {
-      column = table.columns[broken.position].name
-      fail invalid("rows[{index}].{column}", "refers to a row that isn't loaded")
-    }
-  }
+  batch
 }
 
 fn read_row(table: Table, text: Str, path: Str) -> Row {

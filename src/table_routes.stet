@@ -98,8 +98,8 @@ type Batch = List<json.RawJson> where it.size <= 5_000, "can be at most 5,000 at
 data NewRows is Json { rows: Batch }
 
 fn load_rows(steward: Staff<Text>, request: Request, name: Str, new: NewRows) -> Response {
-  database.write(request, steward, (state, _) => {
-    state.records.load(name, new.rows)
+  database.write(request, steward, (state, tx) => {
+    state.records.load(name, new.rows, tx.now)
     http.json_of(200, view_of(state.records, name))
   })
 }
