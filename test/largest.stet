@@ -19,7 +19,10 @@ fn start() -> exec.Child {
   options = exec.Start {
     output: :pipe,
     error: :inherit,
-    env: [exec.Variable { name: "STEWARD_TOKENS", value: "sam:{steward_token}" }],
+    env: [
+      exec.Variable { name: "STEWARD_TOKENS", value: "sam:{steward_token}" },
+      exec.Variable { name: "STET_MEMORY", value: "1G" },
+    ],
     overrides: exec.any_environment(),
   }
 
@@ -76,6 +79,29 @@ fn rows_in(slice: [u8]) -> Int {
   json.parse(slice).at("tables").at("notes").at("rows").items().count()
 }
 
+// Returns a volunteer whose slice has every row.
+fn granted(url: Url, steward: web.Client) -> web.Client {
+  wanted = `{"table":"notes","starting_rows":1000,"max_rows":1000}`
+  grant = send(
+    steward,
+    "POST",
+    "/grants",
+    "\{\"volunteer\":\"vi\",\"task\":\"Fix it\",\"hours\":1,\"slice\":{wanted}}",
+  )
+  client(url, json.decode<Granted>(grant).token)
+}
+
+// One volunteer asks for more slices than fit in the server's memory, and reads none of them.
+fn expect_served_beside_a_stalled_reader(stalled: web.Client, other: web.Client) {
+  var unread = List<web.Call>()
+  for _ in 0..40 {
+    unread.push(stalled.open("/slice", web.Request { method: "POST" }) catch _ { continue })
+  }
+
+  if unread.is_empty() { panic("no fetch was served") }
+  _ = send(other, "POST", "/slice", "")
+}
+
 fn main() {
   url = settings.url("URL") else panic("URL isn't set")
   var server = start()
@@ -84,14 +110,7 @@ fn main() {
   load(steward, 0)
   mark_all(steward, "keep")
 
-  wanted = `{"table":"notes","starting_rows":1000,"max_rows":1000}`
-  grant = send(
-    steward,
-    "POST",
-    "/grants",
-    "\{\"volunteer\":\"vi\",\"task\":\"Fix it\",\"hours\":1,\"slice\":{wanted}}",
-  )
-  volunteer = client(url, json.decode<Granted>(grant).token)
+  volunteer = granted(url, steward)
   if rows_in(send(volunteer, "POST", "/slice", "")) != row_count { panic("rows are missing") }
 
   mark_all(steward, "replace")
@@ -119,6 +138,9 @@ fn main() {
   if volunteer.send("/slice", web.Request { method: "POST" }).status() != 409 {
     panic("a full grant wasn't refused")
   }
+
+  mark_all(steward, "keep")
+  expect_served_beside_a_stalled_reader(granted(url, steward), granted(url, steward))
 
   if exec.stop(server, :term, 10s) is not :exited(0) { panic("the server didn't stop cleanly") }
 }
