@@ -15,7 +15,7 @@
 6. Nothing is served under a grant that has expired or been ended, and a volunteer reaches nothing but their own slice.
 7. Everyone who fetched a slice is listed when it's recalled, even if their grant is over.
 8. Nothing that a volunteer gets depends on a dropped or unclassified value, and the order of rows doesn't depend on a hidden key. The one exception is that a withheld reference still decides whether a row fits or has opted out, so a volunteer may see that row come or go.
-9. A fetch under a live grant is served, within the grant's limits on fetches and stand-ins.
+9. A fetch under a live grant is served, within the grant's limits on fetches, requests at once and stand-ins.
 
 ## Other rules
 - A reference is shown just as the key that it points to is. It's withheld if that key is, or if it's marked `replace` while the key is kept. A withheld reference brings no rows into a slice.

@@ -14,6 +14,10 @@ import ./recall_routes
 import ./state { database, steward_role, volunteer_role }
 import ./table_routes
 
+// A reply is held in memory until it's read, and a slice may take 40 MB.
+const calls_at_once = 8
+const stewards_share = 64  // times as many
+
 fn add_routes(edit router: http.Router<Text>) {
   table_routes.add_routes(edit router)
   grant_routes.add_routes(edit router)
@@ -23,7 +27,7 @@ fn add_routes(edit router: http.Router<Text>) {
 
 fn sign_in(stewards: config.Tokens, request: http.SignInRequest) -> auth.SignIn<Text> {
   if auth.verify_token(request.bearer(), stewards) is some(proof) {
-    return auth.by_proof(proof, steward_role)
+    return auth.by_proof(proof, steward_role).with_tenant_size(_ => stewards_share)
   }
 
   auth.by_hash(request.bearer(), hash => {
@@ -39,7 +43,11 @@ fn main() {
   host = settings.host("HOST") else "127.0.0.1"
   port = settings.port("PORT") else 8080
   stewards = config.tokens_from_env("STEWARD_TOKENS")
-  http_config = http.Config { max_body: 65_536, staff_role: steward_role }
+  http_config = http.Config {
+    max_body: 65_536,
+    staff_role: steward_role,
+    calls_per_tenant: calls_at_once,
+  }
 
   // Check the settings first, since opening the data may upgrade it, and that can't be undone.
   http_config.validate(host)

@@ -219,6 +219,29 @@ test "a grant allows a thousand fetches" with scenarios {
   })
 }
 
+// Sends the same request many times at once, slowly, and returns how many are served.
+fn served_at_once(client: TestClient, count: Size, path: Str, body: Str) -> Int {
+  replies = tasks.map_index(count, _ => client.with_slow_body(5s).post(path, body))
+  expect replies.all(reply => reply.status() is 200 | 429)
+  replies.count(reply => reply.status() == 200)
+}
+
+test "a grant has eight requests open at once, which holds up no other grant and no steward"
+    with scenarios {
+  with_server(() => {
+    set_up_charity()
+    (vi, wu) = (granted("vi"), granted("wu"))
+    served = tasks.map_index(3, at => match at {
+      0 => served_at_once(vi.client, 12, "/slice", `{}`)
+      1 => served_at_once(wu.client, 8, "/slice", `{}`)
+      else => served_at_once(steward(), 50, "/tables/clients/rows", `{"rows":[]}`)
+    })
+
+    expect served == [8, 8, 50] and vi.grant().int_at("fetches") == 8
+    expect vi.fetch().status() == 200
+  })
+}
+
 fn Volunteer.grant(self) -> Reply { steward().get("/grants/{@grant_id}") }
 
 test "a grant expires, even if the server is down at the time" with scenarios {
