@@ -87,3 +87,33 @@ test "rows whose keys are replaced come in each order about as often" {
 
   expect times_seen.size == 6 and times_seen.all((_, times) => 60 <= times <= 140)
 }
+
+// Masks a client for each of `names`, with keys in that order. Returns their stand-ins, in the same
+// order.
+fn stand_ins_by_key(names: [Text], key_mark: marks.Mark) -> List<Text> {
+  var records = charity(), secrets = Disguise(4)
+  mark(edit records, "clients", "id", key_mark)
+  clients = List.filled_by(
+    names.size,
+    at => json.object().put("id", 100 + at).put("name", names[at]).finish(),
+  )
+  sample.load(edit records, "clients", "[{clients.join(",")}]")
+
+  _ = build(
+    records,
+    Set.of(List.filled_by(names.size, at => row("clients", 100 + at))),
+    edit secrets,
+  )
+  names.map(name => secrets.stand_in(:text(name)).json())
+}
+
+test "when short codes run out, the longer ones don't all go to the highest dropped keys" {
+  var longer_in_first_tenth = 0
+  codes = List.filled_by(100, number => number.zero_pad(2))
+  for _ in 0..50 {
+    longer_in_first_tenth += stand_ins_by_key(codes, :drop)[..10]
+      .count(code => code.size > `"00"`.size)
+  }
+
+  expect longer_in_first_tenth >= 10
+}
