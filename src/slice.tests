@@ -117,3 +117,20 @@ test "when short codes run out, the longer ones don't all go to the highest drop
 
   expect longer_in_first_tenth >= 10
 }
+
+// If the keys' order doesn't show, the lowest key's stand-in is ahead of the highest's as often as
+// it's behind. The bound is five standard deviations.
+test "no look of value gives stand-ins whose size or order follows the hidden keys" {
+  pattern = each("#", "##", "+#", "A#", "Ann #", "ann#@example.com")
+  key_mark: marks.Mark = each(:drop, :unclassified, :replace)
+  var names = List.filled_by(10, digit => pattern.replace("#", "{digit}")), rng = random.new(1)
+  var by_size = 0, by_order = 0
+  for _ in 0..200 {
+    rng.shuffle(edit names)
+    stand_ins = stand_ins_by_key(names, key_mark)
+    by_size += (stand_ins[0].size - stand_ins[9].size).sign()
+    by_order += if stand_ins[0] < stand_ins[9] { 1 } else { -1 }
+  }
+
+  expect by_size.abs() <= 71 and by_order.abs() <= 71
+}
