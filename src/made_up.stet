@@ -1,7 +1,7 @@
 // Invents values that look like real ones. Only a value's general look goes into what's invented.
 //
 // Every choice comes from Random. A volunteer could work out a seeded generator from its output,
-// and so learn the order in which values were masked, which follows the real keys.
+// and so learn which suggestions were passed over, as one is if it's the real value.
 import ./value { Value }
 
 const max_code_bytes = 24

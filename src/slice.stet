@@ -147,11 +147,13 @@ fn mask_table(
     if id.table == name and faithful.releases_a_column(declared, name) { result is not none }
   }
 
-  own_ids = ids.filter(id => id.table == name).keys()
+  var own_ids = ids.filter(id => id.table == name).keys()
   if own_ids.is_empty() { return none }
   columns = released_columns(declared, table)
   if columns.is_empty() { return none }
 
+  // Short codes run out, so a later row may get a longer stand-in. That mustn't follow its key.
+  shuffle(edit own_ids)
   rows = mask_rows(records, own_ids, columns, edit secrets)
   prove every id in ids {
     if id.table == name { own_ids.has(id) }
@@ -161,6 +163,16 @@ fn mask_table(
   prove every id in own_ids { ids.has(id) and id.table == name }
   prove faithful.has_rows(MaskedTable { columns, key, rows }, name, records, ids, secrets)
   MaskedTable { columns, key, rows }
+}
+
+fn shuffle(edit ids: List<RowId>) {
+  claim is_permutation(ids, old ids)
+
+  for at in 1..ids.size {
+    invariant is_permutation(ids, old ids)
+
+    ids.swap(at, Random.below(at + 1))
+  }
 }
 
 fn mask_rows(
