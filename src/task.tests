@@ -78,3 +78,33 @@ test "each of two matching columns has to be kept, and to stay kept" {
   mark(edit records, "clients", column, :keep)
   expect task.gather(records).shown == Set.of([row("clients", 1)])
 }
+
+// The charity, with a client from 100 on for each of `case_counts`, who has that many cases.
+fn with_clients(case_counts: [Int]) -> Records {
+  var records = charity(), clients = List<Text>(), cases = List<Text>()
+  for at, count in case_counts {
+    clients.push(json.object().put("id", 100 + at).put("town", "York").finish())
+    for _ in 0..count {
+      cases.push(json.object().put("id", 100 + cases.size).put("client", 100 + at).finish())
+    }
+  }
+
+  sample.load(edit records, "clients", "[{clients.join(",")}]")
+  sample.load(edit records, "cases", "[{cases.join(",")}]")
+  records
+}
+
+fn from_york(starting_rows: Int, max_rows: Int) -> Text {
+  json.object()
+    .put("table", "clients")
+    .put("starting_rows", starting_rows)
+    .put("max_rows", max_rows)
+    .put("including", ["cases"])
+    .object("matching", json.object().put("town", "York"))
+    .finish()
+}
+
+test "the one row that fits is found among hundreds that are too large" {
+  records = with_clients([1] + List.filled(500, 3))
+  expect picked(records, from_york(10, 3), each(0..5)).start_keys == ["100"]
+}
