@@ -108,3 +108,25 @@ test "the one row that fits is found among hundreds that are too large" {
   records = with_clients([1] + List.filled(500, 3))
   expect picked(records, from_york(10, 3), each(0..5)).start_keys == ["100"]
 }
+
+type Few = Int where 1 <= it <= 6
+
+test "picking stops short only for want of room, however many rows are too large" (
+  sizes: [Few; 8],
+  starting_rows: Few,
+  max_rows: Few,
+  seed: Int,
+) {
+  set_time_limit(120s)
+  too_large = List.filled(each(0, 150), Int(max_rows))
+  records = with_clients(sizes.map(size => size - 1) + too_large)
+  keys = picked(records, from_york(starting_rows, max_rows), seed).start_keys
+
+  var room: Int = max_rows, passed_over = List<Int>()
+  for at, size in sizes {
+    if keys.has("{100 + at}") { room -= size } else { passed_over.push(size) }
+  }
+
+  expect room >= 0 and keys.size == sizes.size - passed_over.size
+  expect keys.size == starting_rows or passed_over.all(size => size > room)
+}
