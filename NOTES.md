@@ -20,7 +20,7 @@
 ## Other rules
 - A reference is shown just as the key that it points to is. It's withheld if that key is, or if it's marked `replace` while the key is kept. A withheld reference brings no rows into a slice.
 - Rows behind a withheld reference still count toward `max_rows`, and their opt-outs still apply.
-- A starting row comes with all that it needs, or not at all. Picking stops once 100 haven't fitted. A grant whose slice would be empty is refused.
+- A starting row comes with all that it needs, or not at all. Picking stops once 100 that would fit by themselves have found no room, or 10,000 have been too large by themselves. A grant whose slice would be empty is refused.
 - An included row that leads to someone who has opted out is left out, and the row that it refers to stays. It takes no room, unless it leads to over 1,000 other rows, where the search for an opt-out stops.
 - A slice follows the records: each fetch builds it from the current rows and marks. Its version goes up when a build shows something other than the last did, and not when only a withheld value has changed.
 - If a column in a grant's `matching` stops being kept, its slice is empty until the column is kept again, since the choice of rows would give the value away.

@@ -163,7 +163,7 @@ pub fn Grants.add(edit self, records: Records, id: Str, grant: Grant) {
   @disguises.insert(id, Disguise.draw())
   if @rebuild(records, id, grant.granted_at).slice.tables.is_empty() {
     fail error.conflict(
-      "the slice would be empty: no row matches and fits, or none of its columns is released",
+      "the slice would be empty: no row was found that matches and fits, or no column is released",
       code: "empty_slice",
     )
   }

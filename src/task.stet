@@ -7,8 +7,12 @@ import ./schema { Name, Schema, Table, invalid }
 import ./selection { MaxRows, Paths, Selection }
 import ./value { Value }
 
-// Picking stops once this many starting rows haven't fitted, since the slice is then about full.
+// Picking stops once this many rows have found no room beside the others, since the slice is then
+// about full.
 const max_misfits = 100
+
+// It also stops after this many that are too large by themselves, since each may take a long walk.
+const max_oversized = 10_000
 
 // What the steward asks for. `matching` has a value for some columns of `table`.
 pub data Wanted is json.Json {
@@ -49,13 +53,20 @@ pub fn pick(records: Records, wanted: Wanted, edit rng: Rng) -> Task {
   rng.shuffle(edit candidates)
 
   paths = Paths(tables, including)
-  var selection = Selection(), start_keys = List<Text>(), misfits = 0
+  var selection = Selection(), start_keys = List<Text>(), misfits = 0, oversized = 0
   for key in candidates {
     if start_keys.size == wanted.starting_rows or misfits == max_misfits { break }
-    match selection.add_start(records, paths, RowId { table: wanted.table, key }, wanted.max_rows) {
-      none => start_keys.push(key)
-      some(:too_large) => misfits += 1
+    if oversized == max_oversized { break }
+
+    start = RowId { table: wanted.table, key }
+    var alone = Selection()
+    match alone.add_start(records, paths, start, wanted.max_rows) {
       some(:opted_out) => {}
+      some(:too_large) => oversized += 1
+      none => match selection.add_start(records, paths, start, wanted.max_rows) {
+        none => start_keys.push(key)
+        some(_) => misfits += 1
+      }
     }
   }
 

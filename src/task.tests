@@ -111,7 +111,7 @@ test "the one row that fits is found among hundreds that are too large" {
 
 type Few = Int where 1 <= it <= 6
 
-test "picking stops short only for want of room, however many rows are too large" (
+test "picking stops short only for want of room, even if most rows are too large" (
   sizes: [Few; 8],
   starting_rows: Few,
   max_rows: Few,
