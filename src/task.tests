@@ -130,3 +130,13 @@ test "picking stops short only for want of room, even if most rows are too large
   expect room >= 0 and keys.size == sizes.size - passed_over.size
   expect keys.size == starting_rows or passed_over.all(size => size > room)
 }
+
+test "a number matches by its value, however it's written" {
+  var records = charity()
+  records.add_column("clients", schema.Column { name: "fee", kind: :number, mark: :keep })
+  sample.load(edit records, "clients", `[{"id":3,"fee":10.50},{"id":4,"fee":10.5}]`)
+  sample.load(edit records, "clients", `[{"id":5,"fee":10.500000000000000001}]`)
+
+  wanted = clients_matching(each(`{"fee":10.5}`, `{"fee":10.500}`, `{"fee":105e-1}`))
+  expect picked(records, wanted).start_keys.sorted() == ["3", "4"]
+}
