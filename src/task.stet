@@ -75,7 +75,7 @@ pub fn pick(records: Records, wanted: Wanted, edit rng: Rng) -> Task {
 }
 
 fn matches(row: Row, conditions: [Condition]) -> Bool {
-  conditions.all(condition => row.cell(condition.position) == condition.value)
+  conditions.all(condition => row.cell(condition.position).is_same(condition.value))
 }
 
 // Picking rows by a column tells whoever knows the task what that column holds in each of them.

@@ -58,6 +58,19 @@ fn read_date(text: Str) -> Value? {
   Value.date(day, text[date_part.size..])
 }
 
+// Like `==`, but 10.5 is the same as 10.50.
+pub fn Value.is_same(self, other: Value) -> Bool {
+  if self is :number(own) and other is :number(others) and own != others {
+    return as_number(own).compare(as_number(others)) == 0
+  }
+
+  self == other
+}
+
+fn as_number(digits: Str) -> json.Number {
+  json.Number.of(digits) else panic("a number was read from JSON")
+}
+
 // What `read` accepts for each kind, in words for an error.
 pub table expected(kind: Kind) -> Literal {
   :text    => "a string"
