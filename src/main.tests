@@ -126,6 +126,23 @@ fn set_up_charity() {
   expect load("cases", `[{"ref":"H-002","client":2,"status":"closed"}]`).status() == 200
 }
 
+test "a key or a reference with half a surrogate pair is refused, and other text isn't"
+    with scenarios {
+  with_server(() => {
+    set_up_charity()
+    expect load("cases", `[{"ref":"Jos\ufffd","status":"cut short \ud83d"}]`).status() == 200
+    expect load("cases", `[{"ref":"\ud83d\ude00"}]`).status() == 200
+
+    (rows, field) = each(
+      (`[{"ref":"Jos\udce9"}]`, "rows[0].ref"),
+      (`[{"ref":"H-003","follows":"Jos\udce8"}]`, "rows[0].follows"),
+    )
+
+    refused = load("cases", rows)
+    expect refused.status() == 400 and refused.text_at("field") == field
+  })
+}
+
 const all_cases = `{"table":"cases"}`
 const anns_case = `{"table":"cases","matching":{"status":"open"}}`
 const bos_case = `{"table":"cases","matching":{"status":"closed"}}`
