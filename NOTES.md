@@ -30,5 +30,6 @@
 - A volunteer who fetched a column while it was kept can match its values to their later stand-ins. The recall lists them, and ending their grant is up to the steward.
 - A grant holds at most 200,000 stand-ins, which only reloads can reach. Past that its fetches get 409, and it takes a new grant. Its stand-ins are erased when it ends.
 - An opt-out is final, has to name a loaded row, and doesn't erase that row from the service. Sending it again makes a new recall.
+- A key or a reference with half a surrogate pair, such as a lone `\udce9`, is refused. In other text the half becomes U+FFFD.
 - Rows are loaded after those that they refer to, or in the same batch. For tables that refer to each other, add the second reference as a column later, and load the rows again.
 - Tables, columns and rows can't be removed, and a column's type and reference can't be changed.
