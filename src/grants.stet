@@ -119,6 +119,9 @@ pub type Grants {
 pub Grants is store.Tables
 
 pub fn Grants.is_live(self, id: Str, now: Moment) -> Bool {
+  claim result
+    == (@grants.row(id) is some(saved) and now < saved.expires_at and saved.ended_at is none)
+
   @grants.get(id) is some(grant) and grant.is_live(now)
 }
 

@@ -62,3 +62,6 @@ pub table shows_more(shown: Treatment, permitted: Treatment?) -> Bool {
 // A real value is recalled unless it may still be kept, and anything is once it's withheld.
 claim every permitted: Treatment? { shows_more(:kept, permitted) == (permitted != :kept) }
 claim every shown: Treatment { shows_more(shown, none) and not shows_more(shown, shown) }
+
+// Nothing is recalled from a column that's kept.
+claim every shown: Treatment { not shows_more(shown, :kept) }

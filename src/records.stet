@@ -127,11 +127,24 @@ pub fn Records.add_column(edit self, name: Str, column: Column) {
 
 pub fn Records.mark(edit self, name: Str, new_marks: Map<Text, Mark>) {
   claim if (old self).is_valid() { @is_valid() }
+  claim if succeeds {
+    (old @tables).row(name) is some(before)
+      and @tables.row(name) is some(after)
+      and after.is_marked_as(before, new_marks)
+  }
 
   var table = error.found(@tables.get(name))
   spec earlier = table
   for column, mark in new_marks {
     invariant table.extends(earlier) and table.columns.size == earlier.columns.size
+    invariant every at in 0..table.columns.size {
+      table.columns[at].mark == earlier.columns[at].mark
+        or new_marks.get(table.columns[at].name) == table.columns[at].mark
+    }
+
+    invariant every done, its_mark in new_marks {
+      _rest.has(done) or table.has_mark(done, its_mark)
+    }
 
     table.mark(column, mark)
   }

@@ -144,8 +144,28 @@ pub fn with_column(schema: Schema, name: Str, column: Column) -> Table {
   table
 }
 
+pub spec fn Table.has_mark(self, name: Str, mark: Mark) -> Bool {
+  any at in 0..@columns.size { @columns[at].name == name and @columns[at].mark == mark }
+}
+
+// Each column has the mark that `wanted` gives it, or else the one that it had `earlier`.
+pub spec fn Table.is_marked_as(self, earlier: Table, wanted: Map<Text, Mark>) -> Bool {
+  @columns.size == earlier.columns.size
+    and every at in 0..@columns.size {
+      @columns[at].mark == earlier.columns[at].mark
+        or wanted.get(@columns[at].name) == @columns[at].mark
+    }
+    and every name, mark in wanted { @has_mark(name, mark) }
+}
+
 pub fn Table.mark(edit self, name: Str, mark: Mark) {
   claim @extends(old self) and @columns.size == old @columns.size
+  claim if succeeds { @has_mark(name, mark) }
+  claim every at in 0..@columns.size {
+    @columns[at].name == (old @columns)[at].name
+      and (@columns[at].mark == (old @columns)[at].mark
+        or (@columns[at].name == name and @columns[at].mark == mark))
+  }
 
   position = @position_of(name) else fail invalid(name, "isn't a column of this table")
   kind = @columns[position].kind
