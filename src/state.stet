@@ -79,11 +79,19 @@ fn lasts_no_longer(old_grant: Grant?, new_grant: Grant?) -> Bool {
 }
 
 fn guard_records(before: Records, after: Records, edit tx: Tx) {
-  Records { tables, rows, opted_out: _ } = after
+  Records { tables, rows, opted_out } = after
 
   is_untouched = tables.all_changes(before.tables, (_, _, _) => false)
     and rows.all_changes(before.rows, (_, _, _) => false)
+    and opted_out.all_changes(before.opted_out, (_, _, _) => false)
   tx.guard_rule("only a steward changes the records", tx.role >= steward_role or is_untouched)
+
+  start_unclassified = tables.all_changes(before.tables, (_, earlier, later) => {
+    table = later else return true
+    table.columns[(earlier?.columns.size else 0)..].all(column => column.mark is :unclassified)
+  })
+
+  tx.guard_rule("a new column is unclassified", start_unclassified)
 
   links_hold = rows.all_changes(before.rows, (_, _, new) => {
     new is some(row) and row.links.all(link => after.has(link.to))

@@ -1,7 +1,9 @@
 // These tests break each rule on purpose. The routes never do, so nothing else would notice if a
 // rule were weakened or removed.
 import ./disguise { Disguise }
+import ./marks { Mark }
 import ./sample
+import ./schema { Column }
 import ./task { Task }
 
 const expiry = Moment.epoch() + 1h
@@ -53,8 +55,16 @@ test "only a steward changes the records, and never breaks a reference" {
   expect broken("sam", state => sample.mark(edit state.records, "clients", "name", :keep)) == ""
   expect broken("vi", state => sample.mark(edit state.records, "clients", "name", :keep))
     .contains("only a steward")
+  expect broken("vi", state => sample.opt_out(edit state.records, 2)).contains("only a steward")
   expect broken("sam", state => state.records.rows.remove(("clients", "1")))
     .contains("never removed")
+}
+
+test "a column is unclassified when it's declared or added" {
+  (mark, rule) = each((Mark.unclassified, ""), (Mark.keep, "a new column is unclassified"))
+  column = Column { name: "phone", kind: :text, mark }
+  expect broken("sam", state => state.records.add_column("clients", column)) == rule
+  expect broken("sam", state => state.records.declare("phones", "phone", [column])) == rule
 }
 
 test "a fetch needs the caller's own live grant" {
