@@ -1,6 +1,10 @@
 # Notes
 
 ## Open questions about the spec
+- **Do real dates have to be unrecoverable?** Here they aren't. A grant has one shift, and whoever works it out has every real date, including dates of birth. The newest of 200 recent dates usually gives it exactly, 200 times with British offsets leave about two choices, and one placeholder such as 1970-01-01 is enough. A shift for each client would limit that, but not keep the days between dates of rows that clients share. Hiding offsets would change the hours between times. For now, drop a date that identifies someone.
+- **Should a column's becoming sensitive end the grants that fetched it?** Here it doesn't. A volunteer who saw a name while it was kept can match it to its stand-in, and so read that name in columns that were always replaced. The recall lists them, but doesn't name those columns, and ending their grant is up to the steward.
+- **May a withheld reference decide which rows are shown?** Here it may (rule 8), so loading an unclassified reference can shrink a live slice. Its rows could be left out of `max_rows`, but its opt-outs have to apply.
+- **Should a load that links a row to an earlier opt-out make a recall?** Here it doesn't. The row leaves every slice at its next fetch, but who already has it is only listed if the steward sends the opt-out again.
 - **May a date be kept?** Here it may not: a date column is shifted or dropped. One real date beside shifted ones would change the days between a case's dates, and could give the shift away.
 - **Which rows are a client's?** Here, the row that opts out and every row whose references lead to it. A row that the client only points to (an adviser, but also an address) stays available unless the steward opts it out too.
 - **May a reload free a row from an opt-out?** Here it may not: a row that has led to an opt-out stays out, even if it's reloaded with no client or another one. So a case that was filed under the wrong client is lost as practice data. The alternative is to trust the new link, and serve a client's case again if an export clears it.
@@ -24,10 +28,9 @@
 - An included row that leads to someone who has opted out is left out, and the row that it refers to stays. It takes no room, unless it leads to over 1,000 other rows, where the search for an opt-out stops.
 - A slice follows the records: each fetch builds it from the current rows and marks. Its version goes up when a build shows something other than the last did, and not when only a withheld value has changed.
 - If a column in a grant's `matching` stops being kept, its slice is empty until the column is kept again, since the choice of rows would give the value away.
-- A stand-in depends on the value's look, and not its column: nine digits for an integer, an address at example.org for an email, the same pattern for a short code in capitals and digits, and otherwise a two-word name. Null stays null.
+- A stand-in depends on the value's look, and not its column: nine digits for an integer, an address at example.org for an email, the same pattern for a short code in capitals and digits, and otherwise a two-word name. Null stays null. Values are told apart exactly, so 7 and "7", or two spellings of a name, get different stand-ins.
 - A grant shifts all dates back by the same 4 to 260 whole weeks. A time of day and its offset are shown as they were loaded.
 - A date outside 1901 to 2199 is refused, since a shifted placeholder such as 9999-12-31 would give the shift away.
-- A volunteer who fetched a column while it was kept can match its values to their later stand-ins. The recall lists them, and ending their grant is up to the steward.
 - A grant holds at most 200,000 stand-ins, which only reloads can reach. Past that its fetches get 409, and it takes a new grant. Its stand-ins are erased when it ends.
 - An opt-out is final, has to name a loaded row, and doesn't erase that row from the service. Sending it again makes a new recall.
 - A key or a reference with half a surrogate pair, such as a lone `\udce9`, is refused. In other text the half becomes U+FFFD.
