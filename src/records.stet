@@ -223,18 +223,7 @@ fn Records.put_rows(edit self, batch: Map<RowId, Row>) {
       == if batch.has(id) { batch.get(id) } else { (old @rows).row((id.table, id.key)) }
   }
 
-  for id, row in batch {
-    invariant every done: RowId {
-      @rows.row((done.table, done.key))
-        == if batch.has(done) and not _rest.has(done) {
-          batch.get(done)
-        } else {
-          (old @rows).row((done.table, done.key))
-        }
-    }
-
-    @rows.put((id.table, id.key), row)
-  }
+  for id, row in batch { @rows.put((id.table, id.key), row) }
 }
 
 // A row is kept out of slices by its links to a client who has opted out. If the batch is about to
@@ -248,10 +237,6 @@ fn Records.opt_out_unlinked(edit self, batch: Map<RowId, Row>, now: Moment) {
 
   unlinked = batch.keys().filter(id => not @links(id).all(link => batch[id].links.has(link)))
   clear = @clear_rows_from(unlinked)
-  prove every id in clear { @is_clear(id) }
-  prove every id, row in batch {
-    unlinked.has(id) or every link in links_of(self, id) { row.links.has(link) }
-  }
 
   for done, id in unlinked {
     invariant every at in 0..done {

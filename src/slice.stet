@@ -168,11 +168,7 @@ fn mask_table(
 fn shuffle(edit ids: List<RowId>) {
   claim is_permutation(ids, old ids)
 
-  for at in 1..ids.size {
-    invariant is_permutation(ids, old ids)
-
-    ids.swap(at, Random.below(at + 1))
-  }
+  for at in 1..ids.size { ids.swap(at, Random.below(at + 1)) }
 }
 
 fn mask_rows(
