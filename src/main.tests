@@ -358,6 +358,97 @@ test "a case stays out when a reload takes away its link to a client who opted o
   })
 }
 
+const numbered_cases_table = `
+  {"name":"cases","key":"id","columns":[
+    {"name":"id","type":"integer"},
+    {"name":"client","type":"integer","references":"clients"},
+    {"name":"status","type":"text"},
+    {"name":"opened","type":"date"}]}
+  `
+
+const notes_table = `
+  {"name":"notes","key":"id","columns":[
+    {"name":"id","type":"integer"},
+    {"name":"case","type":"integer","references":"cases"}]}
+  `
+
+// Client 1 has opted out. Case 10 was won and is client 2's, and case 11 was lost and is client
+// 3's.
+fn set_up_duplicate_client() {
+  for table in [clients_table, numbered_cases_table, notes_table] {
+    expect steward().post("/tables", table).status() == 201
+  }
+
+  for table in ["clients", "notes"] { _ = mark(table, `{"id":"replace"}`) }
+  _ = mark("cases", `{"id":"replace","client":"replace","status":"keep","opened":"shift"}`)
+  _ = load("clients", `[{"id":1},{"id":2},{"id":3}]`)
+  _ = load("cases", `[{"id":10,"client":2,"status":"won"},{"id":11,"client":3,"status":"lost"}]`)
+  expect opt_out_ann().status() == 201
+}
+
+const won_case = `{"table":"cases","matching":{"status":"won"}}`
+const lost_case = `{"table":"cases","matching":{"status":"lost"}}`
+const merged_cases = `[{"id":10,"client":1,"status":"won"},{"id":11,"client":3,"status":"lost"}]`
+
+fn recall_count() -> Int { steward().get("/recalls").int_at("recalls.size") }
+
+test "a load that links a case to an earlier opt-out recalls it, and only the first time"
+    with scenarios {
+  with_server(() => {
+    set_up_duplicate_client()
+    (a, b, c) = (granted("a", won_case), granted("b", won_case), granted("c", lost_case))
+    for volunteer in [a, c] { _ = volunteer.fetch() }
+
+    merged = load("cases", merged_cases)
+    expect merged.json_at("recall.linked_to_opt_out") == `[{"table":"cases","key":"10"}]`
+    expect merged.json_at("recall.rebuilt") == json.encode([a.grant_id, b.grant_id])
+    expect fetchers(merged, "recall.fetched_by") == ["a"] and merged.int_at("rows") == 2
+    expect steward().get("/recalls").json_at("recalls.0") == merged.json_at("recall")
+
+    kill()
+    start([])
+    expect steward().get("/recalls").json_at("recalls.0") == merged.json_at("recall")
+    wait(5s)
+    expect b.grant().int_at("version") == 2 and c.grant().int_at("version") == 1
+
+    for rows in [
+      merged_cases,
+      `[{"id":12,"client":1,"status":"won"}]`,
+      `[{"id":10,"client":2,"status":"won"}]`,
+    ] {
+      loaded = load("cases", rows)
+      expect loaded.status() == 200 and not loaded.contains("recall")
+    }
+
+    expect recall_count() == 2 and a.fetch().json_at("tables") == `{}`
+  })
+}
+
+test "a linked case is recalled from an ended grant, which only had a note on it" with scenarios {
+  with_server(() => {
+    set_up_duplicate_client()
+    _ = load("notes", `[{"id":100,"case":10}]`)
+    vi = granted("vi", `{"table":"notes"}`)
+    expect not vi.fetch().contains("case")
+    _ = steward().post("/grants/{vi.grant_id}/end", "")
+
+    merged = load("cases", `[{"id":10,"client":1,"status":"won"}]`)
+    expect fetchers(merged, "recall.fetched_by") == ["vi"]
+    expect merged.json_at("recall.rebuilt") == "[]"
+  })
+}
+
+test "a refused batch recalls nothing" with scenarios {
+  with_server(() => {
+    set_up_duplicate_client()
+    vi = granted("vi", lost_case)
+    before = vi.fetch()
+    expect load("cases", `[{"id":11,"client":1,"status":"lost"},{"id":12,"client":99}]`).status()
+      == 400
+    expect recall_count() == 1 and vi.fetch().body == before.body and before.contains("lost")
+  })
+}
+
 test "a fetched case is recalled if it was the client's then, or is now" with scenarios {
   with_server(() => {
     set_up_charity()
