@@ -35,6 +35,13 @@ pub spec fn Recall.covers(self, all: Grants, edition: EditionId) -> Bool {
     and (not all.is_live(edition.0, @at) or @rebuilt.has(edition.0))
 }
 
+// It covers every edition that had this row, or one that then led to it.
+pub spec fn Recall.covers_row(self, all: Grants, id: RowId) -> Bool {
+  every edition: EditionId {
+    if all.editions.row(edition) is some(saved) and saved.concerns.has(id) { @covers(all, edition) }
+  }
+}
+
 // Keeps this row, and all that lead to it, out of every slice from now on.
 pub fn opt_out(edit records: Records, edit all: Grants, id: RowId, by: Str, now: Moment) -> Recall {
   claim records.opted_out.row((id.table, id.key)) is not none and result.at == now

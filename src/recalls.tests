@@ -38,7 +38,7 @@ data Ask {
 
 // A number picks one of the grants so far. `rebuild` is the job that follows a recall.
 type Step =
-  | load(Place, Cells)
+  | load(Sheet, Map<Small, Cells>)
   | mark(Sheet, Field, Mark)
   | opt_out(Place)
   | grant(Ask)
@@ -232,19 +232,25 @@ data World {
   model: Model = Model {},
   all: Grants = Grants {},
   granted: List<ModelGrant> = [],
+  recalled: List<Exposure> = [],  // from every recall for an opt-out
   now: Moment = Moment.epoch(),
 }
 
-fn World.load(edit self, place: Place, cells: Cells) {
-  row = json.object()
-    .put("id", place.key)
-    .put("tag", place.tag())
+fn Place.row(self, cells: Cells) -> Text {
+  json.object()
+    .put("id", @key)
+    .put("tag", @tag())
     .put("name", "{cells.name}")
     .put("parent", cells.parent)
     .put("peer", cells.peer)
     .put("day", first_day().plus_days(cells.day))
-  sample.load(edit @loaded, place.sheet.name, "[{row.finish()}]")
-  @model.rows[place] = cells
+    .finish()
+}
+
+fn World.load(edit self, sheet: Sheet, batch: Map<Small, Cells>) {
+  rows = batch.keys().map(key => Place { sheet, key }.row(batch[key]))
+  sample.load(edit @loaded, sheet.name, "[{rows.join(",")}]")
+  for key, cells in batch { @model.rows[Place { sheet, key }] = cells }
 }
 
 // A case's name starts out kept, so that a grant can match on it.
@@ -260,9 +266,8 @@ fn World.declare(edit self, sheet: Sheet) {
 
   @loaded.declare(sheet.name, "id", columns)
   for at, field in Field.all { @model.marks[(sheet, field)] = columns[at].mark }
-  for key in 0..3 {
-    @load(Place { sheet, key }, Cells { parent: key, peer: none, name: key % 2, day: 0 })
-  }
+  keys: List<Small> = [0, 1, 2]
+  @load(sheet, Map.of(keys, key => (key, Cells { parent: key, peer: none, name: key % 2, day: 0 })))
 }
 
 fn Ask.wanted(self) -> task.Wanted {
@@ -362,6 +367,7 @@ fn World.check_recall(self, recall: Recall?, is_affected: fn(Build) -> Bool) {
 fn World.opt_out(edit self, place: Place) {
   recall = opt_out(edit @loaded, edit @all, sample.row(place.sheet.name, place.key), "sam", @now)
   @model.barred.push(place)
+  @recalled.extend(recall.fetched_by)
   @check_recall(recall, build => @model.reach(build.about, false).has(place))
 }
 
@@ -389,7 +395,7 @@ fn World.mark(edit self, sheet: Sheet, field: Field, wanted: Mark) {
 fn World.take_step(edit self, step: Step) {
   @now += 1m
   match step {
-    :load(place, cells) => @load(place, cells)
+    :load(sheet, batch) => @load(sheet, batch)
     :mark(sheet, field, wanted) => @mark(sheet, field, wanted)
     :opt_out(place) => @opt_out(place)
     :grant(ask) => @grant(ask)
@@ -400,6 +406,18 @@ fn World.take_step(edit self, step: Step) {
   }
 
   @model.barred = @model.rows.keys().filter(place => @model.is_barred(place))
+  @check_nobody_is_missed()
+}
+
+// Whoever has fetched a row that's now barred has been listed, with the version that had it.
+fn World.check_nobody_is_missed(self) {
+  for grant in @granted {
+    for build in grant.builds {
+      if build.fetched_at is not none and build.about.any(place => @model.barred.has(place)) {
+        expect @recalled.any(it => it.grant_id == grant.id and it.versions.has(build.version))
+      }
+    }
+  }
 }
 
 // There's a grant of case 0 with its notes, and one that has room for just two of the three cases.
@@ -441,5 +459,19 @@ test "they agree when every version is fetched" (asks: [Ask; 2], steps: List<Ste
   for step in asks.map(ask => Step.grant(ask)) + steps {
     world.take_step(step)
     for at in 0..world.granted.size { world.fetch(at) }
+  }
+}
+
+// Here every step is a batch that may link a fetched row to the opt-out.
+test "they agree when rows are linked after an opt-out" (
+  leaving: Place,
+  batches: List<(Sheet, Map<Small, Cells>)>,
+) {
+  set_time_limit(120s)
+  var world = new_world()
+  world.take_step(:opt_out(leaving))
+  for (sheet, batch) in batches {
+    for at in 0..world.granted.size { world.fetch(at) }
+    world.take_step(:load(sheet, batch))
   }
 }

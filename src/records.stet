@@ -101,6 +101,16 @@ pub spec fn Records.frees_no_row(self, before: Records) -> Bool {
   }
 }
 
+// The row was loaded and clear `before`, and is now kept out by an opt-out or a new link of its
+// own. Any other row that has stopped being clear leads to such a one.
+pub spec fn Records.bars(self, before: Records, id: RowId) -> Bool {
+  before.rows.row((id.table, id.key)) is not none
+    and before.is_clear(id)
+    and not @is_clear(id)
+    and (@opted_out.row((id.table, id.key)) is not none
+      or any link in links_of(self, id) { not links_of(before, id).has(link) })
+}
+
 pub spec fn Records.declares(self, declared: Schema) -> Bool {
   every name: Text { declared.get(name) == @tables.row(name) }
 }

@@ -3,7 +3,7 @@ import server/saved_state { Tx }
 import server/store
 import ./grants { Grant, Grants }
 import ./recalls { Recall }
-import ./records { Records }
+import ./records { Records, RowId }
 
 pub const volunteer_role = 0
 pub const steward_role = 1
@@ -59,6 +59,7 @@ pub State is saved_state.Stored {
 
     if not tx.skips_proof {
       proved require after.records.frees_no_row(before.records)
+      proved require recalls_what_it_bars(before, after)
 
       // The proof that a slice has no loose reference starts from this.
       proved require if before.records.is_valid() { after.records.is_valid() }
@@ -68,6 +69,19 @@ pub State is saved_state.Stored {
   // A grant may end after a request has signed in with it.
   fn check_caller(self, user: saved_state.AppUser, now: Moment) {
     if user.role < steward_role and not @grants.is_live(user.id, now) { fail grants.grant_ended() }
+  }
+}
+
+// However a change comes to keep a row out, it saves a recall that lists whoever fetched the row.
+spec fn recalls_what_it_bars(before: State, after: State) -> Bool {
+  every id: RowId {
+    if after.records.bars(before.records, id) {
+      any key: Text {
+        before.recalls.row(key) is none
+          and after.recalls.row(key) is some(made)
+          and made.covers_row(before.grants, id)
+      }
+    }
   }
 }
 
