@@ -438,6 +438,44 @@ test "a linked case is recalled from an ended grant, which only had a note on it
   })
 }
 
+test "a recall names each reloaded row that leads to the opt-out, even through a new or later one"
+    with scenarios {
+  with_server(() => {
+    set_up_charity()
+    _ = load("cases", `[{"ref":"H-004"},{"ref":"H-003","follows":"H-004"}]`)
+    _ = granted("vi").fetch()
+    _ = opt_out_ann()
+
+    // H-003 is as it was, H-005 is new, H-001 was already kept out, and H-002 stays free.
+    linked = load(
+      "cases",
+      `
+        [{"ref":"H-004","follows":"H-005"},{"ref":"H-005","client":1},{"ref":"H-002","client":2},
+          {"ref":"H-001","client":1,"follows":"H-004"},{"ref":"H-003","follows":"H-004"}]
+        `,
+    )
+    expect linked.json_at("recall.linked_to_opt_out")
+      == `[{"table":"cases","key":"H-004"},{"table":"cases","key":"H-003"}]`
+    expect fetchers(linked, "recall.fetched_by") == ["vi"]
+  })
+}
+
+test "whoever gets a case while it's linked to an opt-out is listed" with scenarios {
+  with_server(() => {
+    set_up_duplicate_client()
+    (vi, wu) = (granted("vi"), granted("wu"))
+    replies = simulate(only: [], () => tasks.map_index(3, at => match at {
+      0 => vi.fetch()
+      1 => load("cases", merged_cases)
+      else => wu.fetch()
+    }))
+
+    listed = fetchers(replies[1], "recall.fetched_by")
+    expect replies[0].contains("won") == listed.has("vi")
+    expect replies[2].contains("won") == listed.has("wu")
+  })
+}
+
 test "a refused batch recalls nothing" with scenarios {
   with_server(() => {
     set_up_duplicate_client()

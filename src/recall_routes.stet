@@ -31,6 +31,8 @@ pub fn add_routes(edit router: http.Router<Text>) {
 
 data RowView is Json { table: Text, key: Text }
 
+fn row_view(row: RowId) -> RowView { RowView { table: row.table, key: row.key } }
+
 data ExposureView is Json {
   volunteer: Text,
   grant: Text,
@@ -44,6 +46,7 @@ pub data RecallView is Json {
   at: Moment,
   by: Text,
   opted_out: RowView? = none,
+  linked_to_opt_out: List<RowView>? = none,
   sensitive_columns: List<Text>? = none,
   rebuilt: List<Text>,
   fetched_by: List<ExposureView>,
@@ -60,7 +63,8 @@ pub fn recall_view(id: Str, recall: Recall) -> RecallView {
 
   var view = RecallView { id, at: recall.at, by: recall.by, rebuilt: recall.rebuilt, fetched_by }
   match recall.cause {
-    :opt_out(row) => view.opted_out = RowView { table: row.table, key: row.key }
+    :opt_out(row) => view.opted_out = row_view(row)
+    :linked_to_opt_out(rows) => view.linked_to_opt_out = rows.map(row_view)
     :sensitive_columns(names) => view.sensitive_columns = names
   }
 

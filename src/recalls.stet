@@ -1,11 +1,14 @@
-// A recall is what follows an opt-out, or a column's becoming sensitive: the affected slices are
-// rebuilt, and those who fetched them are listed.
+// A recall is what follows an opt-out, a row's being linked to one, or a column's becoming
+// sensitive: the affected slices are rebuilt, and those who fetched them are listed.
 import ./grants { EditionId, Grants }
 import ./marks { Treatment, shows_more }
 import ./records { Records, RowId }
 import ./schema { ColumnId, Schema }
 
-pub type Cause = opt_out(RowId) | sensitive_columns(List<Text>)  // each as "table.column"
+pub type Cause =
+  | opt_out(RowId)
+  | sensitive_columns(List<Text>)  // each as "table.column"
+  | linked_to_opt_out(List<RowId>)
 
 // What one volunteer fetched under one grant, of the versions that are recalled.
 pub data Exposure {
@@ -45,18 +48,13 @@ pub spec fn Recall.covers_row(self, all: Grants, id: RowId) -> Bool {
 // Keeps this row, and all that lead to it, out of every slice from now on.
 pub fn opt_out(edit records: Records, edit all: Grants, id: RowId, by: Str, now: Moment) -> Recall {
   claim records.opted_out.row((id.table, id.key)) is not none and result.at == now
-  claim every edition: EditionId {
-    if (old all).editions.row(edition) is some(saved) and saved.concerns.has(id) {
-      result.covers(old all, edition)
-    }
-  }
-
+  claim result.covers_row(old all, id)
   claim every found in result.fetched_by {
     any edition: EditionId {
       edition.0 == found.grant_id
         and (old all).was_fetched(edition)
         and (old all).editions.row(edition) is some(saved)
-        and any row in saved.concerns { records.rows_leading_to(id).has(row) }
+        and any row in saved.concerns { records.rows_leading_to([id]).has(row) }
     }
   }
 
@@ -64,7 +62,36 @@ pub fn opt_out(edit records: Records, edit all: Grants, id: RowId, by: Str, now:
 
   // An edition knows whom it concerned when it was built. A row may have been linked to the client
   // only since, so this also looks for the rows that lead to them now.
-  recall(edit all, about_any(all, records.rows_leading_to(id)), :opt_out(id), by, now)
+  recall(edit all, about_any(all, records.rows_leading_to([id])), :opt_out(id), by, now)
+}
+
+// Recalls the rows that a load has `linked` to an earlier opt-out, as if they had just opted out.
+pub fn after_loading(
+  edit all: Grants,
+  records: Records,
+  linked: [RowId],
+  by: Str,
+  now: Moment,
+) -> Recall? {
+  claim (result is none) == linked.is_empty()
+  claim if result is some(made) {
+    made.at == now and every id in linked { made.covers_row(old all, id) }
+  }
+
+  claim if result is some(made) {
+    every found in made.fetched_by {
+      any edition: EditionId {
+        edition.0 == found.grant_id
+          and (old all).was_fetched(edition)
+          and (old all).editions.row(edition) is some(saved)
+          and any row in saved.concerns { records.rows_leading_to(linked).has(row) }
+      }
+    }
+  }
+
+  if linked.is_empty() { return none }
+  affected = about_any(all, records.rows_leading_to(linked))
+  recall(edit all, affected, :linked_to_opt_out(copy linked), by, now)
 }
 
 fn about_any(all: Grants, rows: Set<RowId>) -> Set<EditionId> {

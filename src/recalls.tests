@@ -236,7 +236,7 @@ data World {
   now: Moment = Moment.epoch(),
 }
 
-fn Place.row(self, cells: Cells) -> Text {
+fn Place.row(self, cells: Cells) -> json.RawJson {
   json.object()
     .put("id", @key)
     .put("tag", @tag())
@@ -244,13 +244,24 @@ fn Place.row(self, cells: Cells) -> Text {
     .put("parent", cells.parent)
     .put("peer", cells.peer)
     .put("day", first_day().plus_days(cells.day))
-    .finish()
+    .finish_raw()
 }
 
 fn World.load(edit self, sheet: Sheet, batch: Map<Small, Cells>) {
-  rows = batch.keys().map(key => Place { sheet, key }.row(batch[key]))
-  sample.load(edit @loaded, sheet.name, "[{rows.join(",")}]")
-  for key, cells in batch { @model.rows[Place { sheet, key }] = cells }
+  places = batch.keys().map(key => Place { sheet, key })
+  rows = places.map(place => place.row(batch[place.key]))
+  to_recall = @loaded.load(sheet.name, rows, @now)
+  made = after_loading(edit @all, @loaded, to_recall, "sam", @now)
+
+  were_free = places.filter(place => @model.rows.has(place) and not @model.is_barred(place))
+  for place in places { @model.rows[place] = batch[place.key] }
+  linked = were_free.filter(place => @model.is_barred(place))
+  expect (made is none) == linked.is_empty()
+
+  recall = made else return
+  expect recall.cause == :linked_to_opt_out(linked.map(place => sample.row(sheet.name, place.key)))
+  @recalled.extend(recall.fetched_by)
+  @check_recall(recall, build => @model.reach(build.about, false).any(place => linked.has(place)))
 }
 
 // A case's name starts out kept, so that a grant can match on it.

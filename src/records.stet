@@ -185,11 +185,11 @@ pub fn Records.referrers(self, target: RowId, column: ColumnId) -> List<RowId> {
   @rows.all_with_key(it => it.links, link).keys().map(((table, key)) => RowId { table, key })
 }
 
-// `target`, and every row that leads to it by a chain of references.
-pub fn Records.rows_leading_to(self, target: RowId) -> Set<RowId> {
-  claim result.has(target)
+// `targets`, and every row that leads to one of them by a chain of references.
+pub fn Records.rows_leading_to(self, targets: [RowId]) -> Set<RowId> {
+  claim every id in targets { result.has(id) }
 
-  var found = Set.of([target]), pending: List<RowId> = [target]
+  var found = Set.of(targets), pending = copy targets
   while pending.pop() is some(id) {
     for (table, key) in @rows.all_by(it => it.links).under((id.table, id.key)).keys() {
       if found.add(RowId { table, key }) { pending.push(RowId { table, key }) }
@@ -210,12 +210,32 @@ pub fn row_id(table: Str, key: Value) -> RowId? {
 
 // Adds these rows, each in place of any that has its key. They may refer to one another in any
 // order. If this fails, the caller has to discard its edits, as a change to the store does.
-pub fn Records.load(edit self, name: Str, sent: [json.RawJson], now: Moment) {
+//
+// Returns those that were already loaded and free of any opt-out, and now lead to one.
+pub fn Records.load(edit self, name: Str, sent: [json.RawJson], now: Moment) -> List<RowId> {
   claim if (old self).is_valid() { @is_valid() }
   claim if succeeds { @frees_no_row(old self) }
+  claim every id: RowId {
+    if (old self).is_clear(id) { @opted_out.row((id.table, id.key)) is none }
+  }
+
+  claim if succeeds {
+    every id: RowId {
+      if @bars(old self, id) { result.has(id) }
+    }
+  }
+
+  claim if succeeds {
+    every id in result {
+      (old @rows).row((id.table, id.key)) is not none
+        and (old self).is_clear(id)
+        and not @is_clear(id)
+    }
+  }
 
   table = error.found(@tables.get(name))
   batch = read_batch(name, table, sent)
+  before = copy self
   @opt_out_unlinked(batch, now)
   @put_rows(batch)
 
@@ -225,6 +245,32 @@ pub fn Records.load(edit self, name: Str, sent: [json.RawJson], now: Moment) {
       fail invalid("rows[{index}].{column}", "refers to a row that isn't loaded")
     }
   }
+
+  @newly_kept_out(before, batch.keys().filter(id => before.has(id)))
+}
+
+// Those of the `reloaded` rows that were clear `before`, and aren't now.
+fn Records.newly_kept_out(self, before: Records, reloaded: [RowId]) -> List<RowId> {
+  claim every id in result {
+    reloaded.has(id) and before.is_clear(id) and not @is_clear(id)
+  }
+
+  claim every id in reloaded {
+    if @bars(before, id) and @opted_out.row((id.table, id.key)) is none { result.has(id) }
+  }
+
+  // Most reloads add no link, and then nothing has to be searched.
+  if not reloaded.any(id => @has_new_link(before, id)) { return [] }
+
+  clear = @clear_rows_from(reloaded)
+  kept_out = reloaded.filter(id => not clear.has(id))
+  were_clear = before.clear_rows_from(kept_out)
+  kept_out.filter(id => were_clear.has(id))
+}
+
+fn Records.has_new_link(self, before: Records, id: RowId) -> Bool {
+  earlier = before.links(id)
+  @links(id).any(link => not earlier.has(link))
 }
 
 fn Records.put_rows(edit self, batch: Map<RowId, Row>) {
@@ -243,6 +289,10 @@ fn Records.opt_out_unlinked(edit self, batch: Map<RowId, Row>, now: Moment) {
     (old self).is_clear(id)
       or @opted_out.row((id.table, id.key)) is not none
       or every link in links_of(old self, id) { row.links.has(link) }
+  }
+
+  claim every id: RowId {
+    if (old self).is_clear(id) { @opted_out.row((id.table, id.key)) is none }
   }
 
   unlinked = batch.keys().filter(id => not @links(id).all(link => batch[id].links.has(link)))
@@ -267,10 +317,17 @@ fn Records.links(self, id: RowId) -> List<Link> {
 // These rows and all that they lead to, less those that lead to an opt-out.
 fn Records.clear_rows_from(self, starts: [RowId]) -> Set<RowId> {
   claim is_closed(self, result, Set())
+  claim every id in starts { result.has(id) == @is_clear(id) }
 
   var clear = Set<RowId>(), opted_out = Set<RowId>(), referrers = Map<RowId, List<RowId>>()
   var pending = copy starts
   while pending.pop() is some(id) {
+    invariant every start in starts {
+      clear.has(start) or opted_out.has(start) or pending.has(start)
+    }
+
+    invariant every done in opted_out { @opted_out.row((done.table, done.key)) is not none }
+    invariant @lists_only_referrers(referrers)
     invariant every done in clear {
       @opted_out.row((done.table, done.key)) is none and every link in links_of(self, done) {
         referrers.get(link.to) is some(found)
@@ -290,6 +347,8 @@ fn Records.clear_rows_from(self, starts: [RowId]) -> Set<RowId> {
 
   var barred = opted_out.keys()
   while barred.pop() is some(id) {
+    invariant every next in barred { not @is_clear(next) }
+    invariant every start in starts { clear.has(start) or not @is_clear(start) }
     invariant every done in clear {
       @opted_out.row((done.table, done.key)) is none and every link in links_of(self, done) {
         referrers.get(link.to) is some(found)
@@ -300,6 +359,8 @@ fn Records.clear_rows_from(self, starts: [RowId]) -> Set<RowId> {
 
     leading_here = referrers.get(id) else continue
     for at, referrer in leading_here {
+      invariant every next in barred { not @is_clear(next) }
+      invariant every start in starts { clear.has(start) or not @is_clear(start) }
       invariant every earlier in 0..at { not clear.has(leading_here[earlier]) }
       invariant every done in clear {
         @opted_out.row((done.table, done.key)) is none and every link in links_of(self, done) {
@@ -316,10 +377,25 @@ fn Records.clear_rows_from(self, starts: [RowId]) -> Set<RowId> {
   clear
 }
 
+spec fn Records.lists_only_referrers(self, referrers: Map<RowId, List<RowId>>) -> Bool {
+  every to, found in referrers {
+    every from in found {
+      any link in links_of(self, from) { link.to == to }
+    }
+  }
+}
+
 fn add_referrer(edit referrers: Map<RowId, List<RowId>>, from: RowId, targets: [RowId]) {
   claim every to in targets { referrers.get(to) is some(found) and found.has(from) }
   claim every to, earlier in old referrers {
     every id in earlier { referrers.get(to) is some(found) and found.has(id) }
+  }
+
+  claim every to, found in referrers {
+    every id in found {
+      (id == from and targets.has(to))
+        or ((old referrers).get(to) is some(earlier) and earlier.has(id))
+    }
   }
 
   for to in targets { referrers.get_or_insert(to, []).push(from) }

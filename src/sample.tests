@@ -9,7 +9,7 @@ fn declare(edit records: Records, name: Str, columns: [Column]) {
 }
 
 pub fn load(edit records: Records, table: Str, rows: Str) {
-  records.load(table, json.decode<List<json.RawJson>>(rows), Moment.epoch())
+  _ = records.load(table, json.decode<List<json.RawJson>>(rows), Moment.epoch())
 }
 
 pub fn mark(edit records: Records, table: Str, column: Str, new: Mark) {

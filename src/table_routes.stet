@@ -1,4 +1,5 @@
 // The steward's routes for declaring tables, marking their columns and loading their rows.
+import format { Flat }
 import json { Json }
 import server/http { Created, Reply, Request, Response, Staff }
 import server/verbs { Verbs }
@@ -96,10 +97,20 @@ fn mark_columns(steward: Staff<Text>, request: Request, name: Str, new: NewMarks
 
 type Batch = List<json.RawJson> where it.size <= 5_000, "can be at most 5,000 at a time"
 data NewRows is Json { rows: Batch }
+data Loaded is Json { table: Flat<TableView>, recall: RecallView? = none }
 
 fn load_rows(steward: Staff<Text>, request: Request, name: Str, new: NewRows) -> Response {
   database.write(request, steward, (state, tx) => {
-    state.records.load(name, new.rows, tx.now)
-    http.json_of(200, view_of(state.records, name))
+    linked = state.records.load(name, new.rows, tx.now)
+
+    var loaded = Loaded { table: Flat(view_of(state.records, name)) }
+    made = recalls.after_loading(edit state.grants, state.records, linked, tx.user_id, tx.now)
+    if made is some(recall) {
+      id = tx.new_id()
+      state.recalls.insert(id, recall)
+      loaded.recall = recall_view(id, recall)
+    }
+
+    http.json_of(200, loaded)
   })
 }
