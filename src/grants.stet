@@ -209,7 +209,7 @@ pub spec fn Grants.keeps_secrets(self, before: Grants, id: Str) -> Bool {
 
 // The grant has no more stand-ins than the largest slice needs.
 pub spec fn Grants.has_room(self, id: Str) -> Bool {
-  @disguises.row(id) is some(secrets) and secrets.stand_ins.size <= 100_000
+  @disguises.row(id) is some(secrets) and secrets.stand_in_count() <= 100_000
 }
 
 // Builds the grant's slice from the records as they are now. If it has changed, it's a new edition.
@@ -243,16 +243,16 @@ pub fn Grants.rebuild(edit self, records: Records, id: Str, now: Moment) -> Buil
   gathered = grant.task.gather(records)
 
   var secrets = @disguises.get(id) else panic("a grant has a disguise until it ends")
-  known_values = secrets.stand_ins.size
+  known_values = secrets.stand_in_count()
   masked = slice.build(records, gathered.shown, edit secrets)
-  if secrets.stand_ins.size > max_stand_ins {
+  if secrets.stand_in_count() > max_stand_ins {
     fail error.conflict(
       "its rows have changed too much, so ask for a new grant",
       code: "grant_full",
     )
   }
 
-  if secrets.stand_ins.size != known_values { @disguises.put(id, secrets) }
+  if secrets.stand_in_count() != known_values { @disguises.put(id, secrets) }
 
   json = masked.json()
   edition = @record_edition(id, new_edition(masked, json, gathered.concerns, now))

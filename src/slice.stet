@@ -38,7 +38,7 @@ pub fn released_columns(tables: Schema, table: Table) -> List<Released> {
 
 fn mask(real: Value, treatment: Treatment, edit secrets: Disguise) -> Value {
   claim secrets.grew_from(old secrets)
-  claim secrets.stand_ins.size <= old secrets.stand_ins.size + 1
+  claim secrets.stand_in_count() <= (old secrets).stand_in_count() + 1
   claim if real is :null or treatment is :kept { result == real }
   claim if real is not :null and treatment is :replaced {
     secrets.stand_ins.get(fingerprint(real)) == result
@@ -65,7 +65,7 @@ pub fn date_text(day: time.Date, time_of_day: Str) -> Value { :text("{day}{time_
 pub fn build(records: Records, ids: Set<RowId>, edit secrets: Disguise) -> Slice {
   claim faithful.is_slice_of(result.tables, records.schema(), records, ids, secrets)
   claim if records.is_valid() {
-    secrets.stand_ins.size <= old secrets.stand_ins.size + schema.max_columns * ids.size
+    secrets.stand_in_count() <= (old secrets).stand_in_count() + schema.max_columns * ids.size
   }
 
   claim references.all_resolve(result.tables)
@@ -80,8 +80,8 @@ pub fn build(records: Records, ids: Set<RowId>, edit secrets: Disguise) -> Slice
   for name, table in declared {
     invariant secrets.grew_from(old secrets)
     invariant if records.is_valid() {
-      secrets.stand_ins.size
-        <= old secrets.stand_ins.size
+      secrets.stand_in_count()
+        <= (old secrets).stand_in_count()
           + schema.max_columns * ids.keys()
             .count(id => declared.has(id.table) and not _rest.has(id.table))
     }
@@ -130,8 +130,9 @@ fn mask_table(
 ) -> MaskedTable? {
   proved require declared.get(name) == table
   claim if table.columns.size <= schema.max_columns {
-    secrets.stand_ins.size
-      <= old secrets.stand_ins.size + schema.max_columns * ids.keys().count(id => id.table == name)
+    secrets.stand_in_count()
+      <= (old secrets).stand_in_count()
+        + schema.max_columns * ids.keys().count(id => id.table == name)
   }
 
   claim secrets.grew_from(old secrets)
@@ -178,7 +179,7 @@ fn mask_rows(
   edit secrets: Disguise,
 ) -> List<List<Value>> {
   claim secrets.grew_from(old secrets)
-  claim secrets.stand_ins.size <= old secrets.stand_ins.size + ids.size * columns.size
+  claim secrets.stand_in_count() <= (old secrets).stand_in_count() + ids.size * columns.size
   claim result.size == ids.size and faithful.is_in_order(result)
   claim every cells in result {
     any id in ids { faithful.shows_row(cells, columns, records, id, secrets) }
@@ -212,7 +213,7 @@ pub fn written(cells: [Value]) -> List<Text> { cells.map(cell => cell.json()) }
 
 fn mask_row(row: Row, columns: [Released], edit secrets: Disguise) -> List<Value> {
   claim secrets.grew_from(old secrets)
-  claim secrets.stand_ins.size <= old secrets.stand_ins.size + columns.size
+  claim secrets.stand_in_count() <= (old secrets).stand_in_count() + columns.size
   claim faithful.is_masked_row(result, row, columns, secrets)
 
   var cells = List<Value>()
