@@ -1,5 +1,6 @@
 // What a slice has to be, given the records, the chosen rows and a grant's secrets. Only claims use
 // this, and `slice.build` is proved to meet it.
+import time { Date }
 import ./disguise { Disguise, fingerprint, shifted }
 import ./marks { Treatment }
 import ./records { Records, Row, RowId }
@@ -12,7 +13,11 @@ pub spec fn is_masked(cell: Value, real: Value, treatment: Treatment, secrets: D
   if real is :null { return cell is :null }
   match treatment {
     :kept => cell == real
-    :replaced => secrets.stand_ins.get(fingerprint(real)) == cell
+    :replaced => match real {
+      :date(day, time_of_day) => secrets.day_stand_ins.get(day.day_number()) is some(drawn)
+        and cell == date_text(Date.from_day_number(drawn), time_of_day)
+      else => secrets.stand_ins.get(fingerprint(real)) == cell
+    }
     :shifted => real is :date(day, time_of_day)
       and cell == date_text(shifted(day, secrets.weeks_back), time_of_day)
   }

@@ -17,7 +17,7 @@ pub fn like(real: Value, tries: Int) -> Value {
     :text(text) if is_email(text) => :text("{word()}.{word()}@example.org")
     :text(text) if is_code(text) => :text(code_like(text + "0".repeat(tries / 4)))
     :text(_) => :text("{name()} {name()}")
-    :null | :number(_) | :boolean(_) | :date(_, _) => panic("only text and integers are replaced")
+    :null | :number(_) | :boolean(_) | :date(_, _) => panic("only text and integers have a look")
   }
 }
 

@@ -199,6 +199,71 @@ test "stand-ins outlast a crash and a reload, and another grant has its own" wit
   })
 }
 
+test "a replaced day has one stand-in in every column, under its own time, and outlasts a crash"
+    with scenarios {
+  with_server(() => {
+    set_up_charity()
+    _ = mark("cases", `{"opened":"replace"}`)
+    expect mark("clients", `{"born":"replace"}`).text_at("table.columns.2.released_as")
+      == "replaced"
+    _ = mark("clients", `{"id":"keep"}`)
+    _ = mark("cases", `{"client":"keep"}`)
+    vi = granted("vi", `{"table":"clients","matching":{"id":1},"including":["cases"]}`)
+
+    // Vi's stand-ins for these days are drawn at a fetch, and Wu's as the grant is made.
+    _ = load("cases", `[{"ref":"H-001","client":1,"opened":"1980-05-02"}]`)
+    _ = load(
+      "clients",
+      `
+        [{"id":1,"born":"1980-05-01"},{"id":2,"born":"1980-05-01T09:30:00+01:00"},
+          {"id":3,"born":"1980-05-02"},{"id":4,"born":null}]
+        `,
+    )
+    wu = granted("wu", `{"table":"clients","including":["cases"]}`)
+    (vis, slice) = (vi.fetch(), wu.fetch())
+    born = List.filled_by(3, at => slice.text_at("tables.clients.rows.{at}.born"))
+    expect born[1] == "{born[0]}T09:30:00+01:00" and born[2] != born[0]
+    expect born[0] != "1980-05-01" and born[2] != "1980-05-02"
+    expect slice.json_at("tables.clients.rows.3.born") == "null"
+    expect slice.text_at("tables.clients.columns.2.released_as") == "replaced"
+    expect slice.json_at("tables.cases.rows").contains("\"opened\":\"{born[2]}\"")
+
+    kill()
+    start([])
+    expect wu.fetch().body == slice.body and vi.fetch().body == vis.body
+  })
+}
+
+test "knowing the shift gives a replaced date of birth only to within a year" with scenarios {
+  with_server(() => {
+    for table in [clients_table, cases_table] { _ = steward().post("/tables", table) }
+    _ = mark("clients", `{"id":"keep","born":"replace"}`)
+    _ = mark("cases", `{"client":"keep","opened":"shift"}`)
+    opened = time.Date.of(2026, 3, 2) else panic("it's a date")
+    born = List.filled_by(400, id => opened.plus_days(-20_000 + 20 * id) else panic("it's a date"))
+    clients = List.filled_by(400, id => json.object().put("id", id).put("born", born[id]).finish())
+    cases = List.filled_by(400, id => {
+      json.object().put("ref", "H-{id}").put("client", id).put("opened", opened).finish()
+    })
+
+    _ = load("clients", "[{clients.join(",")}]")
+    _ = load("cases", "[{cases.join(",")}]")
+
+    slice = granted("vi", `{"table":"cases","starting_rows":400,"max_rows":800}`).fetch()
+    shift = time.days_between(date_at(slice, "tables.cases.rows.0.opened"), opened)
+    expect shift > 0 and shift % 7 == 0
+    expect slice.body.count("\"{slice.text_at("tables.cases.rows.0.opened")}\"") == 400
+
+    distances = json.parse(slice.body).at("tables").at("clients").at("rows").items().map(row => {
+      shown = time.Date.parse(row.at("born").text()) else panic("it isn't a date")
+      time.days_between(born[row.at("id").int()], shown) + shift
+    })
+
+    expect distances.size == 400 and distances.all(days => days.abs() <= 365)
+    expect Set.of(distances).size > 200
+  })
+}
+
 test "a grant that would be empty is refused" with scenarios {
   with_server(() => {
     set_up_charity()
@@ -574,6 +639,27 @@ test "a recall lists those who saw more than is now allowed, and showing more re
     expect fetchers(mark("clients", `{"town":"replace"}`), "recall.fetched_by") == ["early"]
     expect fetchers(mark("clients", `{"town":"drop"}`), "recall.fetched_by") == ["early", "late"]
     expect late.fetch().contains("health")
+  })
+}
+
+test "replacing a shifted date recalls it, and shifting it again doesn't" with scenarios {
+  with_server(() => {
+    set_up_charity()
+    vi = granted("vi")
+    expect vi.fetch().int_at("version") == 1
+
+    marked = mark("clients", `{"born":"replace"}`)
+    expect marked.json_at("recall.sensitive_columns") == `["clients.born"]`
+    expect fetchers(marked, "recall.fetched_by") == ["vi"] and vi.fetch().int_at("version") == 2
+
+    _ = granted("wu").fetch()
+    shifted = mark("clients", `{"born":"shift"}`)
+    expect shifted.status() == 200 and not shifted.contains("recall")
+    expect mark("clients", `{"born":"keep"}`).status() == 400
+
+    // Wu has only seen it replaced.
+    expect fetchers(mark("clients", `{"born":"replace"}`), "recall.fetched_by") == ["vi"]
+    expect fetchers(mark("clients", `{"born":"drop"}`), "recall.fetched_by") == ["vi", "wu"]
   })
 }
 

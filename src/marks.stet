@@ -10,7 +10,7 @@ pub type Treatment = kept | replaced | shifted
 // the shift away.
 pub table suits(mark: Mark, kind: Kind) -> Bool {
   :unclassified or :drop | _                 => true
-  :shift                 | :date             => true
+  :shift or :replace     | :date             => true
   _                      | :date             => false
   :keep                  | _                 => true
   :replace               | :text or :integer => true
@@ -18,7 +18,7 @@ pub table suits(mark: Mark, kind: Kind) -> Bool {
 }
 
 claim every mark: Mark {
-  if suits(mark, :date) { own_treatment(mark) is none | some(:shifted) }
+  if suits(mark, :date) { own_treatment(mark) is none | some(:shifted | :replaced) }
 }
 
 pub table own_treatment(mark: Mark) -> Treatment? {
@@ -53,15 +53,19 @@ pub spec fn allows(mark: Mark, treatment: Treatment) -> Bool {
 
 // Whether showing a column as `shown` gives away something that `permitted` would hide.
 pub table shows_more(shown: Treatment, permitted: Treatment?) -> Bool {
-  _     | none        => true
-  _     | some(:kept) => false
-  :kept | _           => true
-  _     | _           => false
+  _        | none            => true
+  _        | some(:kept)     => false
+  :kept    | _               => true
+  :shifted | some(:replaced) => true
+  _        | _               => false
 }
 
 // A real value is recalled unless it may still be kept, and anything is once it's withheld.
 claim every permitted: Treatment? { shows_more(:kept, permitted) == (permitted != :kept) }
 claim every shown: Treatment { shows_more(shown, none) and not shows_more(shown, shown) }
+
+// Whoever works out the shift has every shifted date, but no replaced one.
+claim shows_more(:shifted, :replaced) and not shows_more(:replaced, :shifted)
 
 // Nothing is recalled from a column that's kept.
 claim every shown: Treatment { not shows_more(shown, :kept) }

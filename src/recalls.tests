@@ -63,6 +63,7 @@ data ModelGrant {
   builds: List<Build> = [],
   stand_ins: Map<Text, Text> = Map(),
   shifts: Set<Int> = Set(),
+  replaced_by: Set<Int> = Set(),  // how many days each replaced date has moved
 }
 
 data Model {
@@ -186,7 +187,8 @@ fn ModelGrant.check_slice(edit self, model: Model, built: Built, fetched_at: Mom
     }
   }
 
-  expect @shifts.size <= 1 and not @shifts.has(0)
+  expect @shifts.size <= 1 and not @shifts.has(0) and not @replaced_by.has(0)
+  expect @shifts.all(shift => @replaced_by.all(moved => (moved - shift).abs() <= 365))
   expect Set.of(@stand_ins.values()).size == @stand_ins.size
 
   version = (@builds.last()?.version else 0)
@@ -216,7 +218,13 @@ fn ModelGrant.check_cell(
     }
     :day => {
       day = time.Date.parse(cell.trim_chars("\"")) else panic("it isn't a date")
-      _ = @shifts.add(time.days_between(first_day(), day) - cells.day)
+      moved = time.days_between(first_day(), day) - cells.day
+      if shown is :shift {
+        _ = @shifts.add(moved)
+      } else {
+        _ = @replaced_by.add(moved)
+        expect cell == @stand_ins.get_or_insert("day {cells.day}", cell)
+      }
     }
     :id | :name => {
       real = if field is :id { "{place.key}" } else { "\"{cells.name}\"" }
@@ -264,14 +272,14 @@ fn World.load(edit self, sheet: Sheet, batch: Map<Small, Cells>) {
   @check_recall(recall, build => @model.reach(build.about, false).any(place => linked.has(place)))
 }
 
-// A case's name starts out kept, so that a grant can match on it.
+// A case's name starts out kept, so that a grant can match on it. Only its day starts out shifted.
 fn World.declare(edit self, sheet: Sheet) {
   columns = [
     Column { name: "id", kind: :integer, mark: :replace },
     Column { name: "parent", kind: :integer, references: sheet.above, mark: :replace },
     Column { name: "peer", kind: :integer, references: sheet.name, mark: :replace },
     Column { name: "name", kind: :text, mark: if sheet is :cases { :keep } else { :replace } },
-    Column { name: "day", kind: :date, mark: :shift },
+    Column { name: "day", kind: :date, mark: if sheet is :cases { :shift } else { :replace } },
     Column { name: "tag", kind: :text, mark: :keep },
   ]
 
@@ -383,14 +391,15 @@ fn World.opt_out(edit self, place: Place) {
 }
 
 table openness(mark: Mark) -> Int {
-  :keep                  => 2
-  :replace or :shift     => 1
+  :keep                  => 3
+  :shift                 => 2
+  :replace               => 1
   :drop or :unclassified => 0
 }
 
 fn World.mark(edit self, sheet: Sheet, field: Field, wanted: Mark) {
-  // Dates take only `shift`, and other columns don't.
-  is_misplaced = if field is :day { wanted is :keep | :replace } else { wanted is :shift }
+  // A date can't be kept, and nothing else can be shifted.
+  is_misplaced = if field is :day { wanted is :keep } else { wanted is :shift }
   new: Mark = if not is_misplaced { wanted } else if field is :day { :shift } else { :keep }
   (before, earlier) = (@loaded.schema(), copy @model)
   sample.mark(edit @loaded, sheet.name, field.name, new)

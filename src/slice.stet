@@ -40,8 +40,13 @@ fn mask(real: Value, treatment: Treatment, edit secrets: Disguise) -> Value {
   claim secrets.grew_from(old secrets)
   claim secrets.stand_in_count() <= (old secrets).stand_in_count() + 1
   claim if real is :null or treatment is :kept { result == real }
-  claim if real is not :null and treatment is :replaced {
+  claim if real is not :null | :date(_, _) and treatment is :replaced {
     secrets.stand_ins.get(fingerprint(real)) == result
+  }
+
+  claim if real is :date(day, time_of_day) and treatment is :replaced {
+    secrets.day_stand_ins.get(day.day_number()) is some(drawn)
+      and result == date_text(time.Date.from_day_number(drawn), time_of_day)
   }
 
   claim if real is :date(day, time_of_day) and treatment is :shifted {
@@ -51,7 +56,10 @@ fn mask(real: Value, treatment: Treatment, edit secrets: Disguise) -> Value {
   if real is :null { return :null }
   match treatment {
     :kept => real
-    :replaced => secrets.stand_in(real)
+    :replaced => match real {
+      :date(day, time_of_day) => date_text(secrets.day_stand_in(day), time_of_day)
+      else => secrets.stand_in(real)
+    }
     :shifted => {
       :date(day, time_of_day) = real else panic("only a date column is shifted")
       date_text(shifted(day, secrets.weeks_back), time_of_day)

@@ -96,6 +96,18 @@ test "a grant keeps its stand-ins until it ends, and no longer" {
   expect with_grants().grants.disguises.all().keys() == ["vi"]
 }
 
+test "a grant keeps its made-up days" {
+  var before = with_grants(), tx = saved_state.fake_tx("sam", Moment.epoch(), role: steward_role)
+  sample.mark(edit before.records, "cases", "opened", :replace)
+  without_days = before.grants.disguises.get("vi") else panic("it's there")
+  _ = before.grants.rebuild(before.records, "vi", Moment.epoch())
+
+  var after = copy before
+  after.grants.disguises.put("vi", without_days)
+  saved_state.run_rules(before, after, edit tx)
+  expect "{tx.broken_rule?.text() else ""}" == "a live grant keeps its stand-ins and its shift"
+}
+
 test "an opt-out and its recall are final, and no later edition has the client" {
   expect broken("sam", state => state.records.opted_out.remove(("clients", "1"))).contains("final")
   expect broken("sam", state => state.recalls.remove("ann")).contains("recall")
