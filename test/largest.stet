@@ -1,13 +1,15 @@
 // Runs the largest slice that the limits allow through the built server: 1,000 rows of 100 columns
-// and nearly 32 KB each. PROGRAM has the server's path, and URL its address.
+// and nearly 32 KB each, and then one as full of replaced dates. PROGRAM has the server's path, and
+// URL its address.
 import exec
 import json { Json }
 import settings
+import time { Date }
 import web
 
 const steward_token = "a-long-token-for-the-steward"
 const row_count = 1_000
-const text_columns = 99
+const value_columns = 99
 
 data Granted is Json { token: Text }
 data Exposure is Json { volunteer: Text, fetches: Int }
@@ -40,9 +42,9 @@ fn send(api: web.Client, method: Str, path: Url, body: Str) -> List<u8> {
   api.request(path, request).body
 }
 
-// One JSON fragment for each text column, with commas between them.
+// One JSON fragment for each column but the key, with commas between them.
 fn each_column(fragment: fn(Int) -> Text) -> Text {
-  List.filled_by(text_columns, fragment).join(",")
+  List.filled_by(value_columns, fragment).join(",")
 }
 
 fn mark_all(steward: web.Client, mark: Str) {
@@ -50,14 +52,14 @@ fn mark_all(steward: web.Client, mark: Str) {
   _ = send(steward, "PATCH", "/tables/notes/marks", "\{\"marks\":\{\"id\":\"replace\",{marks}}}")
 }
 
-fn declare(steward: web.Client) {
-  columns = each_column(column => "\{\"name\":\"c{column}\",\"type\":\"text\"}")
+fn declare(steward: web.Client, table: Str, kind: Str) {
+  columns = each_column(column => "\{\"name\":\"c{column}\",\"type\":\"{kind}\"}")
   key = `{"name":"id","type":"integer"}`
   _ = send(
     steward,
     "POST",
     "/tables",
-    "\{\"name\":\"notes\",\"key\":\"id\",\"columns\":[{key},{columns}]}",
+    "\{\"name\":\"{table}\",\"key\":\"id\",\"columns\":[{key},{columns}]}",
   )
 }
 
@@ -80,8 +82,8 @@ fn rows_in(slice: [u8]) -> Int {
 }
 
 // Returns a volunteer whose slice has every row.
-fn granted(url: Url, steward: web.Client) -> web.Client {
-  wanted = `{"table":"notes","starting_rows":1000,"max_rows":1000}`
+fn granted(url: Url, steward: web.Client, table: Str = "notes") -> web.Client {
+  wanted = "\{\"table\":\"{table}\",\"starting_rows\":1000,\"max_rows\":1000}"
   grant = send(
     steward,
     "POST",
@@ -102,11 +104,43 @@ fn expect_served_beside_a_stalled_reader(stalled: web.Client, other: web.Client)
   _ = send(other, "POST", "/slice", "")
 }
 
+fn real_day(id: Int, column: Int) -> Date {
+  Date.of(1901, 1, 1)?.plus_days(id * value_columns + column) else panic("it's a date")
+}
+
+// The cells have 99,000 days in a row, which leaves their stand-ins the least room.
+fn expect_crowded_days_replaced(url: Url, steward: web.Client) {
+  declare(steward, "visits", "date")
+  for first in 0..row_count by 500 {
+    rows = List.filled_by(500, offset => {
+      id = first + offset
+      "\{\"id\":{id},{each_column(column => "\"c{column}\":\"{real_day(id, column)}\"")}}"
+    })
+
+    _ = send(steward, "POST", "/tables/visits/rows", "\{\"rows\":[{rows.join(",")}]}")
+  }
+
+  marks = each_column(column => "\"c{column}\":\"replace\"")
+  _ = send(steward, "PATCH", "/tables/visits/marks", "\{\"marks\":\{\"id\":\"keep\",{marks}}}")
+
+  slice = json.parse(send(granted(url, steward, "visits"), "POST", "/slice", ""))
+  var shown = Set<Date>()
+  for row in slice.at("tables").at("visits").at("rows").items() {
+    for column in 0..value_columns {
+      day = Date.parse(row.at("c{column}").text()) else panic("a stand-in isn't a date")
+      if day == real_day(row.at("id").int(), column) { panic("a real day was served") }
+      _ = shown.add(day)
+    }
+  }
+
+  if shown.size != 99_000 { panic("days are missing, or share a stand-in") }
+}
+
 fn main() {
   url = settings.url("URL") else panic("URL isn't set")
   var server = start()
   steward = client(url, steward_token)
-  declare(steward)
+  declare(steward, "notes", "text")
   load(steward, 0)
   mark_all(steward, "keep")
 
@@ -138,6 +172,8 @@ fn main() {
   if volunteer.send("/slice", web.Request { method: "POST" }).status() != 409 {
     panic("a full grant wasn't refused")
   }
+
+  expect_crowded_days_replaced(url, steward)
 
   mark_all(steward, "keep")
   expect_served_beside_a_stalled_reader(granted(url, steward), granted(url, steward))
