@@ -225,7 +225,12 @@ fn mask_row(row: Row, columns: [Released], edit secrets: Disguise) -> List<Value
   claim faithful.is_masked_row(result, row, columns, secrets)
 
   var cells = List<Value>()
-  for released in columns {
+  for done, released in columns {
+    invariant cells.size == done and secrets.grew_from(old secrets)
+    invariant every at in 0..done {
+      faithful.is_masked(cells[at], row.holds(columns[at].position), columns[at].treatment, secrets)
+    }
+
     cells.push(mask(row.cell(released.position), released.treatment, edit secrets))
   }
 
