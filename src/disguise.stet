@@ -32,6 +32,8 @@ pub type Disguise {
   claim every real, stand_in in @day_stand_ins {
     @day_stands_for.get(stand_in) == real and stand_in != real
   }
+  // A day is taken only if it's a stand-in.
+  claim every stand_in, real in @day_stands_for { @day_stand_ins.get(real) == stand_in }
 
 pub Disguise is store.Row
 

@@ -78,7 +78,8 @@ test "days in a row keep their own stand-ins, which stray only from a range that
 test "a range is crowded once 366 of its 731 days are taken" {
   (first, taken) = (each(-366, -365, 0, 1), each(365, 366))
   days = List.filled_by(taken, at => (DayNumber(first + at), DayNumber(1_000 + at)))
-  disguise = Disguise { weeks_back: 4, day_stands_for: Map.of_pairs(days) }
+  day_stand_ins = Map.of(days, ((stand_in, real)) => (real, stand_in))
+  disguise = Disguise { weeks_back: 4, day_stand_ins, day_stands_for: Map.of_pairs(days) }
   expect disguise.is_crowded(0) == (taken == 366 and first is -365 | 0)
 }
 
