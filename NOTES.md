@@ -1,7 +1,7 @@
 # Notes
 
 ## Open questions about the spec
-- **Should links that were loaded before loads made recalls be recalled now?** Here they aren't, so rule 10 may not hold of them. Sending each opt-out again lists who fetched the rows that lead to it. A row that has lost such a link since has to be named in an opt-out itself.
+None.
 
 ## What must always hold
 1. A column that nobody has classified, or that is dropped, is never released, and only a kept column shows real values.
@@ -13,8 +13,11 @@
 7. Everyone who fetched a slice is listed when it's recalled, even if their grant is over.
 8. Nothing that a volunteer gets depends on a dropped or unclassified value, and the order of rows doesn't depend on a hidden key. The one exception is that a withheld reference still decides whether a row fits or has opted out, so a volunteer may see that row come or go.
 9. A fetch under a live grant is served, within the grant's limits on fetches, requests at once and stand-ins.
-10. Whoever fetched a row that's now kept out by an opt-out is listed in a recall, whether the opt-out or the link to it came first.
+10. Whoever fetched a row that's now kept out by an opt-out is listed in a recall, whether the opt-out or the link to it came first. The one exception is a link that was loaded before loads made recalls.
 11. A replaced date is never the real one, stays the same throughout a grant, and is shared by no other day.
+12. A grant starts with every row that the steward named, and otherwise only with rows that meet all its conditions, or it isn't made.
+13. No row is named or picked by a withheld value.
+14. A preview or a look-up shows only what's in a live grant's slice at that moment, and only to a steward.
 
 ## Other rules
 - A reference is shown just as the key that it points to is. It's withheld if that key is, or if it's marked `replace` while the key is kept. A withheld reference brings no rows into a slice.
@@ -23,7 +26,12 @@
 - An included row that leads to someone who has opted out is left out, and the row that it refers to stays. It takes no room, unless it leads to over 1,000 other rows, where the search for an opt-out stops.
 - A slice isn't topped up: a rebuild never picks new starting rows. The steward can make another grant.
 - A slice follows the records: each fetch builds it from the current rows and marks. Its version goes up when a build shows something other than the last did, and not when only a withheld value has changed.
-- If a column in a grant's `matching` stops being kept, its slice is empty until the column is kept again, since the choice of rows would give the value away.
+- Named rows get room first, in the order given, and are then starting rows like any other. A volunteer is never sent the list, the conditions, or a sign of which rows were named.
+- A repeated key counts once, also toward the 1,000. The `i` of `slice.keys[i]` is its first place in the list as it was sent. Any 400 comes before a 404 or a 409.
+- Conditions apply only when rows are picked, so a row stays if it's reloaded and no longer matches. A pick that stops matching while the grant is being made is left out.
+- A bound has its column's type, so an integer's is whole, and a date's is a day in 1901 to 2199. A number whose exponent has over 15 digits is in no range, and can't be a bound.
+- While the marks would refuse a grant's `keys` or any of its conditions, its slice is empty, since the choice of rows would give a value away. The recall that empties it has it in `rebuilt`, even if it never showed that column. A grant from before there were `keys` needs every column in its `matching` to be kept, even one that it matched with null.
+- A preview or a look-up is a build, so it may raise the version, add stand-ins and put the grant in a recall's `rebuilt`. Neither is a fetch: it isn't logged, puts nobody in `fetched_by`, and works after the 1,000 fetches are used up.
 - A column's becoming sensitive ends no grant. That's up to the steward.
 - A text's or an integer's stand-in depends on the value's look, and not its column: nine digits for an integer, an address at example.org for an email, the same pattern for a short code in capitals and digits, and otherwise a two-word name. Null stays null. Values are told apart exactly, so 7 and "7", or two spellings of a name, get different stand-ins.
 - A date is shifted, replaced or dropped, and never kept. A time of day and its offset are shown as they were loaded, on the day that's shown.
@@ -37,6 +45,7 @@
 - A reload frees no row. One that has led to an opt-out stays out, even if it's reloaded with no client or another one, so a case that was filed under the wrong client is lost as practice data.
 - An opt-out is final, has to name a loaded row, and doesn't erase that row from the service. Sending it again makes a new recall.
 - A load's recall names each row of the batch that was loaded and free of any opt-out, and now leads to one, even if it was sent unchanged and leads there through another. It lists grants as if those rows had just opted out, and is made even if there are none. New rows, rows that were already kept out and a refused batch make none.
+- A link that was loaded before loads made recalls isn't recalled by itself. Sending each opt-out again lists who fetched the rows that lead to it. A row that has lost such a link since has to be named in an opt-out itself.
 - A key or a reference with half a surrogate pair, such as a lone `\udce9`, is refused. In other text the half becomes U+FFFD.
 - Rows are loaded after those that they refer to, or in the same batch. For tables that refer to each other, add the second reference as a column later, and load the rows again.
 - Tables, columns and rows can't be removed, and a column's type and reference can't be changed.
