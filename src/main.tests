@@ -740,6 +740,132 @@ test "whatever fails, a served slice is logged and an acknowledged opt-out holds
   })
 }
 
+const bug_cases_table = `
+  {"name":"cases","key":"ref","columns":[
+    {"name":"ref","type":"text"},
+    {"name":"client","type":"integer","references":"clients"},
+    {"name":"status","type":"text"},
+    {"name":"owed","type":"number"},
+    {"name":"opened","type":"date"},
+    {"name":"closed","type":"date"}]}
+  `
+
+const bug_cases = `
+  [{"ref":"H-1","client":1,"status":"won","owed":9.5,"opened":"2026-02-28","closed":"2026-03-10"},
+    {"ref":"H-2","client":1,"status":"lost","owed":10,"opened":"2026-03-01","closed":"2026-04-01"},
+    {"ref":"H-3","client":2,"status":"open","owed":100.50,"opened":"2026-03-31T23:30:00-05:00"},
+    {"ref":"H-4","client":3,"owed":250,"opened":"2026-04-01"},
+    {"ref":"H-5","status":"won","opened":"2026-03-15","closed":"2026-03-20"}]
+  `
+
+// Five cases, each of which owes its own amount. Clients 1 and 3 are in the north.
+fn with_five_cases(scene: fn()) {
+  with_server(() => {
+    for table in [clients_table.replace("town", "region"), Text(bug_cases_table)] {
+      _ = steward().post("/tables", table)
+    }
+
+    _ = mark("clients", `{"id":"replace","name":"replace","born":"replace","region":"keep"}`)
+    _ = mark("cases", `{"ref":"replace","client":"replace","status":"keep","owed":"keep"}`)
+    _ = mark("cases", `{"opened":"shift","closed":"shift"}`)
+    _ = load(
+      "clients",
+      `
+        [{"id":1,"name":"Ann Price","born":"1980-05-01","region":"north","health":"asthma"},
+          {"id":2,"name":"Bo Adeyemi","region":"south"},{"id":3,"region":"north"}]
+        `,
+    )
+    expect load("cases", bug_cases).int_at("rows") == 5
+    scene()
+  })
+}
+
+// One column of a slice's table, as JSON, which is empty if the slice doesn't have the table.
+fn column_of(slice: Reply, table: Str, column: Str) -> List<Text> {
+  document = json.parse(slice.body)
+  rows = document.at("tables").entries().first_where(it => it.name == table) else return []
+  rows.value.at("rows").items().map(row => row.at(column).json())
+}
+
+// The real keys of those of the five cases that are in the slice.
+fn cases_in(slice: Reply) -> Text {
+  amounts: List<Text> = ["9.5", "10", "100.50", "250", "null"]
+  places = column_of(slice, "cases", "owed").map(owed => amounts.find(owed) else panic("no case"))
+  places.sorted().map(at => "H-{at + 1}").join(" ")
+}
+
+fn from_cases(members: Str) -> Text { "\{\"table\":\"cases\",{members}}" }
+fn cases_matching(matching: Str) -> Text { from_cases("\"matching\":{matching}") }
+
+// The status, the code and any field of a grant's refusal.
+fn refusal(slice: Str) -> Text {
+  reply = steward().post("/grants", grant_request("vi", slice))
+  field = json.parse(reply.body).at("field").opt_text() else ""
+  "{reply.status()} {reply.text_at("error")} {field}".trim_end()
+}
+
+const opened_in_march = `{"opened":{"from":"2026-03-01","to":"2026-03-31"}}`
+
+test "a picked case passes every test of every condition" with scenarios {
+  with_five_cases(() => {
+    for (matching, cases) in [
+      (`{"status":{"in":["won","lost"]}}`, "H-1 H-2 H-5"),
+      (`{"status":{"not_in":["won"]}}`, "H-2 H-3 H-4"),
+      (`{"status":{"in":["open",null]}}`, "H-3 H-4"),
+      (`{"owed":{"from":10,"to":100.5}}`, "H-2 H-3"),
+      (`{"owed":{"to":10}}`, "H-1 H-2"),
+      (`{"owed":{"from":1e1,"to":10.0}}`, "H-2"),
+      (`{"owed":{"from":10,"not_in":[100.5]}}`, "H-2 H-4"),
+      (opened_in_march, "H-2 H-3 H-5"),
+      (`{"opened":{"from":"2026-04-01"}}`, "H-4"),
+      (`{"closed":null}`, "H-3 H-4"),
+      (`{"closed":{"in":[null,null]},"status":{"not_in":[null]}}`, "H-3"),
+      (`{"closed":{"not_in":[null],"to":"2026-03-20"}}`, "H-1 H-5"),
+      (`{"client":null}`, "H-5"),
+    ] {
+      expect cases_in(granted("vi", cases_matching(matching)).fetch()) == cases
+    }
+
+    expect refusal(cases_matching(`{"owed":{"from":1000}}`)) == "409 empty_slice"
+  })
+}
+
+test "a condition that's malformed, or that the marks don't allow, is refused by its name"
+    with scenarios {
+  with_five_cases(() => {
+    hundred = List.filled_by(100, owed => "{owed}").join(",")
+    expect cases_in(granted("vi", cases_matching("\{\"owed\":\{\"in\":[{hundred}]}}")).fetch())
+      == "H-2"
+
+    for (name, condition) in [
+      ("ref", `"H-1"`),
+      ("ref", `{"not_in":[null,"H-1"]}`),
+      ("client", `{"from":1}`),
+      ("opened", `"2026-03-01"`),
+      ("opened", `{"in":["2026-03-01"]}`),
+      ("opened", `{"from":"2026-03-01T00:00:00Z"}`),
+      ("opened", `{"from":"2026-03-02","to":"2026-03-01"}`),
+      ("opened", `{"to":"2026-02-30"}`),
+      ("status", `{"from":"a"}`),
+      ("status", `["won"]`),
+      ("status", `{"in":"won"}`),
+      ("status", `{"in":[]}`),
+      ("status", `{"not_in":[7]}`),
+      ("status", `{"in":["won"],"like":"w"}`),
+      ("owed", `{"from":5,"to":1}`),
+      ("owed", `{"from":null}`),
+      ("owed", `{"from":"5"}`),
+      ("owed", `{"to":1e9999999999999999}`),
+      ("owed", `{}`),
+      ("owed", "\{\"in\":[{hundred},100]}"),
+      ("fee", "null"),
+    ] {
+      expect refusal(cases_matching("\{\"{name}\":{condition}}"))
+        == "400 bad_request slice.matching.{name}"
+    }
+  })
+}
+
 fn with_charity(scene: fn()) {
   with_server(() => {
     set_up_charity()

@@ -1,11 +1,11 @@
 // Picks the starting rows for a volunteer's task, and finds its slice's rows again at each rebuild.
 import json
 import random { Rng }
+import ./conditions { Condition, Need }
 import ./records { Records, Row, RowId }
 import ./references
-import ./schema { Name, Schema, Table, invalid }
+import ./schema { ColumnId, Name, Schema, invalid }
 import ./selection { MaxRows, Paths, Selection }
-import ./value { Value }
 
 // Picking stops once this many rows have found no room beside the others, since the slice is then
 // about full.
@@ -14,7 +14,7 @@ const max_misfits = 100
 // It also stops after this many that are too large by themselves, since each may take a long walk.
 const max_oversized = 10_000
 
-// What the steward asks for. `matching` has a value for some columns of `table`.
+// What the steward asks for. `matching` has the conditions for a row of `table` to be picked.
 pub data Wanted is json.Json {
   table: Name,
   starting_rows: MaxRows = 10,
@@ -26,28 +26,32 @@ pub data Wanted is json.Json {
 pub data Task {
   table: Text,
   start_keys: List<Text>,
-  matched_positions: List<Size>,
+  matched_positions: List<Size>,  // only in a grant from before `needs`, where each must be kept
   including: List<Text>,
   max_rows: MaxRows,
+  needs: List<Need> = [],
 }
 
-data Condition { position: Size, value: Value }
+// Whether the marks still allow the way in which the starting rows were chosen.
+fn Task.is_allowed(self, tables: Schema) -> Bool {
+  @needs.all(need => need.is_met(tables)) and @matched_positions.all(position => {
+    Need { column: ColumnId { table: @table, position }, treatment: :kept }.is_met(tables)
+  })
+}
 
 // Picks starting rows at random from those that match, as many as are wanted and fit.
 pub fn pick(records: Records, wanted: Wanted, edit rng: Rng) -> Task {
   tables = records.schema()
-  table = tables.get(wanted.table) else fail invalid("slice.table", "isn't a declared table")
+  if not tables.has(wanted.table) { fail invalid("slice.table", "isn't a declared table") }
   including = wanted.including.map(name => Text(name))
   if not including.all(name => tables.has(name)) {
     fail invalid("slice.including", "must name declared tables")
   }
 
-  conditions = read_conditions(tables, table, wanted.matching)
+  matching = wanted.matching.map((name, raw) => conditions.read(tables, wanted.table, name, raw))
   var candidates = List<Text>()
   for entry in records.rows.all().under(wanted.table) {
-    if conditions.is_empty() or matches(entry.value(), conditions) {
-      candidates.push(entry.key().1)
-    }
+    if matching.is_empty() or matches(entry.value(), matching) { candidates.push(entry.key().1) }
   }
 
   rng.shuffle(edit candidates)
@@ -70,37 +74,18 @@ pub fn pick(records: Records, wanted: Wanted, edit rng: Rng) -> Task {
     }
   }
 
-  matched_positions = conditions.map(condition => condition.position)
-  Task { table: wanted.table, start_keys, matched_positions, including, max_rows: wanted.max_rows }
-}
-
-fn matches(row: Row, conditions: [Condition]) -> Bool {
-  conditions.all(condition => row.cell(condition.position).is_same(condition.value))
-}
-
-// Picking rows by a column tells whoever knows the task what that column holds in each of them.
-fn may_match_on(tables: Schema, table: Table, position: Size) -> Bool {
-  schema.treatment(tables, table.columns[position]) == :kept
-}
-
-fn read_conditions(
-  tables: Schema,
-  table: Table,
-  matching: Map<Text, json.RawJson>,
-) -> List<Condition> {
-  var conditions = List<Condition>()
-  for name, raw in matching {
-    field = "slice.matching.{name}"
-    position = table.position_of(name) else fail invalid(field, "isn't a column of this table")
-    if not may_match_on(tables, table, position) {
-      fail invalid(field, "must be a column that's kept")
-    }
-
-    wanted = value.read_field(field, raw, table.columns[position].kind)
-    conditions.push(Condition { position, value: wanted })
+  Task {
+    table: wanted.table,
+    start_keys,
+    matched_positions: [],
+    including,
+    max_rows: wanted.max_rows,
+    needs: matching.flat_map(condition => condition.needs()),
   }
+}
 
-  conditions
+fn matches(row: Row, matching: [Condition]) -> Bool {
+  matching.all(condition => condition.is_met_by(row))
 }
 
 // `shown` is the rows of the slice, and `concerns` also has those behind withheld references.
@@ -115,10 +100,9 @@ pub fn Task.gather(self, records: Records) -> Gathered {
   claim result.shown.size <= @max_rows
 
   tables = records.schema()
-  table = tables.get(@table) else panic("a table is never removed")
   paths = Paths(tables, @including)
   var chosen = Selection()
-  if @matched_positions.all(position => may_match_on(tables, table, position)) {
+  if @is_allowed(tables) {
     for key in @start_keys {
       _ = chosen.add_start(records, paths, RowId { table: @table, key }, @max_rows)
     }

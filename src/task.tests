@@ -140,3 +140,15 @@ test "a number matches by its value, however it's written" {
   wanted = clients_matching(each(`{"fee":10.5}`, `{"fee":10.500}`, `{"fee":105e-1}`))
   expect picked(records, wanted).start_keys.sorted() == ["3", "4"]
 }
+
+test "a grant from before there were tests needs a kept column, even if it matched a null" {
+  var records = charity()
+  wanted = picked(records, clients_matching(`{"town":null}`))
+  earlier = Task { ..wanted, matched_positions: [2], needs: [] }
+  expect earlier.gather(records).shown.size == 1
+
+  mark(edit records, "clients", "town", :replace)
+  expect earlier.gather(records).shown.is_empty() and wanted.gather(records).shown.size == 1
+  mark(edit records, "clients", "town", :drop)
+  expect wanted.gather(records).shown.is_empty()
+}

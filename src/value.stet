@@ -67,6 +67,17 @@ pub fn Value.is_same(self, other: Value) -> Bool {
   self == other
 }
 
+// Only integers, numbers and dates have an order, so this is false of any others, and of null. A
+// date goes by its day as it was loaded, whatever its time and offset.
+pub fn Value.is_at_most(self, other: Value) -> Bool {
+  match (self, other) {
+    (:integer(own), :integer(others)) => own <= others
+    (:number(own), :number(others)) => as_number(own).compare(as_number(others)) is some(-1 | 0)
+    (:date(own, _), :date(others, _)) => own <= others
+    else => false
+  }
+}
+
 fn as_number(digits: Str) -> json.Number {
   json.Number.of(digits) else panic("a number was read from JSON")
 }

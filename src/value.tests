@@ -12,3 +12,22 @@ test "a date is a real day, with or without a time, and not a placeholder" {
   expect not accepts(each(`"1900-01-01"`, `"9999-12-31"`, `"2023-02-29"`, `"2023-02-0é"`), :date)
   expect not accepts(`"2024-02-29 saw Ann Price"`, :date)
 }
+
+fn is_at_most(low: Str, high: Str, kind: Kind) -> Bool {
+  (one, other) = (read(json.parse(low).root(), kind), read(json.parse(high).root(), kind))
+  (one else panic("it's valid")).is_at_most(other else panic("it's valid"))
+}
+
+test "numbers are ordered by their exact values, and dates by the day that's written" {
+  (low, high, kind) = each(
+    ("9", "10", Kind.integer),
+    ("-9223372036854775808", "9223372036854775807", Kind.integer),
+    ("9.5", "1e1", Kind.number),
+    ("10.5", "10.500000000000000001", Kind.number),
+    (`"2026-03-31T23:30:00-05:00"`, `"2026-04-01T00:30:00+01:00"`, Kind.date),
+  )
+
+  expect is_at_most(low, high, kind) and not is_at_most(high, low, kind)
+  expect is_at_most(low, low, kind)
+  expect not is_at_most("null", high, kind) and not is_at_most(low, "null", kind)
+}

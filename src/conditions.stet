@@ -1,0 +1,115 @@
+// The conditions that a picked row has to meet, and what they need of the marks.
+import json
+import ./marks { Treatment }
+import ./records { Row }
+import ./schema { ColumnId, Schema, invalid }
+import ./value { Kind, Value }
+
+const max_values = 100
+
+// Choosing rows by a column tells whoever knows the task something of what it holds in each of
+// them. So the column has to be released, and with this treatment if there is one.
+pub data Need { column: ColumnId, treatment: Treatment? = none }
+
+pub fn Need.is_met(self, tables: Schema) -> Bool {
+  shown = schema.treatment(tables, tables[@column.table].columns[@column.position])
+  shown is not none and (@treatment is none or shown == @treatment)
+}
+
+pub type Test = one_of(List<Value>) | none_of(List<Value>) | from(Value) | to(Value)
+
+fn Test.passes(self, cell: Value) -> Bool {
+  match self {
+    :one_of(values) => values.any(it => cell.is_same(it))
+    :none_of(values) => not values.any(it => cell.is_same(it))
+    :from(bound) => bound.is_at_most(cell)
+    :to(bound) => cell.is_at_most(bound)
+  }
+}
+
+// How a column has to be shown for this test. Any way will do for nulls, which are always shown.
+fn Test.treatment(self) -> Treatment? {
+  match self {
+    :one_of(values) | :none_of(values) => if values.all(it => it is :null) { none } else { :kept }
+    :from(bound) | :to(bound) => if bound is :date(_, _) { :shifted } else { :kept }
+  }
+}
+
+pub data Condition { column: ColumnId, tests: List<Test> }
+
+pub fn Condition.needs(self) -> List<Need> {
+  @tests.map(test => Need { column: @column, treatment: test.treatment() })
+}
+
+pub fn Condition.is_met_by(self, row: Row) -> Bool {
+  cell = row.cell(@column.position)
+  @tests.all(test => test.passes(cell))
+}
+
+// Reads one member of `matching`, for rows of `table`. Fails unless the marks allow it.
+pub fn read(tables: Schema, table: Str, name: Str, raw: json.RawJson) -> Condition {
+  field = "slice.matching.{name}"
+  position =
+    tables[table].position_of(name) else fail invalid(field, "isn't a column of this table")
+  tests = read_tests(field, raw, tables[table].columns[position].kind)
+  condition = Condition { column: ColumnId { table, position }, tests }
+
+  if condition.needs().first_where(need => not need.is_met(tables)) is some(unmet) {
+    treatment = unmet.treatment else fail invalid(field, "must be a column that's released")
+    fail invalid(field, "must be a column that's {treatment}")
+  }
+
+  condition
+}
+
+fn read_tests(field: Str, raw: json.RawJson, kind: Kind) -> List<Test> {
+  document = json.parse(raw.text()) catch _ { fail invalid(field, "isn't valid JSON") }
+  members = document.root().as_object() else return [:one_of([value.read_field(field, raw, kind)])]
+
+  var tests = List<Test>(), from: Value? = none, to: Value? = none
+  for member in members {
+    match member.name {
+      "in" => tests.push(:one_of(read_values(field, member.value, kind)))
+      "not_in" => tests.push(:none_of(read_values(field, member.value, kind)))
+      "from" => from = read_bound(field, member.value, kind)
+      "to" => to = read_bound(field, member.value, kind)
+      else => fail invalid(field, "can only have the tests in, not_in, from and to")
+    }
+  }
+
+  if from is some(low) and to is some(high) and not low.is_at_most(high) {
+    fail invalid(field, "has a `from` that's above its `to`")
+  }
+
+  if from is some(low) { tests.push(:from(low)) }
+  if to is some(high) { tests.push(:to(high)) }
+  if tests.is_empty() { fail invalid(field, "needs at least one test") }
+  tests
+}
+
+fn read_values(field: Str, list: json.Node, kind: Kind) -> List<Value> {
+  items = list.as_list() else fail invalid(field, "needs a list for `in` or `not_in`")
+  var values = List<Value>()
+  for item in items {
+    values.push(value.read(item, kind) else fail invalid(field, "must be {value.expected(kind)}"))
+  }
+
+  if not (1 <= values.size <= max_values) {
+    fail invalid(field, "must list 1 to {max_values} values")
+  }
+
+  values
+}
+
+fn read_bound(field: Str, node: json.Node, kind: Kind) -> Value {
+  match value.read(node, kind) {
+    some(:date(_, time_of_day)) if not time_of_day.is_empty() => {}
+    some(bound) if bound.is_at_most(bound) => return bound
+    else => {}
+  }
+
+  fail invalid(
+    field,
+    "a bound must be an integer, a number or a plain day in 1901 to 2199, as its column is",
+  )
+}
