@@ -1,18 +1,19 @@
 // The conditions that a picked row has to meet, and what they need of the marks.
 import json
 import ./marks { Treatment }
-import ./records { Row }
+import ./records { Records, Row, row_id }
 import ./schema { ColumnId, Schema, invalid }
 import ./value { Kind, Value }
 
 const max_values = 100
+const max_references = 3
 
 // Choosing rows by a column tells whoever knows the task something of what it holds in each of
 // them. So the column has to be released, and with this treatment if there is one.
 pub data Need { column: ColumnId, treatment: Treatment? = none }
 
 pub fn Need.is_met(self, tables: Schema) -> Bool {
-  shown = schema.treatment(tables, tables[@column.table].columns[@column.position])
+  shown = schema.treatment(tables, schema.column(tables, @column))
   shown is not none and (@treatment is none or shown == @treatment)
 }
 
@@ -35,31 +36,57 @@ fn Test.treatment(self) -> Treatment? {
   }
 }
 
-pub data Condition { column: ColumnId, tests: List<Test> }
+// The columns that a name such as `client.region` goes through. All but the last are references.
+pub type Path = List<ColumnId> where it.size > 0
+
+pub data Condition { path: Path, tests: List<Test> }
 
 pub fn Condition.needs(self) -> List<Need> {
-  @tests.map(test => Need { column: @column, treatment: test.treatment() })
+  tested = @path[@path.size - 1]
+  @path.map(column => Need { column })
+    + @tests.map(test => Need { column: tested, treatment: test.treatment() })
 }
 
-pub fn Condition.is_met_by(self, row: Row) -> Bool {
-  cell = row.cell(@column.position)
+// A row with a null reference on the way meets no condition.
+pub fn Condition.is_met_by(self, records: Records, row: Row) -> Bool {
+  var cell = row.cell(@path[0].position)
+  for column in @path[1..] {
+    cell = records.cell(row_id(column.table, cell) else return false, column.position)
+  }
+
   @tests.all(test => test.passes(cell))
 }
 
 // Reads one member of `matching`, for rows of `table`. Fails unless the marks allow it.
 pub fn read(tables: Schema, table: Str, name: Str, raw: json.RawJson) -> Condition {
   field = "slice.matching.{name}"
-  position =
-    tables[table].position_of(name) else fail invalid(field, "isn't a column of this table")
-  tests = read_tests(field, raw, tables[table].columns[position].kind)
-  condition = Condition { column: ColumnId { table, position }, tests }
+  path = read_path(field, tables, table, name)
+  kind = schema.column(tables, path[path.size - 1]).kind
+  condition = Condition { path, tests: read_tests(field, raw, kind) }
 
   if condition.needs().first_where(need => not need.is_met(tables)) is some(unmet) {
-    treatment = unmet.treatment else fail invalid(field, "must be a column that's released")
+    treatment = unmet.treatment else fail invalid(field, "must name only released columns")
     fail invalid(field, "must be a column that's {treatment}")
   }
 
   condition
+}
+
+fn read_path(field: Str, tables: Schema, start: Str, name: Str) -> Path {
+  if name.count(".") > max_references {
+    fail invalid(field, "can follow at most {max_references} references")
+  }
+
+  var path = List<ColumnId>(), next: Text? = start
+  for part in name.split('.') {
+    table = next else fail invalid(field, "can only follow a reference")
+    position =
+      tables[table].position_of(part) else fail invalid(field, "isn't a column of this table")
+    path.push(ColumnId { table, position })
+    next = tables[table].columns[position].references
+  }
+
+  path
 }
 
 fn read_tests(field: Str, raw: json.RawJson, kind: Kind) -> List<Test> {

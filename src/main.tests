@@ -822,6 +822,9 @@ test "a picked case passes every test of every condition" with scenarios {
       (`{"closed":{"in":[null,null]},"status":{"not_in":[null]}}`, "H-3"),
       (`{"closed":{"not_in":[null],"to":"2026-03-20"}}`, "H-1 H-5"),
       (`{"client":null}`, "H-5"),
+      (`{"client.region":"north","closed":{"not_in":[null]}}`, "H-1 H-2"),
+      (`{"client.region":{"not_in":["north"]}}`, "H-3"),
+      (`{"client.born":null}`, "H-3 H-4"),
     ] {
       expect cases_in(granted("vi", cases_matching(matching)).fetch()) == cases
     }
@@ -859,6 +862,11 @@ test "a condition that's malformed, or that the marks don't allow, is refused by
       ("owed", `{}`),
       ("owed", "\{\"in\":[{hundred},100]}"),
       ("fee", "null"),
+      ("client.born", `{"to":"1990-01-01"}`),
+      ("client.health", "null"),
+      ("client.name", `"Ann Price"`),
+      ("client.", "null"),
+      ("status.region", `"north"`),
     ] {
       expect refusal(cases_matching("\{\"{name}\":{condition}}"))
         == "400 bad_request slice.matching.{name}"

@@ -177,6 +177,10 @@ pub fn Records.row(self, id: RowId) -> Row {
   @rows.get((id.table, id.key)) else panic("a row is never removed")
 }
 
+pub fn Records.cell(self, id: RowId, position: Size) -> Value {
+  @rows.read((id.table, id.key), row => row.cell(position)) else panic("a row is never removed")
+}
+
 pub fn Records.has_opted_out(self, id: RowId) -> Bool { @opted_out.has((id.table, id.key)) }
 
 // The rows that refer to `target` from this column.

@@ -30,6 +30,8 @@ pub data ColumnId { table: Text, position: Size }
 
 pub type Schema = Map<Text, Table>
 
+pub fn column(schema: Schema, id: ColumnId) -> read Column { schema[id.table].columns[id.position] }
+
 pub fn column_ids(schema: Schema) -> List<ColumnId> {
   claim every id: ColumnId {
     if schema.get(id.table) is some(table) and id.position < table.columns.size { result.has(id) }

@@ -51,7 +51,9 @@ pub fn pick(records: Records, wanted: Wanted, edit rng: Rng) -> Task {
   matching = wanted.matching.map((name, raw) => conditions.read(tables, wanted.table, name, raw))
   var candidates = List<Text>()
   for entry in records.rows.all().under(wanted.table) {
-    if matching.is_empty() or matches(entry.value(), matching) { candidates.push(entry.key().1) }
+    if matching.is_empty() or matches(records, entry.value(), matching) {
+      candidates.push(entry.key().1)
+    }
   }
 
   rng.shuffle(edit candidates)
@@ -84,8 +86,8 @@ pub fn pick(records: Records, wanted: Wanted, edit rng: Rng) -> Task {
   }
 }
 
-fn matches(row: Row, matching: [Condition]) -> Bool {
-  matching.all(condition => condition.is_met_by(row))
+fn matches(records: Records, row: Row, matching: [Condition]) -> Bool {
+  matching.all(condition => condition.is_met_by(records, row))
 }
 
 // `shown` is the rows of the slice, and `concerns` also has those behind withheld references.

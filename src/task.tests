@@ -1,4 +1,5 @@
 import error
+import ./marks { Mark }
 import ./sample { charity, mark, opt_out, row }
 
 fn picked(records: Records, wanted: Str, seed: Int = 0) -> Task {
@@ -151,4 +152,55 @@ test "a grant from before there were tests needs a kept column, even if it match
   expect earlier.gather(records).shown.is_empty() and wanted.gather(records).shown.size == 1
   mark(edit records, "clients", "town", :drop)
   expect wanted.gather(records).shown.is_empty()
+}
+
+fn notes_matching(values: Str) -> Text { "\{\"table\":\"notes\",\"matching\":{values}}" }
+
+test "a condition follows up to three references, and fails at a null one" {
+  var records = charity()
+  sample.load(edit records, "notes", `[{"id":3,"case":1},{"id":4}]`)
+  (matching, keys): (Str, List<Text>) = each(
+    (`{"case.client.town":"Hull"}`, ["3"]),
+    (`{"case.client.town":null}`, ["1", "2"]),
+    (`{"case.twin.client.town":"Hull"}`, ["3"]),
+    (`{"case.twin.client.town":{"not_in":["Hull"]}}`, []),
+    (`{"case.twin.twin":null}`, []),
+    (`{"case.opened":{"to":"2026-03-02"},"about.town":"Hull"}`, ["2"]),
+  )
+
+  expect picked(records, notes_matching(matching)).start_keys.sorted() == keys
+  expect picked(
+    records,
+    notes_matching(`{"case.twin.twin.client.town":"Hull"}`),
+  ) fails error.Error { status: 400, .. }
+}
+
+test "each reference on the way has to be released, and to stay released" {
+  var records = charity()
+  sample.load(edit records, "notes", `[{"id":3,"case":1}]`)
+  wanted = notes_matching(`{"case.twin.client.town":"Hull"}`)
+  task = picked(records, wanted)
+  expect task.gather(records).shown.has(row("notes", 3))
+
+  // A reference that's marked `replace` is withheld while its key is kept.
+  (table, column, new) = each(
+    ("notes", "case", Mark.drop),
+    ("cases", "twin", Mark.unclassified),
+    ("cases", "client", Mark.drop),
+    ("cases", "id", Mark.drop),
+    ("clients", "id", Mark.keep),
+    ("clients", "town", Mark.replace),
+  )
+
+  mark(edit records, table, column, new)
+  expect picked(records, wanted) fails error.Error { status: 400, .. }
+  expect task.gather(records).shown.is_empty()
+}
+
+test "a row that's been picked stays when it no longer matches" {
+  var records = charity()
+  task = picked(records, `{"table":"cases","matching":{"client.town":"Hull"}}`)
+  before = task.gather(records).shown
+  sample.load(edit records, "clients", `[{"id":1,"town":"York"},{"id":2,"town":"Hull"}]`)
+  expect task.gather(records).shown == before and before.size == 3
 }
