@@ -9,7 +9,7 @@ import server/jobs
 import server/verbs { Verbs }
 import ./grants { Grant, Grants, Status }
 import ./state { database, steward_role }
-import ./task { Wanted }
+import ./task { Task, Wanted }
 
 pub fn add_routes(edit router: http.Router<Text>) {
   router.with(http.Options { cpu: 5s }, group => {
@@ -71,10 +71,10 @@ fn grant_view(all: Grants, id: Str, now: Moment) -> GrantView {
 }
 
 fn add_grant(steward: Staff<Text>, request: Request, new: NewGrant) -> Response {
-  // Picking reads a whole table, so it's done outside the change. The picked rows are tested again
-  // whenever the slice is built.
+  // Picking reads a whole table, so it's done outside the change. The picks are tested again inside
+  // it.
   rng = random.new(Random.bytes(8).load_le64(0))
-  picked = database.read(request, state => {
+  picks = database.read(request, state => {
     var own_rng = copy rng
     task.pick(state.records, new.slice, edit own_rng)
   })
@@ -89,7 +89,7 @@ fn add_grant(steward: Staff<Text>, request: Request, new: NewGrant) -> Response 
       granted_at: tx.now,
       expires_at: tx.now + 1h * new.hours,
       token_hash: codec.hex(token.hash),
-      task: picked,
+      task: Task(state.records, new.slice, picks),
     })
 
     http.json_of(201, grant_view(state.grants, id, tx.now)).with_token("token", token)

@@ -874,6 +874,22 @@ test "a condition that's malformed, or that the marks don't allow, is refused by
   })
 }
 
+test "a grant that's made during a reload starts only with cases that match" with scenarios {
+  with_five_cases(() => {
+    replies = simulate(only: [], () => tasks.map_index(2, at => {
+      if at == 0 {
+        steward().post("/grants", grant_request("vi", cases_matching(`{"status":"won"}`)))
+      } else {
+        load("cases", `[{"ref":"H-1","status":"lost","owed":9.5}]`)
+      }
+    }))
+
+    // If the grant came second, its first version is of the reloaded records.
+    slice = as_user("vi").with_login(replies[0]).post("/slice", "")
+    expect cases_in(slice) == if slice.int_at("version") == 1 { "H-5" } else { "H-1 H-5" }
+  })
+}
+
 fn with_charity(scene: fn()) {
   with_server(() => {
     set_up_charity()

@@ -312,7 +312,7 @@ fn World.grant(edit self, ask: Ask) {
     return
   }
 
-  picked = task.pick(@loaded, ask.wanted(), edit rng)
+  picked = task.Task(@loaded, ask.wanted(), task.pick(@loaded, ask.wanted(), edit rng))
   starts =
     picked.start_keys.map(key => Place { sheet: ask.sheet, key: key.to_int() else panic("a key") })
   @model.check_pick(ask, starts)

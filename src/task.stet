@@ -39,26 +39,38 @@ fn Task.is_allowed(self, tables: Schema) -> Bool {
   })
 }
 
-// Picks starting rows at random from those that match, as many as are wanted and fit.
-pub fn pick(records: Records, wanted: Wanted, edit rng: Rng) -> Task {
-  tables = records.schema()
-  if not tables.has(wanted.table) { fail invalid("slice.table", "isn't a declared table") }
-  including = wanted.including.map(name => Text(name))
+// What's wanted, once it's been checked against the tables and their marks.
+data Terms { matching: List<Condition>, including: List<Text> }
+
+fn Wanted.terms(self, tables: Schema) -> Terms {
+  if not tables.has(@table) { fail invalid("slice.table", "isn't a declared table") }
+  including = @including.map(name => Text(name))
   if not including.all(name => tables.has(name)) {
     fail invalid("slice.including", "must name declared tables")
   }
 
-  matching = wanted.matching.map((name, raw) => conditions.read(tables, wanted.table, name, raw))
+  matching = @matching.map((name, raw) => conditions.read(tables, @table, name, raw))
+  Terms { matching, including }
+}
+
+fn Terms.matches(self, records: Records, row: Row) -> Bool {
+  @matching.all(condition => condition.is_met_by(records, row))
+}
+
+// Picks starting rows at random from those that match, as many as are wanted and fit.
+pub fn pick(records: Records, wanted: Wanted, edit rng: Rng) -> List<Text> {
+  tables = records.schema()
+  terms = wanted.terms(tables)
   var candidates = List<Text>()
   for entry in records.rows.all().under(wanted.table) {
-    if matching.is_empty() or matches(records, entry.value(), matching) {
+    if terms.matching.is_empty() or terms.matches(records, entry.value()) {
       candidates.push(entry.key().1)
     }
   }
 
   rng.shuffle(edit candidates)
 
-  paths = Paths(tables, including)
+  paths = Paths(tables, terms.including)
   var selection = Selection(), start_keys = List<Text>(), misfits = 0, oversized = 0
   for key in candidates {
     if start_keys.size == wanted.starting_rows or misfits == max_misfits { break }
@@ -76,18 +88,22 @@ pub fn pick(records: Records, wanted: Wanted, edit rng: Rng) -> Task {
     }
   }
 
+  start_keys
+}
+
+// The records and marks may have changed since `pick` made its `picks`, so this checks them again.
+pub fn Task.new(records: Records, wanted: Wanted, picks: [Text]) -> Task {
+  terms = wanted.terms(records.schema())
+  start_keys =
+    picks.filter(key => terms.matches(records, records.row(RowId { table: wanted.table, key })))
   Task {
     table: wanted.table,
     start_keys,
     matched_positions: [],
-    including,
+    including: terms.including,
     max_rows: wanted.max_rows,
-    needs: matching.flat_map(condition => condition.needs()),
+    needs: terms.matching.flat_map(condition => condition.needs()),
   }
-}
-
-fn matches(records: Records, row: Row, matching: [Condition]) -> Bool {
-  matching.all(condition => condition.is_met_by(records, row))
 }
 
 // `shown` is the rows of the slice, and `concerns` also has those behind withheld references.

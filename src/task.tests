@@ -4,7 +4,8 @@ import ./sample { charity, mark, opt_out, row }
 
 fn picked(records: Records, wanted: Str, seed: Int = 0) -> Task {
   var rng = random.new(seed)
-  pick(records, json.decode<Wanted>(wanted), edit rng)
+  asked = json.decode<Wanted>(wanted)
+  Task(records, asked, pick(records, asked, edit rng))
 }
 
 fn clients_matching(values: Str) -> Text { "\{\"table\":\"clients\",\"matching\":{values}}" }
@@ -203,4 +204,16 @@ test "a row that's been picked stays when it no longer matches" {
   before = task.gather(records).shown
   sample.load(edit records, "clients", `[{"id":1,"town":"York"},{"id":2,"town":"Hull"}]`)
   expect task.gather(records).shown == before and before.size == 3
+}
+
+test "a pick is dropped if it stops matching before the grant is made, and refused if the marks change" {
+  var records = charity(), rng = random.new(0)
+  wanted = json.decode<Wanted>(`{"table":"cases","matching":{"client.town":"Hull"}}`)
+  picks = pick(records, wanted, edit rng)
+  expect picks.sorted() == ["1", "2"]
+
+  sample.load(edit records, "cases", `[{"id":1,"client":2}]`)
+  expect Task(records, wanted, picks).start_keys == ["2"]
+  mark(edit records, "clients", "town", :replace)
+  expect Task(records, wanted, picks) fails error.Error { status: 400, .. }
 }
