@@ -13,7 +13,11 @@ import ./task { Task, Wanted }
 
 pub fn add_routes(edit router: http.Router<Text>) {
   router.with(http.Options { cpu: 5s }, group => {
-    group.write("POST /grants", add_grant)
+    // It may name 1,000 keys of 200 bytes, and JSON may spend six on each byte.
+    group.with(
+      http.Options { max_body: 2_000_000 },
+      large => large.write("POST /grants", add_grant),
+    )
     group.write("POST /slice", fetch_slice)  // It isn't a GET, since it adds to the log.
   })
 

@@ -890,6 +890,133 @@ test "a grant that's made during a reload starts only with cases that match" wit
   })
 }
 
+fn naming(keys: Str) -> Text { from_cases("\"keys\":{keys}") }
+fn opt_out_bo() -> Reply { steward().post("/opt-outs", `{"table":"clients","key":2}`) }
+
+fn regions_in(slice: Reply) -> Text {
+  column_of(slice, "clients", "region").sorted().join(" ").replace("\"", "")
+}
+
+test "named cases start the slice and get room first, and picks make up the rest" with scenarios {
+  with_five_cases(() => {
+    and_won = `"keys":["H-3"],"starting_rows":3,"matching":{"status":"won"}`
+    for (members, starting_rows, cases, regions) in [
+      (Text(`"keys":["H-3","H-3"]`), 1, "H-3", "south"),
+      (Text(and_won), 3, "H-1 H-3 H-5", "north south"),
+      (and_won + `,"max_rows":2`, 1, "H-3", "south"),
+      ("\"keys\":[{`"H-1",`.repeat(1_000)}\"H-5\"]", 2, "H-1 H-5", "north"),
+    ] {
+      vi = granted("vi", from_cases(members))
+      slice = vi.fetch()
+      expect cases_in(slice) == cases and regions_in(slice) == regions
+      expect vi.grant().int_at("starting_rows") == starting_rows
+    }
+  })
+}
+
+test "no grant is made unless every named case can come, and the first that can't is named"
+    with scenarios {
+  with_five_cases(() => {
+    too_many = json.encode(List.filled_by(1_001, number => "H-{number}"))
+    for (keys, refused) in [
+      (`["H-1","H-9"]`, "404 not_found slice.keys[1]"),
+      (`["H-1","H-1","H-9","H-8","H-9"]`, "404 not_found slice.keys[2]"),
+      ("[\"{"H".repeat(70_000)}\"]", "404 not_found slice.keys[0]"),
+      (`["H-1","H-2","H-3"],"max_rows":4`, "409 too_large slice.keys[2]"),
+      (`["H-1","H-9"],"max_rows":1`, "409 too_large slice.keys[0]"),
+      (`[]`, "400 bad_request slice.keys"),
+      (too_many, "400 bad_request slice.keys"),
+      (`[7]`, "400 bad_request slice.keys[0]"),
+      (`["H-9",null]`, "400 bad_request slice.keys[1]"),
+      (`["H-\udce9"]`, "400 bad_request slice.keys[0]"),
+      (`["H-1","H-2"],"starting_rows":1`, "400 bad_request slice.starting_rows"),
+      (`["H-1"],"matching":{"ref":"H-1"}`, "400 bad_request slice.matching.ref"),
+    ] {
+      expect refusal(naming(keys)) == refused
+    }
+
+    for keys in ["null", `"H-1"`, `["H-1"],"starting_rows":null`] {
+      expect refusal(naming(keys)).starts_with("400")
+    }
+
+    _ = opt_out_bo()
+    expect refusal(naming(`["H-3","H-9"]`)) == "409 opted_out slice.keys[0]"
+    _ = mark("cases", `{"ref":"drop"}`)
+    expect refusal(naming(each(`["H-1"]`, `["H-9"]`))) == "400 bad_request slice.keys"
+    expect steward().get("/grants").int_at("grants.size") == 0
+  })
+}
+
+test "a repeated request isn't told that no grant was made, once a named case has opted out"
+    with scenarios {
+  with_five_cases(() => {
+    repeating = steward().with_header("idempotency-key", "k")
+    body = grant_request("vi", naming(`["H-3"],"starting_rows":2`))
+    expect repeating.post("/grants", body).status() == 201
+    _ = opt_out_bo()
+    expect repeating.post("/grants", body).text_at("error") == "already_done"
+  })
+}
+
+test "a grant that's made during an opt-out starts with the named case, or isn't made"
+    with scenarios {
+  with_five_cases(() => {
+    replies = simulate(only: [], () => tasks.map_index(2, at => {
+      if at == 0 {
+        steward().post("/grants", grant_request("vi", naming(`["H-1","H-3"]`)))
+      } else {
+        opt_out_bo()
+      }
+    }))
+
+    if replies[1].int_at("rebuilt.size") == 1 {
+      expect replies[0].int_at("rows.cases") == 2
+    } else {
+      expect replies[0].text_at("error") == "opted_out"
+    }
+  })
+}
+
+test "a slice is empty for just as long as the marks would refuse its keys or conditions"
+    with scenarios {
+  with_five_cases(() => {
+    volunteers = [
+      granted("a", cases_matching(opened_in_march)),
+      granted("b", cases_matching(`{"closed":null}`)),
+      granted("c", naming(`["H-1"]`)),
+      granted("d", cases_matching(`{"client.region":"south"}`)),
+    ]
+
+    kill()
+    start([])
+    for (marks, cases) in [
+      (`{"opened":"replace","closed":"replace"}`, ["", "H-3 H-4", "H-1", "H-3"]),
+      (`{"opened":"shift"}`, ["H-2 H-3 H-5", "H-3 H-4", "H-1", "H-3"]),
+      (`{"client":"drop"}`, ["H-2 H-3 H-5", "H-3 H-4", "H-1", ""]),
+      (`{"ref":"drop"}`, ["H-2 H-3 H-5", "H-3 H-4", "", ""]),
+    ] {
+      _ = mark("cases", marks)
+      for at, volunteer in volunteers {
+        slice = volunteer.fetch()
+        expect cases_in(slice) == cases[at]
+        expect (slice.json_at("tables") == `{}`) == cases[at].is_empty()
+      }
+    }
+  })
+}
+
+test "a volunteer gets the same replies whichever of their rows were named" with scenarios {
+  with_five_cases(() => {
+    _ = mark("cases", `{"ref":"keep","client":"drop","opened":"drop","closed":"drop"}`)
+    picked = granted("vi", cases_matching(`{"status":"won"}`))
+    keys =
+      each(`["H-1","H-5"]`, `["H-5","H-1"]`, `["H-5"],"starting_rows":2,"matching":{"owed":9.5}`)
+    named = granted("vi", naming(keys))
+    expect named.fetch().body == picked.fetch().body
+    expect not named.client.get("/my-grant").contains("H-")
+  })
+}
+
 fn with_charity(scene: fn()) {
   with_server(() => {
     set_up_charity()
@@ -929,7 +1056,9 @@ fn set_up_volunteer(name: Str) -> Customer {
 
   matching = json.object().put("town", name).put("id", name)
   slice = json.object().put("table", name).object("matching", matching).finish()
+  named = json.object().put("table", name).put("keys", [Text(name)]).finish()
   (volunteer, spare) = (granted(name, slice), granted("{name} spare", slice))
+  _ = granted("{name} named", named)
   _ = volunteer.fetch()
   _ = steward().post("/grants/{spare.grant_id}/end", "")
   _ = steward().post("/opt-outs", json.object().put("table", name).put("key", "leaving").finish())

@@ -77,8 +77,7 @@ data OptOut is Json { table: Name, key: json.RawJson }
 fn find_row(loaded: Records, wanted: OptOut) -> RowId {
   table = loaded.tables.get(wanted.table) else fail invalid("table", "isn't a declared table")
   key = value.read_field("key", wanted.key, table.key().kind)
-  if records.row_id(wanted.table, key) is some(id) and loaded.has(id) { return id }
-  fail error.not_found("no row has that key")
+  loaded.find(wanted.table, key) else fail error.not_found("no row has that key")
 }
 
 fn opt_out(steward: Staff<Text>, request: Request, wanted: OptOut) -> Response {

@@ -173,6 +173,12 @@ fn Records.replace_table(edit self, name: Str, table: Table) {
 
 pub fn Records.has(self, id: RowId) -> Bool { @rows.has((id.table, id.key)) }
 
+// Returns none unless a row with this key is loaded.
+pub fn Records.find(self, table: Str, key: Value) -> RowId? {
+  id = try row_id(table, key)
+  if @has(id) { id } else { none }
+}
+
 pub fn Records.row(self, id: RowId) -> Row {
   @rows.get((id.table, id.key)) else panic("a row is never removed")
 }

@@ -1,4 +1,5 @@
 // Picks the starting rows for a volunteer's task, and finds its slice's rows again at each rebuild.
+import error
 import json
 import random { Rng }
 import ./conditions { Condition, Need }
@@ -6,6 +7,10 @@ import ./records { Records, Row, RowId }
 import ./references
 import ./schema { ColumnId, Name, Schema, invalid }
 import ./selection { MaxRows, Paths, Selection }
+import ./value { Value }
+
+const max_named = 1_000
+const default_starting_rows = 10
 
 // Picking stops once this many rows have found no room beside the others, since the slice is then
 // about full.
@@ -14,14 +19,18 @@ const max_misfits = 100
 // It also stops after this many that are too large by themselves, since each may take a long walk.
 const max_oversized = 10_000
 
-// What the steward asks for. `matching` has the conditions for a row of `table` to be picked.
-pub data Wanted is json.Json {
+// What the steward asks for. `keys` names rows of `table`, and `matching` has the conditions for
+// another to be picked.
+pub data Wanted {
   table: Name,
-  starting_rows: MaxRows = 10,
+  keys: List<json.RawJson>? = none,
+  starting_rows: MaxRows? = none,
   matching: Map<Text, json.RawJson> = Map(),
   including: List<Name> = [],
   max_rows: MaxRows = 200,
 }
+
+pub Wanted is json.Json { null_is_none = false }
 
 pub data Task {
   table: Text,
@@ -40,7 +49,15 @@ fn Task.is_allowed(self, tables: Schema) -> Bool {
 }
 
 // What's wanted, once it's been checked against the tables and their marks.
-data Terms { matching: List<Condition>, including: List<Text> }
+data Terms {
+  table: Text,
+  named: Map<Value, Size>,  // each key, with its first place in `keys`
+  picks_wanted: Int,
+  matching: List<Condition>,
+  including: List<Text>,
+  max_rows: MaxRows,
+  needs: List<Need>,
+}
 
 fn Wanted.terms(self, tables: Schema) -> Terms {
   if not tables.has(@table) { fail invalid("slice.table", "isn't a declared table") }
@@ -50,17 +67,77 @@ fn Wanted.terms(self, tables: Schema) -> Terms {
   }
 
   matching = @matching.map((name, raw) => conditions.read(tables, @table, name, raw))
-  Terms { matching, including }
+  var needs = matching.flat_map(condition => condition.needs()), named = Map<Value, Size>()
+  if @keys is some(sent) {
+    key = Need { column: ColumnId { table: @table, position: tables[@table].key_position } }
+    if not key.is_met(tables) {
+      fail invalid("slice.keys", "needs the table's key to be released")
+    }
+
+    needs.push(key)
+    named = read_keys(sent, tables[@table].key().kind)
+  }
+
+  starting_rows = @starting_rows else if @keys is none { default_starting_rows } else { named.size }
+  if starting_rows < named.size {
+    fail invalid("slice.starting_rows", "can't be less than the number of keys")
+  }
+
+  picks_wanted = starting_rows - named.size
+  Terms { table: @table, named, picks_wanted, matching, including, max_rows: @max_rows, needs }
+}
+
+fn read_keys(sent: [json.RawJson], kind: value.Kind) -> Map<Value, Size> {
+  var named = Map<Value, Size>()
+  for at, raw in sent {
+    _ = named.get_or_insert(value.read_key("slice.keys[{at}]", raw, kind), at)
+  }
+
+  if not (1 <= named.size <= max_named) {
+    fail invalid("slice.keys", "must list 1 to {max_named} keys")
+  }
+
+  named
+}
+
+// The named rows' keys, and all that comes with those rows.
+data Named { keys: List<Text> = [], selection: Selection = Selection() }
+
+// Fails for the first named row that can't come.
+fn Terms.select_named(self, records: Records, paths: Paths) -> Named {
+  var named = Named {}
+  for key, at in @named {
+    field = "slice.keys[{at}]"
+    id = records.find(@table, key)
+      else fail error.with_field(error.not_found("no row has that key"), field)
+    if named.selection.add_start(records, paths, id, @max_rows) is some(obstacle) {
+      fail error.with_field(refusal(obstacle), field)
+    }
+
+    named.keys.push(id.key)
+  }
+
+  named
+}
+
+fn refusal(obstacle: selection.Obstacle) -> error.Error {
+  match obstacle {
+    :opted_out => error.conflict("an opt-out keeps this row out", code: "opted_out")
+    :too_large => error.conflict("this row doesn't fit beside those before it", code: "too_large")
+  }
 }
 
 fn Terms.matches(self, records: Records, row: Row) -> Bool {
   @matching.all(condition => condition.is_met_by(records, row))
 }
 
-// Picks starting rows at random from those that match, as many as are wanted and fit.
+// Picks starting rows at random from those that match, as many as are wanted and fit beside the
+// named ones.
 pub fn pick(records: Records, wanted: Wanted, edit rng: Rng) -> List<Text> {
   tables = records.schema()
   terms = wanted.terms(tables)
+  if terms.picks_wanted == 0 { return [] }
+
   var candidates = List<Text>()
   for entry in records.rows.all().under(wanted.table) {
     if terms.matching.is_empty() or terms.matches(records, entry.value()) {
@@ -71,10 +148,15 @@ pub fn pick(records: Records, wanted: Wanted, edit rng: Rng) -> List<Text> {
   rng.shuffle(edit candidates)
 
   paths = Paths(tables, terms.including)
-  var selection = Selection(), start_keys = List<Text>(), misfits = 0, oversized = 0
+
+  // Refusing a named row is left to `Task.new`, which isn't run for a request that's a repeat.
+  named = terms.select_named(records, paths) catch _ { Named {} }
+  named_keys = Set.of(named.keys)
+  var selection = named.selection, picks = List<Text>(), misfits = 0, oversized = 0
   for key in candidates {
-    if start_keys.size == wanted.starting_rows or misfits == max_misfits { break }
+    if picks.size == terms.picks_wanted or misfits == max_misfits { break }
     if oversized == max_oversized { break }
+    if named_keys.has(key) { continue }
 
     start = RowId { table: wanted.table, key }
     var alone = Selection()
@@ -82,27 +164,32 @@ pub fn pick(records: Records, wanted: Wanted, edit rng: Rng) -> List<Text> {
       some(:opted_out) => {}
       some(:too_large) => oversized += 1
       none => match selection.add_start(records, paths, start, wanted.max_rows) {
-        none => start_keys.push(key)
+        none => picks.push(key)
         some(_) => misfits += 1
       }
     }
   }
 
-  start_keys
+  picks
 }
 
-// The records and marks may have changed since `pick` made its `picks`, so this checks them again.
+// Starts with every named row, or fails. The records and marks may have changed since `pick` made
+// its `picks`, so those are checked again.
 pub fn Task.new(records: Records, wanted: Wanted, picks: [Text]) -> Task {
-  terms = wanted.terms(records.schema())
-  start_keys =
-    picks.filter(key => terms.matches(records, records.row(RowId { table: wanted.table, key })))
+  tables = records.schema()
+  terms = wanted.terms(tables)
+  named = terms.select_named(records, Paths(tables, terms.including)).keys
+  matching = picks.filter(key => {
+    not named.has(key) and terms.matches(records, records.row(RowId { table: terms.table, key }))
+  })
+
   Task {
-    table: wanted.table,
-    start_keys,
+    table: terms.table,
+    start_keys: named + matching,
     matched_positions: [],
     including: terms.including,
-    max_rows: wanted.max_rows,
-    needs: terms.matching.flat_map(condition => condition.needs()),
+    max_rows: terms.max_rows,
+    needs: terms.needs,
   }
 }
 

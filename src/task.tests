@@ -217,3 +217,25 @@ test "a pick is dropped if it stops matching before the grant is made, and refus
   mark(edit records, "clients", "town", :replace)
   expect Task(records, wanted, picks) fails error.Error { status: 400, .. }
 }
+
+test "a named row isn't picked again, and the picks make up the number" (seed: Int) {
+  keys = picked(charity(), `{"table":"cases","keys":[3,2,3],"starting_rows":9}`, seed).start_keys
+  expect keys == ["3", "2", "1"]
+}
+
+test "a named row that's kept out before the grant is made stops it" {
+  var records = charity(), rng = random.new(0)
+  wanted = json.decode<Wanted>(`{"table":"cases","keys":[3],"starting_rows":2}`)
+  picks = pick(records, wanted, edit rng)
+  opt_out(edit records, 2)
+  expect Task(records, wanted, picks) fails error.Error { status: 409, .. }
+}
+
+test "a named row needs room for what's included with it, even if an earlier one refers to it" {
+  var records = charity()
+  sample.load(edit records, "notes", `[{"id":3,"case":2}]`)
+  sample.load(edit records, "cases", `[{"id":2,"client":1}]`)
+  wanted = `{"table":"cases","keys":[1,2],"including":["notes"],"max_rows":4}`
+  expect picked(records, wanted).gather(records).shown.has(row("notes", 3))
+  expect picked(records, wanted.replace("4", "3")) fails error.Error { status: 409, .. }
+}

@@ -51,6 +51,18 @@ pub fn read_field(field: Str, raw: json.RawJson, kind: Kind) -> Value {
   read(document.root(), kind) else fail schema.invalid(field, "must be {expected(kind)}")
 }
 
+// Like `read_field`, for a key. Half a surrogate pair is read as U+FFFD, which would name another
+// row.
+pub fn read_key(field: Str, raw: json.RawJson, kind: Kind) -> Value {
+  key = read_field(field, raw, kind)
+  if key is :null { fail schema.invalid(field, "must be {expected(kind)}") }
+  if json.has_lone_surrogate(raw.text()) {
+    fail schema.invalid(field, "can't have half of a surrogate pair")
+  }
+
+  key
+}
+
 fn read_date(text: Str) -> Value? {
   date_part = text.first_bytes(10)
   day = try RealDate.of(try Date.parse(date_part))
