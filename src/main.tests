@@ -1005,6 +1005,23 @@ test "a slice is empty for just as long as the marks would refuse its keys or co
   })
 }
 
+test "a recall rebuilds a slice that it empties, even one that never showed the column"
+    with scenarios {
+  with_five_cases(() => {
+    slice = naming(`["H-5"],"matching":{"client.region":"north"}`)
+    (vi, gone) = (granted("vi", slice), granted("gone", slice))
+    _ = steward().post("/grants/{gone.grant_id}/end", "")
+    expect cases_in(vi.fetch()) == "H-5" and not vi.fetch().contains("region")
+
+    marked = mark("clients", `{"region":"replace"}`)
+    expect marked.json_at("recall.rebuilt") == json.encode([vi.grant_id])
+    expect fetchers(marked, "recall.fetched_by").is_empty()
+    wait(5s)
+    expect vi.grant().int_at("version") == 2 and vi.grant().json_at("rows") == `{}`
+    expect mark("clients", `{"region":"drop"}`).json_at("recall.rebuilt") == "[]"
+  })
+}
+
 test "a volunteer gets the same replies whichever of their rows were named" with scenarios {
   with_five_cases(() => {
     _ = mark("cases", `{"ref":"keep","client":"drop","opened":"drop","closed":"drop"}`)

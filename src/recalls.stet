@@ -174,7 +174,30 @@ pub fn after_marking(
   }
 
   if names.is_empty() { return none }
-  recall(edit all, showing_any(all, withdrawn), :sensitive_columns(names), by, now)
+  emptied = emptied_grants(all, before, after, now)
+  var made = recall(edit all, showing_any(all, withdrawn), :sensitive_columns(names), by, now)
+
+  // A slice of named rows alone may never have shown a column that its conditions need.
+  for grant_id in emptied {
+    made.rebuilt.push_unique(grant_id)
+    all.rebuild_soon(grant_id, now)
+  }
+
+  made.rebuilt.sort()
+  made
+}
+
+// The live grants whose keys and conditions the marks allowed `before`, and now would refuse.
+fn emptied_grants(all: Grants, before: Schema, after: Schema, now: Moment) -> List<Text> {
+  var ids = List<Text>()
+  for entry in all.grants.all() {
+    grant = entry.value()
+    if grant.is_live(now) and grant.task.is_allowed(before) and not grant.task.is_allowed(after) {
+      ids.push(entry.key())
+    }
+  }
+
+  ids
 }
 
 // The ways of showing a column that its new treatment rules out, if that shows less than the old.

@@ -42,7 +42,7 @@ pub data Task {
 }
 
 // Whether the marks still allow the way in which the starting rows were chosen.
-fn Task.is_allowed(self, tables: Schema) -> Bool {
+pub fn Task.is_allowed(self, tables: Schema) -> Bool {
   @needs.all(need => need.is_met(tables)) and @matched_positions.all(position => {
     Need { column: ColumnId { table: @table, position }, treatment: :kept }.is_met(tables)
   })
