@@ -7,18 +7,19 @@ import server/auth
 import server/http { Request, Response, SignedIn, Staff }
 import server/jobs
 import server/verbs { Verbs }
-import ./grants { Grant, Grants, Status }
+import ./grants { Built, Grant, Grants, Status }
 import ./state { database, steward_role }
 import ./task { Task, Wanted }
 
 pub fn add_routes(edit router: http.Router<Text>) {
   router.with(http.Options { cpu: 5s }, group => {
-    // It may name 1,000 keys of 200 bytes, and JSON may spend six on each byte.
-    group.with(
-      http.Options { max_body: 2_000_000 },
-      large => large.write("POST /grants", add_grant),
-    )
     group.write("POST /slice", fetch_slice)  // It isn't a GET, since it adds to the log.
+    group.write("POST /grants/:id/preview", preview_slice)
+  })
+
+  // A grant may name 1,000 keys of 200 bytes, and JSON may spend six on each byte.
+  router.with(http.Options { max_body: 2_000_000, cpu: 5s }, group => {
+    group.write("POST /grants", add_grant)
   })
 
   router.read("GET /my-grant", show_own_grant)
@@ -168,8 +169,18 @@ fn show_own_grant(volunteer: SignedIn<Text>, request: Request) -> OwnGrantView {
 fn fetch_slice(volunteer: SignedIn<Text>) -> Response {
   require_volunteer(volunteer)
   body = database.change(volunteer, (state, tx) => {
-    built = state.grants.fetch(state.records, tx.user_id, tx.now)
-    "\{\"version\":{built.version},\"tables\":{built.json}}"
+    slice_body(state.grants.fetch(state.records, tx.user_id, tx.now))
+  })
+
+  http.json(200, body)
+}
+
+fn slice_body(built: Built) -> Text { "\{\"version\":{built.version},\"tables\":{built.json}}" }
+
+// Like a fetch, this uses `change`, so that a repeat never gets an earlier slice.
+fn preview_slice(steward: Staff<Text>, id: Str) -> Response {
+  body = database.change(steward, (state, tx) => {
+    slice_body(state.grants.preview(state.records, id, tx.now))
   })
 
   http.json(200, body)

@@ -339,4 +339,14 @@ pub fn Grants.fetch(edit self, records: Records, id: Str, now: Moment) -> Built 
   built
 }
 
+// Returns what a fetch would now, for a steward. It isn't logged, so no recall counts it.
+pub fn Grants.preview(edit self, records: Records, id: Str, now: Moment) -> Built {
+  if not @grants.has(id) { fail error.not_found() }
+  if not @is_live(id, now) {
+    fail error.conflict("the grant has expired or been ended", code: "grant_ended")
+  }
+
+  @rebuild(records, id, now)
+}
+
 pub fn grant_ended() -> error.Error { error.new(401, code: "grant_ended") }

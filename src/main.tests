@@ -296,8 +296,10 @@ test "a grant allows a thousand fetches" with scenarios {
   with_server(() => {
     set_up_charity()
     vi = granted("vi")
+    expect vi.preview().status() == 200
     for _ in 0..1_000 { expect vi.fetch().status() == 200 }
     expect vi.fetch().text_at("error") == "too_many_fetches"
+    expect vi.preview().status() == 200
   })
 }
 
@@ -1031,6 +1033,52 @@ test "a volunteer gets the same replies whichever of their rows were named" with
     named = granted("vi", naming(keys))
     expect named.fetch().body == picked.fetch().body
     expect not named.client.get("/my-grant").contains("H-")
+  })
+}
+
+fn Volunteer.preview(self, caller: TestClient = steward()) -> Reply {
+  caller.post("/grants/{@grant_id}/preview", "")
+}
+
+test "a preview is what the next fetch gets, and isn't one" with scenarios {
+  with_five_cases(() => {
+    vi = granted("vi", naming(`["H-1","H-3"]`))
+    previews = [vi.preview(), vi.preview()]
+    expect cases_in(previews[0]) == "H-1 H-3" and previews[0].header("cache-control") == "no-store"
+    expect vi.grant().int_at("fetches") == 0
+
+    kill()
+    start([])
+    fetched = vi.fetch()
+    expect previews.all(preview => preview.body == fetched.body)
+    expect vi.preview(vi.client).status() == 403 and vi.preview(anonymous()).status() == 401
+    expect steward().post("/grants/nobody/preview", "").status() == 404
+
+    // The preview draws the new name's stand-in, and makes the next version.
+    _ = load("clients", `[{"id":2,"name":"Bo Price","region":"south"}]`)
+    later = vi.preview()
+    kill()
+    start([])
+    expect later.int_at("version") == 2 and vi.fetch().body == later.body
+  })
+}
+
+test "a preview puts nobody in a recall, and even a repeated one follows an opt-out and an ending"
+    with scenarios {
+  with_five_cases(() => {
+    vi = granted("vi", naming(`["H-1","H-3"]`))
+    repeating = steward().with_header("idempotency-key", "k")
+    expect cases_in(vi.preview(repeating)) == "H-1 H-3"
+
+    recall = opt_out_bo()
+    expect recall.json_at("rebuilt") == json.encode([vi.grant_id]) and fetchers(recall).is_empty()
+    after = vi.preview(repeating)
+    expect cases_in(after) == "H-1" and regions_in(after) == "north"
+
+    if each(true, false) { _ = steward().post("/grants/{vi.grant_id}/end", "") } else { wait(48h) }
+    for refused in [vi.preview(), vi.preview(repeating)] {
+      expect refused.status() == 409 and refused.text_at("error") == "grant_ended"
+    }
   })
 }
 
