@@ -7,9 +7,10 @@ limits src/main.stet
   // `including` lets an operator link a subfolder to another disk, which they name in MORE_DATA.
   may edit ($DATA or data) including $MORE_DATA
 
-  // A slice is only built for a grant, and only a grant's routes fetch or preview one.
+  // A slice is only built for a grant, and only a grant's routes fetch one or look into it.
   only src/grants may use src/slice.build
-  only src/grant_routes may use src/grants.Grants.fetch, src/grants.Grants.preview
+  only src/grant_routes may use src/grants.Grants.fetch, src/look_up.key_pairs
+  only src/grant_routes, src/look_up may use src/grants.Grants.preview
 
   // A seeded generator can be predicted, so it may pick rows but not invent stand-ins.
   only src/grant_routes, src/task, deps/otlp may use random

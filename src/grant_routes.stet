@@ -8,13 +8,17 @@ import server/http { Request, Response, SignedIn, Staff }
 import server/jobs
 import server/verbs { Verbs }
 import ./grants { Built, Grant, Grants, Status }
+import ./look_up
+import ./schema { Name }
 import ./state { database, steward_role }
 import ./task { Task, Wanted }
+import ./value
 
 pub fn add_routes(edit router: http.Router<Text>) {
   router.with(http.Options { cpu: 5s }, group => {
     group.write("POST /slice", fetch_slice)  // It isn't a GET, since it adds to the log.
     group.write("POST /grants/:id/preview", preview_slice)
+    group.write("POST /grants/:id/look-up", look_up_key)
   })
 
   // A grant may name 1,000 keys of 200 bytes, and JSON may spend six on each byte.
@@ -184,4 +188,28 @@ fn preview_slice(steward: Staff<Text>, id: Str) -> Response {
   })
 
   http.json(200, body)
+}
+
+data Sought is Json { table: Name, real: json.RawJson? = none, shown: json.RawJson? = none }
+data KeyView is Json { table: Text, real: json.RawJson, shown: json.RawJson }
+
+// This uses `change` too, and a key that isn't found saves nothing.
+fn look_up_key(steward: Staff<Text>, id: Str, sought: Sought) -> KeyView {
+  found = database.change(steward, (state, tx) => {
+    pairs = look_up.key_pairs(edit state.grants, state.records, id, sought.table, tx.now)
+    kind = state.records.schema()[sought.table].key().kind
+    place = match (sought.real, sought.shown) {
+      (some(raw), none) => pairs.map(it => it.real).find(value.read_key("real", raw, kind))
+      (none, some(raw)) => pairs.map(it => it.shown).find(value.read_key("shown", raw, kind))
+      else => fail error.bad_request("send exactly one of `real` and `shown`")
+    }
+
+    pairs[place else fail error.not_found("no row in the slice has that key")]
+  })
+
+  KeyView { table: sought.table, real: raw_json(found.real), shown: raw_json(found.shown) }
+}
+
+fn raw_json(key: value.Value) -> json.RawJson {
+  json.RawJson.read_json(key.json()) else panic("a value is valid JSON")
 }

@@ -186,7 +186,7 @@ pub fn Grants.rebuild_soon(edit self, id: Str, now: Moment) {
   _ = @grants.update(id, grant => grant.stale_since = now)
 }
 
-pub data Built { edition: Int, version: Int, slice: Slice, json: Text }
+pub data Built { edition: Int, version: Int, rows: Set<RowId>, slice: Slice, json: Text }
 
 // Whether the slice is these rows, masked by the secrets that are saved for the grant.
 pub spec fn Grants.is_masked(
@@ -256,7 +256,7 @@ pub fn Grants.rebuild(edit self, records: Records, id: Str, now: Moment) -> Buil
 
   json = masked.json()
   edition = @record_edition(id, new_edition(masked, json, gathered.concerns, now))
-  Built { edition, version: @version(id, edition), slice: masked, json }
+  Built { edition, version: @version(id, edition), rows: gathered.shown, slice: masked, json }
 }
 
 // Saves the edition unless it's just like the grant's latest, and returns its number.
