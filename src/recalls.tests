@@ -1,10 +1,11 @@
-// Runs random loads, marks, opt-outs, grants, fetches and endings beside a plain model, and reads
-// each slice as a volunteer would. The model calls none of the code's helpers.
+// Runs random loads, marks, opt-outs, grants, fetches, look-ups and endings beside a plain model,
+// and reads each slice as a volunteer would. The model calls none of the code's helpers.
 import error
 import json
 import random
 import time
 import ./grants { Built, Grant }
+import ./look_up
 import ./marks { Mark }
 import ./sample
 import ./schema { Column }
@@ -36,14 +37,26 @@ data Ask {
   key: Small?,
 }
 
-// A number picks one of the grants so far. `rebuild` is the job that follows a recall.
+// A condition on the `field` of the row that the references in `via` lead to. A day is tested as
+// its distance from the first.
+type Hop = parent | peer
+type Check = among(Small?, List<Small?>) | not_among(Small?) | from(Small) | between(Small, Small)
+data Filter { via: [Hop?; 4], field: Field, check: Check }
+
+// What a grant may ask for besides.
+data Choice { named: List<Small> = [], filter: Filter? = none }
+
+// A number picks one of the grants so far. `rebuild` is a preview, or the job that follows a
+// recall.
 type Step =
   | load(Sheet, Map<Small, Cells>)
   | mark(Sheet, Field, Mark)
   | opt_out(Place)
   | grant(Ask)
+  | grant_by(Ask, Choice)
   | fetch(u8)
   | rebuild(u8)
+  | look_up(u8, Sheet)
   | end(u8)
   | wait_an_hour
 
@@ -58,6 +71,7 @@ data Build {
 data ModelGrant {
   id: Text,
   ask: Ask,
+  choice: Choice,
   starts: List<Place>,
   ends_at: Moment,
   builds: List<Build> = [],
@@ -146,19 +160,87 @@ fn Model.rows_from(self, ask: Ask, starts: [Place], only_shown: Bool) -> List<Pl
   @reach(Set.of(starts.flat_map(start => @family(ask, start))).keys(), only_shown)
 }
 
-fn Model.may_match(self, ask: Ask) -> Bool {
-  ask.name is none or @shown_as(ask.sheet, :name) is :keep
+fn Filter.hops(self) -> List<Field> { @via.filter_map(hop => Field.from_name((try hop).name)) }
+
+fn Model.allows(self, start: Sheet, filter: Filter) -> Bool {
+  var sheet = start
+  for hop in filter.hops() {
+    if @shown_as(sheet, hop) is :drop { return false }
+    sheet = target_sheet(sheet, hop) else panic("it's a reference")
+  }
+
+  shown = @shown_as(sheet, filter.field)
+  may_range = if filter.field is :day {
+    shown is :shift
+  } else {
+    filter.field is not :name and shown is :keep
+  }
+
+  filter.hops().size <= 3 and shown is not :drop and match filter.check {
+    :among(first, more) =>
+      more.size < 100 and (shown is :keep or (first is none and more.all(it => it is none)))
+    :not_among(only) => shown is :keep or only is none
+    :from(_) => may_range
+    :between(low, high) => may_range and low <= high
+  }
+}
+
+fn Model.passes(self, start: Place, filter: Filter) -> Bool {
+  var place = start
+  for hop in filter.hops() { place = @target(place, hop) else return false }
+
+  cells = @rows[place]
+  cell: Int? = match filter.field {
+    :id => place.key
+    :parent => cells.parent
+    :peer => cells.peer
+    :name => cells.name
+    :day => cells.day
+  }
+
+  match filter.check {
+    :among(first, more) => cell == first or more.any(it => cell == it)
+    :not_among(only) => cell != only
+    :from(low) => cell is some(number) and low <= number
+    :between(low, high) => cell is some(number) and low <= number <= high
+  }
+}
+
+fn Model.may_match(self, ask: Ask, choice: Choice) -> Bool {
+  (ask.name is none or @shown_as(ask.sheet, :name) is :keep)
+    and (choice.named.is_empty() or @shown_as(ask.sheet, :id) is not :drop)
+    and (choice.filter is not some(filter) or @allows(ask.sheet, filter))
+}
+
+fn Choice.places(self, ask: Ask) -> List<Place> {
+  Set.of(@named).keys().map(key => Place { sheet: ask.sheet, key })
+}
+
+// The code and the field with which the first named row that can't come is refused.
+fn Model.named_refusal(self, ask: Ask, choice: Choice) -> Text? {
+  named = choice.places(ask)
+  for at, place in named {
+    field = "slice.keys[{choice.named.find(place.key) else panic("it's named")}]"
+    if @is_barred(place) { return "opted_out {field}" }
+    if @rows_from(ask, named[..at + 1], false).size > ask.max_rows { return "too_large {field}" }
+  }
+
+  none
 }
 
 // The rows are picked at random, so this checks that they're a choice that could be made.
-fn Model.check_pick(self, ask: Ask, starts: [Place]) {
+fn Model.check_pick(self, ask: Ask, choice: Choice, starts: [Place]) {
   candidates = @rows.keys().filter(place => {
     place.sheet == ask.sheet
       and (ask.name is none or ask.name == @rows[place].name)
       and (ask.key is none or ask.key == place.key)
+      and (choice.filter is not some(filter) or @passes(place, filter))
   })
 
-  expect starts.all(start => candidates.has(start)) and Set.of(starts).size == starts.size
+  named = choice.places(ask)
+  expect starts.first_items(named.size) == named
+  expect starts[named.size..].all(start => candidates.has(start))
+  expect Set.of(starts).size == starts.size
   expect starts.size <= ask.starting_rows and @fitting(ask, starts) == starts
   if starts.size < ask.starting_rows {
     expect @fitting(ask, starts + candidates.filter(place => not starts.has(place))) == starts
@@ -175,7 +257,7 @@ fn ModelGrant.check_slice(edit self, model: Model, built: Built, fetched_at: Mom
     }
   }
 
-  starts = if model.may_match(@ask) { model.fitting(@ask, @starts) } else { List<Place>() }
+  starts = if model.may_match(@ask, @choice) { model.fitting(@ask, @starts) } else { List<Place>() }
   expected = model.rows_from(@ask, starts, true)
   expect by_tag.keys().sorted() == expected.map(place => place.tag()).sorted()
 
@@ -289,33 +371,66 @@ fn World.declare(edit self, sheet: Sheet) {
   @load(sheet, Map.of(keys, key => (key, Cells { parent: key, peer: none, name: key % 2, day: 0 })))
 }
 
-fn Ask.wanted(self) -> task.Wanted {
+fn Field.json(self, number: Small?) -> Text {
+  given = number else return "null"
+  match self {
+    :id | :parent | :peer => "{given}"
+    :name => "\"{given}\""
+    :day => "\"{first_day().plus_days(given) else panic("it's a date")}\""
+  }
+}
+
+fn Filter.name(self) -> Text {
+  (@hops() + [@field]).map(field => Text(field.name)).join(".")
+}
+
+fn Filter.tests(self) -> json.RawJson {
+  members = match @check {
+    :among(first, more) => "\"in\":[{([first] + more).map(it => @field.json(it)).join(",")}]"
+    :not_among(only) => "\"not_in\":[{@field.json(only)}]"
+    :from(low) => "\"from\":{@field.json(low)}"
+    :between(low, high) => "\"to\":{@field.json(high)},\"from\":{@field.json(low)}"
+  }
+
+  json.RawJson.read_json("\{{members}}") else panic("it's JSON")
+}
+
+fn Ask.wanted(self, choice: Choice) -> task.Wanted {
   var matching = json.object()
+  if choice.filter is some(filter) { matching = matching.put(filter.name(), filter.tests()) }
   if @name is some(name) { matching = matching.put("name", "{name}") }
   if @key is some(key) {
     matching = matching.put("tag", Place { sheet: @sheet, key }.tag())
   }
 
-  request = json.object()
+  var request = json.object()
     .put("table", @sheet.name)
     .put("starting_rows", @starting_rows)
     .put("max_rows", @max_rows)
     .put("including", @including.map(sheet => Text(sheet.name)))
     .object("matching", matching)
+  if not choice.named.is_empty() { request = request.put("keys", choice.named) }
   json.decode<task.Wanted>(request.finish())
 }
 
-fn World.grant(edit self, ask: Ask) {
+fn World.grant(edit self, ask: Ask, choice: Choice = Choice {}) {
   var rng = random.new(@now.seconds())
-  if not @model.may_match(ask) {
-    expect task.pick(@loaded, ask.wanted(), edit rng) fails error.Error { status: 400, .. }
+  wanted = ask.wanted(choice)
+  if not @model.may_match(ask, choice) or ask.starting_rows < choice.places(ask).size {
+    expect task.pick(@loaded, wanted, edit rng) fails error.Error { status: 400, .. }
     return
   }
 
-  picked = task.Task(@loaded, ask.wanted(), task.pick(@loaded, ask.wanted(), edit rng))
+  refusal = @model.named_refusal(ask, choice)
+  picked = task.Task(@loaded, wanted, task.pick(@loaded, wanted, edit rng)) catch e {
+    expect e.status == 409 and refusal == "{e.code} {error.field_of(e)}"
+    return
+  }
+
+  expect refusal is none
   starts =
     picked.start_keys.map(key => Place { sheet: ask.sheet, key: key.to_int() else panic("a key") })
-  @model.check_pick(ask, starts)
+  @model.check_pick(ask, choice, starts)
 
   (id, ends_at) = (@granted.size.zero_pad(4), @now + 2h)
   grant = Grant {
@@ -335,15 +450,43 @@ fn World.grant(edit self, ask: Ask) {
   }
 
   @all.add(@loaded, id, grant)
-  @granted.push(ModelGrant { id, ask, starts, ends_at })
+  @granted.push(ModelGrant { id, ask, choice, starts, ends_at })
   @rebuild(@granted.size - 1)
 }
 
 fn World.rebuild(edit self, at: Int) {
   edit grant = @granted[at]
   if @now < grant.ends_at {
-    grant.check_slice(@model, @all.rebuild(@loaded, grant.id, @now), none)
+    grant.check_slice(@model, @all.preview(@loaded, grant.id, @now), none)
+  } else {
+    expect @all.preview(@loaded, grant.id, @now) fails error.Error { status: 409, .. }
   }
+}
+
+// The keys have to be just those of the next build's rows, each beside its real one.
+fn World.look_up(edit self, at: Int, sheet: Sheet) {
+  grant = copy @granted[at]
+  var changed = copy @all
+  pairs = look_up.key_pairs(edit changed, @loaded, grant.id, sheet.name, @now) catch e {
+    expect e.status == if @now < grant.ends_at { 400 } else { 409 }
+    expect @now >= grant.ends_at or @model.shown_as(sheet, :id) is :drop
+    return
+  }
+
+  expect @now < grant.ends_at and @model.shown_as(sheet, :id) is not :drop
+  @all = changed
+  @rebuild(at)
+  slice = json.parse(@granted[at].builds.last()?.json else panic("it's been built"))
+  var served = List<Text>()
+  for table in slice.root().entries() {
+    if table.name != sheet.name { continue }
+    for row in table.value.at("rows").items() {
+      served.push("{row.at("tag").text()} {row.at("id").json()}")
+    }
+  }
+
+  expect pairs.map(pair => "{sheet}/{pair.real.json()} {pair.shown.json()}").sorted()
+    == served.sorted()
 }
 
 fn World.fetch(edit self, at: Int) {
@@ -362,11 +505,14 @@ fn World.end(edit self, at: Int) {
 }
 
 // The recall has to name just the grants with a build that `is_affected`, and every fetch of one.
-fn World.check_recall(self, recall: Recall?, is_affected: fn(Build) -> Bool) {
+// It also rebuilds the grants that are `emptied`.
+fn World.check_recall(self, recall: Recall?, is_affected: fn(Build) -> Bool, emptied: [Text] = []) {
   var rebuilt = List<Text>(), fetched_by = List<Exposure>()
   for grant in @granted {
     affected = grant.builds.filter(is_affected)
-    if @now < grant.ends_at and not affected.is_empty() { rebuilt.push(grant.id) }
+    if @now < grant.ends_at and (not affected.is_empty() or emptied.has(grant.id)) {
+      rebuilt.push(grant.id)
+    }
 
     fetched = affected.filter(build => build.fetched_at is not none)
     fetched_by.push(Exposure {
@@ -406,10 +552,18 @@ fn World.mark(edit self, sheet: Sheet, field: Field, wanted: Mark) {
   @model.marks[(sheet, field)] = new
 
   recall = after_marking(edit @all, before, @loaded.schema(), "sam", @now)
-  @check_recall(recall, build => build.fields.any(((table, column, seen)) => {
-    allowed = openness(@model.shown_as(table, column))
-    allowed < openness(seen) and allowed < openness(earlier.shown_as(table, column))
-  }))
+  emptied = @granted.filter(grant => {
+    earlier.may_match(grant.ask, grant.choice) and not @model.may_match(grant.ask, grant.choice)
+  })
+
+  @check_recall(
+    recall,
+    build => build.fields.any(((table, column, seen)) => {
+      allowed = openness(@model.shown_as(table, column))
+      allowed < openness(seen) and allowed < openness(earlier.shown_as(table, column))
+    }),
+    emptied.map(grant => grant.id),
+  )
 }
 
 fn World.take_step(edit self, step: Step) {
@@ -419,8 +573,10 @@ fn World.take_step(edit self, step: Step) {
     :mark(sheet, field, wanted) => @mark(sheet, field, wanted)
     :opt_out(place) => @opt_out(place)
     :grant(ask) => @grant(ask)
+    :grant_by(ask, choice) => @grant(Ask { ..ask, name: none }, choice)
     :fetch(number) => @fetch(Int(number) % @granted.size)
     :rebuild(number) => @rebuild(Int(number) % @granted.size)
+    :look_up(number, sheet) => @look_up(Int(number) % @granted.size, sheet)
     :end(number) => @end(Int(number) % @granted.size)
     :wait_an_hour => @now += 1h
   }
@@ -493,5 +649,34 @@ test "they agree when rows are linked after an opt-out" (
   for (sheet, batch) in batches {
     for at in 0..world.granted.size { world.fetch(at) }
     world.take_step(:load(sheet, batch))
+  }
+}
+
+// Most conditions need a kept column, so this keeps more of them, and asks again after each step.
+test "they agree on named rows and conditions" (
+  asks: [(Ask, Choice); 3],
+  kept: Set<Sheet>,
+  steps: [Step; 4],
+) {
+  set_time_limit(120s)
+  var world = new_world()
+  for sheet in kept {
+    for field in [Field.id, Field.parent, Field.peer, Field.name] {
+      world.take_step(:mark(sheet, field, :keep))
+    }
+  }
+
+  for step in steps {
+    for (ask, choice) in asks { world.take_step(:grant_by(Ask { ..ask, key: none }, choice)) }
+    world.take_step(step)
+  }
+
+  for at in 0..world.granted.size {
+    world.look_up(at, world.granted[at].ask.sheet)
+    world.fetch(at)
+  }
+
+  for sheet in Sheet.all {
+    for field in reverse Field.all { world.mark(sheet, field, :drop) }
   }
 }
