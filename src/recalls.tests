@@ -680,3 +680,56 @@ test "they agree on named rows and conditions" (
     for field in reverse Field.all { world.mark(sheet, field, :drop) }
   }
 }
+
+// Generated conditions seldom meet a bound, or the one mark that refuses them, so this tries each.
+test "they agree on each test of each column, and on the marks that empty its slice" {
+  set_time_limit(120s)
+  var world = new_world()
+  keys: List<Small> = [0, 1, 2]
+  for sheet in Sheet.all {
+    world.load(sheet, Map.of(keys, key => {
+      (key, Cells { parent: key, peer: Small.of(key - 1), name: key, day: u8(key) })
+    }))
+  }
+
+  if each(false, true) {
+    for sheet in Sheet.all {
+      for field in [Field.id, Field.parent, Field.name] { world.mark(sheet, field, :keep) }
+    }
+  }
+
+  via: [Hop?; 4] = each(
+    [none, none, none, none],
+    [:parent, none, none, none],
+    [:peer, :parent, :parent, none],
+    [:parent, :parent, :parent, :parent],
+  )
+
+  checks: List<Check> = [
+    :among(none, []),
+    :among(1, [none]),
+    :not_among(none),
+    :not_among(1),
+    :from(1),
+    :between(1, 1),
+  ]
+  ask = Ask { sheet: :notes, starting_rows: 3, max_rows: 9, including: [], name: none, key: none }
+  for field in Field.all {
+    for check in checks {
+      world.grant(ask, Choice { filter: Filter { via, field, check } })
+    }
+
+    world.grant(
+      Ask { ..ask, starting_rows: 1 },
+      Choice { named: [0], filter: Filter { via, field, check: :not_among(none) } },
+    )
+  }
+
+  for sheet in Sheet.all {
+    for field in Field.all {
+      var marked = copy world
+      marked.mark(sheet, field, :drop)
+      for at in 0..marked.granted.size { marked.fetch(at) }
+    }
+  }
+}
