@@ -1,6 +1,6 @@
 // Runs the largest slice that the limits allow through the built server: 1,000 rows of 100 columns
-// and nearly 32 KB each, and then one as full of replaced dates. PROGRAM has the server's path, and
-// URL its address.
+// and nearly 32 KB each, and then one as full of replaced dates. It also names the most rows, and
+// picks among 100,000. PROGRAM has the server's path, and URL its address.
 import exec
 import json { Json }
 import settings
@@ -11,7 +11,7 @@ const steward_token = "a-long-token-for-the-steward"
 const row_count = 1_000
 const value_columns = 99
 
-data Granted is Json { token: Text }
+data Granted is Json { id: Text, token: Text, starting_rows: Int }
 data Exposure is Json { volunteer: Text, fetches: Int }
 data Recall is Json { fetched_by: List<Exposure> }
 
@@ -81,16 +81,101 @@ fn rows_in(slice: [u8]) -> Int {
   json.parse(slice).at("tables").at("notes").at("rows").items().count()
 }
 
+fn grant(steward: web.Client, wanted: Str) -> Granted {
+  body = "\{\"volunteer\":\"vi\",\"task\":\"Fix it\",\"hours\":1,\"slice\":{wanted}}"
+  json.decode<Granted>(send(steward, "POST", "/grants", body))
+}
+
 // Returns a volunteer whose slice has every row.
 fn granted(url: Url, steward: web.Client, table: Str = "notes") -> web.Client {
   wanted = "\{\"table\":\"{table}\",\"starting_rows\":1000,\"max_rows\":1000}"
-  grant = send(
-    steward,
-    "POST",
-    "/grants",
-    "\{\"volunteer\":\"vi\",\"task\":\"Fix it\",\"hours\":1,\"slice\":{wanted}}",
-  )
-  client(url, json.decode<Granted>(grant).token)
+  client(url, grant(steward, wanted).token)
+}
+
+fn naming(table: Str, keys: Str) -> Text {
+  "\{\"table\":\"{table}\",\"keys\":{keys},\"max_rows\":1000}"
+}
+
+fn expect_largest_slice_previewed(url: Url, steward: web.Client) {
+  named = grant(steward, naming("notes", json.encode(List.filled_by(row_count, id => id))))
+  preview = send(steward, "POST", "/grants/{named.id}/preview", "")
+  if rows_in(preview) != row_count { panic("a named row is missing") }
+  if send(client(url, named.token), "POST", "/slice", "") != preview {
+    panic("the preview isn't what's served")
+  }
+
+  found = send(steward, "POST", "/grants/{named.id}/look-up", `{"table":"notes","real":999}`)
+  if not preview.contains("\"id\":{json.parse(found).at("shown").int()},") {
+    panic("the key isn't in the slice")
+  }
+}
+
+fn load_many(steward: web.Client, table: Str, count: Size, row: fn(Int) -> Text) {
+  for first in 0..count by 1_000 {
+    rows = List.filled_by(1_000, offset => row(first + offset))
+    _ = send(steward, "POST", "/tables/{table}/rows", "\{\"rows\":[{rows.join(",")}]}")
+  }
+}
+
+// Each key has 200 bytes, and JSON spends six on all but four of them.
+fn expect_longest_keys_named(steward: web.Client) {
+  table = `{"name":"files","key":"id","columns":[{"name":"id","type":"text"}]}`
+  _ = send(steward, "POST", "/tables", table)
+  _ = send(steward, "PATCH", "/tables/files/marks", `{"marks":{"id":"replace"}}`)
+  keys = List.filled_by(row_count, id => "\"{`\u0041`.repeat(196)}{id.zero_pad(4)}\"")
+  load_many(steward, "files", row_count, id => "\{\"id\":{keys[id]}}")
+  if grant(steward, naming("files", "[{keys.join(",")}]")).starting_rows != row_count {
+    panic("a named row is missing")
+  }
+}
+
+const clients_table = `
+  {"name":"clients","key":"id","columns":[
+    {"name":"id","type":"integer"},{"name":"region","type":"text"}]}
+  `
+
+const cases_table = `
+  {"name":"cases","key":"ref","columns":[{"name":"ref","type":"text"},
+    {"name":"client","type":"integer","references":"clients"},{"name":"opened","type":"date"}]}
+  `
+
+fn within_five_seconds<T, E>(request: fn() -> T fails E) -> T {
+  started = Clock.monotonic()
+  reply = request()
+  if Clock.monotonic() - started >= 5s { panic("a request took 5 seconds") }
+  reply
+}
+
+// Half of the clients are in the north, and a fifth of their cases were opened in March.
+fn expect_picked_among_many(steward: web.Client) {
+  for table in [clients_table, cases_table] { _ = send(steward, "POST", "/tables", table) }
+  _ = send(steward, "PATCH", "/tables/clients/marks", `{"marks":{"id":"replace","region":"keep"}}`)
+  marks = `{"marks":{"ref":"replace","client":"replace","opened":"shift"}}`
+  _ = send(steward, "PATCH", "/tables/cases/marks", marks)
+  load_many(steward, "clients", 50_000, id => {
+    json.object().put("id", id).put("region", if id % 2 == 0 { "north" } else { "south" }).finish()
+  })
+
+  load_many(steward, "cases", 100_000, number => {
+    json.object()
+      .put("ref", "H-{number}")
+      .put("client", number % 50_000)
+      .put("opened", "2026-0{1 + number % 5}-15")
+      .finish()
+  })
+
+  keys = json.encode(List.filled_by(400, number => "H-{number}"))
+  matching = `{"client.region":"north","opened":{"from":"2026-03-01","to":"2026-03-31"}}`
+  wanted = naming("cases", "{keys},\"starting_rows\":500,\"matching\":{matching}")
+  made = within_five_seconds(() => grant(steward, wanted))
+  if made.starting_rows != 500 { panic("starting rows are missing") }
+
+  preview = within_five_seconds(() => send(steward, "POST", "/grants/{made.id}/preview", ""))
+  sought = `{"table":"cases","real":"H-399"}`
+  found = within_five_seconds(() => send(steward, "POST", "/grants/{made.id}/look-up", sought))
+  if not preview.contains(json.parse(found).at("shown").json()) {
+    panic("the key isn't in the slice")
+  }
 }
 
 // One volunteer asks for more slices than fit in the server's memory, and reads none of them.
@@ -150,6 +235,7 @@ fn main() {
   mark_all(steward, "replace")
   masked = send(volunteer, "POST", "/slice", "")
   if masked.contains("secret") { panic("a real value was served") }
+  expect_largest_slice_previewed(url, steward)
 
   // The stand-ins and the log are really on the disk.
   _ = exec.stop(server, :kill, 0s)
@@ -157,7 +243,8 @@ fn main() {
   if send(volunteer, "POST", "/slice", "") != masked { panic("the stand-ins changed") }
 
   recall = json.decode<Recall>(send(steward, "POST", "/opt-outs", `{"table":"notes","key":7}`))
-  if recall.fetched_by != [Exposure { volunteer: "vi", fetches: 3 }] {
+  if recall.fetched_by
+      != [Exposure { volunteer: "vi", fetches: 3 }, Exposure { volunteer: "vi", fetches: 1 }] {
     panic("a fetch isn't listed")
   }
 
@@ -174,6 +261,8 @@ fn main() {
   }
 
   expect_crowded_days_replaced(url, steward)
+  expect_longest_keys_named(steward)
+  expect_picked_among_many(steward)
 
   mark_all(steward, "keep")
   expect_served_beside_a_stalled_reader(granted(url, steward), granted(url, steward))
