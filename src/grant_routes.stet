@@ -15,6 +15,10 @@ import ./task { Task, Wanted }
 import ./value
 
 pub fn add_routes(edit router: http.Router<Text>) {
+  claim before http.Router.adds(_, route, _) {
+    route.entry is :staff or route.text == "POST /slice" or route.text == "GET /my-grant"
+  }
+
   router.with(http.Options { cpu: 5s }, group => {
     group.write("POST /slice", fetch_slice)  // It isn't a GET, since it adds to the log.
     group.write("POST /grants/:id/preview", preview_slice)

@@ -234,6 +234,11 @@ pub fn Grants.rebuild(edit self, records: Records, id: Str, now: Moment) -> Buil
       and saved.describes(result.slice, grant.task.gather(records).concerns)
   }
 
+  claim if succeeds {
+    (old @grants).row(id) is some(grant)
+      and identical(result.rows, grant.task.gather(records).shown)
+  }
+
   claim if succeeds { references.all_resolve(result.slice.tables) }
   claim if records.is_valid() { slice.refuse_loose_reference never called }
   claim if records.is_valid() and (old self).has_room(id) { succeeds }
@@ -341,6 +346,23 @@ pub fn Grants.fetch(edit self, records: Records, id: Str, now: Moment) -> Built 
 
 // Returns what a fetch would now, for a steward. It isn't logged, so no recall counts it.
 pub fn Grants.preview(edit self, records: Records, id: Str, now: Moment) -> Built {
+  claim identical(@fetches, old @fetches)
+  claim if succeeds {
+    (old @grants).row(id) is some(grant)
+      and now < grant.expires_at
+      and grant.ended_at is none
+      and identical(result.rows, grant.task.gather(records).shown)
+      and @is_masked(id, result.slice, records.schema(), records, result.rows)
+  }
+
+  claim if succeeds {
+    result.json == result.slice.json() and @keeps_secrets(old self, id)
+  }
+
+  claim if records.is_valid() and (old self).is_live(id, now) and (old self).has_room(id) {
+    succeeds
+  }
+
   if not @grants.has(id) { fail error.not_found() }
   if not @is_live(id, now) {
     fail error.conflict("the grant has expired or been ended", code: "grant_ended")

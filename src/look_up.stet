@@ -1,12 +1,23 @@
 // Tells a steward which real row a volunteer means, and the other way round.
 import ./disguise { Disguise, fingerprint }
+import ./faithful
 import ./grants { Grants }
 import ./marks { Treatment }
-import ./records { Records }
+import ./records { Records, RowId }
 import ./schema { invalid }
 import ./value { Value }
 
 pub data KeyPair { real: Value, shown: Value }
+
+// The pair is this row's key, and what the secrets that are saved for the grant make of it.
+spec fn KeyPair.is_of(self, all: Grants, id: Str, records: Records, row: RowId) -> Bool {
+  records.tables.row(row.table) is some(table)
+    and records.rows.row((row.table, row.key)) is some(loaded)
+    and @real == loaded.holds(table.key_position)
+    and schema.treatment(records.schema(), table.key()) is some(treatment)
+    and all.disguises.row(id) is some(secrets)
+    and faithful.is_masked(@shown, @real, treatment, secrets)
+}
 
 // Returns the key of each row of `table` in the grant's slice. It builds the slice, since a row
 // that's new to it has no stand-in until then.
@@ -17,6 +28,23 @@ pub fn key_pairs(
   table: Str,
   now: Moment,
 ) -> List<KeyPair> {
+  claim identical(all.fetches, (old all).fetches)
+  claim if succeeds {
+    (old all).is_live(id, now) and all.keeps_secrets(old all, id)
+  }
+
+  claim if succeeds and (old all).grants.row(id) is some(grant) {
+    spec served = grant.task.gather(records).shown
+    every pair in result {
+      any row in served { row.table == table and pair.is_of(all, id, records, row) }
+    }
+      and every row in served {
+        if row.table == table {
+          any pair in result { pair.is_of(all, id, records, row) }
+        }
+      }
+  }
+
   rows = all.preview(records, id, now).rows.keys().filter(row => row.table == table)
 
   tables = records.schema()
@@ -32,6 +60,8 @@ pub fn key_pairs(
 }
 
 fn shown_key(real: Value, treatment: Treatment, secrets: Disguise) -> Value {
+  claim faithful.is_masked(result, real, treatment, secrets)
+
   match treatment {
     :kept => real
     :replaced => secrets.stand_ins.get(fingerprint(real)) else panic("the build drew a stand-in")

@@ -184,6 +184,8 @@ pub fn Records.row(self, id: RowId) -> Row {
 }
 
 pub fn Records.cell(self, id: RowId, position: Size) -> Value {
+  claim @rows.row((id.table, id.key)) is some(row) and result == row.holds(position)
+
   @rows.read((id.table, id.key), row => row.cell(position)) else panic("a row is never removed")
 }
 
