@@ -13,6 +13,14 @@ const max_references = 3
 pub data Need { column: ColumnId, treatment: Treatment? = none }
 
 pub fn Need.is_met(self, tables: Schema) -> Bool {
+  claim if result { not schema.withholds(tables, @column) }
+  claim if result {
+    spec mark = schema.column(tables, @column).mark
+    mark is not :unclassified | :drop
+      and (@treatment is not some(:kept) or mark is :keep)
+      and (@treatment is not some(:shifted) or mark is :shift)
+  }
+
   shown = schema.treatment(tables, schema.column(tables, @column))
   shown is not none and (@treatment is none or shown == @treatment)
 }
@@ -42,23 +50,69 @@ pub type Path = List<ColumnId> where it.size > 0
 pub data Condition { path: Path, tests: List<Test> }
 
 pub fn Condition.needs(self) -> List<Need> {
+  claim every column in @path { result.has(Need { column }) }
+  claim every test in @tests {
+    result.has(Need { column: @path[@path.size - 1], treatment: test.treatment() })
+  }
+
   tested = @path[@path.size - 1]
   @path.map(column => Need { column })
     + @tests.map(test => Need { column: tested, treatment: test.treatment() })
 }
 
-// A row with a null reference on the way meets no condition.
+// The value at the end of `path`, or none if there's a null reference on the way.
+pub spec fn reached(records: Records, row: Row, path: [ColumnId]) -> Value? {
+  last = try path.last()
+  if path.size == 1 { return row.holds(last.position) }
+  id = try row_id(last.table, try reached(records, row, path[..path.size - 1]))
+  (try records.rows.row((id.table, id.key))).holds(last.position)
+}
+
 pub fn Condition.is_met_by(self, records: Records, row: Row) -> Bool {
+  claim result
+    == (reached(records, row, @path) is some(found) and every test in @tests { test.passes(found) })
+
   var cell = row.cell(@path[0].position)
-  for column in @path[1..] {
-    cell = records.cell(row_id(column.table, cell) else return false, column.position)
+  for at in 1..@path.size {
+    invariant reached(records, row, @path[..at]) == cell
+
+    column = @path[at]
+    id = row_id(column.table, cell) else {
+      proof null_stops_the_path(records, row, @path, at + 1)
+      return false
+    }
+
+    cell = records.cell(id, column.position)
   }
 
   @tests.all(test => test.passes(cell))
 }
 
+proof fn null_stops_the_path(records: Records, row: Row, path: [ColumnId], end: Int) {
+  require 1 <= end <= path.size, reached(records, row, path[..end]) is none
+
+  claim reached(records, row, path) is none
+
+  if end < path.size {
+    null_stops_the_path(records, row, path[..path.size - 1], end)
+  }
+}
+
+// A test that's allowed of a replaced column can't tell any two of its values apart.
+pub proof fn only_null_is_told_apart(test: Test, one: Value, other: Value) {
+  require test.treatment() is none, one is not :null, other is not :null
+
+  claim if test.passes(one) returns first {
+    if test.passes(other) returns second { first == second }
+  }
+}
+
 // Reads one member of `matching`, for rows of `table`. Fails unless the marks allow it.
 pub fn read(tables: Schema, table: Str, name: Str, raw: json.RawJson) -> Condition {
+  claim if succeeds {
+    result.path[0].table == table and every need in result.needs() { need.is_met(tables) }
+  }
+
   field = "slice.matching.{name}"
   path = read_path(field, tables, table, name)
   kind = schema.column(tables, path[path.size - 1]).kind

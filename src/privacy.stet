@@ -1,9 +1,10 @@
 // Proves that a slice doesn't depend on a value that's dropped or unclassified, given which rows
-// were chosen and the grant's secrets. Nothing calls this code.
+// were chosen and the grant's secrets, and that no condition does. Nothing calls this code.
+import ./conditions { Condition, reached }
 import ./disguise { Disguise }
 import ./faithful { is_slice_of, is_table_of, shows_row }
-import ./records { Records, RowId }
-import ./schema { Schema }
+import ./records { Records, Row, RowId }
+import ./schema { ColumnId, Schema }
 import ./slice { MaskedTable }
 import ./value { Value }
 
@@ -84,5 +85,62 @@ proof fn tables_are_alike(
         }
       }
     }
+  }
+}
+
+// The two have the same rows, which differ only in columns that slices withhold.
+pub spec fn differ_only_in_withheld(declared: Schema, first: Records, second: Records) -> Bool {
+  every id: RowId {
+    match (first.rows.row((id.table, id.key)), second.rows.row((id.table, id.key))) {
+      (some(one), some(other)) => rows_agree(declared, id.table, one, other)
+      (none, none) => true
+      else => false
+    }
+  }
+}
+
+pub spec fn rows_agree(declared: Schema, table: Str, one: Row, other: Row) -> Bool {
+  every column: ColumnId {
+    column.table != table
+      or schema.withholds(declared, column)
+      or one.holds(column.position) == other.holds(column.position)
+  }
+}
+
+pub proof fn withheld_values_change_no_match(
+  declared: Schema,
+  condition: Condition,
+  first: Records,
+  one: Row,
+  second: Records,
+  other: Row,
+) {
+  require every need in condition.needs() { need.is_met(declared) }
+  require differ_only_in_withheld(declared, first, second)
+  require rows_agree(declared, condition.path[0].table, one, other)
+
+  claim if condition.is_met_by(first, one) returns is_met {
+    if condition.is_met_by(second, other) returns is_also_met { is_met == is_also_met }
+  }
+
+  same_value_is_reached(declared, condition.path, first, one, second, other)
+}
+
+proof fn same_value_is_reached(
+  declared: Schema,
+  path: [ColumnId],
+  first: Records,
+  one: Row,
+  second: Records,
+  other: Row,
+) {
+  require path.size > 0, every column in path { not schema.withholds(declared, column) }
+  require differ_only_in_withheld(declared, first, second)
+  require rows_agree(declared, path[0].table, one, other)
+
+  claim reached(first, one, path) == reached(second, other, path)
+
+  if path.size > 1 {
+    same_value_is_reached(declared, path[..path.size - 1], first, one, second, other)
   }
 }

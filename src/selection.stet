@@ -148,6 +148,8 @@ pub proof fn subset_size(some_ids: Set<RowId>, all_ids: Set<RowId>) {
 fn Selection.add_member(edit self, records: Records, id: RowId, max_rows: MaxRows) {
   claim if (old self).is_sound(records) { @is_sound(records) }
   claim @concerns.size <= max(old @concerns.size, max_rows)
+  claim every earlier in old @members { @members.has(earlier) }
+  claim if succeeds { @members.has(id) }
 
   // The room is tested last, since a row that's left out for an opt-out doesn't need any.
   missing = missing_rows(records, @concerns, id, Set())
@@ -168,6 +170,8 @@ pub fn Selection.add_start(
   claim if (old self).is_sound(records) { @is_sound(records) }
   claim @concerns.size <= max(old @concerns.size, max_rows)
   claim if result is not none { identical(self, old self) }
+  claim if result is none { @members.has(start) }
+  claim every earlier in old @members { @members.has(earlier) }
 
   var larger = copy self
   larger.add_family(records, paths, start, max_rows) catch obstacle { return obstacle }
@@ -184,6 +188,8 @@ fn Selection.add_family(
 ) {
   claim if (old self).is_sound(records) { @is_sound(records) }
   claim @concerns.size <= max(old @concerns.size, max_rows)
+  claim every earlier in old @members { @members.has(earlier) }
+  claim if succeeds { @members.has(start) }
 
   @add_member(records, start, max_rows)
 

@@ -3,7 +3,7 @@ import error
 import json
 import random { Rng }
 import ./conditions { Condition, Need }
-import ./records { Records, Row, RowId }
+import ./records { Records, Row, RowId, row_id }
 import ./references
 import ./schema { ColumnId, Name, Schema, invalid }
 import ./selection { MaxRows, Paths, Selection }
@@ -43,6 +43,12 @@ pub data Task {
 
 // Whether the marks still allow the way in which the starting rows were chosen.
 pub fn Task.is_allowed(self, tables: Schema) -> Bool {
+  claim if @matched_positions.is_empty() {
+    result == every need in @needs { need.is_met(tables) }
+  }
+
+  claim every need in @needs { need.is_met(tables) or not result }
+
   @needs.all(need => need.is_met(tables)) and @matched_positions.all(position => {
     Need { column: ColumnId { table: @table, position }, treatment: :kept }.is_met(tables)
   })
@@ -59,15 +65,38 @@ data Terms {
   needs: List<Need>,
 }
 
+// Each column that's used to choose rows is among `needs`, and the marks meet those.
+spec fn Terms.are_allowed(self, tables: Schema) -> Bool {
+  every need in @needs { need.is_met(tables) }
+    and every condition in @matching {
+      condition.path[0].table == @table and every need in condition.needs() { @needs.has(need) }
+    }
+    and (@named.is_empty()
+      or (tables.get(@table) is some(table)
+        and @needs.has(Need { column: ColumnId { table: @table, position: table.key_position } })))
+}
+
 fn Wanted.terms(self, tables: Schema) -> Terms {
+  claim if succeeds { result.table == @table and result.are_allowed(tables) }
+
   if not tables.has(@table) { fail invalid("slice.table", "isn't a declared table") }
   including = @including.map(name => Text(name))
   if not including.all(name => tables.has(name)) {
     fail invalid("slice.including", "must name declared tables")
   }
 
-  matching = @matching.map((name, raw) => conditions.read(tables, @table, name, raw))
-  var needs = matching.flat_map(condition => condition.needs()), named = Map<Value, Size>()
+  var matching = List<Condition>(), needs = List<Need>(), named = Map<Value, Size>()
+  for name, raw in @matching {
+    invariant every need in needs { need.is_met(tables) }
+    invariant every done in matching {
+      done.path[0].table == @table and every need in done.needs() { needs.has(need) }
+    }
+
+    condition = conditions.read(tables, @table, name, raw)
+    needs.append(condition.needs())
+    matching.push(condition)
+  }
+
   if @keys is some(sent) {
     key = Need { column: ColumnId { table: @table, position: tables[@table].key_position } }
     if not key.is_met(tables) {
@@ -100,13 +129,53 @@ fn read_keys(sent: [json.RawJson], kind: value.Kind) -> Map<Value, Size> {
   named
 }
 
+spec fn Terms.names(self, key: Text) -> Bool {
+  any sent, _ in @named { row_id(@table, sent) == RowId { table: @table, key } }
+}
+
 // The named rows' keys, and all that comes with those rows.
 data Named { keys: List<Text> = [], selection: Selection = Selection() }
 
+// What a slice holds once each of these starting rows has been offered in turn.
+spec fn selected(
+  records: Records,
+  paths: Paths,
+  table: Str,
+  keys: [Text],
+  max_rows: MaxRows,
+) -> Selection {
+  last = keys.last() else return Selection()
+  earlier = selected(records, paths, table, keys[..keys.size - 1], max_rows)
+  offered(earlier, records, paths, RowId { table, key: last }, max_rows)
+}
+
+fn offered(
+  take chosen: Selection,
+  records: Records,
+  paths: Paths,
+  start: RowId,
+  max_rows: MaxRows,
+) -> Selection {
+  _ = chosen.add_start(records, paths, start, max_rows)
+  chosen
+}
+
 // Fails for the first named row that can't come.
 fn Terms.select_named(self, records: Records, paths: Paths) -> Named {
+  claim if succeeds {
+    identical(result.selection, selected(records, paths, @table, result.keys, @max_rows))
+      and every key in result.keys { result.selection.members.has(RowId { table: @table, key }) }
+  }
+
+  claim if succeeds {
+    every key, _ in @named { row_id(@table, key) is some(id) and result.keys.has(id.key) }
+      and every key in result.keys { @names(key) }
+  }
+
   var named = Named {}
   for key, at in @named {
+    invariant identical(named.selection, selected(records, paths, @table, named.keys, @max_rows))
+
     field = "slice.keys[{at}]"
     id = records.find(@table, key)
       else fail error.with_field(error.not_found("no row has that key"), field)
@@ -128,6 +197,8 @@ fn refusal(obstacle: selection.Obstacle) -> error.Error {
 }
 
 fn Terms.matches(self, records: Records, row: Row) -> Bool {
+  claim result == every condition in @matching { condition.is_met_by(records, row) }
+
   @matching.all(condition => condition.is_met_by(records, row))
 }
 
@@ -176,6 +247,29 @@ pub fn pick(records: Records, wanted: Wanted, edit rng: Rng) -> List<Text> {
 // Starts with every named row, or fails. The records and marks may have changed since `pick` made
 // its `picks`, so those are checked again.
 pub fn Task.new(records: Records, wanted: Wanted, picks: [Text]) -> Task {
+  // Each named row is in the slice.
+  claim if succeeds {
+    if wanted.terms(records.schema()) returns asked {
+      if result.gather(records) returns gathered {
+        every key, _ in asked.named {
+          row_id(wanted.table, key) is some(id) and gathered.shown.has(id)
+        }
+      }
+    }
+  }
+
+  // Any other starting row meets every condition.
+  claim if succeeds {
+    if wanted.terms(records.schema()) returns asked {
+      result.table == wanted.table
+        and result.needs == asked.needs
+        and every key in result.start_keys {
+          asked.names(key)
+            or asked.matches(records, records.row(RowId { table: wanted.table, key }))
+        }
+    }
+  }
+
   tables = records.schema()
   terms = wanted.terms(tables)
   named = terms.select_named(records, Paths(tables, terms.including)).keys
@@ -183,7 +277,7 @@ pub fn Task.new(records: Records, wanted: Wanted, picks: [Text]) -> Task {
     not named.has(key) and terms.matches(records, records.row(RowId { table: terms.table, key }))
   })
 
-  Task {
+  made = Task {
     table: terms.table,
     start_keys: named + matching,
     matched_positions: [],
@@ -191,6 +285,21 @@ pub fn Task.new(records: Records, wanted: Wanted, picks: [Text]) -> Task {
     max_rows: terms.max_rows,
     needs: terms.needs,
   }
+
+  // Gathering the slice begins by offering the named rows again, with the same outcome.
+  prove made.start_keys[..named.size] == named
+  prove every need in made.needs { need.is_met(tables) }
+  prove every key in named {
+    selected(
+      records,
+      Paths(tables, made.including),
+      made.table,
+      made.start_keys[..named.size],
+      made.max_rows,
+    ).members.has(RowId { table: made.table, key })
+  }
+
+  made
 }
 
 // `shown` is the rows of the slice, and `concerns` also has those behind withheld references.
@@ -203,12 +312,29 @@ pub fn Task.gather(self, records: Records) -> Gathered {
   claim every id in result.shown { result.concerns.has(id) }
   claim references.are_closed(records.schema(), records, result.shown)
   claim result.shown.size <= @max_rows
+  claim every need in @needs { need.is_met(records.schema()) or result.shown.is_empty() }
+  claim if @matched_positions.is_empty()
+      and every need in @needs { need.is_met(records.schema()) } {
+    spec walk = Paths(records.schema(), @including)
+    every end in 0..@start_keys.size + 1 {
+      every id in selected(records, walk, @table, @start_keys[..end], @max_rows).members {
+        result.shown.has(id)
+      }
+    }
+  }
 
   tables = records.schema()
   paths = Paths(tables, @including)
   var chosen = Selection()
   if @is_allowed(tables) {
-    for key in @start_keys {
+    for done, key in @start_keys {
+      invariant identical(chosen, selected(records, paths, @table, @start_keys[..done], @max_rows))
+      invariant every end in 0..done + 1 {
+        every id in selected(records, paths, @table, @start_keys[..end], @max_rows).members {
+          chosen.members.has(id)
+        }
+      }
+
       _ = chosen.add_start(records, paths, RowId { table: @table, key }, @max_rows)
     }
   }
