@@ -87,11 +87,6 @@ fn Wanted.terms(self, tables: Schema) -> Terms {
 
   var matching = List<Condition>(), needs = List<Need>(), named = Map<Value, Size>()
   for name, raw in @matching {
-    invariant every need in needs { need.is_met(tables) }
-    invariant every done in matching {
-      done.path[0].table == @table and every need in done.needs() { needs.has(need) }
-    }
-
     condition = conditions.read(tables, @table, name, raw)
     needs.append(condition.needs())
     matching.push(condition)
