@@ -1,7 +1,9 @@
 # Notes
 
 ## Open questions about the spec
-None.
+- **Should a grant that leaves a key out also lose the references to it?** The ticket has the slice otherwise unchanged, but such a reference would point to nothing (rule 2), and would show the key's values (rule 15). So it's left out too.
+- **Should leaving a reference out also keep out the rows that it points to?** The ticket asks for the same rows, so they still come. Reloading that reference can then change the rows, which raises the version, though the ticket says that a left-out value alone doesn't.
+- **May `keys` or `matching` use a column that the grant leaves out?** They may, since the ticket asks for the same rows, and "withheld" in rule 13 goes by the marks. A volunteer who's told the condition learns something of that column.
 
 ## What must always hold
 1. A column that nobody has classified, or that is dropped, is never released, and only a kept column shows real values.
@@ -18,6 +20,8 @@ None.
 12. A grant starts with every row that the steward named, and otherwise only with rows that meet all its conditions, or it isn't made.
 13. No row is named or picked by a withheld value.
 14. A preview or a look-up shows only what's in a live grant's slice at that moment, and only to a steward.
+15. A column that's left out of a grant is never served under it.
+16. Leaving columns out of one grant changes no other grant's slice.
 
 ## Other rules
 - A reference is shown just as the key that it points to is. It's withheld if that key is, or if it's marked `replace` while the key is kept. A withheld reference brings no rows into a slice.
@@ -32,6 +36,9 @@ None.
 - A bound has its column's type, so an integer's is whole, and a date's is a day in 1901 to 2199. A number whose exponent has over 15 digits is in no range, and can't be a bound.
 - While the marks would refuse a grant's `keys` or any of its conditions, its slice is empty, since the choice of rows would give a value away. The recall that empties it has it in `rebuilt`, even if it never showed that column. A grant from before there were `keys` needs every column in its `matching` to be kept, even one that it matched with null.
 - A preview or a look-up is a build, so it may raise the version, add stand-ins and put the grant in a recall's `rebuilt`. Neither is a fetch: it isn't logged, puts nobody in `fetched_by`, and works after the 1,000 fetches are used up.
+- A reference to a key that a grant leaves out is left out too, even one that's added later, and so is a reference to a key that's such a reference. A look-up in a table whose key is left out gets 400.
+- A grant's rows go by the marks alone, whatever it leaves out. So dropping a left-out reference takes away the rows that it brought, at the next build, though the recall doesn't list that grant. A mark that empties the slice still puts it in `rebuilt`.
+- A left-out value gets no stand-in. A grant that leaves out every column that its slice would have is refused as empty.
 - A column's becoming sensitive ends no grant. That's up to the steward.
 - A text's or an integer's stand-in depends on the value's look, and not its column: nine digits for an integer, an address at example.org for an email, the same pattern for a short code in capitals and digits, and otherwise a two-word name. Null stays null. Values are told apart exactly, so 7 and "7", or two spellings of a name, get different stand-ins.
 - A date is shifted, replaced or dropped, and never kept. A time of day and its offset are shown as they were loaded, on the day that's shown.
