@@ -215,13 +215,19 @@ pub spec fn Grants.has_room(self, id: Str) -> Bool {
 // Builds the grant's slice from the records as they are now. If it has changed, it's a new edition.
 pub fn Grants.rebuild(edit self, records: Records, id: Str, now: Moment) -> Built {
   // Nobody who has opted out is in a slice.
-  claim before slice.build(_, ids, _) {
+  claim before slice.build(_, _, ids, _) {
     every row in ids { records.opted_out.row((row.table, row.key)) is none }
   }
 
   claim if succeeds {
     (old @grants).row(id) is some(grant)
-      and @is_masked(id, result.slice, records.schema(), records, grant.task.gather(records).shown)
+      and @is_masked(
+        id,
+        result.slice,
+        grant.task.schema(records),
+        records,
+        grant.task.gather(records).shown,
+      )
   }
 
   claim if succeeds {
@@ -249,7 +255,7 @@ pub fn Grants.rebuild(edit self, records: Records, id: Str, now: Moment) -> Buil
 
   var secrets = @disguises.get(id) else panic("a grant has a disguise until it ends")
   known_values = secrets.stand_in_count()
-  masked = slice.build(records, gathered.shown, edit secrets)
+  masked = slice.build(grant.task.schema(records), records, gathered.shown, edit secrets)
   if secrets.stand_in_count() > max_stand_ins {
     fail error.conflict(
       "its rows have changed too much, so ask for a new grant",
@@ -309,7 +315,13 @@ pub fn Grants.fetch(edit self, records: Records, id: Str, now: Moment) -> Built 
 
   claim if succeeds {
     (old @grants).row(id) is some(grant)
-      and @is_masked(id, result.slice, records.schema(), records, grant.task.gather(records).shown)
+      and @is_masked(
+        id,
+        result.slice,
+        grant.task.schema(records),
+        records,
+        grant.task.gather(records).shown,
+      )
   }
 
   claim if succeeds {
@@ -352,7 +364,7 @@ pub fn Grants.preview(edit self, records: Records, id: Str, now: Moment) -> Buil
       and now < grant.expires_at
       and grant.ended_at is none
       and identical(result.rows, grant.task.gather(records).shown)
-      and @is_masked(id, result.slice, records.schema(), records, result.rows)
+      and @is_masked(id, result.slice, grant.task.schema(records), records, result.rows)
   }
 
   claim if succeeds {

@@ -11,10 +11,11 @@ pub data KeyPair { real: Value, shown: Value }
 
 // The pair is this row's key, and what the secrets that are saved for the grant make of it.
 spec fn KeyPair.is_of(self, all: Grants, id: Str, records: Records, row: RowId) -> Bool {
-  records.tables.row(row.table) is some(table)
+  all.grants.row(id) is some(grant)
+    and grant.task.schema(records).get(row.table) is some(table)
     and records.rows.row((row.table, row.key)) is some(loaded)
     and @real == loaded.holds(table.key_position)
-    and schema.treatment(records.schema(), table.key()) is some(treatment)
+    and schema.treatment(grant.task.schema(records), table.key()) is some(treatment)
     and all.disguises.row(id) is some(secrets)
     and faithful.is_masked(@shown, @real, treatment, secrets)
 }
@@ -47,10 +48,10 @@ pub fn key_pairs(
 
   rows = all.preview(records, id, now).rows.keys().filter(row => row.table == table)
 
-  tables = records.schema()
+  tables = all.grants.read(id, it => it.task.schema(records)) else panic("a grant is never removed")
   declared = tables.get(table) else fail invalid("table", "isn't a declared table")
   treatment = schema.treatment(tables, declared.key())
-    else fail invalid("table", "needs its key to be released")
+    else fail invalid("table", "needs its key to be released, and not left out of the grant")
   secrets = all.disguises.get(id) else panic("a grant has a disguise until it ends")
 
   rows.map(row => {

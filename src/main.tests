@@ -1193,6 +1193,151 @@ test "a preview, a look-up and a fetch at the same time agree on a new row's sta
   })
 }
 
+fn leaving_out(columns: Str, keys: Str = `["H-1"]`) -> Text {
+  naming("{keys},\"without\":{columns}")
+}
+
+// The names in a table's `columns`, which have to be just those that each of its rows has.
+fn columns_in(slice: Reply, table: Str) -> Text {
+  document = json.parse(slice.body)
+  content = document.at("tables").at(table)
+  names = content.at("columns").items().map(column => Text(column.at("name").text()))
+  for row in content.at("rows").items() {
+    expect row.entries().map(cell => Text(cell.name)) == names
+  }
+
+  names.join(" ")
+}
+
+test "columns are left out of one grant's fetches and previews, and of no other's" with scenarios {
+  with_five_cases(() => {
+    _ = mark("clients", `{"born":"unclassified"}`)
+    (tables, recalls) = (steward().get("/tables").body, recall_count())
+    earlier = granted("xi", naming(`["H-1","H-3"]`))
+    untouched = earlier.fetch()
+
+    vi = granted("vi", leaving_out(`["cases.owed","clients.name"]`, `["H-1","H-3"]`))
+    slice = vi.fetch()
+    expect columns_in(slice, "cases") == "ref client status opened closed"
+    expect columns_in(slice, "clients") == "id region" and regions_in(slice) == "north south"
+    statuses = column_of(slice, "cases", "status")
+    expect statuses.sorted() == [`"open"`, `"won"`]
+    won = "tables.cases.rows.{statuses.find(`"won"`) else panic("it's there")}"
+    expect time.days_between(date_at(slice, "{won}.opened"), date_at(slice, "{won}.closed")) == 10
+    for reply in [slice, vi.client.get("/my-grant")] {
+      expect not reply.contains("owed") and not reply.contains("without")
+    }
+
+    expect vi.preview().body == slice.body
+    kill()
+    start([])
+    expect vi.fetch().body == slice.body
+
+    other = granted("wu", naming(`["H-1","H-3"]`)).fetch()
+    expect cases_in(other) == "H-1 H-3" and columns_in(other, "clients") == "id name region"
+    expect earlier.fetch().body == untouched.body
+    expect steward().get("/tables").body == tables and recall_count() == recalls
+  })
+}
+
+test "a repeated column is left out once, and an empty list leaves none out" with scenarios {
+  with_five_cases(() => {
+    _ = load("cases", `[{"ref":"H-5"}]`)
+    for (without, columns) in [
+      (`["cases.closed","cases.closed"]`, "ref client status owed opened"),
+      (`[]`, "ref client status owed opened closed"),
+    ] {
+      slice = granted("vi", cases_matching("\{\"status\":\"won\"},\"without\":{without}")).fetch()
+      expect cases_in(slice) == "H-1" and regions_in(slice) == "north"
+      expect columns_in(slice, "cases") == columns
+    }
+  })
+}
+
+test "only declared columns can be left out, and the first that isn't one is named" with scenarios {
+  with_five_cases(() => {
+    for (without, at) in [
+      (`["cases.owed","cases.fee","bills.total"]`, 1),
+      (`["cases.owed","cases.owed","bills.total"]`, 2),
+      (`["owed"]`, 0),
+      (`["client.name"]`, 0),
+      (`["cases.client.name"]`, 0),
+      (`["cases"]`, 0),
+      (`["cases."]`, 0),
+      (`["Cases.owed"]`, 0),
+      (`[""]`, 0),
+    ] {
+      // This comes before the 404 for a key that isn't loaded.
+      for keys in [`["H-1"]`, `["H-9"]`] {
+        expect refusal(leaving_out(without, keys)) == "400 bad_request slice.without[{at}]"
+      }
+    }
+
+    for without in [`[7]`, `"cases.owed"`, `null`, `[null]`, `{}`, `[["cases.owed"]]`] {
+      expect refusal(leaving_out(without)).starts_with("400")
+    }
+
+    expect steward().get("/grants").int_at("grants.size") == 0
+  })
+}
+
+test "a left-out column stays out however it's marked later" with scenarios {
+  with_five_cases(() => {
+    (a, b) = (granted("a", leaving_out(`["clients.health"]`)), granted("b", naming(`["H-1"]`)))
+    first = a.fetch()
+    expect first.int_at("version") == 1 and b.fetch().int_at("version") == 1
+
+    _ = mark("clients", `{"health":"keep"}`)
+    expect a.fetch().body == first.body
+    shown = b.fetch()
+    expect shown.text_at("tables.clients.rows.0.health") == "asthma"
+      and shown.int_at("version") == 2
+
+    for later in ["replace", "drop", "keep"] {
+      _ = mark("clients", json.object().put("health", later).finish())
+      expect a.fetch().body == first.body
+    }
+  })
+}
+
+test "a left-out column raises no version and recalls nobody, but an opt-out does" with scenarios {
+  with_five_cases(() => {
+    (a, b) = (granted("a", leaving_out(`["cases.owed"]`)), granted("b", naming(`["H-1"]`)))
+    expect a.fetch().int_at("version") == 1 and b.fetch().int_at("version") == 1
+
+    _ = load("cases", bug_cases.replace("9.5", "12"))
+    expect a.fetch().int_at("version") == 1 and b.fetch().int_at("version") == 2
+
+    marked = mark("cases", `{"owed":"drop"}`)
+    expect marked.json_at("recall.rebuilt") == json.encode([b.grant_id])
+    expect fetchers(marked, "recall.fetched_by") == ["b"]
+    expect fetchers(opt_out_ann()).sorted() == ["a", "b"]
+  })
+}
+
+test "a left-out key takes the references to it along, and can't be looked up" with scenarios {
+  with_five_cases(() => {
+    if each(false, true) {
+      _ = mark("clients", `{"id":"keep"}`)
+      _ = mark("cases", `{"client":"keep"}`)
+    }
+
+    vi = granted("vi", leaving_out(`["clients.id"]`, `["H-1","H-3"]`))
+    slice = vi.fetch()
+    expect columns_in(slice, "cases") == "ref status owed opened closed"
+    expect columns_in(slice, "clients") == "name born region"
+    expect cases_in(slice) == "H-1 H-3" and regions_in(slice) == "north south"
+    expect vi.look_up(`{"table":"clients","real":1}`).text_at("field") == "table"
+    expect vi.look_up(`{"table":"cases","real":"H-1"}`).status() == 200
+
+    payer = `{"name":"payer","type":"integer","references":"clients"}`
+    _ = steward().post("/tables/cases/columns", payer)
+    expect mark("cases", `{"payer":"keep"}`).status() == 200
+    expect vi.fetch().body == slice.body
+    expect fetchers(mark("clients", `{"id":"drop"}`), "recall.fetched_by").is_empty()
+  })
+}
+
 fn with_charity(scene: fn()) {
   with_server(() => {
     set_up_charity()
@@ -1235,6 +1380,8 @@ fn set_up_volunteer(name: Str) -> Customer {
   named = json.object().put("table", name).put("keys", [Text(name)]).finish()
   (volunteer, spare) = (granted(name, slice), granted("{name} spare", slice))
   _ = granted("{name} named", named)
+  narrow = json.object().put("table", name).put("without", ["{name}.town"]).finish()
+  _ = granted("{name} narrow", narrow)
   _ = volunteer.fetch()
   for side in ["real", "shown"] {
     _ = volunteer.look_up(json.object().put("table", name).put(side, name).finish())

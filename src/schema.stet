@@ -178,6 +178,19 @@ pub fn Table.mark(edit self, name: Str, mark: Mark) {
   @columns[position].mark = mark
 }
 
+// Finds the column that's written as "table.column".
+pub fn find_column(schema: Schema, name: Str) -> ColumnId? {
+  (table, rest) = name.cut('.')
+  ColumnId { table, position: try (try schema.get(table)).position_of(try rest) }
+}
+
+// The tables as they'd be if these columns were dropped, which also withholds the references to any
+// that's a key.
+pub fn without(take schema: Schema, left_out: [ColumnId]) -> Schema {
+  for id in left_out { schema[id.table].columns[id.position].mark = :drop }
+  schema
+}
+
 pub spec fn withholds(schema: Schema, id: ColumnId) -> Bool {
   schema.get(id.table) is some(table)
     and table.columns.get(id.position) is some(column)

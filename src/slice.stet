@@ -69,21 +69,21 @@ fn mask(real: Value, treatment: Treatment, edit secrets: Disguise) -> Value {
 
 pub fn date_text(day: time.Date, time_of_day: Str) -> Value { :text("{day}{time_of_day}") }
 
-// Masks these rows, which have to include all that their released references point to.
-pub fn build(records: Records, ids: Set<RowId>, edit secrets: Disguise) -> Slice {
-  claim faithful.is_slice_of(result.tables, records.schema(), records, ids, secrets)
+// Masks these rows by the marks in `declared`. They have to include all that their released
+// references point to.
+pub fn build(declared: Schema, records: Records, ids: Set<RowId>, edit secrets: Disguise) -> Slice {
+  claim faithful.is_slice_of(result.tables, declared, records, ids, secrets)
   claim if records.is_valid() {
     secrets.stand_in_count() <= (old secrets).stand_in_count() + schema.max_columns * ids.size
   }
 
   claim references.all_resolve(result.tables)
-  claim if records.is_valid() and references.are_closed(records.schema(), records, ids) {
+  claim if records.is_valid() and references.are_closed(declared, records, ids) {
     refuse_loose_reference never called
   }
 
   claim secrets.grew_from(old secrets)
 
-  declared = records.schema()
   var tables = Map<Text, MaskedTable>()
   for name, table in declared {
     invariant secrets.grew_from(old secrets)

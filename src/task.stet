@@ -20,7 +20,7 @@ const max_misfits = 100
 const max_oversized = 10_000
 
 // What the steward asks for. `keys` names rows of `table`, and `matching` has the conditions for
-// another to be picked.
+// another to be picked. `without` names columns to leave out, each as "table.column".
 pub data Wanted {
   table: Name,
   keys: List<json.RawJson>? = none,
@@ -28,6 +28,7 @@ pub data Wanted {
   matching: Map<Text, json.RawJson> = Map(),
   including: List<Name> = [],
   max_rows: MaxRows = 200,
+  without: List<Text> = [],
 }
 
 pub Wanted is json.Json { null_is_none = false }
@@ -39,6 +40,7 @@ pub data Task {
   including: List<Text>,
   max_rows: MaxRows,
   needs: List<Need> = [],
+  left_out: List<ColumnId> = [],  // These aren't shown, but that doesn't change the choice of rows.
 }
 
 // Whether the marks still allow the way in which the starting rows were chosen.
@@ -54,6 +56,9 @@ pub fn Task.is_allowed(self, tables: Schema) -> Bool {
   })
 }
 
+// The tables as the volunteer is to see them.
+pub fn Task.schema(self, records: Records) -> Schema { schema.without(records.schema(), @left_out) }
+
 // What's wanted, once it's been checked against the tables and their marks.
 data Terms {
   table: Text,
@@ -63,6 +68,7 @@ data Terms {
   including: List<Text>,
   max_rows: MaxRows,
   needs: List<Need>,
+  left_out: List<ColumnId>,
 }
 
 // Each column that's used to choose rows is among `needs`, and the marks meet those.
@@ -107,8 +113,27 @@ fn Wanted.terms(self, tables: Schema) -> Terms {
     fail invalid("slice.starting_rows", "can't be less than the number of keys")
   }
 
-  picks_wanted = starting_rows - named.size
-  Terms { table: @table, named, picks_wanted, matching, including, max_rows: @max_rows, needs }
+  Terms {
+    table: @table,
+    named,
+    picks_wanted: starting_rows - named.size,
+    matching,
+    including,
+    max_rows: @max_rows,
+    needs,
+    left_out: read_left_out(tables, @without),
+  }
+}
+
+fn read_left_out(tables: Schema, names: [Text]) -> List<ColumnId> {
+  var columns = Set<ColumnId>()
+  for at, name in names {
+    column = schema.find_column(tables, name)
+      else fail invalid("slice.without[{at}]", "must be a declared column, written TABLE.COLUMN")
+    _ = columns.add(column)
+  }
+
+  columns.keys()
 }
 
 fn read_keys(sent: [json.RawJson], kind: value.Kind) -> Map<Value, Size> {
@@ -279,6 +304,7 @@ pub fn Task.new(records: Records, wanted: Wanted, picks: [Text]) -> Task {
     including: terms.including,
     max_rows: terms.max_rows,
     needs: terms.needs,
+    left_out: terms.left_out,
   }
 
   // Gathering the slice begins by offering the named rows again, with the same outcome.
