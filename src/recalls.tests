@@ -44,7 +44,7 @@ type Check = among(Small?, List<Small?>) | not_among(Small?) | from(Small) | bet
 data Filter { via: [Hop?; 4], field: Field, check: Check }
 
 // What a grant may ask for besides.
-data Choice { named: List<Small> = [], filter: Filter? = none }
+data Choice { named: List<Small> = [], filter: Filter? = none, without: List<(Sheet, Field)> = [] }
 
 // A number picks one of the grants so far. `rebuild` is a preview, or the job that follows a
 // recall.
@@ -216,6 +216,14 @@ fn Choice.places(self, ask: Ask) -> List<Place> {
   Set.of(@named).keys().map(key => Place { sheet: ask.sheet, key })
 }
 
+// How this grant has to show the column, or :drop. A reference would show the key that it points
+// to.
+fn ModelGrant.shown_as(self, model: Model, sheet: Sheet, field: Field) -> Mark {
+  is_left_out = @choice.without.has((sheet, field))
+    or (target_sheet(sheet, field) is some(target) and @choice.without.has((target, :id)))
+  if is_left_out { :drop } else { model.shown_as(sheet, field) }
+}
+
 // The code and the field with which the first named row that can't come is refused.
 fn Model.named_refusal(self, ask: Ask, choice: Choice) -> Text? {
   named = choice.places(ask)
@@ -265,7 +273,7 @@ fn ModelGrant.check_slice(edit self, model: Model, built: Built, fetched_at: Mom
   for place in expected {
     for field in Field.all {
       @check_cell(model, place, field, by_tag)
-      _ = fields.add((place.sheet, field, model.shown_as(place.sheet, field)))
+      _ = fields.add((place.sheet, field, @shown_as(model, place.sheet, field)))
     }
   }
 
@@ -287,7 +295,7 @@ fn ModelGrant.check_cell(
   field: Field,
   by_tag: Map<Text, json.Tree>,
 ) {
-  shown = model.shown_as(place.sheet, field)
+  shown = @shown_as(model, place.sheet, field)
   found = by_tag[place.tag()].get(field.name)?.json()
   expect (found is none) == (shown is :drop)
   cell = found else return
@@ -408,6 +416,7 @@ fn Ask.wanted(self, choice: Choice) -> task.Wanted {
     .put("starting_rows", @starting_rows)
     .put("max_rows", @max_rows)
     .put("including", @including.map(sheet => Text(sheet.name)))
+    .put("without", choice.without.map(((sheet, field)) => "{sheet}.{field}"))
     .object("matching", matching)
   if not choice.named.is_empty() { request = request.put("keys", choice.named) }
   json.decode<task.Wanted>(request.finish())
@@ -469,11 +478,11 @@ fn World.look_up(edit self, at: Int, sheet: Sheet) {
   var changed = copy @all
   pairs = look_up.key_pairs(edit changed, @loaded, grant.id, sheet.name, @now) catch e {
     expect e.status == if @now < grant.ends_at { 400 } else { 409 }
-    expect @now >= grant.ends_at or @model.shown_as(sheet, :id) is :drop
+    expect @now >= grant.ends_at or grant.shown_as(@model, sheet, :id) is :drop
     return
   }
 
-  expect @now < grant.ends_at and @model.shown_as(sheet, :id) is not :drop
+  expect @now < grant.ends_at and grant.shown_as(@model, sheet, :id) is not :drop
   @all = changed
   @rebuild(at)
   slice = json.parse(@granted[at].builds.last()?.json else panic("it's been built"))
@@ -732,4 +741,57 @@ test "they agree on each test of each column, and on the marks that empty its sl
       for at in 0..marked.granted.size { marked.fetch(at) }
     }
   }
+}
+
+// Most generated choices are refused for their conditions, so these ask only to leave columns out.
+test "they agree when grants leave columns out" (
+  asks: [(Ask, List<(Sheet, Field)>); 2],
+  steps: [Step; 8],
+) {
+  set_time_limit(120s)
+  var world = new_world()
+  for (ask, without) in asks { world.take_step(:grant_by(ask, Choice { without })) }
+  for step in steps {
+    for at in 0..world.granted.size { world.fetch(at) }
+    world.take_step(step)
+  }
+
+  for at in 0..world.granted.size {
+    for sheet in Sheet.all { world.look_up(at, sheet) }
+  }
+
+  for sheet in Sheet.all {
+    for field in reverse Field.all { world.mark(sheet, field, :drop) }
+  }
+}
+
+// Each column is left out of one grant, which names a note and has a condition on its case's day.
+test "they agree on each left-out column, as its values and then its mark change" {
+  set_time_limit(120s)
+  var world = new_world()
+  ask = Ask { sheet: :notes, starting_rows: 1, max_rows: 9, including: [], name: none, key: none }
+  filter = Filter { via: [:parent, none, none, none], field: :day, check: :from(0) }
+  for sheet in Sheet.all {
+    for field in Field.all {
+      world.grant(ask, Choice { named: [0], filter, without: [(sheet, field)] })
+    }
+  }
+
+  expect world.granted.size == 17
+  (sheet, field) = (each(Sheet.all), each(Field.all))
+  var cells = world.model.rows[Place { sheet, key: 0 }]
+  match field {
+    :id => {}
+    :parent => cells.parent = 1
+    :peer => cells.peer = 1
+    :name => cells.name = 2
+    :day => cells.day = 7
+  }
+
+  for step in [Step.load(sheet, Map.of_pairs([(Small(0), cells)])), :mark(sheet, field, :drop)] {
+    for at in 0..world.granted.size { world.fetch(at) }
+    world.take_step(step)
+  }
+
+  for at in 0..world.granted.size { world.fetch(at) }
 }
