@@ -1338,6 +1338,93 @@ test "a left-out key takes the references to it along, and can't be looked up" w
   })
 }
 
+const files_table = `
+  {"name":"files","key":"case","columns":[
+    {"name":"case","type":"text","references":"cases"},{"name":"shelf","type":"text"}]}
+  `
+
+const loans_table = `
+  {"name":"loans","key":"id","columns":[
+    {"name":"id","type":"integer"},{"name":"file","type":"text","references":"files"}]}
+  `
+
+test "a left-out key isn't served through a key that refers to it" with scenarios {
+  with_five_cases(() => {
+    for table in [files_table, loans_table] { _ = steward().post("/tables", table) }
+    _ = mark("cases", `{"ref":"keep"}`)
+    _ = mark("files", `{"case":"keep","shelf":"keep"}`)
+    _ = mark("loans", `{"id":"keep","file":"keep"}`)
+    _ = load("files", `[{"case":"H-1"}]`)
+    _ = load("loans", `[{"id":1,"file":"H-1"}]`)
+
+    vi = granted("vi", `{"table":"loans","without":["cases.ref"]}`)
+    slice = vi.fetch()
+    expect cases_in(slice) == "H-1" and not slice.contains("H-1")
+    expect columns_in(slice, "files") == "shelf" and columns_in(slice, "loans") == "id"
+    expect vi.look_up(`{"table":"files","real":"H-1"}`).status() == 400
+  })
+}
+
+test "a table with no column left is omitted, and a grant with no table left is refused"
+    with scenarios {
+  with_five_cases(() => {
+    clients = `"clients.id","clients.name","clients.born","clients.region"`
+    vi = granted("vi", leaving_out("[{clients}]"))
+    slice = vi.fetch()
+    expect cases_in(slice) == "H-1" and not slice.contains("client")
+    expect vi.grant().json_at("rows") == `{"cases":1}`
+
+    cases = `"cases.ref","cases.status","cases.owed","cases.opened","cases.closed"`
+    expect refusal(leaving_out("[{clients},{cases}]")) == "409 empty_slice"
+    expect fetchers(opt_out_ann()) == ["vi"]
+  })
+}
+
+test "a left-out reference brings the same rows, for as long as it's released" with scenarios {
+  with_five_cases(() => {
+    vi = granted("vi", leaving_out(`["cases.client"]`))
+    first = vi.fetch()
+    expect columns_in(first, "cases") == "ref status owed opened closed"
+    expect regions_in(first) == "north"
+
+    _ = load("cases", bug_cases.replace(`"H-1","client":1`, `"H-1","client":2`))
+    moved = vi.fetch()
+    expect regions_in(moved) == "south" and moved.int_at("version") == 2
+
+    marked = mark("cases", `{"client":"drop"}`)
+    expect marked.json_at("recall.rebuilt") == "[]" and marked.json_at("recall.fetched_by") == "[]"
+    expect regions_in(vi.fetch()) == ""
+  })
+}
+
+test "a left-out column may pick rows, for as long as the marks allow it" with scenarios {
+  with_five_cases(() => {
+    vi = granted("vi", cases_matching(`{"status":"won"},"without":["cases.status"]`))
+    expect cases_in(vi.fetch()) == "H-1 H-5" and not vi.fetch().contains("won")
+
+    marked = mark("cases", `{"status":"drop"}`)
+    expect marked.json_at("recall.rebuilt") == json.encode([vi.grant_id])
+    expect fetchers(marked, "recall.fetched_by").is_empty() and vi.fetch().json_at("tables") == `{}`
+  })
+}
+
+test "a grant that's made during a mark and a fetch leaves its column out of just its own slice"
+    with scenarios {
+  with_five_cases(() => {
+    wu = granted("wu", naming(`["H-1"]`))
+    replies = simulate(only: [], () => tasks.map_index(3, at => match at {
+      0 => steward().post("/grants", grant_request("vi", leaving_out(`["clients.health"]`)))
+      1 => mark("clients", `{"health":"keep"}`)
+      else => wu.fetch()
+    }))
+
+    slice = as_user("vi").with_login(replies[0]).post("/slice", "")
+    expect columns_in(slice, "clients") == "id name born region" and slice.int_at("version") == 1
+    expect replies[2].contains("asthma") == (replies[2].int_at("version") == 2)
+    expect wu.fetch().contains("asthma")
+  })
+}
+
 fn with_charity(scene: fn()) {
   with_server(() => {
     set_up_charity()
@@ -1405,6 +1492,14 @@ test "no sequence of requests breaks a rule" (seed: request_search.Seed) with sc
   request_search.run(with_charity, seed, set_up_volunteer)
 }
 
+// Tries the other routes that might tell two worlds apart.
+fn Volunteer.pry(self) {
+  _ = @client.get("/my-grant")
+  expect @client.post("/opt-outs", `{"table":"clients","key":9}`).status() == 403
+  expect @look_up(`{"table":"clients","real":1}`, @client).status() == 403
+  expect @look_up(`{"table":"clients","real":1}`, anonymous()).status() == 401
+}
+
 // Vi fetches a slice without the column `dropped`, and then one world loads `first` and the other
 // loads `second`. This fails if she can tell which, then or after `town` is recalled.
 fn expect_hidden(table: Str, dropped: Str, first: Str, second: Str, town_mark: Str = "replace") {
@@ -1426,10 +1521,7 @@ fn expect_hidden(table: Str, dropped: Str, first: Str, second: Str, town_mark: S
     expect vi.fetch().int_at("tables.cases.rows.size") == 2
     _ = mark("clients", json.object().put("town", town_mark).finish())
     wait(5s)
-    _ = vi.client.get("/my-grant")
-    expect vi.client.post("/opt-outs", `{"table":"clients","key":9}`).status() == 403
-    expect vi.look_up(`{"table":"clients","real":1}`, vi.client).status() == 403
-    expect vi.look_up(`{"table":"clients","real":1}`, anonymous()).status() == 401
+    vi.pry()
     expect vi.fetch().int_at("tables.cases.rows.size") == 2
   })
 }
@@ -1462,4 +1554,21 @@ test "a volunteer can't tell which row has which dropped key" with scenarios {
     "[\{\"ref\":\"H-002\",{anns}},\{\"ref\":\"H-001\",{bos}}]",
     town_mark: "drop",
   )
+}
+
+test "a volunteer can't tell what's in a column that's left out of their grant" with scenarios {
+  set_time_limit(5m)
+  two_worlds.run(with_charity, worlds => {
+    vi = granted("vi", from_cases(`"without":["clients.name","clients.born","clients.town"]`))
+    _ = vi.fetch()
+    _ = worlds.secretly_either(
+      owner: steward(),
+      outsiders: [vi.client, anonymous()],
+      () => load("clients", `[{"id":1,"name":"Ann Price","born":"1980-05-01","town":"Hull"}]`),
+      () => load("clients", `[{"id":1,"name":"Ann Bell","town":"York"},{"id":9}]`),
+    )
+
+    expect vi.fetch().int_at("version") == 1
+    vi.pry()
+  })
 }
