@@ -1,6 +1,7 @@
 // Runs the largest slice that the limits allow through the built server: 1,000 rows of 100 columns
-// and nearly 32 KB each, and then one as full of replaced dates. It also names the most rows, and
-// picks among 100,000. PROGRAM has the server's path, and URL its address.
+// and nearly 32 KB each, and then one as full of replaced dates. It also names the most rows,
+// picks among 100,000, and leaves out nearly every column of 200 tables. PROGRAM has the server's
+// path, and URL its address.
 import exec
 import json { Json }
 import settings
@@ -221,6 +222,31 @@ fn expect_crowded_days_replaced(url: Url, steward: web.Client) {
   if shown.size != 99_000 { panic("days are missing, or share a stand-in") }
 }
 
+// Fills the schema up, and leaves out all of the new tables and half of the largest slice. The
+// tables' names are long enough to nearly fill the request.
+fn expect_most_columns_left_out(url: Url, steward: web.Client) {
+  var names = List.filled_by(50, column => "notes.c{column}")
+  for number in 5..200 {
+    table = "t{number}".pad_end(64, '_')
+    declare(steward, table, "text")
+    names.push("{table}.id")
+    for column in 0..value_columns { names.push("{table}.c{column}") }
+  }
+
+  without = json.encode(names + names[..7_500])
+  wanted = "\{\"table\":\"notes\",\"starting_rows\":1000,\"max_rows\":1000,\"without\":{without}}"
+  made = within_five_seconds(() => grant(steward, wanted))
+  slice = within_five_seconds(() => send(client(url, made.token), "POST", "/slice", ""))
+  if rows_in(slice) != row_count - 1 { panic("rows are missing") }
+  if slice.contains(`"c49"`) or not slice.contains(`"c50"`) { panic("the wrong columns are out") }
+  if send(steward, "POST", "/grants/{made.id}/preview", "") != slice {
+    panic("the preview isn't what's served")
+  }
+
+  sought = `{"table":"notes","real":999}`
+  _ = within_five_seconds(() => send(steward, "POST", "/grants/{made.id}/look-up", sought))
+}
+
 fn main() {
   url = settings.url("URL") else panic("URL isn't set")
   var server = start()
@@ -266,6 +292,7 @@ fn main() {
 
   mark_all(steward, "keep")
   expect_served_beside_a_stalled_reader(granted(url, steward), granted(url, steward))
+  expect_most_columns_left_out(url, steward)
 
   if exec.stop(server, :term, 10s) is not :exited(0) { panic("the server didn't stop cleanly") }
 }
