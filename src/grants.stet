@@ -162,6 +162,18 @@ pub fn Grants.version(self, id: Str, number: Int) -> Int {
 
 // If this fails, the caller has to discard its edits, as a change to the store does.
 pub fn Grants.add(edit self, records: Records, id: Str, grant: Grant) {
+  claim if succeeds {
+    @grants.row(id) is some(saved) and saved.task.left_out == grant.task.left_out
+  }
+
+  // A slice is built from nothing but the records, its grant and that grant's disguise.
+  claim every other: Text {
+    if other != id {
+      identical(@grants.row(other), (old @grants).row(other))
+        and identical(@disguises.row(other), (old @disguises).row(other))
+    }
+  }
+
   @grants.insert(id, grant)
   @disguises.insert(id, Disguise.draw())
   if @rebuild(records, id, grant.granted_at).slice.tables.is_empty() {
@@ -215,7 +227,7 @@ pub spec fn Grants.has_room(self, id: Str) -> Bool {
 // Builds the grant's slice from the records as they are now. If it has changed, it's a new edition.
 pub fn Grants.rebuild(edit self, records: Records, id: Str, now: Moment) -> Built {
   // Nobody who has opted out is in a slice.
-  claim before slice.build(_, _, ids, _) {
+  claim before slice.build(_, ids, _, _) {
     every row in ids { records.opted_out.row((row.table, row.key)) is none }
   }
 
@@ -224,7 +236,7 @@ pub fn Grants.rebuild(edit self, records: Records, id: Str, now: Moment) -> Buil
       and @is_masked(
         id,
         result.slice,
-        grant.task.schema(records),
+        schema.without(records.schema(), grant.task.left_out),
         records,
         grant.task.gather(records).shown,
       )
@@ -232,6 +244,12 @@ pub fn Grants.rebuild(edit self, records: Records, id: Str, now: Moment) -> Buil
 
   claim if succeeds {
     result.json == result.slice.json() and @keeps_secrets(old self, id)
+  }
+
+  claim if succeeds {
+    (old @grants).row(id) is some(grant)
+      and result.slice.leaves_out(grant.task.left_out)
+      and @grants.row(id)?.task.left_out == grant.task.left_out
   }
 
   claim if succeeds {
@@ -255,7 +273,7 @@ pub fn Grants.rebuild(edit self, records: Records, id: Str, now: Moment) -> Buil
 
   var secrets = @disguises.get(id) else panic("a grant has a disguise until it ends")
   known_values = secrets.stand_in_count()
-  masked = slice.build(grant.task.schema(records), records, gathered.shown, edit secrets)
+  masked = slice.build(records, gathered.shown, grant.task.left_out, edit secrets)
   if secrets.stand_in_count() > max_stand_ins {
     fail error.conflict(
       "its rows have changed too much, so ask for a new grant",
@@ -318,7 +336,7 @@ pub fn Grants.fetch(edit self, records: Records, id: Str, now: Moment) -> Built 
       and @is_masked(
         id,
         result.slice,
-        grant.task.schema(records),
+        schema.without(records.schema(), grant.task.left_out),
         records,
         grant.task.gather(records).shown,
       )
@@ -326,6 +344,10 @@ pub fn Grants.fetch(edit self, records: Records, id: Str, now: Moment) -> Built 
 
   claim if succeeds {
     result.json == result.slice.json() and @keeps_secrets(old self, id)
+  }
+
+  claim if succeeds {
+    (old @grants).row(id) is some(grant) and result.slice.leaves_out(grant.task.left_out)
   }
 
   claim if succeeds {
@@ -364,11 +386,23 @@ pub fn Grants.preview(edit self, records: Records, id: Str, now: Moment) -> Buil
       and now < grant.expires_at
       and grant.ended_at is none
       and identical(result.rows, grant.task.gather(records).shown)
-      and @is_masked(id, result.slice, grant.task.schema(records), records, result.rows)
+      and @is_masked(
+        id,
+        result.slice,
+        schema.without(records.schema(), grant.task.left_out),
+        records,
+        result.rows,
+      )
   }
 
   claim if succeeds {
     result.json == result.slice.json() and @keeps_secrets(old self, id)
+  }
+
+  claim if succeeds {
+    (old @grants).row(id) is some(grant)
+      and result.slice.leaves_out(grant.task.left_out)
+      and @grants.row(id)?.task.left_out == grant.task.left_out
   }
 
   claim if records.is_valid() and (old self).is_live(id, now) and (old self).has_room(id) {

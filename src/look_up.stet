@@ -4,18 +4,24 @@ import ./faithful
 import ./grants { Grants }
 import ./marks { Treatment }
 import ./records { Records, RowId }
-import ./schema { invalid }
+import ./schema { Schema, invalid }
 import ./value { Value }
 
 pub data KeyPair { real: Value, shown: Value }
 
 // The pair is this row's key, and what the secrets that are saved for the grant make of it.
-spec fn KeyPair.is_of(self, all: Grants, id: Str, records: Records, row: RowId) -> Bool {
-  all.grants.row(id) is some(grant)
-    and grant.task.schema(records).get(row.table) is some(table)
+spec fn KeyPair.is_of(
+  self,
+  all: Grants,
+  id: Str,
+  declared: Schema,
+  records: Records,
+  row: RowId,
+) -> Bool {
+  declared.get(row.table) is some(table)
     and records.rows.row((row.table, row.key)) is some(loaded)
     and @real == loaded.holds(table.key_position)
-    and schema.treatment(grant.task.schema(records), table.key()) is some(treatment)
+    and schema.treatment(declared, table.key()) is some(treatment)
     and all.disguises.row(id) is some(secrets)
     and faithful.is_masked(@shown, @real, treatment, secrets)
 }
@@ -35,20 +41,24 @@ pub fn key_pairs(
   }
 
   claim if succeeds and (old all).grants.row(id) is some(grant) {
+    spec visible = schema.without(records.schema(), grant.task.left_out)
     spec served = grant.task.gather(records).shown
     every pair in result {
-      any row in served { row.table == table and pair.is_of(all, id, records, row) }
+      any row in served {
+        row.table == table and pair.is_of(all, id, visible, records, row)
+      }
     }
       and every row in served {
         if row.table == table {
-          any pair in result { pair.is_of(all, id, records, row) }
+          any pair in result { pair.is_of(all, id, visible, records, row) }
         }
       }
   }
 
   rows = all.preview(records, id, now).rows.keys().filter(row => row.table == table)
 
-  tables = all.grants.read(id, it => it.task.schema(records)) else panic("a grant is never removed")
+  left_out = all.grants.read(id, it => it.task.left_out) else panic("a grant is never removed")
+  tables = schema.without(records.schema(), left_out)
   declared = tables.get(table) else fail invalid("table", "isn't a declared table")
   treatment = schema.treatment(tables, declared.key())
     else fail invalid("table", "needs its key to be released, and not left out of the grant")

@@ -3,6 +3,7 @@
 import ./disguise { Disguise }
 import ./faithful { is_slice_of, is_table_of, shows_row }
 import ./marks
+import ./narrowing
 import ./records { Records, RowId, row_id }
 import ./schema { ColumnId, Schema, Table }
 import ./selection
@@ -45,14 +46,17 @@ pub spec fn are_closed(declared: Schema, records: Records, ids: Set<RowId>) -> B
   }
 }
 
+// The rows are chosen by the marks in `wide`, and masked by those in `declared`.
 pub proof fn masking_keeps_them(
   tables: Map<Text, MaskedTable>,
   declared: Schema,
+  wide: Schema,
   records: Records,
   ids: Set<RowId>,
   secrets: Disguise,
 ) {
-  require records.is_valid(), records.declares(declared), are_closed(declared, records, ids)
+  require records.is_valid(), records.declares(wide), are_closed(wide, records, ids)
+  require narrowing.narrows(declared, wide)
   require is_slice_of(tables, declared, records, ids, secrets)
 
   claim all_resolve(tables)
@@ -62,7 +66,7 @@ pub proof fn masking_keeps_them(
       every cells in masked.rows { resolves(tables, masked, cells, at) }
     }
   } by {
-    one_resolves(tables, declared, records, ids, secrets, name, masked, cells, at)
+    one_resolves(tables, declared, wide, records, ids, secrets, name, masked, cells, at)
   }
 }
 
@@ -70,6 +74,7 @@ pub proof fn masking_keeps_them(
 proof fn one_resolves(
   tables: Map<Text, MaskedTable>,
   declared: Schema,
+  wide: Schema,
   records: Records,
   ids: Set<RowId>,
   secrets: Disguise,
@@ -78,7 +83,8 @@ proof fn one_resolves(
   cells: List<Value>,
   at: Int,
 ) {
-  require records.is_valid(), records.declares(declared), are_closed(declared, records, ids)
+  require records.is_valid(), records.declares(wide), are_closed(wide, records, ids)
+  require narrowing.narrows(declared, wide)
   require is_slice_of(tables, declared, records, ids, secrets)
   require is_table_of(masked, name, declared, records, ids, secrets)
   require masked.rows.has(cells), 0 <= at < masked.columns.size
@@ -98,11 +104,23 @@ proof fn one_resolves(
   real = row.holds(released.position)
   prove faithful.is_masked(cells[at], real, released.treatment, secrets)
   prove table.columns.get(released.position) == released.column
-  prove row.fits(table, id)
+  whole = wide.get(id.table) else return
+  prove row.fits(whole, id)
   prove real.is_of(released.column.kind) and row.has_link(released.position, target)
   link = row.links.first_where(
     it => it.position == released.position and row_id(target, real) == it.to
   ) else return
+  if not ids.has(link.to) {
+    column = ColumnId { table: id.table, position: released.position }
+    prove link.position == released.position and selection.links_of(records, id).has(link)
+    prove schema.withholds(wide, column)
+    marked = whole.columns[released.position]
+    prove whole.columns.get(released.position) == marked
+    narrowing.dropping_shows_no_more(
+      declared, released.column, released.treatment, wide, marked, none,
+    )
+  }
+
   prove ids.has(link.to) and link.to.table == target
   pointed_to = declared.get(target) else return
   prove pointed_to.key().kind == released.column.kind
@@ -111,6 +129,7 @@ proof fn one_resolves(
   key_is_shown(
     tables,
     declared,
+    wide,
     records,
     ids,
     secrets,
@@ -125,6 +144,7 @@ proof fn one_resolves(
 proof fn key_is_shown(
   tables: Map<Text, MaskedTable>,
   declared: Schema,
+  wide: Schema,
   records: Records,
   ids: Set<RowId>,
   secrets: Disguise,
@@ -134,7 +154,8 @@ proof fn key_is_shown(
   cell: Value,
 ) {
   require records.is_valid(),
-    records.declares(declared),
+    records.declares(wide),
+    narrowing.narrows(declared, wide),
     is_slice_of(tables, declared, records, ids, secrets)
   require ids.has(id),
     row_id(id.table, key) == id,
@@ -158,7 +179,7 @@ proof fn key_is_shown(
   cells =
     masked.rows.first_where(it => shows_row(it, masked.columns, records, id, secrets)) else return
   row = records.rows.row((id.table, id.key)) else return
-  prove row.fits(table, id)
+  prove wide.get(id.table) is some(whole) and row.fits(whole, id)
   prove row.holds(table.key_position) == key
   prove cells.get(at) == cell
 }

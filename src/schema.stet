@@ -1,6 +1,7 @@
 // The steward's tables: their columns, and how they refer to one another.
 import error
 import ./marks { Mark, Treatment }
+import ./narrowing { drops_just, narrows }
 import ./value { Kind }
 
 pub const max_tables = 200
@@ -180,6 +181,13 @@ pub fn Table.mark(edit self, name: Str, mark: Mark) {
 
 // Finds the column that's written as "table.column".
 pub fn find_column(schema: Schema, name: Str) -> ColumnId? {
+  claim if result is some(id) {
+    schema.get(id.table) is some(found)
+      and found.columns.get(id.position) is some(column)
+      and name.cut('.').0 == id.table
+      and name.cut('.').1 == column.name
+  }
+
   (table, rest) = name.cut('.')
   ColumnId { table, position: try (try schema.get(table)).position_of(try rest) }
 }
@@ -187,13 +195,21 @@ pub fn find_column(schema: Schema, name: Str) -> ColumnId? {
 // The tables as they'd be if these columns were dropped, which also withholds the references to any
 // that's a key.
 pub fn without(take schema: Schema, left_out: [ColumnId]) -> Schema {
-  for id in left_out { schema[id.table].columns[id.position].mark = :drop }
+  claim drops_just(result, old schema, left_out) and narrows(result, old schema)
+
+  for done, id in left_out {
+    invariant drops_just(schema, old schema, left_out[..done])
+
+    schema[id.table].columns[id.position].mark = :drop
+  }
+
   schema
 }
 
 pub spec fn withholds(schema: Schema, id: ColumnId) -> Bool {
   schema.get(id.table) is some(table)
     and table.columns.get(id.position) is some(column)
+    and treatment(schema, column) returns _
     and treatment(schema, column) is none
 }
 
@@ -206,9 +222,37 @@ pub fn treatment(schema: Schema, column: Column) -> Treatment? {
     schema.get(referred) is some(table) and result == treatment(schema, table.key())
   }
 
+  claim any steps: Steps { is_treated(schema, column, result, steps) }
+
+  prove if column.references is none {
+    is_treated(schema, column, marks.own_treatment(column.mark), Steps { count: 0 })
+  }
+
   name = column.references else return marks.own_treatment(column.mark)
   target = schema.get(name) else panic("a reference names a declared table")
 
   // allow(may-not-terminate): a key refers only to an older table, as `new_table` sees to.
-  marks.reference_treatment(column.mark, treatment(schema, target.key()))
+  key = treatment(schema, target.key())
+  shown = marks.reference_treatment(column.mark, key)
+  prove every steps: Steps {
+    if is_treated(schema, target.key(), key, steps) {
+      is_treated(schema, column, shown, Steps { count: steps.count + 1 })
+    }
+  }
+
+  shown
+}
+
+pub spec data Steps { count: Int }
+
+// The column is `shown` like this, as is found by following so many references from key to key.
+pub spec fn is_treated(schema: Schema, column: Column, shown: Treatment?, steps: Steps) -> Bool {
+  decreases max(steps.count, 0)
+
+  name =
+    column.references else return steps.count == 0 and shown == marks.own_treatment(column.mark)
+  steps.count > 0 and schema.get(name) is some(target) and any key: Treatment? {
+    is_treated(schema, target.key(), key, Steps { count: steps.count - 1 })
+      and shown == marks.reference_treatment(column.mark, key)
+  }
 }

@@ -6,7 +6,7 @@ import ./faithful
 import ./marks { Treatment }
 import ./records { Records, Row, RowId }
 import ./references
-import ./schema { Column, Schema, Table }
+import ./schema { Column, ColumnId, Schema, Table }
 import ./value { Kind, Value }
 
 pub data Released { position: Size, column: Column, treatment: Treatment }
@@ -19,6 +19,14 @@ pub type Slice { pub readonly tables: Map<Text, MaskedTable> }
   claim every _, table in @tables {
     every released in table.columns { marks.allows(released.column.mark, released.treatment) }
   }
+
+pub spec fn Slice.leaves_out(self, columns: [ColumnId]) -> Bool {
+  every table, masked in @tables {
+    every released in masked.columns {
+      not columns.has(ColumnId { table, position: released.position })
+    }
+  }
+}
 
 pub fn released_columns(tables: Schema, table: Table) -> List<Released> {
   claim faithful.lists_columns(result, tables, table) and result.size <= table.columns.size
@@ -69,21 +77,36 @@ fn mask(real: Value, treatment: Treatment, edit secrets: Disguise) -> Value {
 
 pub fn date_text(day: time.Date, time_of_day: Str) -> Value { :text("{day}{time_of_day}") }
 
-// Masks these rows by the marks in `declared`. They have to include all that their released
-// references point to.
-pub fn build(declared: Schema, records: Records, ids: Set<RowId>, edit secrets: Disguise) -> Slice {
-  claim faithful.is_slice_of(result.tables, declared, records, ids, secrets)
+// Masks these rows, which have to include all that their released references point to. The columns
+// that are `left_out` count as dropped.
+pub fn build(
+  records: Records,
+  ids: Set<RowId>,
+  left_out: [ColumnId],
+  edit secrets: Disguise,
+) -> Slice {
+  claim faithful.is_slice_of(
+    result.tables,
+    schema.without(records.schema(), left_out),
+    records,
+    ids,
+    secrets,
+  )
+  claim result.leaves_out(left_out)
   claim if records.is_valid() {
     secrets.stand_in_count() <= (old secrets).stand_in_count() + schema.max_columns * ids.size
   }
 
   claim references.all_resolve(result.tables)
-  claim if records.is_valid() and references.are_closed(declared, records, ids) {
+  claim if records.is_valid() and references.are_closed(records.schema(), records, ids) {
     refuse_loose_reference never called
   }
 
   claim secrets.grew_from(old secrets)
 
+  marked = records.schema()
+  spec wide = marked
+  declared = schema.without(marked, left_out)
   var tables = Map<Text, MaskedTable>()
   for name, table in declared {
     invariant secrets.grew_from(old secrets)
@@ -115,10 +138,10 @@ pub fn build(declared: Schema, records: Records, ids: Set<RowId>, edit secrets: 
     if take found is some(masked) { tables[name] = masked }
   }
 
-  prove if records.is_valid() and references.are_closed(declared, records, ids) {
+  prove if records.is_valid() and references.are_closed(wide, records, ids) {
     references.all_resolve(tables)
   } by {
-    references.masking_keeps_them(tables, declared, records, ids, secrets)
+    references.masking_keeps_them(tables, declared, wide, records, ids, secrets)
   }
 
   if not has_no_loose_reference(tables) { refuse_loose_reference() }

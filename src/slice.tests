@@ -4,7 +4,7 @@ import ./sample { charity, mark, row }
 fn case_3(records: Records) -> Slice {
   var secrets = Disguise(4)
   ids = [row("cases", 3), row("clients", 1), row("clients", 2), row("notes", 1), row("notes", 2)]
-  build(records.schema(), records, Set.of(ids), edit secrets)
+  build(records, Set.of(ids), [], edit secrets)
 }
 
 fn Slice.column(self, table: Str, name: Str) -> List<Value> {
@@ -66,12 +66,7 @@ fn clients_with_keys(keys: [Int], key_mark: marks.Mark, edit secrets: Disguise) 
     sample.load(edit records, "clients", "[{client.finish()}]")
   }
 
-  build(
-    records.schema(),
-    records,
-    Set.of(keys.sorted().map(key => row("clients", key))),
-    edit secrets,
-  )
+  build(records, Set.of(keys.sorted().map(key => row("clients", key))), [], edit secrets)
 }
 
 test "swapping the rows' withheld keys changes nothing in a slice" (seed: Int) {
@@ -105,9 +100,9 @@ fn stand_ins_by_key(names: [Text], key_mark: marks.Mark) -> List<Text> {
   sample.load(edit records, "clients", "[{clients.join(",")}]")
 
   _ = build(
-    records.schema(),
     records,
     Set.of(List.filled_by(names.size, at => row("clients", 100 + at))),
+    [],
     edit secrets,
   )
   names.map(name => secrets.stand_in(:text(name)).json())

@@ -49,6 +49,13 @@ pub State is saved_state.Stored {
     kept_endings = tx.keeps_rule("a grant is never removed, prolonged or revived", is_not_prolonged)
     proved require kept_endings
 
+    has_same_list = after.grants.grants.all_changes(before.grants.grants, (_, earlier, later) => {
+      earlier is none or later?.task.left_out == earlier?.task.left_out
+    })
+
+    kept_columns_out = tx.keeps_rule("what a grant leaves out never changes", has_same_list)
+    proved require kept_columns_out
+
     only_added = fetches.all_old_rows(before.grants.fetches, _ => false)
       and editions.all_old_rows(before.grants.editions, _ => false)
     kept_log = tx.keeps_rule("the log of what was fetched is never edited", only_added)

@@ -85,6 +85,15 @@ test "a grant is never removed, prolonged or revived" {
   }).contains("prolonged")
 }
 
+test "a column that a grant leaves out stays out" {
+  var before = with_grants(), tx = saved_state.fake_tx("sam", Moment.epoch(), role: steward_role)
+  after = copy before
+  opened = schema.ColumnId { table: "cases", position: 3 }
+  _ = before.grants.grants.update("vi", grant => grant.task.left_out.push(opened))
+  saved_state.run_rules(before, after, edit tx)
+  expect "{tx.broken_rule?.text() else ""}" == "what a grant leaves out never changes"
+}
+
 test "the log is never edited" {
   expect broken("vi", state => state.grants.fetches.remove(("vi", 1, 1))).contains("never edited")
   expect broken("sam", state => state.grants.editions.remove(("wu", 1))).contains("never edited")

@@ -56,9 +56,6 @@ pub fn Task.is_allowed(self, tables: Schema) -> Bool {
   })
 }
 
-// The tables as the volunteer is to see them.
-pub fn Task.schema(self, records: Records) -> Schema { schema.without(records.schema(), @left_out) }
-
 // What's wanted, once it's been checked against the tables and their marks.
 data Terms {
   table: Text,
@@ -84,6 +81,7 @@ spec fn Terms.are_allowed(self, tables: Schema) -> Bool {
 
 fn Wanted.terms(self, tables: Schema) -> Terms {
   claim if succeeds { result.table == @table and result.are_allowed(tables) }
+  claim if succeeds { lists_just(result.left_out, tables, @without) }
 
   if not tables.has(@table) { fail invalid("slice.table", "isn't a declared table") }
   including = @including.map(name => Text(name))
@@ -125,7 +123,19 @@ fn Wanted.terms(self, tables: Schema) -> Terms {
   }
 }
 
+// Each name is a declared column, and these are just those columns.
+spec fn lists_just(columns: [ColumnId], tables: Schema, names: [Text]) -> Bool {
+  every name in names {
+    schema.find_column(tables, name) is some(id) and columns.has(id)
+  }
+    and every id in columns {
+      any name in names { schema.find_column(tables, name) == id }
+    }
+}
+
 fn read_left_out(tables: Schema, names: [Text]) -> List<ColumnId> {
+  claim if succeeds { lists_just(result, tables, names) }
+
   var columns = Set<ColumnId>()
   for at, name in names {
     column = schema.find_column(tables, name)
@@ -288,6 +298,10 @@ pub fn Task.new(records: Records, wanted: Wanted, picks: [Text]) -> Task {
             or asked.matches(records, records.row(RowId { table: wanted.table, key }))
         }
     }
+  }
+
+  claim if succeeds {
+    lists_just(result.left_out, records.schema(), wanted.without)
   }
 
   tables = records.schema()
