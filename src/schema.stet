@@ -224,10 +224,6 @@ pub fn treatment(schema: Schema, column: Column) -> Treatment? {
 
   claim any steps: Steps { is_treated(schema, column, result, steps) }
 
-  prove if column.references is none {
-    is_treated(schema, column, marks.own_treatment(column.mark), Steps { count: 0 })
-  }
-
   name = column.references else return marks.own_treatment(column.mark)
   target = schema.get(name) else panic("a reference names a declared table")
 
