@@ -38,6 +38,7 @@
 - A preview or a look-up is a build, so it may raise the version, add stand-ins and put the grant in a recall's `rebuilt`. Neither is a fetch: it isn't logged, puts nobody in `fetched_by`, and works after the 1,000 fetches are used up.
 - A reference to a key that a grant leaves out is left out too, even one that's added later, and so is a reference to a key that's such a reference. A look-up in a table whose key is left out gets 400.
 - A grant's rows go by the marks alone, whatever it leaves out. So dropping a left-out reference takes away the rows that it brought, at the next build, though the recall doesn't list that grant. A mark that empties the slice still puts it in `rebuilt`.
+- An item of `without` that isn't a text is refused before any name is checked.
 - A left-out value gets no stand-in. A grant that leaves out every column that its slice would have is refused as empty.
 - A column's becoming sensitive ends no grant. That's up to the steward.
 - A text's or an integer's stand-in depends on the value's look, and not its column: nine digits for an integer, an address at example.org for an email, the same pattern for a short code in capitals and digits, and otherwise a two-word name. Null stays null. Values are told apart exactly, so 7 and "7", or two spellings of a name, get different stand-ins.
