@@ -23,3 +23,31 @@ Each of these was seen, and could hurt someone. README.md or NOTES.md already na
 8. **Picking is slow in a table whose rows form one long chain,** such as a ledger where each entry refers to the one before. Asking for 50 starting rows of 50,000 took 16 s with 22 columns, and 27 s with 62. Fetches weren't held up.
 
 Outside the program: if the journal loses its end after a crash, the server logs that and starts, and an opt-out that was in the lost part is undone. After a clean stop it refuses to start.
+
+## 2027-01-09, second review, at c7c14a0
+The code is as it was in the review above, whose findings stand. I drove the built server over HTTP, and found three more bugs. Each needs far more data than a small charity is likely to have, though no stated limit is passed, and each gives an error. I found none at ordinary sizes.
+
+**Tried:** waiting for a grant to expire, with the server up and with it down; upgrading the data of four earlier builds; `kill -9` during fetches and opt-outs; nearly full memory; 150 random schemas with cycles, keys that are references and NULs in keys, judging 7,900 fetches and the recalls by what each volunteer really got; misspelled and repeated fields, reused idempotency keys and 25 forms of date; tokens and values in the log; 32 MB slices that need escaping; a chain of 200 keys; and opt-outs among thousands of grants or millions of rows.
+
+### Bug: with many large live grants, a client can't opt out and a column can't be dropped
+- **Input:** `clients` has Ann and Bo, with `id` and `name` kept. `cases` has 998 rows with UUID keys, one of them Ann's. Make 2,000 grants of `{"table": "cases", "starting_rows": 998, "max_rows": 1000}`. Opt Ann out, or drop `clients.name`.
+- **Right answer:** a recall, and Ann or the name gone from each slice, as SPEC.md says. README.md sets no limit on grants.
+- **What it did:** both got 413 `too_large`, "a change can write at most 67108864 bytes". There was no recall, and the next fetch still had Ann by name. The opt-out worked once 500 grants were ended, which the error doesn't suggest. With keys of 200 bytes, 350 grants are enough, and 300 aren't.
+
+### Bug: a row that a million others lead to can't be opted out
+- **Input:** 1,000,000 `notes` with UUID keys all refer to office 1. Grant two notes, fetch them, and opt the office out.
+- **Right answer:** 201, with a recall. The loads were accepted, and README.md sets no limit on a table's rows.
+- **What it did:** 413 `over_memory`, "ask for less at once", though the request names one row. The next fetch still had the office and its notes. With 500,000 notes it works. Reloading one entry with another client gets the same 413, if it's the millionth of a ledger where each entry refers to the one before.
+
+### Bug: opt-outs can make picking from a long chain run out of time
+- **Input:** a `ledger` has 200,000 entries, numbered from 0. Entry `i` refers to `i - 1`, and then to client `i / 20`, rounded down. Opt out clients 2, 52, 102 and so on, which is one in fifty. Ask for `{"table": "ledger", "starting_rows": 50}`.
+- **Right answer:** a grant that starts from the first 40 entries, which are free and fit, or a prompt 409 `empty_slice` if picking gives up first.
+- **What it did:** 503 `unavailable` after 30 s, and no grant. Before the opt-outs, the same request got 201 in 8 s. This is case 8 above, but as a failure.
+
+### For the owner to decide
+Each of these was seen. The numbers go on from the list above.
+
+9. **Replaced ids can give away every other replaced integer.** Load 150 people with the ids 1 to 150 in the order in which they `joined`. Replace `id` and `age`, shift `joined`, and grant them all. Sorting by `joined` tells which stand-in is 1, 2 and so on, and an age of 34 has the stand-in of id 34. I read all 150 real ages from one fetch. SPEC.md asks for one stand-in for each value, but README.md doesn't warn of this. Should it, or should keys have stand-ins of their own?
+10. **One ordinary new row can empty a live slice, with no notice.** Name H-1, including its 198 hearings, which with its client fills the default `max_rows`. Load one more hearing. The reply has no recall, `GET /grants/:id` still shows 200 rows, and the next fetch has no tables. This is case 4 with no withheld reference.
+11. **An opt-out can't be sent again as it's listed.** After an upgrade, README.md says to send each one in `GET /recalls` again. That lists an integer key as a text, `{"table": "clients", "key": "2"}`, which gets 400 when it's sent back. A script that doesn't check the replies would recall nothing.
+12. **A leap second survives masking.** `2016-12-31T23:59:60Z` was shifted to `2015-12-19T23:59:60Z`. Leap seconds are so few that this can give the grant's shift away, as a placeholder does in case 6.
