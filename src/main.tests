@@ -1017,10 +1017,11 @@ test "a recall rebuilds a slice that it empties, even one that never showed the 
 
     marked = mark("clients", `{"region":"replace"}`)
     expect marked.json_at("recall.rebuilt") == json.encode([vi.grant_id])
-    expect fetchers(marked, "recall.fetched_by").is_empty()
+    expect fetchers(marked, "recall.fetched_by") == ["vi"]
     wait(5s)
     expect vi.grant().int_at("version") == 2 and vi.grant().json_at("rows") == `{}`
-    expect mark("clients", `{"region":"drop"}`).json_at("recall.rebuilt") == "[]"
+    expect mark("clients", `{"region":"drop"}`).json_at("recall.rebuilt")
+      == json.encode([vi.grant_id])
   })
 }
 
@@ -1334,7 +1335,7 @@ test "a left-out key takes the references to it along, and can't be looked up" w
     _ = steward().post("/tables/cases/columns", payer)
     expect mark("cases", `{"payer":"keep"}`).status() == 200
     expect vi.fetch().body == slice.body
-    expect fetchers(mark("clients", `{"id":"drop"}`), "recall.fetched_by").is_empty()
+    expect fetchers(mark("clients", `{"id":"drop"}`), "recall.fetched_by") == ["vi"]
   })
 }
 
@@ -1362,6 +1363,7 @@ test "a left-out key isn't served through a key that refers to it" with scenario
     expect cases_in(slice) == "H-1" and not slice.contains("H-1")
     expect columns_in(slice, "files") == "shelf" and columns_in(slice, "loans") == "id"
     expect vi.look_up(`{"table":"files","real":"H-1"}`).status() == 400
+    expect fetchers(mark("loans", `{"file":"drop"}`), "recall.fetched_by") == ["vi"]
   })
 }
 
@@ -1392,7 +1394,8 @@ test "a left-out reference brings the same rows, for as long as it's released" w
     expect regions_in(moved) == "south" and moved.int_at("version") == 2
 
     marked = mark("cases", `{"client":"drop"}`)
-    expect marked.json_at("recall.rebuilt") == "[]" and marked.json_at("recall.fetched_by") == "[]"
+    expect marked.json_at("recall.rebuilt") == json.encode([vi.grant_id])
+    expect marked.json_at("recall.fetched_by.0.versions") == "[1,2]"
     expect regions_in(vi.fetch()) == ""
   })
 }
@@ -1404,7 +1407,7 @@ test "a left-out column may pick rows, for as long as the marks allow it" with s
 
     marked = mark("cases", `{"status":"drop"}`)
     expect marked.json_at("recall.rebuilt") == json.encode([vi.grant_id])
-    expect fetchers(marked, "recall.fetched_by").is_empty() and vi.fetch().json_at("tables") == `{}`
+    expect fetchers(marked, "recall.fetched_by") == ["vi"] and vi.fetch().json_at("tables") == `{}`
   })
 }
 
@@ -1422,6 +1425,126 @@ test "a grant that's made during a mark and a fetch leaves its column out of jus
     expect columns_in(slice, "clients") == "id name born region" and slice.int_at("version") == 1
     expect replies[2].contains("asthma") == (replies[2].int_at("version") == 2)
     expect wu.fetch().contains("asthma")
+  })
+}
+
+// Client 1 has asthma, and the cases H-1 and H-2. H-3 is client 2's, and is still open.
+fn with_three_cases(scene: fn()) {
+  with_server(() => {
+    for table in [clients_table, bug_cases_table] { _ = steward().post("/tables", table) }
+    _ = mark("clients", `{"id":"replace","name":"replace","health":"keep"}`)
+    _ = mark("cases", `{"ref":"replace","client":"replace","status":"keep","closed":"shift"}`)
+    _ = load("clients", `[{"id":1,"name":"Ann","health":"asthma"},{"id":2,"name":"Bo"}]`)
+    loaded = load(
+      "cases",
+      `
+        [{"ref":"H-1","client":1,"status":"won","closed":"2026-03-10"},
+          {"ref":"H-2","client":1,"status":"lost","closed":"2026-04-01"},
+          {"ref":"H-3","client":2,"status":"open"}]
+        `,
+    )
+    expect loaded.int_at("rows") == 3
+    scene()
+  })
+}
+
+fn expect_recalled(marked: Reply, rebuilt: [Volunteer], fetched_by: [Text]) {
+  expect marked.json_at("recall.rebuilt") == json.encode(rebuilt.map(it => it.grant_id))
+  expect fetchers(marked, "recall.fetched_by") == fetched_by
+}
+
+const with_asthma = `{"client.health":"asthma"},"without":["clients.health"]`
+
+test "whoever fetched rows that a left-out column picked is listed each time that it shows less"
+    with scenarios {
+  with_three_cases(() => {
+    (a, b) = (granted("a", cases_matching(with_asthma)), granted("b", cases_matching(with_asthma)))
+    c = granted("c", leaving_out(`["clients.health"]`))
+    expect a.fetch().status() == 200 and b.preview().status() == 200
+    untouched = c.fetch()
+
+    for new in ["replace", "drop"] {
+      marked = mark("clients", json.object().put("health", new).finish())
+      expect_recalled(marked, [a, b], ["a"])
+      expect marked.json_at("recall.fetched_by.0.versions") == "[1]"
+      expect marked.int_at("recall.fetched_by.0.fetches") == 1
+      expect c.fetch().body == untouched.body and a.fetch().json_at("tables") == `{}`
+    }
+  })
+}
+
+test "an ended grant is listed for each left-out column that picked its rows" with scenarios {
+  with_three_cases(() => {
+    both = `{"client.health":"asthma","status":"won"},"without":["clients.health","cases.status"]`
+    vi = granted("vi", cases_matching(both))
+    _ = vi.fetch()
+    _ = steward().post("/grants/{vi.grant_id}/end", "")
+    expect_recalled(mark("clients", `{"health":"drop"}`), [], ["vi"])
+
+    kill()
+    start([])
+    expect_recalled(mark("cases", `{"status":"drop"}`), [], ["vi"])
+  })
+}
+
+test "a left-out column lists nobody while its condition is still allowed" with scenarios {
+  with_three_cases(() => {
+    vi = granted("vi", cases_matching(`{"closed":null},"without":["cases.closed"]`))
+    _ = vi.fetch()
+    expect_recalled(mark("cases", `{"closed":"replace"}`), [], [])
+    expect_recalled(mark("cases", `{"closed":"drop"}`), [vi], ["vi"])
+  })
+}
+
+test "a left-out reference is recalled from the slices that had a row of its table" with scenarios {
+  with_three_cases(() => {
+    a = granted("a", leaving_out(`["cases.client"]`, `["H-3"]`))
+    b = granted("b", leaving_out(`["clients.id"]`, `["H-3"]`))
+    c = granted("c", `{"table":"clients","keys":[2],"without":["cases.client"]}`)
+    for volunteer in [a, b] {
+      expect volunteer.fetch().int_at("tables.clients.rows.size") == 1
+    }
+
+    untouched = c.fetch()
+
+    expect_recalled(mark("cases", `{"client":"drop"}`), [a, b], ["a", "b"])
+    for slice in [a.fetch(), b.fetch()] {
+      expect column_of(slice, "cases", "status") == [`"open"`] and not slice.contains("clients")
+    }
+
+    expect c.fetch().body == untouched.body
+  })
+}
+
+test "a left-out reference is recalled even if its row wasn't shown, or it was withheld then"
+    with scenarios {
+  with_three_cases(() => {
+    columns = `["cases.ref","cases.client","cases.status","cases.closed"]`
+    unshown = granted("unshown", leaving_out(columns))
+    expect not unshown.fetch().contains("cases")
+    expect_recalled(mark("cases", `{"client":"drop"}`), [unshown], ["unshown"])
+
+    late = granted("late", leaving_out(`["cases.client"]`))
+    expect not late.fetch().contains("client")
+    _ = mark("cases", `{"client":"replace"}`)
+    expect_recalled(mark("cases", `{"client":"drop"}`), [unshown, late], ["unshown", "late"])
+  })
+}
+
+test "whoever gets rows while the left-out column that picked them is dropped is listed"
+    with scenarios {
+  with_three_cases(() => {
+    slice = cases_matching(with_asthma)
+    (vi, wu) = (granted("vi", slice), granted("wu", slice))
+    replies = simulate(only: [], () => tasks.map_index(3, at => match at {
+      0 => vi.fetch()
+      1 => mark("clients", `{"health":"drop"}`)
+      else => wu.fetch()
+    }))
+
+    listed = fetchers(replies[1], "recall.fetched_by")
+    expect replies[0].contains("won") == listed.has("vi")
+    expect replies[2].contains("won") == listed.has("wu")
   })
 }
 
