@@ -1,9 +1,10 @@
 // A recall is what follows an opt-out, a row's being linked to one, or a column's becoming
 // sensitive: the affected slices are rebuilt, and those who fetched them are listed.
-import ./grants { EditionId, Grants }
+import ./grants { Edition, EditionId, Grants }
 import ./marks { Treatment, shows_more }
 import ./records { Records, RowId }
 import ./schema { ColumnId, Schema }
+import ./task { Task }
 
 pub type Cause =
   | opt_out(RowId)
@@ -124,6 +125,35 @@ pub spec fn is_withdrawn(before: Schema, after: Schema, id: ColumnId, shown: Tre
     and shows_more(shown, permitted)
 }
 
+// The column shows less than it did `before`, and the edition's rows tell of it, shown or not.
+// Either it chose them in a way that's now refused, or it's a reference of one of them that the
+// task leaves out, and that's now withheld.
+spec fn tells_of(
+  edition: Edition,
+  task: Task,
+  before: Schema,
+  after: Schema,
+  id: ColumnId,
+) -> Bool {
+  is_withdrawn(before, after, id, :kept)
+    and ((task.is_refused_for(after, id) and not edition.row_counts.is_empty())
+      or (is_lost_reference(after, id)
+        and schema.withholds(schema.without(before, task.left_out), id)
+        and any row in edition.concerns { row.table == id.table }))
+}
+
+spec fn is_lost_reference(tables: Schema, id: ColumnId) -> Bool {
+  schema.withholds(tables, id) and schema.column(tables, id).references is not none
+}
+
+// The edition showed more of a column than the new marks allow, or its rows tell of one.
+spec fn is_too_open(all: Grants, edition: EditionId, before: Schema, after: Schema) -> Bool {
+  all.editions.row(edition) is some(saved)
+    and (any seen in saved.columns { is_withdrawn(before, after, seen.0, seen.1) }
+      or (all.grants.row(edition.0) is some(grant)
+        and any id: ColumnId { tells_of(saved, grant.task, before, after, id) }))
+}
+
 // Recalls what showed more of a column than the marks in `after` allow, or returns none if no
 // column shows less than it did `before`. It looks at every table, since a key's mark also decides
 // how the references to it are shown.
@@ -136,12 +166,8 @@ pub fn after_marking(
 ) -> Recall? {
   claim if result is some(made) { made.at == now }
   claim every edition: EditionId {
-    if (old all).editions.row(edition) is some(saved) {
-      every seen in saved.columns {
-        if is_withdrawn(before, after, seen.0, seen.1) {
-          result is some(made) and made.covers(old all, edition)
-        }
-      }
+    if is_too_open(old all, edition, before, after) {
+      result is some(made) and made.covers(old all, edition)
     }
   }
 
@@ -150,8 +176,7 @@ pub fn after_marking(
       any edition: EditionId {
         edition.0 == found.grant_id
           and (old all).was_fetched(edition)
-          and (old all).editions.row(edition) is some(saved)
-          and any seen in saved.columns { is_withdrawn(before, after, seen.0, seen.1) }
+          and is_too_open(old all, edition, before, after)
       }
     }
   }

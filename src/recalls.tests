@@ -162,10 +162,11 @@ fn Model.rows_from(self, ask: Ask, starts: [Place], only_shown: Bool) -> List<Pl
 
 fn Filter.hops(self) -> List<Field> { @via.filter_map(hop => Field.from_name((try hop).name)) }
 
-fn Model.allows(self, start: Sheet, filter: Filter) -> Bool {
-  var sheet = start
+// The columns whose use in this condition the marks refuse, or that it's malformed for.
+fn Model.refused_in(self, start: Sheet, filter: Filter) -> List<(Sheet, Field)> {
+  var sheet = start, refused = List<(Sheet, Field)>()
   for hop in filter.hops() {
-    if @shown_as(sheet, hop) is :drop { return false }
+    if @shown_as(sheet, hop) is :drop { refused.push((sheet, hop)) }
     sheet = target_sheet(sheet, hop) else panic("it's a reference")
   }
 
@@ -176,13 +177,16 @@ fn Model.allows(self, start: Sheet, filter: Filter) -> Bool {
     filter.field is not :name and shown is :keep
   }
 
-  filter.hops().size <= 3 and shown is not :drop and match filter.check {
+  is_allowed = filter.hops().size <= 3 and shown is not :drop and match filter.check {
     :among(first, more) =>
       more.size < 100 and (shown is :keep or (first is none and more.all(it => it is none)))
     :not_among(only) => shown is :keep or only is none
     :from(_) => may_range
     :between(low, high) => may_range and low <= high
   }
+
+  if not is_allowed { refused.push((sheet, filter.field)) }
+  refused
 }
 
 fn Model.passes(self, start: Place, filter: Filter) -> Bool {
@@ -206,22 +210,50 @@ fn Model.passes(self, start: Place, filter: Filter) -> Bool {
   }
 }
 
-fn Model.may_match(self, ask: Ask, choice: Choice) -> Bool {
-  (ask.name is none or @shown_as(ask.sheet, :name) is :keep)
-    and (choice.named.is_empty() or @shown_as(ask.sheet, :id) is not :drop)
-    and (choice.filter is not some(filter) or @allows(ask.sheet, filter))
+fn Model.refused(self, ask: Ask, choice: Choice) -> List<(Sheet, Field)> {
+  var refused = List<(Sheet, Field)>()
+  if ask.name is not none and @shown_as(ask.sheet, :name) is not :keep {
+    refused.push((ask.sheet, :name))
+  }
+
+  if not choice.named.is_empty() and @shown_as(ask.sheet, :id) is :drop {
+    refused.push((ask.sheet, :id))
+  }
+
+  if choice.filter is some(filter) { refused.append(@refused_in(ask.sheet, filter)) }
+  refused
 }
+
+fn Model.may_match(self, ask: Ask, choice: Choice) -> Bool { @refused(ask, choice).is_empty() }
 
 fn Choice.places(self, ask: Ask) -> List<Place> {
   Set.of(@named).keys().map(key => Place { sheet: ask.sheet, key })
 }
 
-// How this grant has to show the column, or :drop. A reference would show the key that it points
-// to.
+// A reference would show the key that it points to.
+fn Choice.leaves_out(self, sheet: Sheet, field: Field) -> Bool {
+  @without.has((sheet, field))
+    or (target_sheet(sheet, field) is some(target) and @without.has((target, :id)))
+}
+
+// How this grant has to show the column, or :drop.
 fn ModelGrant.shown_as(self, model: Model, sheet: Sheet, field: Field) -> Mark {
-  is_left_out = @choice.without.has((sheet, field))
-    or (target_sheet(sheet, field) is some(target) and @choice.without.has((target, :id)))
-  if is_left_out { :drop } else { model.shown_as(sheet, field) }
+  if @choice.leaves_out(sheet, field) { :drop } else { model.shown_as(sheet, field) }
+}
+
+// Whether the build gave away more of this column than the marks now allow.
+fn ModelGrant.gave_away(self, model: Model, build: Build, sheet: Sheet, field: Field) -> Bool {
+  shown = model.shown_as(sheet, field)
+  was_seen = Mark.all.any(seen => {
+    openness(shown) < openness(seen) and build.fields.has((sheet, field, seen))
+  })
+
+  chose_rows = not build.fields.is_empty() and model.refused(@ask, @choice).has((sheet, field))
+  linked_rows = field is :parent | :peer
+    and shown is :drop
+    and @choice.leaves_out(sheet, field)
+    and build.about.any(place => place.sheet == sheet)
+  was_seen or chose_rows or linked_rows
 }
 
 // The code and the field with which the first named row that can't come is refused.
@@ -359,7 +391,7 @@ fn World.load(edit self, sheet: Sheet, batch: Map<Small, Cells>) {
   recall = made else return
   expect recall.cause == :linked_to_opt_out(linked.map(place => sample.row(sheet.name, place.key)))
   @recalled.extend(recall.fetched_by)
-  @check_recall(recall, build => @model.reach(build.about, false).any(place => linked.has(place)))
+  @check_recall(recall, (_, build) => @model.reach(build.about, false).any(it => linked.has(it)))
 }
 
 // A case's name starts out kept, so that a grant can match on it. Only its day starts out shifted.
@@ -514,14 +546,11 @@ fn World.end(edit self, at: Int) {
 }
 
 // The recall has to name just the grants with a build that `is_affected`, and every fetch of one.
-// It also rebuilds the grants that are `emptied`.
-fn World.check_recall(self, recall: Recall?, is_affected: fn(Build) -> Bool, emptied: [Text] = []) {
+fn World.check_recall(self, recall: Recall?, is_affected: fn(ModelGrant, Build) -> Bool) {
   var rebuilt = List<Text>(), fetched_by = List<Exposure>()
   for grant in @granted {
-    affected = grant.builds.filter(is_affected)
-    if @now < grant.ends_at and (not affected.is_empty() or emptied.has(grant.id)) {
-      rebuilt.push(grant.id)
-    }
+    affected = grant.builds.filter(build => is_affected(grant, build))
+    if @now < grant.ends_at and not affected.is_empty() { rebuilt.push(grant.id) }
 
     fetched = affected.filter(build => build.fetched_at is not none)
     fetched_by.push(Exposure {
@@ -542,7 +571,7 @@ fn World.opt_out(edit self, place: Place) {
   recall = opt_out(edit @loaded, edit @all, sample.row(place.sheet.name, place.key), "sam", @now)
   @model.barred.push(place)
   @recalled.extend(recall.fetched_by)
-  @check_recall(recall, build => @model.reach(build.about, false).has(place))
+  @check_recall(recall, (_, build) => @model.reach(build.about, false).has(place))
 }
 
 table openness(mark: Mark) -> Int {
@@ -561,18 +590,21 @@ fn World.mark(edit self, sheet: Sheet, field: Field, wanted: Mark) {
   @model.marks[(sheet, field)] = new
 
   recall = after_marking(edit @all, before, @loaded.schema(), "sam", @now)
-  emptied = @granted.filter(grant => {
-    earlier.may_match(grant.ask, grant.choice) and not @model.may_match(grant.ask, grant.choice)
+  sensitive = @model.marks.keys().filter(((table, column)) => {
+    openness(@model.shown_as(table, column)) < openness(earlier.shown_as(table, column))
   })
 
-  @check_recall(
-    recall,
-    build => build.fields.any(((table, column, seen)) => {
-      allowed = openness(@model.shown_as(table, column))
-      allowed < openness(seen) and allowed < openness(earlier.shown_as(table, column))
-    }),
-    emptied.map(grant => grant.id),
-  )
+  @check_recall(recall, (grant, build) => {
+    sensitive.any(((table, column)) => grant.gave_away(@model, build, table, column))
+  })
+
+  // However it came about, a slice that these marks empty is rebuilt.
+  for grant in @granted {
+    if earlier.may_match(grant.ask, grant.choice)
+        and not @model.may_match(grant.ask, grant.choice) {
+      expect (recall?.rebuilt else []).has(grant.id) == (@now < grant.ends_at)
+    }
+  }
 }
 
 fn World.take_step(edit self, step: Step) {
@@ -794,4 +826,71 @@ test "they agree on each left-out column, as its values and then its mark change
   }
 
   for at in 0..world.granted.size { world.fetch(at) }
+}
+
+fn tags_in(built: Built) -> Set<Text> {
+  slice = json.parse(built.json)
+  var tags = Set<Text>()
+  for table in slice.root().entries() {
+    for row in table.value.at("rows").items() { _ = tags.add(row.at("tag").text()) }
+  }
+
+  tags
+}
+
+// This asks nothing of the model or its rules. A column chose a row if the row goes when it's
+// dropped.
+test "dropping a column lists whoever fetched a row that it chose" (
+  asks: [(Ask, Choice); 3],
+  leaves_all_out: Bool,
+) {
+  set_time_limit(120s)
+  var world = new_world()
+  columns = world.model.marks.keys()
+  for (ask, choice) in asks {
+    without = if leaves_all_out { columns } else { choice.without }
+    world.grant(ask, Choice { without })
+    world.grant(Ask { ..ask, name: none }, Choice { ..choice, without })
+  }
+
+  ids = world.granted.map(grant => grant.id)
+  fetched = ids.map(id => tags_in(world.all.fetch(world.loaded, id, world.now)))
+  for (sheet, field) in columns {
+    var loaded = copy world.loaded, all = copy world.all
+    sample.mark(edit loaded, sheet.name, field.name, :drop)
+    recall = after_marking(edit all, world.loaded.schema(), loaded.schema(), "sam", world.now)
+    for at, id in ids {
+      if not tags_in(all.preview(loaded, id, world.now)).has_all(fetched[at]) {
+        expect (recall?.fetched_by else []).any(found => found.grant_id == id)
+      }
+    }
+  }
+}
+
+test "a grant from before there were `keys` is recalled for a column that it matched" {
+  var loaded = sample.charity(), all = Grants {}, now = Moment.epoch()
+  all.add(loaded, "vi", Grant {
+    volunteer: "vi",
+    purpose: "",
+    granted_by: "sam",
+    granted_at: now,
+    expires_at: now + 1h,
+    token_hash: "vi",
+    task: Task {
+      table: "clients",
+      start_keys: ["1"],
+      matched_positions: [2],
+      including: [],
+      max_rows: 9,
+    },
+  })
+
+  for new in [Mark.replace, Mark.drop] {
+    _ = all.fetch(loaded, "vi", now)
+    before = loaded.schema()
+    sample.mark(edit loaded, "clients", "town", new)
+    recall =
+      after_marking(edit all, before, loaded.schema(), "sam", now) else panic("it's recalled")
+    expect recall.rebuilt == ["vi"] and recall.fetched_by.map(found => found.fetches) == [1]
+  }
 }

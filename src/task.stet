@@ -56,6 +56,14 @@ pub fn Task.is_allowed(self, tables: Schema) -> Bool {
   })
 }
 
+// The marks would refuse the use that the keys or the conditions made of this column.
+pub spec fn Task.is_refused_for(self, tables: Schema, column: ColumnId) -> Bool {
+  any need in @needs { need.column == column and not need.is_met(tables) }
+    or (column.table == @table
+      and @matched_positions.has(column.position)
+      and not Need { column, treatment: :kept }.is_met(tables))
+}
+
 // What's wanted, once it's been checked against the tables and their marks.
 data Terms {
   table: Text,
