@@ -22,6 +22,7 @@
 14. A preview or a look-up shows only what's in a live grant's slice at that moment, and only to a steward.
 15. A column that's left out of a grant is never served under it.
 16. Leaving columns out of one grant changes no other grant's slice.
+17. When a column is dropped, everyone who fetched it, or fetched rows that it chose, is listed.
 
 ## Other rules
 - A reference is shown just as the key that it points to is. It's withheld if that key is, or if it's marked `replace` while the key is kept. A withheld reference brings no rows into a slice.
@@ -34,10 +35,12 @@
 - A repeated key counts once, also toward the 1,000. The `i` of `slice.keys[i]` is its first place in the list as it was sent. Any 400 comes before a 404 or a 409.
 - Conditions apply only when rows are picked, so a row stays if it's reloaded and no longer matches. A pick that stops matching while the grant is being made is left out.
 - A bound has its column's type, so an integer's is whole, and a date's is a day in 1901 to 2199. A number whose exponent has over 15 digits is in no range, and can't be a bound.
-- While the marks would refuse a grant's `keys` or any of its conditions, its slice is empty, since the choice of rows would give a value away. The recall that empties it has it in `rebuilt`, even if it never showed that column. A grant from before there were `keys` needs every column in its `matching` to be kept, even one that it matched with null.
+- While the marks would refuse a grant's `keys` or any of its conditions, its slice is empty, since the choice of rows would give a value away. A grant from before there were `keys` needs every column in its `matching` to be kept, even one that it matched with null.
 - A preview or a look-up is a build, so it may raise the version, add stand-ins and put the grant in a recall's `rebuilt`. Neither is a fetch: it isn't logged, puts nobody in `fetched_by`, and works after the 1,000 fetches are used up.
 - A reference to a key that a grant leaves out is left out too, even one that's added later, and so is a reference to a key that's such a reference. A look-up in a table whose key is left out gets 400.
-- A grant's rows go by the marks alone, whatever it leaves out. So dropping a left-out reference takes away the rows that it brought, at the next build, though the recall doesn't list that grant. A mark that empties the slice still puts it in `rebuilt`.
+- A grant's rows go by the marks alone, whatever it leaves out. So dropping a left-out reference takes away the rows that it brought.
+- A use of a column that the marks refuse is recalled each time that the column shows less, so `replace` and then `drop` list the same volunteer twice. A fetch that had no tables doesn't count toward it.
+- A slice has used a row if it had it, or led to it by any references, even withheld ones. A left-out reference is recalled from just the versions that used a row of its table, and a grant that has built none isn't in `rebuilt`.
 - An item of `without` that isn't a text is refused before any name is checked.
 - A left-out value gets no stand-in. A grant that leaves out every column that its slice would have is refused as empty.
 - A column's becoming sensitive ends no grant. That's up to the steward.

@@ -125,9 +125,8 @@ pub spec fn is_withdrawn(before: Schema, after: Schema, id: ColumnId, shown: Tre
     and shows_more(shown, permitted)
 }
 
-// The column shows less than it did `before`, and the edition's rows tell of it, shown or not.
-// Either it chose them in a way that's now refused, or it's a reference of one of them that the
-// task leaves out, and that's now withheld.
+// The edition's rows tell of this column, shown or not. Either it chose them in a way that's now
+// refused, or it's a reference of one of them that the task leaves out, and that's now withheld.
 spec fn tells_of(
   edition: Edition,
   task: Task,
@@ -135,26 +134,33 @@ spec fn tells_of(
   after: Schema,
   id: ColumnId,
 ) -> Bool {
-  is_withdrawn(before, after, id, :kept)
-    and ((task.is_refused_for(after, id) and not edition.row_counts.is_empty())
-      or (is_lost_reference(after, id)
-        and schema.withholds(schema.without(before, task.left_out), id)
-        and any row in edition.concerns { row.table == id.table }))
+  (task.is_refused_for(after, id) and not edition.row_counts.is_empty())
+    or (is_withheld_reference(after, id)
+      and is_left_out(task, before, id)
+      and any row in edition.concerns { row.table == id.table })
 }
 
-spec fn is_lost_reference(tables: Schema, id: ColumnId) -> Bool {
-  schema.withholds(tables, id) and schema.column(tables, id).references is not none
+spec fn is_withheld_reference(tables: Schema, id: ColumnId) -> Bool {
+  schema.withholds(tables, id)
+    and tables.get(id.table)?.columns.get(id.position)?.references is not none
 }
 
-// The edition showed more of a column than the new marks allow, or its rows tell of one.
+// Whether the task's slices lack this released reference, by its own name or that of its key.
+spec fn is_left_out(task: Task, tables: Schema, id: ColumnId) -> Bool {
+  not task.left_out.is_empty() and is_withheld_reference(schema.without(tables, task.left_out), id)
+}
+
+// The edition showed more of a column than the new marks allow, or its rows tell of one that now
+// shows less.
 spec fn is_too_open(all: Grants, edition: EditionId, before: Schema, after: Schema) -> Bool {
   all.editions.row(edition) is some(saved)
     and (any seen in saved.columns { is_withdrawn(before, after, seen.0, seen.1) }
-      or (all.grants.row(edition.0) is some(grant)
-        and any id: ColumnId { tells_of(saved, grant.task, before, after, id) }))
+      or (all.grants.row(edition.0) is some(grant) and any id: ColumnId {
+        is_withdrawn(before, after, id, :kept) and tells_of(saved, grant.task, before, after, id)
+      }))
 }
 
-// Recalls what showed more of a column than the marks in `after` allow, or returns none if no
+// Recalls what gave away more of a column than the marks in `after` allow, or returns none if no
 // column shows less than it did `before`. It looks at every table, since a key's mark also decides
 // how the references to it are shown.
 pub fn after_marking(
@@ -181,48 +187,132 @@ pub fn after_marking(
     }
   }
 
-  var names = List<Text>(), withdrawn = List<(ColumnId, Treatment)>()
+  var sensitive = List<ColumnId>(), withdrawn = List<(ColumnId, Treatment)>()
   columns = schema.column_ids(before)
   for done, id in columns {
-    invariant names.is_empty() == withdrawn.is_empty()
+    invariant every found in sensitive { is_withdrawn(before, after, found, :kept) }
     invariant every seen in withdrawn { is_withdrawn(before, after, seen.0, seen.1) }
     invariant every at in 0..done {
       every shown: Treatment {
-        if is_withdrawn(before, after, columns[at], shown) { withdrawn.has((columns[at], shown)) }
+        if is_withdrawn(before, after, columns[at], shown) {
+          withdrawn.has((columns[at], shown)) and sensitive.has(columns[at])
+        }
       }
     }
 
     ways = withdrawn_ways(before, after, id)
     if ways.is_empty() { continue }
-    names.push("{id.table}.{before[id.table].columns[id.position].name}")
+    sensitive.push(id)
     withdrawn.append(ways)
   }
 
-  if names.is_empty() { return none }
-  emptied = emptied_grants(all, before, after, now)
-  var made = recall(edit all, showing_any(all, withdrawn), :sensitive_columns(names), by, now)
-
-  // A slice of named rows alone may never have shown a column that its conditions need.
-  for grant_id in emptied {
-    made.rebuilt.push_unique(grant_id)
-    all.rebuild_soon(grant_id, now)
-  }
-
-  made.rebuilt.sort()
-  made
+  if sensitive.is_empty() { return none }
+  affected = showing_any(all, withdrawn).union(telling_of_any(all, before, after, sensitive))
+  names = sensitive.map(id => "{id.table}.{schema.column(before, id).name}")
+  recall(edit all, affected, :sensitive_columns(names), by, now)
 }
 
-// The live grants whose keys and conditions the marks allowed `before`, and now would refuse.
-fn emptied_grants(all: Grants, before: Schema, after: Schema, now: Moment) -> List<Text> {
-  var ids = List<Text>()
-  for entry in all.grants.all() {
-    grant = entry.value()
-    if grant.is_live(now) and grant.task.is_allowed(before) and not grant.task.is_allowed(after) {
-      ids.push(entry.key())
+// The editions whose rows tell of one of the `sensitive` columns. It depends on the grant, so no
+// index has them.
+fn telling_of_any(
+  all: Grants,
+  before: Schema,
+  after: Schema,
+  sensitive: [ColumnId],
+) -> Set<EditionId> {
+  claim every id: EditionId {
+    result.has(id)
+      == (all.editions.row(id) is some(edition)
+        and all.grants.row(id.0) is some(grant)
+        and any column in sensitive { tells_of(edition, grant.task, before, after, column) })
+  }
+
+  columns = Set.of(sensitive)
+  lost_references = withheld_references(after, sensitive)
+
+  var affected = Set<EditionId>()
+  grant_ids = all.grants.all().keys()
+  for done, grant_id in grant_ids {
+    invariant every id: EditionId {
+      affected.has(id)
+        == (grant_ids[..done].has(id.0)
+          and all.editions.row(id) is some(edition)
+          and all.grants.row(id.0) is some(grant)
+          and any column in sensitive { tells_of(edition, grant.task, before, after, column) })
+    }
+
+    task = all.grants.get(grant_id)?.task else panic("a grant is never removed")
+    clues = Clues(task, before, after, columns, lost_references)
+    if clues.chose_rows or not clues.linked_tables.is_empty() {
+      affected.extend(editions_with(all, grant_id, clues))
     }
   }
 
-  ids
+  affected
+}
+
+// How a task's rows tell of the sensitive columns.
+data Clues {
+  chose_rows: Bool,          // One of them did, in a way that's now refused.
+  linked_tables: Set<Text>,  // Each has a reference that's left out, and now withheld.
+}
+
+fn Clues.new(
+  task: Task,
+  before: Schema,
+  after: Schema,
+  sensitive: Set<ColumnId>,
+  lost_references: [ColumnId],
+) -> Clues {
+  claim result.chose_rows == any id in sensitive { task.is_refused_for(after, id) }
+  claim every table: Text {
+    result.linked_tables.has(table)
+      == any id in lost_references { id.table == table and is_left_out(task, before, id) }
+  }
+
+  chose_rows = task.refused_columns(after).any(id => sensitive.has(id))
+  if task.left_out.is_empty() or lost_references.is_empty() {
+    return Clues { chose_rows, linked_tables: Set() }
+  }
+
+  left_out = withheld_references(schema.without(before, task.left_out), lost_references)
+  Clues { chose_rows, linked_tables: Set.of(left_out.map(id => id.table)) }
+}
+
+fn withheld_references(tables: Schema, columns: [ColumnId]) -> List<ColumnId> {
+  claim every id: ColumnId {
+    result.has(id) == (columns.has(id) and is_withheld_reference(tables, id))
+  }
+
+  var withheld = List<ColumnId>()
+  for done, id in columns {
+    invariant every found: ColumnId {
+      withheld.has(found) == (columns[..done].has(found) and is_withheld_reference(tables, found))
+    }
+
+    column = schema.column(tables, id)
+    if column.references is not none and schema.treatment(tables, column) is none {
+      withheld.push(id)
+    }
+  }
+
+  withheld
+}
+
+fn Clues.are_in(self, edition: Edition) -> Bool {
+  (@chose_rows and not edition.row_counts.is_empty())
+    or edition.concerns.any(row => @linked_tables.has(row.table))
+}
+
+fn editions_with(all: Grants, grant_id: Str, clues: Clues) -> List<EditionId> {
+  claim every id: EditionId {
+    result.has(id)
+      == (id.0 == grant_id and all.editions.row(id) is some(edition) and clues.are_in(edition))
+  }
+
+  all.editions.all().under(grant_id).keys().filter(id => {
+    clues.are_in(all.editions.get(id) else panic("an edition is never removed"))
+  })
 }
 
 // The ways of showing a column that its new treatment rules out, if that shows less than the old.

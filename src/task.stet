@@ -51,9 +51,17 @@ pub fn Task.is_allowed(self, tables: Schema) -> Bool {
 
   claim every need in @needs { need.is_met(tables) or not result }
 
-  @needs.all(need => need.is_met(tables)) and @matched_positions.all(position => {
-    Need { column: ColumnId { table: @table, position }, treatment: :kept }.is_met(tables)
+  @refused_columns(tables).is_empty()
+}
+
+pub fn Task.refused_columns(self, tables: Schema) -> List<ColumnId> {
+  claim every column: ColumnId { result.has(column) == @is_refused_for(tables, column) }
+
+  kept = @matched_positions.map(position => {
+    Need { column: ColumnId { table: @table, position }, treatment: :kept }
   })
+
+  (@needs + kept).filter(need => not need.is_met(tables)).map(need => need.column)
 }
 
 // The marks would refuse the use that the keys or the conditions made of this column.
