@@ -1,9 +1,7 @@
 # Notes
 
 ## Open questions about the spec
-- **Should a grant that leaves a key out also lose the references to it?** The ticket has the slice otherwise unchanged, but such a reference would point to nothing (rule 2), and would show the key's values (rule 15). So it's left out too.
-- **Should leaving a reference out also keep out the rows that it points to?** The ticket asks for the same rows, so they still come. Reloading that reference can then change the rows, which raises the version, though the ticket says that a left-out value alone doesn't.
-- **May `keys` or `matching` use a column that the grant leaves out?** They may, since the ticket asks for the same rows, and "withheld" in rule 13 goes by the marks. A volunteer who's told the condition learns something of that column.
+None.
 
 ## What must always hold
 1. A column that nobody has classified, or that is dropped, is never released, and only a kept column shows real values.
@@ -37,8 +35,9 @@
 - A bound has its column's type, so an integer's is whole, and a date's is a day in 1901 to 2199. A number whose exponent has over 15 digits is in no range, and can't be a bound.
 - While the marks would refuse a grant's `keys` or any of its conditions, its slice is empty, since the choice of rows would give a value away. A grant from before there were `keys` needs every column in its `matching` to be kept, even one that it matched with null.
 - A preview or a look-up is a build, so it may raise the version, add stand-ins and put the grant in a recall's `rebuilt`. Neither is a fetch: it isn't logged, puts nobody in `fetched_by`, and works after the 1,000 fetches are used up.
-- A reference to a key that a grant leaves out is left out too, even one that's added later, and so is a reference to a key that's such a reference. A look-up in a table whose key is left out gets 400.
-- A grant's rows go by the marks alone, whatever it leaves out. So dropping a left-out reference takes away the rows that it brought.
+- A reference to a key that a grant leaves out is left out too, even one that's added later, and so is a reference to a key that's such a reference. It would point to nothing, and show the key's values. A look-up in a table whose key is left out gets 400.
+- A grant's rows go by the marks alone, whatever it leaves out. So a left-out reference still brings the rows that it points to. Reloading it can change those rows, which raises the version, and dropping it takes them away.
+- `keys` and `matching` may use a column that the grant leaves out, since "withheld" in rule 13 goes by the marks.
 - A use of a column that the marks refuse is recalled each time that the column shows less, so `replace` and then `drop` list the same volunteer twice. A fetch that had no tables doesn't count toward it.
 - A slice has used a row if it had it, or led to it by any references, even withheld ones. A left-out reference is recalled from just the versions that used a row of its table, and a grant that has built none isn't in `rebuilt`.
 - An item of `without` that isn't a text is refused before any name is checked.
