@@ -1548,6 +1548,53 @@ test "whoever gets rows while the left-out column that picked them is dropped is
   })
 }
 
+const people_table = `
+  {"name":"people","key":"name","columns":[
+    {"name":"name","type":"text"},{"name":"note","type":"text"}]}
+  `
+
+fn set_up_people(rows: Str) {
+  _ = steward().post("/tables", people_table)
+  _ = mark("people", `{"name":"keep","note":"keep"}`)
+  expect load("people", rows).status() == 200
+}
+
+const two_people = `[{"name":"Ren\ufffd","note":"x\ufffd"},{"name":"René","note":"y"}]`
+
+fn opt_out_person(key: Str) -> Reply {
+  steward().post("/opt-outs", "\{\"table\":\"people\",\"key\":{key}}")
+}
+
+fn people_matching(matching: Str) -> Text { "\{\"table\":\"people\",\"matching\":{matching}}" }
+
+test "an opt-out with half a surrogate pair is refused, and takes nobody else" with scenarios {
+  with_server(() => {
+    set_up_people(two_people)
+    refused = opt_out_person(`"Ren\udce9"`)
+    expect refused.status() == 400 and refused.text_at("field") == "key" and recall_count() == 0
+    vi = granted("vi", `{"table":"people","keys":["Ren\ufffd","René"]}`)
+    expect vi.fetch().int_at("tables.people.rows.size") == 2
+
+    expect opt_out_person("null").status() == 404
+    expect opt_out_person(`"Ren\ufffd"`).status() == 201
+    expect column_of(vi.fetch(), "people", "name") == [`"René"`]
+  })
+}
+
+test "half a surrogate pair is refused in a test of a key, and is U+FFFD in one of other text"
+    with scenarios {
+  with_server(() => {
+    set_up_people(two_people)
+    for tests in [`"Ren\udce9"`, `{"in":["René","Ren\udce9"]}`, `{"not_in":["Ren\udce9"]}`] {
+      expect refusal(people_matching("\{\"name\":{tests}}"))
+        == "400 bad_request slice.matching.name"
+    }
+
+    slice = granted("vi", people_matching(`{"note":"x\udce9"}`)).fetch()
+    expect column_of(slice, "people", "name") == ["\"Ren\u{fffd}\""]
+  })
+}
+
 fn with_charity(scene: fn()) {
   with_server(() => {
     set_up_charity()
