@@ -1595,6 +1595,92 @@ test "half a surrogate pair is refused in a test of a key, and is U+FFFD in one 
   })
 }
 
+// The parts of a key, as JSON spells them. Only a `high` and then a `low` make a character.
+table Unit    | spelling: Str {
+  high        | `\ud83d`
+  low         | `\uDCE9`
+  replacement | `\ufffd`
+  backslash   | `\\`
+  letters     | "udce9"
+}
+
+fn is_whole(units: [Unit]) -> Bool {
+  for at, unit in units {
+    if unit is :high and units.get(at + 1) != :low { return false }
+    if unit is :low and units.get(at - 1) != :high { return false }
+  }
+
+  true
+}
+
+const visits_table = `
+  {"name":"visits","key":"id","columns":[
+    {"name":"id","type":"integer"},{"name":"person","type":"text","references":"people"}]}
+  `
+
+// Each request has the key in place of KEY, and comes with the field that's at fault if it's bad.
+const uses_of_a_key: List<(Text, Text, Text)> = [
+  ("/tables/people/rows", `{"rows":[{"name":KEY}]}`, "rows[0].name"),
+  ("/tables/visits/rows", `{"rows":[{"id":1,"person":KEY}]}`, "rows[0].person"),
+  ("/grants/ID/look-up", `{"table":"people","real":KEY}`, "real"),
+  ("/grants/ID/look-up", `{"table":"people","shown":KEY}`, "shown"),
+  ("/grants", grant_request("wu", `{"table":"people","keys":[KEY]}`), "slice.keys[0]"),
+  ("/grants", grant_request("wu", people_matching(`{"name":KEY}`)), "slice.matching.name"),
+  (
+    "/grants",
+    grant_request("wu", people_matching(`{"name":{"in":["Bo",KEY]}}`)),
+    "slice.matching.name",
+  ),
+  (
+    "/grants",
+    grant_request("wu", people_matching(`{"name":{"not_in":[KEY]}}`)),
+    "slice.matching.name",
+  ),
+  (
+    "/grants",
+    grant_request("wu", `{"table":"visits","matching":{"person":KEY}}`),
+    "slice.matching.person",
+  ),
+  (
+    "/grants",
+    grant_request("wu", `{"table":"visits","matching":{"person.name":{"in":[KEY]}}}`),
+    "slice.matching.person.name",
+  ),
+  ("/opt-outs", `{"table":"people","key":KEY}`, "key"),
+]
+
+// There's always a person whose key is what a lenient reader would make of the one that's sent.
+test "wherever a key is sent, it names the very row that has it, or is refused" (units: List<Unit>)
+    with scenarios {
+  set_time_limit(120s)
+  sent = units.first_items(4)
+  key = "\"{sent.map(unit => Text(unit.spelling)).join("")}\""
+  nearest = json.quote(json.decode<Text>(key))
+  with_server(() => {
+    set_up_people("[\{\"name\":{nearest}},\{\"name\":\"Bo\"}]")
+    _ = steward().post("/tables", visits_table)
+    _ = mark("visits", `{"id":"keep","person":"keep"}`)
+    _ = load("visits", "[\{\"id\":1,\"person\":{nearest}}]")
+    vi = granted("vi", `{"table":"people"}`)
+    before = vi.fetch()
+
+    for (path, body, field) in uses_of_a_key {
+      reply = steward().post(path.replace("ID", vi.grant_id), body.replace("KEY", key))
+      if is_whole(sent) {
+        expect reply.status() is 200 | 201
+      } else {
+        expect reply.status() == 400 and reply.text_at("field") == field
+      }
+    }
+
+    if is_whole(sent) {
+      expect column_of(vi.fetch(), "people", "name") == [`"Bo"`]
+    } else {
+      expect vi.fetch().body == before.body and recall_count() == 0
+    }
+  })
+}
+
 fn with_charity(scene: fn()) {
   with_server(() => {
     set_up_charity()
