@@ -21,6 +21,7 @@ None.
 15. A column that's left out of a grant is never served under it.
 16. Leaving columns out of one grant changes no other grant's slice.
 17. When a column is dropped, everyone who fetched it, or fetched rows that it chose, is listed.
+18. An opt-out keeps out the very row that was named, with all that lead to it, and is never taken for another's.
 
 ## Other rules
 - A reference is shown just as the key that it points to is. It's withheld if that key is, or if it's marked `replace` while the key is kept. A withheld reference brings no rows into a slice.
@@ -56,6 +57,6 @@ None.
 - An opt-out is final, has to name a loaded row, and doesn't erase that row from the service. Sending it again makes a new recall.
 - A load's recall names each row of the batch that was loaded and free of any opt-out, and now leads to one, even if it was sent unchanged and leads there through another. It lists grants as if those rows had just opted out, and is made even if there are none. New rows, rows that were already kept out and a refused batch make none.
 - A link that was loaded before loads made recalls isn't recalled by itself. Sending each opt-out again lists who fetched the rows that lead to it. A row that has lost such a link since has to be named in an opt-out itself.
-- A key or a reference with half a surrogate pair, such as a lone `\udce9`, is refused. In other text the half becomes U+FFFD.
+- A key or a reference with half a surrogate pair, such as a lone `\udce9`, is refused, whether it's loaded, named, tested by a condition, looked up or opted out. In other text the half becomes U+FFFD.
 - Rows are loaded after those that they refer to, or in the same batch. For tables that refer to each other, add the second reference as a column later, and load the rows again.
 - Tables, columns and rows can't be removed, and a column's type and reference can't be changed.

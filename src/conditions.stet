@@ -115,8 +115,9 @@ pub fn read(tables: Schema, table: Str, name: Str, raw: json.RawJson) -> Conditi
 
   field = "slice.matching.{name}"
   path = read_path(field, tables, table, name)
-  kind = schema.column(tables, path[path.size - 1]).kind
-  condition = Condition { path, tests: read_tests(field, raw, kind) }
+  tested = path[path.size - 1]
+  if tables[tested.table].holds_keys(tested.position) { value.check_key_text(field, raw.text()) }
+  condition = Condition { path, tests: read_tests(field, raw, schema.column(tables, tested).kind) }
 
   if condition.needs().first_where(need => not need.is_met(tables)) is some(unmet) {
     treatment = unmet.treatment else fail invalid(field, "must name only released columns")

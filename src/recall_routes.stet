@@ -77,6 +77,7 @@ data OptOut is Json { table: Name, key: json.RawJson }
 fn find_row(loaded: Records, wanted: OptOut) -> RowId {
   table = loaded.tables.get(wanted.table) else fail invalid("table", "isn't a declared table")
   key = value.read_field("key", wanted.key, table.key().kind)
+  value.check_key_text("key", wanted.key.text())
   loaded.find(wanted.table, key) else fail error.not_found("no row has that key")
 }
 

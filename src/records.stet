@@ -448,12 +448,7 @@ fn read_row(table: Table, text: Str, path: Str) -> Row {
     kind = table.columns[position].kind
     cells[position] = value.read(member.value, kind)
       else fail invalid("{path}.{name}", "must be {value.expected(kind)}")
-
-    // Every such half is read as U+FFFD, which would make two keys into one.
-    is_key = position == table.key_position or table.columns[position].references is not none
-    if is_key and json.has_lone_surrogate(member.value.json()) {
-      fail invalid("{path}.{name}", "can't have half of a surrogate pair")
-    }
+    if table.holds_keys(position) { value.check_key_text("{path}.{name}", member.value.json()) }
   }
 
   var links = List<Link>()

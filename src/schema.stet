@@ -23,6 +23,11 @@ pub data Table { columns: List<Column>, key_position: Size } where key_position 
 
 pub fn Table.key(self) -> read Column { @columns[@key_position] }
 
+// Whether this column is the table's key, or a reference.
+pub fn Table.holds_keys(self, position: Size) -> Bool {
+  position == @key_position or @columns[position].references is not none
+}
+
 pub fn Table.position_of(self, name: Str) -> Size? {
   @columns.find_where(column => column.name == name)
 }

@@ -51,16 +51,20 @@ pub fn read_field(field: Str, raw: json.RawJson, kind: Kind) -> Value {
   read(document.root(), kind) else fail schema.invalid(field, "must be {expected(kind)}")
 }
 
-// Like `read_field`, for a key. Half a surrogate pair is read as U+FFFD, which would name another
-// row.
+// Like `read_field`, for a key that can't be null.
 pub fn read_key(field: Str, raw: json.RawJson, kind: Kind) -> Value {
   key = read_field(field, raw, kind)
   if key is :null { fail schema.invalid(field, "must be {expected(kind)}") }
-  if json.has_lone_surrogate(raw.text()) {
+  check_key_text(field, raw.text())
+  key
+}
+
+// Half a surrogate pair is read as U+FFFD, which would name another row. So any JSON that has keys
+// or references has to pass this.
+pub fn check_key_text(field: Str, sent: Str) {
+  if json.has_lone_surrogate(sent) {
     fail schema.invalid(field, "can't have half of a surrogate pair")
   }
-
-  key
 }
 
 fn read_date(text: Str) -> Value? {
