@@ -1,47 +1,16 @@
 // Runs the largest slice that the limits allow through the built server: 1,000 rows of 100 columns
 // and nearly 32 KB each, and then one as full of replaced dates. It also names the most rows,
-// picks among 100,000, and leaves out nearly every column of 200 tables. PROGRAM has the server's
-// path, and URL its address.
+// picks among 100,000, and leaves out nearly every column of 200 tables. URL has the server's
+// address.
 import exec
-import json { Json }
+import json
 import settings
 import time { Date }
 import web
+import ./driver { Exposure, Recall, client, grant, load_many, send, start, steward_token }
 
-const steward_token = "a-long-token-for-the-steward"
 const row_count = 1_000
 const value_columns = 99
-
-data Granted is Json { id: Text, token: Text, starting_rows: Int }
-data Exposure is Json { volunteer: Text, fetches: Int }
-data Recall is Json { fetched_by: List<Exposure> }
-
-// Starts the server, and waits until it says that it's ready.
-fn start() -> exec.Child {
-  program = settings.program("PROGRAM") else panic("PROGRAM isn't set")
-  options = exec.Start {
-    output: :pipe,
-    error: :inherit,
-    env: [
-      exec.Variable { name: "STEWARD_TOKENS", value: "sam:{steward_token}" },
-      exec.Variable { name: "STET_MEMORY", value: "1G" },
-    ],
-    overrides: exec.any_environment(),
-  }
-
-  :started(server) = exec.start(program, options) else panic("the server didn't start")
-  if Exec.stream(server, :output)?.next() is none { panic("the server didn't start") }
-  server
-}
-
-fn client(url: Url, token: Str) -> web.Client {
-  web.Client { site: web.site(url), auth: web.bearer_from_secret(copy token, url) }
-}
-
-fn send(api: web.Client, method: Str, path: Url, body: Str) -> List<u8> {
-  request = web.Request { method, body: :bytes("application/json", body), max_body: 64 << 20 }
-  api.request(path, request).body
-}
 
 // One JSON fragment for each column but the key, with commas between them.
 fn each_column(fragment: fn(Int) -> Text) -> Text {
@@ -82,11 +51,6 @@ fn rows_in(slice: [u8]) -> Int {
   json.parse(slice).at("tables").at("notes").at("rows").items().count()
 }
 
-fn grant(steward: web.Client, wanted: Str) -> Granted {
-  body = "\{\"volunteer\":\"vi\",\"task\":\"Fix it\",\"hours\":1,\"slice\":{wanted}}"
-  json.decode<Granted>(send(steward, "POST", "/grants", body))
-}
-
 // Returns a volunteer whose slice has every row.
 fn granted(url: Url, steward: web.Client, table: Str = "notes") -> web.Client {
   wanted = "\{\"table\":\"{table}\",\"starting_rows\":1000,\"max_rows\":1000}"
@@ -108,13 +72,6 @@ fn expect_largest_slice_previewed(url: Url, steward: web.Client) {
   found = send(steward, "POST", "/grants/{named.id}/look-up", `{"table":"notes","real":999}`)
   if not preview.contains("\"id\":{json.parse(found).at("shown").int()},") {
     panic("the key isn't in the slice")
-  }
-}
-
-fn load_many(steward: web.Client, table: Str, count: Size, row: fn(Int) -> Text) {
-  for first in 0..count by 1_000 {
-    rows = List.filled_by(1_000, offset => row(first + offset))
-    _ = send(steward, "POST", "/tables/{table}/rows", "\{\"rows\":[{rows.join(",")}]}")
   }
 }
 
