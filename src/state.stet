@@ -68,6 +68,10 @@ pub State is saved_state.Stored {
       proved require after.records.frees_no_row(before.records)
       proved require recalls_what_it_bars(before, after)
 
+      // A change may write only so much, and a recall has to fit however large the slices are.
+      proved require identical(recalls, before.recalls)
+        or has_same_slices(before.grants, after.grants)
+
       // The proof that a slice has no loose reference starts from this.
       proved require if before.records.is_valid() { after.records.is_valid() }
     }
@@ -90,6 +94,12 @@ spec fn recalls_what_it_bars(before: State, after: State) -> Bool {
       }
     }
   }
+}
+
+spec fn has_same_slices(before: Grants, after: Grants) -> Bool {
+  identical(after.grants, before.grants)
+    and identical(after.disguises, before.disguises)
+    and identical(after.editions, before.editions)
 }
 
 fn lasts_no_longer(old_grant: Grant?, new_grant: Grant?) -> Bool {
