@@ -26,7 +26,7 @@ pub data Grant {
   token_hash: Text,
   task: Task,
   ended_at: Moment? = none,
-  stale_since: Moment? = none,  // set from a recall until the slice has been rebuilt
+  stale_since: Moment? = none,  // only set by a recall from before `Grants.stale`
 }
 
 pub fn Grant.is_live(self, now: Moment) -> Bool {
@@ -80,6 +80,12 @@ pub GrantIndexes is store.Indexes<Text, Grant> {
   }
 }
 
+pub data StaleIndexes { rebuilds: store.Due }
+
+pub StaleIndexes is store.Indexes<Text, Moment> {
+  fn add_keys(edit self, _id: Text, since: Moment) { @rebuilds.add(since) }
+}
+
 pub type EditionId = (Text, Int)  // a grant's id, and a number that counts from 1
 
 pub data EditionIndexes {
@@ -114,6 +120,10 @@ pub type Grants {
   pub disguises: store.Table<Text, Disguise> = store.Table(),
   pub editions: store.Table<EditionId, Edition, store.InMemory, EditionIndexes> = store.Table(),
   pub fetches: store.Table<(Text, Int, Int), Moment> = store.Table(),
+
+  // A grant is here from a recall until its slice has been rebuilt. A change writes the whole of
+  // each row that it edits, and a grant may be large.
+  pub stale: store.Table<Text, Moment, store.InMemory, StaleIndexes> = store.Table(),
 }
 
 pub Grants is store.Tables
@@ -192,11 +202,10 @@ pub fn Grants.end(edit self, id: Str, now: Moment) {
   grant.ended_at = min(now, grant.expires_at)
   @grants.put(id, grant)
   @disguises.remove(id)
+  @stale.remove(id)
 }
 
-pub fn Grants.rebuild_soon(edit self, id: Str, now: Moment) {
-  _ = @grants.update(id, grant => grant.stale_since = now)
-}
+pub fn Grants.rebuild_soon(edit self, id: Str, now: Moment) { @stale.put(id, now) }
 
 pub data Built { edition: Int, version: Int, rows: Set<RowId>, slice: Slice, json: Text }
 
@@ -268,6 +277,7 @@ pub fn Grants.rebuild(edit self, records: Records, id: Str, now: Moment) -> Buil
   claim if records.is_valid() and (old self).has_room(id) { succeeds }
 
   grant = @grants.get(id) else panic("a grant is never removed")
+  @stale.remove(id)
   if grant.stale_since is not none { @grants.put(id, Grant { ..grant, stale_since: none }) }
   gathered = grant.task.gather(records)
 

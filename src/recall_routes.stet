@@ -3,12 +3,13 @@ import error
 import json { Json }
 import server/http { Created, Reply, Request, Response, Staff }
 import server/jobs
+import server/saved_state { Tx }
 import server/verbs { Verbs }
 import ./grant_routes { Paging }
 import ./recalls { Recall }
 import ./records { Records, RowId }
 import ./schema { Name, invalid }
-import ./state { database }
+import ./state { State, database }
 import ./value
 
 pub fn add_routes(edit router: http.Router<Text>) {
@@ -18,15 +19,18 @@ pub fn add_routes(edit router: http.Router<Text>) {
   // Each slice is rebuilt in a change of its own, so an opt-out is saved however many it affects.
   // A fetch that comes first rebuilds its own slice.
   router.background(() => {
-    jobs.when_due(
-      database,
-      state => state.grants.grants.times(it => it.rebuilds),
-      (state, tx, id) => {
-        // Trying a full grant again wouldn't help, and its fetches are refused for the same reason.
-        _ = state.grants.rebuild(state.records, id, tx.now) catch error.Error { status: 409, .. } {}
-      },
-    )
+    jobs.when_due(database, state => state.grants.stale.times(it => it.rebuilds), rebuild)
   })
+
+  // An earlier build may have left some to do.
+  router.background(() => {
+    jobs.when_due(database, state => state.grants.grants.times(it => it.rebuilds), rebuild)
+  })
+}
+
+fn rebuild(edit state: State, edit tx: Tx, id: Str) {
+  // Trying a full grant again wouldn't help, and its fetches are refused for the same reason.
+  _ = state.grants.rebuild(state.records, id, tx.now) catch error.Error { status: 409, .. } {}
 }
 
 data RowView is Json { table: Text, key: Text }

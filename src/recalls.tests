@@ -564,7 +564,7 @@ fn World.check_recall(self, recall: Recall?, is_affected: fn(ModelGrant, Build) 
 
   expect (recall?.rebuilt else []) == rebuilt
   expect (recall?.fetched_by else []) == fetched_by
-  expect rebuilt.all(id => @all.grants.get(id)?.stale_since == @now)
+  expect rebuilt.all(id => @all.stale.get(id) == @now)
 }
 
 fn World.opt_out(edit self, place: Place) {

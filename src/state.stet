@@ -132,7 +132,7 @@ fn guard_records(before: Records, after: Records, edit tx: Tx) {
 }
 
 fn guard_slices(before: State, after: State, edit tx: Tx) {
-  Grants { grants: _, disguises, editions, fetches: _ } = after.grants
+  Grants { grants: _, disguises, editions, fetches: _, stale: _ } = after.grants
 
   respects_opt_outs = editions.all_changes(before.grants.editions, (_, _, new) => {
     edition = new else return true
