@@ -3,6 +3,7 @@
 import error
 import json
 import random
+import tasks
 import time
 import ./grants { Built, Grant }
 import ./look_up
@@ -867,23 +868,29 @@ test "dropping a column lists whoever fetched a row that it chose" (
   }
 }
 
-test "a grant from before there were `keys` is recalled for a column that it matched" {
-  var loaded = sample.charity(), all = Grants {}, now = Moment.epoch()
-  all.add(loaded, "vi", Grant {
+fn grant_for(task: Task, now: Moment) -> Grant {
+  Grant {
     volunteer: "vi",
     purpose: "",
     granted_by: "sam",
     granted_at: now,
     expires_at: now + 1h,
     token_hash: "vi",
-    task: Task {
-      table: "clients",
-      start_keys: ["1"],
-      matched_positions: [2],
-      including: [],
-      max_rows: 9,
-    },
-  })
+    task,
+  }
+}
+
+test "a grant from before there were `keys` is recalled for a column that it matched" {
+  var loaded = sample.charity(), all = Grants {}, now = Moment.epoch()
+  task = Task {
+    table: "clients",
+    start_keys: ["1"],
+    matched_positions: [2],
+    including: [],
+    max_rows: 9,
+  }
+
+  all.add(loaded, "vi", grant_for(task, now))
 
   for new in [Mark.replace, Mark.drop] {
     _ = all.fetch(loaded, "vi", now)
@@ -893,4 +900,38 @@ test "a grant from before there were `keys` is recalled for a column that it mat
       after_marking(edit all, before, loaded.schema(), "sam", now) else panic("it's recalled")
     expect recall.rebuilt == ["vi"] and recall.fetched_by.map(found => found.fetches) == [1]
   }
+}
+
+// Notes 10 and up refer to case 3, and nothing refers to them. Only the last has been fetched.
+fn with_crowd_of_notes(count: Size) -> (Records, Grants) {
+  var loaded = sample.charity(), all = Grants {}, now = Moment.epoch()
+  notes = List.filled_by(count, at => json.object().put("id", 10 + at).put("case", 3).finish())
+  sample.load(edit loaded, "notes", "[{notes.join(",")}]")
+  task = Task {
+    table: "notes",
+    start_keys: ["{9 + count}"],
+    matched_positions: [],
+    including: [],
+    max_rows: 9,
+  }
+
+  all.add(loaded, "vi", grant_for(task, now))
+  _ = all.fetch(loaded, "vi", now)
+  (loaded, all)
+}
+
+// Just to list the notes would take more than the limit. So would copying the records to opt a row
+// out, so this makes the same recall as a load does.
+test "a recall needs no memory for a crowd of rows that lead to it, directly or through another" {
+  set_time_limit(120s)
+  (loaded, grants) = with_crowd_of_notes(30_000)
+  rows = [sample.row("cases", 3), sample.row("clients", 2)]
+  kept_out = each(rows[..1], rows[1..], rows[..])
+
+  recall = tasks.isolated(limits: tasks.Limits { memory: 256 << 10 }, () => {
+    var all = copy grants
+    after_loading(edit all, loaded, kept_out, "sam", Moment.epoch())
+  })
+
+  expect recall?.fetched_by.map(found => found.grant_id) == ["vi"]
 }
