@@ -147,6 +147,10 @@ pub fn Grants.editions_about(self, row: RowId) -> List<EditionId> {
   @editions.all_with_key(it => it.concerns, (row.table, row.key)).keys()
 }
 
+pub fn Grants.has_edition_about(self, row: RowId) -> Bool {
+  @editions.count_by(it => it.concerns, (row.table, row.key)) > 0
+}
+
 pub fn Grants.editions_showing(self, column: ColumnId, shown: Treatment) -> List<EditionId> {
   claim every id: EditionId {
     result.has(id) == (@editions.row(id) is some(edition) and edition.columns.has((column, shown)))

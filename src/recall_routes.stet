@@ -1,6 +1,7 @@
 // The steward's routes for opting a client out, and for reading recalls.
 import error
 import json { Json }
+import system
 import server/http { Created, Reply, Request, Response, Staff }
 import server/jobs
 import server/saved_state { Tx }
@@ -12,8 +13,12 @@ import ./schema { Name, invalid }
 import ./state { State, database }
 import ./value
 
+// For the routes that make recalls. A steward can't ask for less than one opt-out or mark, so these
+// may take all of a request's time, and whatever memory the server has free.
+pub const recall_limits = http.Options { cpu: 30s, memory: system.no_limit }
+
 pub fn add_routes(edit router: http.Router<Text>) {
-  router.with(http.Options { cpu: 5s }, group => group.write("POST /opt-outs", opt_out))
+  router.with(recall_limits, group => group.write("POST /opt-outs", opt_out))
   router.read("GET /recalls", list_recalls)
 
   // Each slice is rebuilt in a change of its own, so an opt-out is saved however many it affects.

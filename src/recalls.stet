@@ -55,7 +55,7 @@ pub fn opt_out(edit records: Records, edit all: Grants, id: RowId, by: Str, now:
       edition.0 == found.grant_id
         and (old all).was_fetched(edition)
         and (old all).editions.row(edition) is some(saved)
-        and any row in saved.concerns { records.rows_leading_to([id]).has(row) }
+        and any row in saved.concerns { rows_to_recall(old all, records, [id]).has(row) }
     }
   }
 
@@ -63,7 +63,7 @@ pub fn opt_out(edit records: Records, edit all: Grants, id: RowId, by: Str, now:
 
   // An edition knows whom it concerned when it was built. A row may have been linked to the client
   // only since, so this also looks for the rows that lead to them now.
-  recall(edit all, about_any(all, records.rows_leading_to([id])), :opt_out(id), by, now)
+  recall(edit all, about_any(all, rows_to_recall(all, records, [id])), :opt_out(id), by, now)
 }
 
 // Recalls the rows that a load has `linked` to an earlier opt-out, as if they had just opted out.
@@ -85,14 +85,21 @@ pub fn after_loading(
         edition.0 == found.grant_id
           and (old all).was_fetched(edition)
           and (old all).editions.row(edition) is some(saved)
-          and any row in saved.concerns { records.rows_leading_to(linked).has(row) }
+          and any row in saved.concerns { rows_to_recall(old all, records, linked).has(row) }
       }
     }
   }
 
   if linked.is_empty() { return none }
-  affected = about_any(all, records.rows_leading_to(linked))
+  affected = about_any(all, rows_to_recall(all, records, linked))
   recall(edit all, affected, :linked_to_opt_out(copy linked), by, now)
+}
+
+// `targets`, and rows that lead to them, including every such row that an edition is about.
+fn rows_to_recall(all: Grants, records: Records, targets: [RowId]) -> Set<RowId> {
+  claim every id in targets { result.has(id) }
+
+  records.rows_leading_to(targets, row => all.has_edition_about(row))
 }
 
 fn about_any(all: Grants, rows: Set<RowId>) -> Set<EditionId> {

@@ -197,18 +197,25 @@ pub fn Records.referrers(self, target: RowId, column: ColumnId) -> List<RowId> {
   @rows.all_with_key(it => it.links, link).keys().map(((table, key)) => RowId { table, key })
 }
 
-// `targets`, and every row that leads to one of them by a chain of references.
-pub fn Records.rows_leading_to(self, targets: [RowId]) -> Set<RowId> {
+// `targets`, and the rows that lead to one of them by a chain of references. There may be millions,
+// so one that nothing refers to is only kept if it `is_wanted`.
+pub fn Records.rows_leading_to(self, targets: [RowId], is_wanted: fn(RowId) -> Bool) -> Set<RowId> {
   claim every id in targets { result.has(id) }
 
   var found = Set.of(targets), pending = copy targets
   while pending.pop() is some(id) {
-    for (table, key) in @rows.all_by(it => it.links).under((id.table, id.key)).keys() {
-      if found.add(RowId { table, key }) { pending.push(RowId { table, key }) }
+    for entry in @rows.all_by(it => it.links).under((id.table, id.key)) {
+      (table, key) = entry.key()
+      row = RowId { table, key }
+      if (is_wanted(row) or @is_referred_to(row)) and found.add(row) { pending.push(row) }
     }
   }
 
   found
+}
+
+fn Records.is_referred_to(self, id: RowId) -> Bool {
+  @rows.all_by(it => it.links).under((id.table, id.key)).count() > 0
 }
 
 // Returns none if the value can't be a key.

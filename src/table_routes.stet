@@ -4,7 +4,7 @@ import json { Json }
 import server/http { Created, Reply, Request, Response, Staff }
 import server/verbs { Verbs }
 import ./marks { Mark, Treatment }
-import ./recall_routes { RecallView, recall_view }
+import ./recall_routes { RecallView, recall_limits, recall_view }
 import ./recalls
 import ./records { Records }
 import ./schema { Column, Name, Schema }
@@ -15,7 +15,7 @@ pub fn add_routes(edit router: http.Router<Text>) {
   router.read("GET /tables", list_tables)
   router.write("POST /tables", declare_table)
   router.write("POST /tables/:name/columns", add_column)
-  router.with(http.Options { max_body: 2_000_000, cpu: 5s }, group => {
+  router.with(http.Options { ..recall_limits, max_body: 2_000_000 }, group => {
     group.write("PATCH /tables/:name/marks", mark_columns)
     group.write("POST /tables/:name/rows", load_rows)
   })
