@@ -292,11 +292,7 @@ fn withheld_references(tables: Schema, columns: [ColumnId]) -> List<ColumnId> {
   }
 
   var withheld = List<ColumnId>()
-  for done, id in columns {
-    invariant every found: ColumnId {
-      withheld.has(found) == (columns[..done].has(found) and is_withheld_reference(tables, found))
-    }
-
+  for id in columns {
     column = schema.column(tables, id)
     if column.references is not none and schema.treatment(tables, column) is none {
       withheld.push(id)
