@@ -567,6 +567,20 @@ test "a fetched case is recalled if it was the client's then, or is now" with sc
   })
 }
 
+test "a fetched case is recalled if it has come to lead to the client through cases that no slice had"
+    with scenarios {
+  with_server(() => {
+    set_up_charity()
+    _ = granted("vi", bos_case).fetch()
+    chain = `
+      [{"ref":"H-002","follows":"H-003"},{"ref":"H-003","follows":"H-004"},
+        {"ref":"H-004","follows":"H-001"}]
+      `
+    expect load("cases", chain).status() == 200
+    expect fetchers(opt_out_ann()) == ["vi"]
+  })
+}
+
 test "a case is recalled for a client whose it was at just one fetch, under the version that was served"
     with scenarios {
   with_server(() => {
