@@ -128,6 +128,8 @@ pub fn read(tables: Schema, table: Str, name: Str, raw: json.RawJson) -> Conditi
 }
 
 fn read_path(field: Str, tables: Schema, start: Str, name: Str) -> Path {
+  claim if succeeds { result[0].table == start }
+
   if name.count(".") > max_references {
     fail invalid(field, "can follow at most {max_references} references")
   }
