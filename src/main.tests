@@ -6,15 +6,14 @@ import server/access_test { Customer }
 import server/request_search
 import server/scenarios { Reply, TestClient, anonymous, as_user, kill, move_clock, start, wait }
 import server/two_worlds
-
-const steward_token = "a-long-token-for-the-steward"
+import ./scenes/driver {
+  Volunteer, all_cases, cases_matching, column_of, columns_in, date_at, expect_recalled, fetchers,
+  from_cases, grant_request, granted, leaving_out, load, mark, naming, recall_count, refusal,
+  steward, steward_token,
+}
 
 fn with_server(scene: fn()) {
   scenarios.run(main, settings: ["STEWARD_TOKENS=sam:{steward_token}"], scene)
-}
-
-fn steward() -> TestClient {
-  as_user("sam").with_header("authorization", "Bearer {steward_token}")
 }
 
 const clients_table = `
@@ -35,10 +34,6 @@ test "only a steward declares a table, and it outlasts a crash" with scenarios {
     start([])
     expect steward().post("/tables", clients_table).status() == 409
   })
-}
-
-fn mark(table: Str, marks: Str) -> Reply {
-  steward().patch("/tables/{table}/marks", "\{\"marks\":{marks}}")
 }
 
 test "a column is unclassified until it's marked, even one that's added later" with scenarios {
@@ -77,10 +72,6 @@ const cases_table = `
     {"name":"status","type":"text"},
     {"name":"opened","type":"date"}]}
   `
-
-fn load(table: Str, rows: Str) -> Reply {
-  steward().post("/tables/{table}/rows", "\{\"rows\":{rows}}")
-}
 
 test "a batch is loaded whole or not at all, and never with a broken reference" with scenarios {
   with_server(() => {
@@ -143,26 +134,8 @@ test "a key or a reference with half a surrogate pair is refused, and other text
   })
 }
 
-const all_cases = `{"table":"cases"}`
 const anns_case = `{"table":"cases","matching":{"status":"open"}}`
 const bos_case = `{"table":"cases","matching":{"status":"closed"}}`
-
-fn grant_request(name: Str, slice: Str) -> Text {
-  "\{\"volunteer\":\"{name}\",\"task\":\"Fix the report\",\"hours\":48,\"slice\":{slice}}"
-}
-
-data Volunteer { client: TestClient, grant_id: Text }
-
-fn granted(name: Str, slice: Str = all_cases) -> Volunteer {
-  reply = steward().post("/grants", grant_request(name, slice))
-  Volunteer { client: as_user(name).with_login(reply), grant_id: reply.text_at("id") }
-}
-
-fn Volunteer.fetch(self) -> Reply { @client.post("/slice", "") }
-
-fn date_at(reply: Reply, path: Str) -> time.Date {
-  time.Date.parse(reply.text_at(path)) else panic("it isn't a date")
-}
 
 test "a volunteer fetches a masked case with its client" with scenarios {
   with_server(() => {
@@ -326,8 +299,6 @@ test "a grant has eight requests open at once, which holds up no other grant and
   })
 }
 
-fn Volunteer.grant(self) -> Reply { steward().get("/grants/{@grant_id}") }
-
 test "a grant expires, even if the server is down at the time" with scenarios {
   with_server(() => {
     set_up_charity()
@@ -348,9 +319,7 @@ test "ending a task withdraws its grant alone, and keeps its log" with scenarios
     set_up_charity()
     (vi, wu) = (granted("vi"), granted("wu"))
     _ = vi.fetch()
-    for _ in 0..2 {
-      expect steward().post("/grants/{vi.grant_id}/end", "").text_at("status") == "ended"
-    }
+    for _ in 0..2 { expect vi.end().text_at("status") == "ended" }
 
     expect vi.fetch().status() == 401 and wu.fetch().status() == 200
     expect vi.client.get("/my-grant").status() == 401
@@ -365,10 +334,6 @@ test "ending a task withdraws its grant alone, and keeps its log" with scenarios
 
 fn opt_out_ann() -> Reply { steward().post("/opt-outs", `{"table":"clients","key":1}`) }
 
-fn fetchers(reply: Reply, path: Str = "fetched_by") -> List<Text> {
-  List.filled_by(reply.int_at("{path}.size"), at => reply.text_at("{path}.{at}.volunteer"))
-}
-
 test "an opt-out rebuilds the affected slices, and lists who fetched them" with scenarios {
   with_server(() => {
     set_up_charity()
@@ -376,7 +341,7 @@ test "an opt-out rebuilds the affected slices, and lists who fetched them" with 
     (gone, other) = (granted("gone"), granted("other", bos_case))
     for volunteer in [vi, gone, other] { _ = volunteer.fetch() }
     before = vi.fetch()
-    _ = steward().post("/grants/{gone.grant_id}/end", "")
+    _ = gone.end()
 
     recall = opt_out_ann()
     expect fetchers(recall) == ["vi", "gone"] and recall.int_at("fetched_by.0.fetches") == 2
@@ -457,8 +422,6 @@ const won_case = `{"table":"cases","matching":{"status":"won"}}`
 const lost_case = `{"table":"cases","matching":{"status":"lost"}}`
 const merged_cases = `[{"id":10,"client":1,"status":"won"},{"id":11,"client":3,"status":"lost"}]`
 
-fn recall_count() -> Int { steward().get("/recalls").int_at("recalls.size") }
-
 test "a load that links a case to an earlier opt-out recalls it, and only the first time"
     with scenarios {
   with_server(() => {
@@ -497,7 +460,7 @@ test "a linked case is recalled from an ended grant, which only had a note on it
     _ = load("notes", `[{"id":100,"case":10}]`)
     vi = granted("vi", `{"table":"notes"}`)
     expect not vi.fetch().contains("case")
-    _ = steward().post("/grants/{vi.grant_id}/end", "")
+    _ = vi.end()
 
     merged = load("cases", `[{"id":10,"client":1,"status":"won"}]`)
     expect fetchers(merged, "recall.fetched_by") == ["vi"]
@@ -796,28 +759,11 @@ fn with_five_cases(scene: fn()) {
   })
 }
 
-// One column of a slice's table, as JSON, which is empty if the slice doesn't have the table.
-fn column_of(slice: Reply, table: Str, column: Str) -> List<Text> {
-  document = json.parse(slice.body)
-  rows = document.at("tables").entries().first_where(it => it.name == table) else return []
-  rows.value.at("rows").items().map(row => row.at(column).json())
-}
-
 // The real keys of those of the five cases that are in the slice.
 fn cases_in(slice: Reply) -> Text {
   amounts: List<Text> = ["9.5", "10", "100.50", "250", "null"]
   places = column_of(slice, "cases", "owed").map(owed => amounts.find(owed) else panic("no case"))
   places.sorted().map(at => "H-{at + 1}").join(" ")
-}
-
-fn from_cases(members: Str) -> Text { "\{\"table\":\"cases\",{members}}" }
-fn cases_matching(matching: Str) -> Text { from_cases("\"matching\":{matching}") }
-
-// The status, the code and any field of a grant's refusal.
-fn refusal(slice: Str) -> Text {
-  reply = steward().post("/grants", grant_request("vi", slice))
-  field = json.parse(reply.body).at("field").opt_text() else ""
-  "{reply.status()} {reply.text_at("error")} {field}".trim_end()
 }
 
 const opened_in_march = `{"opened":{"from":"2026-03-01","to":"2026-03-31"}}`
@@ -906,7 +852,6 @@ test "a grant that's made during a reload starts only with cases that match" wit
   })
 }
 
-fn naming(keys: Str) -> Text { from_cases("\"keys\":{keys}") }
 fn opt_out_bo() -> Reply { steward().post("/opt-outs", `{"table":"clients","key":2}`) }
 
 fn regions_in(slice: Reply) -> Text {
@@ -1026,7 +971,7 @@ test "a recall rebuilds a slice that it empties, even one that never showed the 
   with_five_cases(() => {
     slice = naming(`["H-5"],"matching":{"client.region":"north"}`)
     (vi, gone) = (granted("vi", slice), granted("gone", slice))
-    _ = steward().post("/grants/{gone.grant_id}/end", "")
+    _ = gone.end()
     expect cases_in(vi.fetch()) == "H-5" and not vi.fetch().contains("region")
 
     marked = mark("clients", `{"region":"replace"}`)
@@ -1049,10 +994,6 @@ test "a volunteer gets the same replies whichever of their rows were named" with
     expect named.fetch().body == picked.fetch().body
     expect not named.client.get("/my-grant").contains("H-")
   })
-}
-
-fn Volunteer.preview(self, caller: TestClient = steward()) -> Reply {
-  caller.post("/grants/{@grant_id}/preview", "")
 }
 
 test "a preview is what the next fetch gets, and isn't one" with scenarios {
@@ -1090,15 +1031,11 @@ test "a preview puts nobody in a recall, and even a repeated one follows an opt-
     after = vi.preview(repeating)
     expect cases_in(after) == "H-1" and regions_in(after) == "north"
 
-    if each(true, false) { _ = steward().post("/grants/{vi.grant_id}/end", "") } else { wait(48h) }
+    if each(true, false) { _ = vi.end() } else { wait(48h) }
     for refused in [vi.preview(), vi.preview(repeating)] {
       expect refused.status() == 409 and refused.text_at("error") == "grant_ended"
     }
   })
-}
-
-fn Volunteer.look_up(self, sought: Str, caller: TestClient = steward()) -> Reply {
-  caller.post("/grants/{@grant_id}/look-up", sought)
 }
 
 fn shown_as(table: Str, key: Str) -> Text { "\{\"table\":\"{table}\",\"shown\":{key}}" }
@@ -1185,7 +1122,7 @@ test "a look-up puts nobody in a recall, and even a repeated one follows an opt-
     expect vi.look_up(real_h3, repeating).status() == 404
     expect vi.look_up(shown_as("cases", ref)).status() == 404
 
-    if each(true, false) { _ = steward().post("/grants/{vi.grant_id}/end", "") } else { wait(48h) }
+    if each(true, false) { _ = vi.end() } else { wait(48h) }
     for refused in [vi.look_up(`{"table":"cases","real":"H-1"}`), vi.look_up(real_h3, repeating)] {
       expect refused.status() == 409 and refused.text_at("error") == "grant_ended"
     }
@@ -1206,22 +1143,6 @@ test "a preview, a look-up and a fetch at the same time agree on a new row's sta
     expect replies[0].body == replies[2].body and vi.grant().int_at("fetches") == 1
     expect replies[1].json_at("shown") == of_case_owing(replies[2], "100.50", "client")
   })
-}
-
-fn leaving_out(columns: Str, keys: Str = `["H-1"]`) -> Text {
-  naming("{keys},\"without\":{columns}")
-}
-
-// The names in a table's `columns`, which have to be just those that each of its rows has.
-fn columns_in(slice: Reply, table: Str) -> Text {
-  document = json.parse(slice.body)
-  content = document.at("tables").at(table)
-  names = content.at("columns").items().map(column => Text(column.at("name").text()))
-  for row in content.at("rows").items() {
-    expect row.entries().map(cell => Text(cell.name)) == names
-  }
-
-  names.join(" ")
 }
 
 test "columns are left out of one grant's fetches and previews, and of no other's" with scenarios {
@@ -1462,11 +1383,6 @@ fn with_three_cases(scene: fn()) {
   })
 }
 
-fn expect_recalled(marked: Reply, rebuilt: [Volunteer], fetched_by: [Text]) {
-  expect marked.json_at("recall.rebuilt") == json.encode(rebuilt.map(it => it.grant_id))
-  expect fetchers(marked, "recall.fetched_by") == fetched_by
-}
-
 const with_asthma = `{"client.health":"asthma"},"without":["clients.health"]`
 
 test "whoever fetched rows that a left-out column picked is listed each time that it shows less"
@@ -1492,7 +1408,7 @@ test "an ended grant is listed for each left-out column that picked its rows" wi
     both = `{"client.health":"asthma","status":"won"},"without":["clients.health","cases.status"]`
     vi = granted("vi", cases_matching(both))
     _ = vi.fetch()
-    _ = steward().post("/grants/{vi.grant_id}/end", "")
+    _ = vi.end()
     expect_recalled(mark("clients", `{"health":"drop"}`), [], ["vi"])
 
     kill()
@@ -1744,7 +1660,7 @@ fn set_up_volunteer(name: Str) -> Customer {
     _ = volunteer.look_up(json.object().put("table", name).put(side, name).finish())
   }
 
-  _ = steward().post("/grants/{spare.grant_id}/end", "")
+  _ = spare.end()
   _ = steward().post("/opt-outs", json.object().put("table", name).put("key", "leaving").finish())
   Customer {
     people: [volunteer.client],
