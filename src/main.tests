@@ -6,24 +6,19 @@ import server/access_test { Customer }
 import server/request_search
 import server/scenarios { Reply, TestClient, anonymous, as_user, kill, move_clock, start, wait }
 import server/two_worlds
+import ./scenes/charity {
+  anns_case, bos_case, cases_in, clients_table, five_cases, notes_table, opt_out_ann, opt_out_bo,
+  towns_in, with_charity, with_five_cases, with_tables,
+}
 import ./scenes/driver {
   Volunteer, all_cases, cases_matching, column_of, columns_in, date_at, expect_recalled, fetchers,
   from_cases, grant_request, granted, leaving_out, load, mark, naming, recall_count, refusal,
   steward, steward_token,
 }
 
-fn with_server(scene: fn()) {
+pub fn with_server(scene: fn()) {
   scenarios.run(main, settings: ["STEWARD_TOKENS=sam:{steward_token}"], scene)
 }
-
-const clients_table = `
-  {"name":"clients","key":"id","columns":[
-    {"name":"id","type":"integer"},
-    {"name":"name","type":"text"},
-    {"name":"born","type":"date"},
-    {"name":"town","type":"text"},
-    {"name":"health","type":"text"}]}
-  `
 
 test "only a steward declares a table, and it outlasts a crash" with scenarios {
   with_server(() => {
@@ -64,18 +59,8 @@ test "a mark has to suit its column, or none of the request's marks is saved" wi
   })
 }
 
-const cases_table = `
-  {"name":"cases","key":"ref","columns":[
-    {"name":"ref","type":"text"},
-    {"name":"client","type":"integer","references":"clients"},
-    {"name":"follows","type":"text","references":"cases"},
-    {"name":"status","type":"text"},
-    {"name":"opened","type":"date"}]}
-  `
-
 test "a batch is loaded whole or not at all, and never with a broken reference" with scenarios {
-  with_server(() => {
-    for table in [clients_table, cases_table] { _ = steward().post("/tables", table) }
+  with_tables(() => {
     expect load("clients", `[{"id":1},{"id":2}]`).int_at("rows") == 2
     expect load("clients", `[{"id":2,"town":"Hull"}]`).int_at("rows") == 2
 
@@ -106,21 +91,9 @@ test "a bad row is refused by its position, and its values aren't repeated" with
   })
 }
 
-// Ann and Bo each have a case. Nobody has classified `health`.
-fn set_up_charity() {
-  for table in [clients_table, cases_table] { _ = steward().post("/tables", table) }
-  _ = mark("clients", `{"id":"replace","name":"replace","born":"shift","town":"keep"}`)
-  _ = mark("cases", `{"ref":"replace","client":"replace","status":"keep","opened":"shift"}`)
-  _ = load("clients", `[{"id":1,"name":"Ann Price","born":"1980-05-01","town":"Hull"}]`)
-  _ = load("clients", `[{"id":2,"name":"Bo Adeyemi","town":"Leeds","health":"asthma"}]`)
-  _ = load("cases", `[{"ref":"H-001","client":1,"status":"open","opened":"2026-03-02"}]`)
-  expect load("cases", `[{"ref":"H-002","client":2,"status":"closed"}]`).status() == 200
-}
-
 test "a key or a reference with half a surrogate pair is refused, and other text isn't"
     with scenarios {
-  with_server(() => {
-    set_up_charity()
+  with_charity(() => {
     expect load("cases", `[{"ref":"Jos\ufffd","status":"cut short \ud83d"}]`).status() == 200
     expect load("cases", `[{"ref":"\ud83d\ude00"}]`).status() == 200
 
@@ -134,12 +107,8 @@ test "a key or a reference with half a surrogate pair is refused, and other text
   })
 }
 
-const anns_case = `{"table":"cases","matching":{"status":"open"}}`
-const bos_case = `{"table":"cases","matching":{"status":"closed"}}`
-
 test "a volunteer fetches a masked case with its client" with scenarios {
-  with_server(() => {
-    set_up_charity()
+  with_charity(() => {
     slice = granted("vi", anns_case).fetch()
     (case, client) = ("tables.cases.rows.0", "tables.clients.rows.0")
     expect slice.int_at("tables.clients.rows.size") == 1
@@ -155,8 +124,7 @@ test "a volunteer fetches a masked case with its client" with scenarios {
 }
 
 test "stand-ins outlast a crash and a reload, and another grant has its own" with scenarios {
-  with_server(() => {
-    set_up_charity()
+  with_charity(() => {
     (vi, wu) = (granted("vi", anns_case), granted("wu", anns_case))
     first = vi.fetch()
     expect wu.fetch().json_at("tables.clients.rows.0.id")
@@ -174,8 +142,7 @@ test "stand-ins outlast a crash and a reload, and another grant has its own" wit
 
 test "a replaced day has one stand-in in every column, under its own time, and outlasts a crash"
     with scenarios {
-  with_server(() => {
-    set_up_charity()
+  with_charity(() => {
     _ = mark("cases", `{"opened":"replace"}`)
     expect mark("clients", `{"born":"replace"}`).text_at("table.columns.2.released_as")
       == "replaced"
@@ -208,8 +175,7 @@ test "a replaced day has one stand-in in every column, under its own time, and o
 }
 
 test "knowing the shift gives a replaced date of birth only to within a year" with scenarios {
-  with_server(() => {
-    for table in [clients_table, cases_table] { _ = steward().post("/tables", table) }
+  with_tables(() => {
     _ = mark("clients", `{"id":"keep","born":"replace"}`)
     _ = mark("cases", `{"client":"keep","opened":"shift"}`)
     opened = time.Date.of(2026, 3, 2) else panic("it's a date")
@@ -238,23 +204,21 @@ test "knowing the shift gives a replaced date of birth only to within a year" wi
 }
 
 test "a grant that would be empty is refused" with scenarios {
-  with_server(() => {
-    set_up_charity()
-    slice = each(`{"table":"cases","max_rows":1}`, `{"table":"cases","matching":{"status":"lost"}}`)
+  with_charity(() => {
+    slice = each(`{"table":"cases","max_rows":1}`, `{"table":"cases","matching":{"status":"open"}}`)
     expect steward().post("/grants", grant_request("vi", slice)).text_at("error") == "empty_slice"
   })
 }
 
 test "a grant that matches on two columns needs both, and is recalled if either becomes sensitive"
     with scenarios {
-  with_server(() => {
-    set_up_charity()
+  with_charity(() => {
     _ = mark("cases", `{"ref":"keep"}`)
-    neither = `{"table":"cases","matching":{"status":"open","ref":"H-002"}}`
+    neither = `{"table":"cases","matching":{"status":"won","ref":"H-002"}}`
     expect steward().post("/grants", grant_request("vi", neither)).text_at("error") == "empty_slice"
 
-    _ = load("cases", `[{"ref":"H-003","client":2,"status":"open"}]`)
-    vi = granted("vi", `{"table":"cases","matching":{"status":"open","ref":"H-003"}}`)
+    _ = load("cases", `[{"ref":"H-003","client":2,"status":"won"}]`)
+    vi = granted("vi", `{"table":"cases","matching":{"status":"won","ref":"H-003"}}`)
     slice = vi.fetch()
     expect slice.int_at("tables.cases.rows.size") == 1 and slice.contains("H-003")
 
@@ -266,8 +230,7 @@ test "a grant that matches on two columns needs both, and is recalled if either 
 
 test "a grant allows a thousand fetches" with scenarios {
   set_time_limit(120s)
-  with_server(() => {
-    set_up_charity()
+  with_charity(() => {
     vi = granted("vi")
     expect vi.preview().status() == 200
     for _ in 0..1_000 { expect vi.fetch().status() == 200 }
@@ -285,8 +248,7 @@ fn served_at_once(client: TestClient, count: Size, path: Str, body: Str) -> Int 
 
 test "a grant has eight requests open at once, which holds up no other grant and no steward"
     with scenarios {
-  with_server(() => {
-    set_up_charity()
+  with_charity(() => {
     (vi, wu) = (granted("vi"), granted("wu"))
     served = tasks.map_index(3, at => match at {
       0 => served_at_once(vi.client, 12, "/slice", `{}`)
@@ -300,8 +262,7 @@ test "a grant has eight requests open at once, which holds up no other grant and
 }
 
 test "a grant expires, even if the server is down at the time" with scenarios {
-  with_server(() => {
-    set_up_charity()
+  with_charity(() => {
     vi = granted("vi")
     wait(48h - 1s)
     expect vi.fetch().status() == 200 and vi.grant().text_at("status") == "live"
@@ -315,8 +276,7 @@ test "a grant expires, even if the server is down at the time" with scenarios {
 }
 
 test "ending a task withdraws its grant alone, and keeps its log" with scenarios {
-  with_server(() => {
-    set_up_charity()
+  with_charity(() => {
     (vi, wu) = (granted("vi"), granted("wu"))
     _ = vi.fetch()
     for _ in 0..2 { expect vi.end().text_at("status") == "ended" }
@@ -332,11 +292,8 @@ test "ending a task withdraws its grant alone, and keeps its log" with scenarios
   })
 }
 
-fn opt_out_ann() -> Reply { steward().post("/opt-outs", `{"table":"clients","key":1}`) }
-
 test "an opt-out rebuilds the affected slices, and lists who fetched them" with scenarios {
-  with_server(() => {
-    set_up_charity()
+  with_charity(() => {
     (vi, idle) = (granted("vi"), granted("idle"))
     (gone, other) = (granted("gone"), granted("other", bos_case))
     for volunteer in [vi, gone, other] { _ = volunteer.fetch() }
@@ -364,8 +321,7 @@ test "an opt-out rebuilds the affected slices, and lists who fetched them" with 
 }
 
 test "neither a repeated request nor a reload brings back a client who opted out" with scenarios {
-  with_server(() => {
-    set_up_charity()
+  with_charity(() => {
     repeating = granted("vi").client.with_header("idempotency-key", "k")
     expect repeating.post("/slice", "").contains("Hull")
     _ = opt_out_ann()
@@ -377,60 +333,37 @@ test "neither a repeated request nor a reload brings back a client who opted out
 }
 
 test "a case stays out when a reload takes away its link to a client who opted out" with scenarios {
-  with_server(() => {
-    set_up_charity()
+  with_charity(() => {
     vi = granted("vi")
     _ = opt_out_ann()
 
     client = each("", `"client":null,`, `"client":2,`)
-    expect load("cases", "[\{\"ref\":\"H-001\",{client}\"status\":\"open\"}]").status() == 200
+    expect load("cases", "[\{\"ref\":\"H-001\",{client}\"status\":\"won\"}]").status() == 200
     slice = vi.fetch()
-    expect slice.int_at("tables.cases.rows.size") == 1 and slice.contains("closed")
+    expect slice.int_at("tables.cases.rows.size") == 1 and slice.contains("lost")
     expect steward().post("/grants", grant_request("wu", anns_case)).status() == 409
   })
 }
 
-const numbered_cases_table = `
-  {"name":"cases","key":"id","columns":[
-    {"name":"id","type":"integer"},
-    {"name":"client","type":"integer","references":"clients"},
-    {"name":"status","type":"text"},
-    {"name":"opened","type":"date"}]}
-  `
-
-const notes_table = `
-  {"name":"notes","key":"id","columns":[
-    {"name":"id","type":"integer"},
-    {"name":"case","type":"integer","references":"cases"}]}
-  `
-
-// Client 1 has opted out. Case 10 was won and is client 2's, and case 11 was lost and is client
-// 3's.
-fn set_up_duplicate_client() {
-  for table in [clients_table, numbered_cases_table, notes_table] {
-    expect steward().post("/tables", table).status() == 201
-  }
-
-  for table in ["clients", "notes"] { _ = mark(table, `{"id":"replace"}`) }
-  _ = mark("cases", `{"id":"replace","client":"replace","status":"keep","opened":"shift"}`)
-  _ = load("clients", `[{"id":1},{"id":2},{"id":3}]`)
-  _ = load("cases", `[{"id":10,"client":2,"status":"won"},{"id":11,"client":3,"status":"lost"}]`)
-  expect opt_out_ann().status() == 201
+// Client 3 is a second record of Ann, which has no cases until the two are merged.
+fn opt_out_duplicate() {
+  _ = load("clients", `[{"id":3}]`)
+  expect steward().post("/opt-outs", `{"table":"clients","key":3}`).status() == 201
 }
 
-const won_case = `{"table":"cases","matching":{"status":"won"}}`
-const lost_case = `{"table":"cases","matching":{"status":"lost"}}`
-const merged_cases = `[{"id":10,"client":1,"status":"won"},{"id":11,"client":3,"status":"lost"}]`
+const merged_cases = `
+  [{"ref":"H-001","client":3,"status":"won"},{"ref":"H-002","client":2,"status":"lost"}]
+  `
 
 test "a load that links a case to an earlier opt-out recalls it, and only the first time"
     with scenarios {
-  with_server(() => {
-    set_up_duplicate_client()
-    (a, b, c) = (granted("a", won_case), granted("b", won_case), granted("c", lost_case))
+  with_charity(() => {
+    opt_out_duplicate()
+    (a, b, c) = (granted("a", anns_case), granted("b", anns_case), granted("c", bos_case))
     for volunteer in [a, c] { _ = volunteer.fetch() }
 
     merged = load("cases", merged_cases)
-    expect merged.json_at("recall.linked_to_opt_out") == `[{"table":"cases","key":"10"}]`
+    expect merged.json_at("recall.linked_to_opt_out") == `[{"table":"cases","key":"H-001"}]`
     expect merged.json_at("recall.rebuilt") == json.encode([a.grant_id, b.grant_id])
     expect fetchers(merged, "recall.fetched_by") == ["a"] and merged.int_at("rows") == 2
     expect steward().get("/recalls").json_at("recalls.0") == merged.json_at("recall")
@@ -443,8 +376,8 @@ test "a load that links a case to an earlier opt-out recalls it, and only the fi
 
     for rows in [
       merged_cases,
-      `[{"id":12,"client":1,"status":"won"}]`,
-      `[{"id":10,"client":2,"status":"won"}]`,
+      `[{"ref":"H-003","client":3,"status":"won"}]`,
+      `[{"ref":"H-001","client":1,"status":"won"}]`,
     ] {
       loaded = load("cases", rows)
       expect loaded.status() == 200 and not loaded.contains("recall")
@@ -455,23 +388,27 @@ test "a load that links a case to an earlier opt-out recalls it, and only the fi
 }
 
 test "a linked case is recalled from an ended grant, which only had a note on it" with scenarios {
-  with_server(() => {
-    set_up_duplicate_client()
-    _ = load("notes", `[{"id":100,"case":10}]`)
-    vi = granted("vi", `{"table":"notes"}`)
+  with_charity(() => {
+    opt_out_duplicate()
+    _ = steward().post("/tables", notes_table)
+    _ = mark("notes", `{"id":"replace"}`)
+    _ = load("notes", `[{"id":100,"case":"H-001"},{"id":101}]`)
+    vi = granted("vi", `{"table":"notes","keys":[100]}`)
     expect not vi.fetch().contains("case")
     _ = vi.end()
 
-    merged = load("cases", `[{"id":10,"client":1,"status":"won"}]`)
+    merged = load("cases", `[{"ref":"H-001","client":3,"status":"won"}]`)
     expect fetchers(merged, "recall.fetched_by") == ["vi"]
     expect merged.json_at("recall.rebuilt") == "[]"
+
+    moved = load("notes", `[{"id":101,"case":"H-001"}]`)
+    expect moved.json_at("recall.linked_to_opt_out") == `[{"table":"notes","key":"101"}]`
   })
 }
 
 test "a recall names each reloaded row that leads to the opt-out, even through a new or later one"
     with scenarios {
-  with_server(() => {
-    set_up_charity()
+  with_charity(() => {
     _ = load("cases", `[{"ref":"H-004"},{"ref":"H-003","follows":"H-004"}]`)
     _ = granted("vi").fetch()
     _ = opt_out_ann()
@@ -491,8 +428,8 @@ test "a recall names each reloaded row that leads to the opt-out, even through a
 }
 
 test "whoever gets a case while it's linked to an opt-out is listed" with scenarios {
-  with_server(() => {
-    set_up_duplicate_client()
+  with_charity(() => {
+    opt_out_duplicate()
     (vi, wu) = (granted("vi"), granted("wu"))
     replies = simulate(only: [], () => tasks.map_index(3, at => match at {
       0 => vi.fetch()
@@ -507,19 +444,18 @@ test "whoever gets a case while it's linked to an opt-out is listed" with scenar
 }
 
 test "a refused batch recalls nothing" with scenarios {
-  with_server(() => {
-    set_up_duplicate_client()
-    vi = granted("vi", lost_case)
+  with_charity(() => {
+    opt_out_duplicate()
+    vi = granted("vi", bos_case)
     before = vi.fetch()
-    expect load("cases", `[{"id":11,"client":1,"status":"lost"},{"id":12,"client":99}]`).status()
-      == 400
+    batch = `[{"ref":"H-002","client":3,"status":"lost"},{"ref":"H-003","client":99}]`
+    expect load("cases", batch).status() == 400
     expect recall_count() == 1 and vi.fetch().body == before.body and before.contains("lost")
   })
 }
 
 test "a fetched case is recalled if it was the client's then, or is now" with scenarios {
-  with_server(() => {
-    set_up_charity()
+  with_charity(() => {
     _ = mark("cases", `{"client":"drop"}`)
     for volunteer in [granted("then", anns_case), granted("now", bos_case)] {
       _ = volunteer.fetch()
@@ -532,8 +468,7 @@ test "a fetched case is recalled if it was the client's then, or is now" with sc
 
 test "a fetched case is recalled if it has come to lead to the client through cases that no slice had"
     with scenarios {
-  with_server(() => {
-    set_up_charity()
+  with_charity(() => {
     _ = granted("vi", bos_case).fetch()
     chain = `
       [{"ref":"H-002","follows":"H-003"},{"ref":"H-003","follows":"H-004"},
@@ -546,12 +481,11 @@ test "a fetched case is recalled if it has come to lead to the client through ca
 
 test "a case is recalled for a client whose it was at just one fetch, under the version that was served"
     with scenarios {
-  with_server(() => {
-    set_up_charity()
+  with_charity(() => {
     _ = mark("cases", `{"client":"drop"}`)
     vi = granted("vi", bos_case)
     for client in [2, 1, 2] {
-      _ = load("cases", "[\{\"ref\":\"H-002\",\"client\":{client},\"status\":\"closed\"}]")
+      _ = load("cases", "[\{\"ref\":\"H-002\",\"client\":{client},\"status\":\"lost\"}]")
       expect vi.fetch().int_at("version") == 1
     }
 
@@ -568,8 +502,7 @@ test "a case is recalled for a client whose it was at just one fetch, under the 
 }
 
 test "a volunteer can see that their slice has been rebuilt, without fetching it" with scenarios {
-  with_server(() => {
-    set_up_charity()
+  with_charity(() => {
     vi = granted("vi")
     expect vi.client.get("/my-grant").int_at("version") == 1
     _ = opt_out_ann()
@@ -581,8 +514,7 @@ test "a volunteer can see that their slice has been rebuilt, without fetching it
 }
 
 test "an opt-out has to name a loaded row" with scenarios {
-  with_server(() => {
-    set_up_charity()
+  with_charity(() => {
     expect steward().post("/opt-outs", `{"table":"clients","key":3}`).status() == 404
     expect steward().post("/opt-outs", `{"table":"clients","key":"1"}`).status() == 400
     expect steward().post("/opt-outs", `{"table":"people","key":1}`).status() == 400
@@ -590,8 +522,7 @@ test "an opt-out has to name a loaded row" with scenarios {
 }
 
 test "a column that becomes sensitive is recalled from the slices that showed it" with scenarios {
-  with_server(() => {
-    set_up_charity()
+  with_charity(() => {
     (vi, wu) = (granted("vi"), granted("wu", `{"table":"clients"}`))
     for volunteer in [vi, wu] { _ = volunteer.fetch() }
 
@@ -602,14 +533,13 @@ test "a column that becomes sensitive is recalled from the slices that showed it
 
     wait(5s)
     expect vi.grant().int_at("version") == 2 and wu.grant().int_at("version") == 1
-    expect vi.fetch().int_at("tables.cases.rows.size") == 2 and not vi.fetch().contains("closed")
+    expect vi.fetch().int_at("tables.cases.rows.size") == 2 and not vi.fetch().contains("lost")
   })
 }
 
 test "a recall lists those who saw more than is now allowed, and showing more recalls nothing"
     with scenarios {
-  with_server(() => {
-    set_up_charity()
+  with_charity(() => {
     _ = granted("early").fetch()
     _ = mark("clients", `{"town":"replace"}`)
     late = granted("late")
@@ -622,8 +552,7 @@ test "a recall lists those who saw more than is now allowed, and showing more re
 }
 
 test "replacing a shifted date recalls it, and shifting it again doesn't" with scenarios {
-  with_server(() => {
-    set_up_charity()
+  with_charity(() => {
     vi = granted("vi")
     expect vi.fetch().int_at("version") == 1
 
@@ -644,18 +573,16 @@ test "replacing a shifted date recalls it, and shifting it again doesn't" with s
 
 test "dropping a key withdraws the references to it, and the rows that they brought"
     with scenarios {
-  with_server(() => {
-    set_up_charity()
+  with_charity(() => {
     vi = granted("vi")
     expect mark("clients", `{"id":"drop"}`).json_at("recall.sensitive_columns")
       == `["cases.client","clients.id"]`
-    expect vi.fetch().contains("closed") and not vi.fetch().contains("client")
+    expect vi.fetch().contains("lost") and not vi.fetch().contains("client")
   })
 }
 
 test "an expired grant stays withdrawn if the clock is set back" with scenarios {
-  with_server(() => {
-    set_up_charity()
+  with_charity(() => {
     vi = granted("vi")
     wait(49h)
     move_clock(-24h)
@@ -664,8 +591,7 @@ test "an expired grant stays withdrawn if the clock is set back" with scenarios 
 }
 
 test "whoever gets a client's rows while they opt out is listed" with scenarios {
-  with_server(() => {
-    set_up_charity()
+  with_charity(() => {
     (vi, wu) = (granted("vi"), granted("wu"))
     replies = simulate(only: [], () => tasks.map_index(3, at => match at {
       0 => vi.fetch()
@@ -680,8 +606,7 @@ test "whoever gets a client's rows while they opt out is listed" with scenarios 
 }
 
 test "a grant that's made during an opt-out doesn't have the client" with scenarios {
-  with_server(() => {
-    set_up_charity()
+  with_charity(() => {
     replies = simulate(only: [], () => tasks.map_index(2, at => {
       if at == 0 {
         steward().post("/grants", grant_request("vi", all_cases))
@@ -697,8 +622,7 @@ test "a grant that's made during an opt-out doesn't have the client" with scenar
 
 test "whatever fails, a served slice is logged and an acknowledged opt-out holds" with scenarios {
   set_time_limit(5m)
-  with_server(() => {
-    set_up_charity()
+  with_charity(() => {
     vi = granted("vi")
     (served, opted_out) = simulate(() => {
       replies = (vi.fetch(), opt_out_ann())
@@ -719,53 +643,6 @@ test "whatever fails, a served slice is logged and an acknowledged opt-out holds
   })
 }
 
-const bug_cases_table = `
-  {"name":"cases","key":"ref","columns":[
-    {"name":"ref","type":"text"},
-    {"name":"client","type":"integer","references":"clients"},
-    {"name":"status","type":"text"},
-    {"name":"owed","type":"number"},
-    {"name":"opened","type":"date"},
-    {"name":"closed","type":"date"}]}
-  `
-
-const bug_cases = `
-  [{"ref":"H-1","client":1,"status":"won","owed":9.5,"opened":"2026-02-28","closed":"2026-03-10"},
-    {"ref":"H-2","client":1,"status":"lost","owed":10,"opened":"2026-03-01","closed":"2026-04-01"},
-    {"ref":"H-3","client":2,"status":"open","owed":100.50,"opened":"2026-03-31T23:30:00-05:00"},
-    {"ref":"H-4","client":3,"owed":250,"opened":"2026-04-01"},
-    {"ref":"H-5","status":"won","opened":"2026-03-15","closed":"2026-03-20"}]
-  `
-
-// Five cases, each of which owes its own amount. Clients 1 and 3 are in the north.
-fn with_five_cases(scene: fn()) {
-  with_server(() => {
-    for table in [clients_table.replace("town", "region"), Text(bug_cases_table)] {
-      _ = steward().post("/tables", table)
-    }
-
-    _ = mark("clients", `{"id":"replace","name":"replace","born":"replace","region":"keep"}`)
-    _ = mark("cases", `{"ref":"replace","client":"replace","status":"keep","owed":"keep"}`)
-    _ = mark("cases", `{"opened":"shift","closed":"shift"}`)
-    _ = load(
-      "clients",
-      `
-        [{"id":1,"name":"Ann Price","born":"1980-05-01","region":"north","health":"asthma"},
-          {"id":2,"name":"Bo Adeyemi","region":"south"},{"id":3,"region":"north"}]
-        `,
-    )
-    expect load("cases", bug_cases).int_at("rows") == 5
-    scene()
-  })
-}
-
-// The real keys of those of the five cases that are in the slice.
-fn cases_in(slice: Reply) -> Text {
-  amounts: List<Text> = ["9.5", "10", "100.50", "250", "null"]
-  places = column_of(slice, "cases", "owed").map(owed => amounts.find(owed) else panic("no case"))
-  places.sorted().map(at => "H-{at + 1}").join(" ")
-}
-
 const opened_in_march = `{"opened":{"from":"2026-03-01","to":"2026-03-31"}}`
 
 test "a picked case passes every test of every condition" with scenarios {
@@ -784,8 +661,8 @@ test "a picked case passes every test of every condition" with scenarios {
       (`{"closed":{"in":[null,null]},"status":{"not_in":[null]}}`, "H-3"),
       (`{"closed":{"not_in":[null],"to":"2026-03-20"}}`, "H-1 H-5"),
       (`{"client":null}`, "H-5"),
-      (`{"client.region":"north","closed":{"not_in":[null]}}`, "H-1 H-2"),
-      (`{"client.region":{"not_in":["north"]}}`, "H-3"),
+      (`{"client.town":"Hull","closed":{"not_in":[null]}}`, "H-1 H-2"),
+      (`{"client.town":{"not_in":["Hull"]}}`, "H-3"),
       (`{"client.born":null}`, "H-3 H-4"),
     ] {
       expect cases_in(granted("vi", cases_matching(matching)).fetch()) == cases
@@ -828,7 +705,7 @@ test "a condition that's malformed, or that the marks don't allow, is refused by
       ("client.health", "null"),
       ("client.name", `"Ann Price"`),
       ("client.", "null"),
-      ("status.region", `"north"`),
+      ("status.town", `"Hull"`),
     ] {
       expect refusal(cases_matching("\{\"{name}\":{condition}}"))
         == "400 bad_request slice.matching.{name}"
@@ -852,24 +729,18 @@ test "a grant that's made during a reload starts only with cases that match" wit
   })
 }
 
-fn opt_out_bo() -> Reply { steward().post("/opt-outs", `{"table":"clients","key":2}`) }
-
-fn regions_in(slice: Reply) -> Text {
-  column_of(slice, "clients", "region").sorted().join(" ").replace("\"", "")
-}
-
 test "named cases start the slice and get room first, and picks make up the rest" with scenarios {
   with_five_cases(() => {
     and_won = `"keys":["H-3"],"starting_rows":3,"matching":{"status":"won"}`
-    for (members, starting_rows, cases, regions) in [
-      (Text(`"keys":["H-3","H-3"]`), 1, "H-3", "south"),
-      (Text(and_won), 3, "H-1 H-3 H-5", "north south"),
-      (and_won + `,"max_rows":2`, 1, "H-3", "south"),
-      ("\"keys\":[{`"H-1",`.repeat(1_000)}\"H-5\"]", 2, "H-1 H-5", "north"),
+    for (members, starting_rows, cases, towns) in [
+      (Text(`"keys":["H-3","H-3"]`), 1, "H-3", "Leeds"),
+      (Text(and_won), 3, "H-1 H-3 H-5", "Hull Leeds"),
+      (and_won + `,"max_rows":2`, 1, "H-3", "Leeds"),
+      ("\"keys\":[{`"H-1",`.repeat(1_000)}\"H-5\"]", 2, "H-1 H-5", "Hull"),
     ] {
       vi = granted("vi", from_cases(members))
       slice = vi.fetch()
-      expect cases_in(slice) == cases and regions_in(slice) == regions
+      expect cases_in(slice) == cases and towns_in(slice) == towns
       expect vi.grant().int_at("starting_rows") == starting_rows
     }
   })
@@ -945,7 +816,7 @@ test "a slice is empty for just as long as the marks would refuse its keys or co
       granted("a", cases_matching(opened_in_march)),
       granted("b", cases_matching(`{"closed":null}`)),
       granted("c", naming(`["H-1"]`)),
-      granted("d", cases_matching(`{"client.region":"south"}`)),
+      granted("d", cases_matching(`{"client.town":"Leeds"}`)),
     ]
 
     kill()
@@ -969,17 +840,17 @@ test "a slice is empty for just as long as the marks would refuse its keys or co
 test "a recall rebuilds a slice that it empties, even one that never showed the column"
     with scenarios {
   with_five_cases(() => {
-    slice = naming(`["H-5"],"matching":{"client.region":"north"}`)
+    slice = naming(`["H-5"],"matching":{"client.town":"Hull"}`)
     (vi, gone) = (granted("vi", slice), granted("gone", slice))
     _ = gone.end()
-    expect cases_in(vi.fetch()) == "H-5" and not vi.fetch().contains("region")
+    expect cases_in(vi.fetch()) == "H-5" and not vi.fetch().contains("town")
 
-    marked = mark("clients", `{"region":"replace"}`)
+    marked = mark("clients", `{"town":"replace"}`)
     expect marked.json_at("recall.rebuilt") == json.encode([vi.grant_id])
     expect fetchers(marked, "recall.fetched_by") == ["vi"]
     wait(5s)
     expect vi.grant().int_at("version") == 2 and vi.grant().json_at("rows") == `{}`
-    expect mark("clients", `{"region":"drop"}`).json_at("recall.rebuilt")
+    expect mark("clients", `{"town":"drop"}`).json_at("recall.rebuilt")
       == json.encode([vi.grant_id])
   })
 }
@@ -1011,7 +882,7 @@ test "a preview is what the next fetch gets, and isn't one" with scenarios {
     expect steward().post("/grants/nobody/preview", "").status() == 404
 
     // The preview draws the new name's stand-in, and makes the next version.
-    _ = load("clients", `[{"id":2,"name":"Bo Price","region":"south"}]`)
+    _ = load("clients", `[{"id":2,"name":"Bo Price","town":"Leeds"}]`)
     later = vi.preview()
     kill()
     start([])
@@ -1029,7 +900,7 @@ test "a preview puts nobody in a recall, and even a repeated one follows an opt-
     recall = opt_out_bo()
     expect recall.json_at("rebuilt") == json.encode([vi.grant_id]) and fetchers(recall).is_empty()
     after = vi.preview(repeating)
-    expect cases_in(after) == "H-1" and regions_in(after) == "north"
+    expect cases_in(after) == "H-1" and towns_in(after) == "Hull"
 
     if each(true, false) { _ = vi.end() } else { wait(48h) }
     for refused in [vi.preview(), vi.preview(repeating)] {
@@ -1155,7 +1026,7 @@ test "columns are left out of one grant's fetches and previews, and of no other'
     vi = granted("vi", leaving_out(`["cases.owed","clients.name"]`, `["H-1","H-3"]`))
     slice = vi.fetch()
     expect columns_in(slice, "cases") == "ref client status opened closed"
-    expect columns_in(slice, "clients") == "id region" and regions_in(slice) == "north south"
+    expect columns_in(slice, "clients") == "id town" and towns_in(slice) == "Hull Leeds"
     statuses = column_of(slice, "cases", "status")
     expect statuses.sorted() == [`"open"`, `"won"`]
     won = "tables.cases.rows.{statuses.find(`"won"`) else panic("it's there")}"
@@ -1170,7 +1041,7 @@ test "columns are left out of one grant's fetches and previews, and of no other'
     expect vi.fetch().body == slice.body
 
     other = granted("wu", naming(`["H-1","H-3"]`)).fetch()
-    expect cases_in(other) == "H-1 H-3" and columns_in(other, "clients") == "id name region"
+    expect cases_in(other) == "H-1 H-3" and columns_in(other, "clients") == "id name town"
     expect earlier.fetch().body == untouched.body
     expect steward().get("/tables").body == tables and recall_count() == recalls
   })
@@ -1184,7 +1055,7 @@ test "a repeated column is left out once, and an empty list leaves none out" wit
       (`[]`, "ref client status owed opened closed"),
     ] {
       slice = granted("vi", cases_matching("\{\"status\":\"won\"},\"without\":{without}")).fetch()
-      expect cases_in(slice) == "H-1" and regions_in(slice) == "north"
+      expect cases_in(slice) == "H-1" and towns_in(slice) == "Hull"
       expect columns_in(slice, "cases") == columns
     }
   })
@@ -1236,12 +1107,13 @@ test "a left-out column stays out however it's marked later" with scenarios {
   })
 }
 
-test "a left-out column raises no version and recalls nobody, but an opt-out does" with scenarios {
+test "a left-out column that neither picks nor links rows raises no version and recalls nobody"
+    with scenarios {
   with_five_cases(() => {
     (a, b) = (granted("a", leaving_out(`["cases.owed"]`)), granted("b", naming(`["H-1"]`)))
     expect a.fetch().int_at("version") == 1 and b.fetch().int_at("version") == 1
 
-    _ = load("cases", bug_cases.replace("9.5", "12"))
+    _ = load("cases", five_cases.replace("9.5", "12"))
     expect a.fetch().int_at("version") == 1 and b.fetch().int_at("version") == 2
 
     marked = mark("cases", `{"owed":"drop"}`)
@@ -1261,8 +1133,8 @@ test "a left-out key takes the references to it along, and can't be looked up" w
     vi = granted("vi", leaving_out(`["clients.id"]`, `["H-1","H-3"]`))
     slice = vi.fetch()
     expect columns_in(slice, "cases") == "ref status owed opened closed"
-    expect columns_in(slice, "clients") == "name born region"
-    expect cases_in(slice) == "H-1 H-3" and regions_in(slice) == "north south"
+    expect columns_in(slice, "clients") == "name born town"
+    expect cases_in(slice) == "H-1 H-3" and towns_in(slice) == "Hull Leeds"
     expect vi.look_up(`{"table":"clients","real":1}`).text_at("field") == "table"
     expect vi.look_up(`{"table":"cases","real":"H-1"}`).status() == 200
 
@@ -1305,7 +1177,7 @@ test "a left-out key isn't served through a key that refers to it" with scenario
 test "a table with no column left is omitted, and a grant with no table left is refused"
     with scenarios {
   with_five_cases(() => {
-    clients = `"clients.id","clients.name","clients.born","clients.region"`
+    clients = `"clients.id","clients.name","clients.born","clients.town"`
     vi = granted("vi", leaving_out("[{clients}]"))
     slice = vi.fetch()
     expect cases_in(slice) == "H-1" and not slice.contains("client")
@@ -1322,16 +1194,16 @@ test "a left-out reference brings the same rows, for as long as it's released" w
     vi = granted("vi", leaving_out(`["cases.client"]`))
     first = vi.fetch()
     expect columns_in(first, "cases") == "ref status owed opened closed"
-    expect regions_in(first) == "north"
+    expect towns_in(first) == "Hull"
 
-    _ = load("cases", bug_cases.replace(`"H-1","client":1`, `"H-1","client":2`))
+    _ = load("cases", five_cases.replace(`"H-1","client":1`, `"H-1","client":2`))
     moved = vi.fetch()
-    expect regions_in(moved) == "south" and moved.int_at("version") == 2
+    expect towns_in(moved) == "Leeds" and moved.int_at("version") == 2
 
     marked = mark("cases", `{"client":"drop"}`)
     expect marked.json_at("recall.rebuilt") == json.encode([vi.grant_id])
     expect marked.json_at("recall.fetched_by.0.versions") == "[1,2]"
-    expect regions_in(vi.fetch()) == ""
+    expect towns_in(vi.fetch()) == ""
   })
 }
 
@@ -1357,29 +1229,9 @@ test "a grant that's made during a mark and a fetch leaves its column out of jus
     }))
 
     slice = as_user("vi").with_login(replies[0]).post("/slice", "")
-    expect columns_in(slice, "clients") == "id name born region" and slice.int_at("version") == 1
+    expect columns_in(slice, "clients") == "id name born town" and slice.int_at("version") == 1
     expect replies[2].contains("asthma") == (replies[2].int_at("version") == 2)
     expect wu.fetch().contains("asthma")
-  })
-}
-
-// Client 1 has asthma, and the cases H-1 and H-2. H-3 is client 2's, and is still open.
-fn with_three_cases(scene: fn()) {
-  with_server(() => {
-    for table in [clients_table, bug_cases_table] { _ = steward().post("/tables", table) }
-    _ = mark("clients", `{"id":"replace","name":"replace","health":"keep"}`)
-    _ = mark("cases", `{"ref":"replace","client":"replace","status":"keep","closed":"shift"}`)
-    _ = load("clients", `[{"id":1,"name":"Ann","health":"asthma"},{"id":2,"name":"Bo"}]`)
-    loaded = load(
-      "cases",
-      `
-        [{"ref":"H-1","client":1,"status":"won","closed":"2026-03-10"},
-          {"ref":"H-2","client":1,"status":"lost","closed":"2026-04-01"},
-          {"ref":"H-3","client":2,"status":"open"}]
-        `,
-    )
-    expect loaded.int_at("rows") == 3
-    scene()
   })
 }
 
@@ -1387,7 +1239,8 @@ const with_asthma = `{"client.health":"asthma"},"without":["clients.health"]`
 
 test "whoever fetched rows that a left-out column picked is listed each time that it shows less"
     with scenarios {
-  with_three_cases(() => {
+  with_five_cases(() => {
+    _ = mark("clients", `{"health":"keep"}`)
     (a, b) = (granted("a", cases_matching(with_asthma)), granted("b", cases_matching(with_asthma)))
     c = granted("c", leaving_out(`["clients.health"]`))
     expect a.fetch().status() == 200 and b.preview().status() == 200
@@ -1404,7 +1257,8 @@ test "whoever fetched rows that a left-out column picked is listed each time tha
 }
 
 test "an ended grant is listed for each left-out column that picked its rows" with scenarios {
-  with_three_cases(() => {
+  with_five_cases(() => {
+    _ = mark("clients", `{"health":"keep"}`)
     both = `{"client.health":"asthma","status":"won"},"without":["clients.health","cases.status"]`
     vi = granted("vi", cases_matching(both))
     _ = vi.fetch()
@@ -1418,7 +1272,7 @@ test "an ended grant is listed for each left-out column that picked its rows" wi
 }
 
 test "a left-out column lists nobody while its condition is still allowed" with scenarios {
-  with_three_cases(() => {
+  with_five_cases(() => {
     vi = granted("vi", cases_matching(`{"closed":null},"without":["cases.closed"]`))
     _ = vi.fetch()
     expect_recalled(mark("cases", `{"closed":"replace"}`), [], [])
@@ -1427,7 +1281,7 @@ test "a left-out column lists nobody while its condition is still allowed" with 
 }
 
 test "a left-out reference is recalled from the slices that had a row of its table" with scenarios {
-  with_three_cases(() => {
+  with_five_cases(() => {
     a = granted("a", leaving_out(`["cases.client"]`, `["H-3"]`))
     b = granted("b", leaving_out(`["clients.id"]`, `["H-3"]`))
     c = granted("c", `{"table":"clients","keys":[2],"without":["cases.client"]}`)
@@ -1448,9 +1302,9 @@ test "a left-out reference is recalled from the slices that had a row of its tab
 
 test "a left-out reference is recalled even if its row wasn't shown, or it was withheld then"
     with scenarios {
-  with_three_cases(() => {
-    columns = `["cases.ref","cases.client","cases.status","cases.closed"]`
-    unshown = granted("unshown", leaving_out(columns))
+  with_five_cases(() => {
+    columns = ["ref", "client", "status", "owed", "opened", "closed"].map(name => "cases.{name}")
+    unshown = granted("unshown", leaving_out(json.encode(columns)))
     expect not unshown.fetch().contains("cases")
     expect_recalled(mark("cases", `{"client":"drop"}`), [unshown], ["unshown"])
 
@@ -1463,7 +1317,8 @@ test "a left-out reference is recalled even if its row wasn't shown, or it was w
 
 test "whoever gets rows while the left-out column that picked them is dropped is listed"
     with scenarios {
-  with_three_cases(() => {
+  with_five_cases(() => {
+    _ = mark("clients", `{"health":"keep"}`)
     slice = cases_matching(with_asthma)
     (vi, wu) = (granted("vi", slice), granted("wu", slice))
     replies = simulate(only: [], () => tasks.map_index(3, at => match at {
@@ -1611,13 +1466,6 @@ test "wherever a key is sent, it names the very row that has it, or is refused" 
   })
 }
 
-fn with_charity(scene: fn()) {
-  with_server(() => {
-    set_up_charity()
-    scene()
-  })
-}
-
 // A customer is a volunteer, with a client of their own. The steward's requests here also show the
 // next two tests how to use each route. There are no `leavers`, who would share the customer's
 // records, since each token is a grant of its own. The scenes above test a withdrawn one.
@@ -1724,7 +1572,7 @@ test "a volunteer can't tell what's in a column that's dropped or unclassified" 
 test "a volunteer can't tell that a withheld reference has changed" with scenarios {
   set_time_limit(5m)
   two_cases =
-    `[{"ref":"H-003","client":2},{"ref":"H-002","client":2,"status":"closed","follows":null}]`
+    `[{"ref":"H-003","client":2},{"ref":"H-002","client":2,"status":"lost","follows":null}]`
   expect_hidden("cases", "opened", two_cases, two_cases.replace("null", `"H-003"`))
 }
 
@@ -1732,7 +1580,7 @@ test "a volunteer can't tell that a withheld reference has changed" with scenari
 // other way round, which tells nothing when they're really random. slice.tests covers that case.
 test "a volunteer can't tell which row has which dropped key" with scenarios {
   set_time_limit(5m)
-  (anns, bos) = (`"client":1,"status":"open"`, `"client":2,"status":"closed"`)
+  (anns, bos) = (`"client":1,"status":"won"`, `"client":2,"status":"lost"`)
   expect_hidden(
     "cases",
     "ref",
