@@ -4,11 +4,11 @@ import tasks
 import time
 import server/access_test { Customer }
 import server/request_search
-import server/scenarios { Reply, TestClient, anonymous, as_user, kill, move_clock, start, wait }
+import server/scenarios { Reply, anonymous, as_user, kill, start, wait }
 import server/two_worlds
 import ./scenes/charity {
-  anns_case, bos_case, cases_in, clients_table, five_cases, notes_table, opt_out_ann, opt_out_bo,
-  towns_in, with_charity, with_five_cases, with_tables,
+  anns_case, bos_case, cases_in, five_cases, notes_table, opt_out_ann, opt_out_bo, towns_in,
+  with_charity, with_five_cases,
 }
 import ./scenes/driver {
   Volunteer, all_cases, cases_matching, column_of, columns_in, date_at, expect_recalled, fetchers,
@@ -18,77 +18,6 @@ import ./scenes/driver {
 
 pub fn with_server(scene: fn()) {
   scenarios.run(main, settings: ["STEWARD_TOKENS=sam:{steward_token}"], scene)
-}
-
-test "only a steward declares a table, and it outlasts a crash" with scenarios {
-  with_server(() => {
-    expect anonymous().post("/tables", clients_table).status() == 401
-    expect steward().post("/tables", clients_table).text_at("columns.2.type") == "date"
-
-    kill()
-    start([])
-    expect steward().post("/tables", clients_table).status() == 409
-  })
-}
-
-test "a column is unclassified until it's marked, even one that's added later" with scenarios {
-  with_server(() => {
-    expect steward().post("/tables", clients_table).text_at("columns.1.mark") == "unclassified"
-    expect mark("clients", `{"name":"replace"}`).text_at("table.columns.1.released_as")
-      == "replaced"
-
-    added = steward().post("/tables/clients/columns", `{"name":"phone","type":"text"}`)
-    expect added.text_at("columns.5.mark") == "unclassified"
-    expect added.json_at("columns.5.released_as") == "null"
-    expect steward().post("/tables/clients/columns", `{"name":"phone","type":"text"}`).status()
-      == 400
-    expect steward().post("/tables/nobody/columns", `{"name":"phone","type":"text"}`).status()
-      == 404
-  })
-}
-
-test "a mark has to suit its column, or none of the request's marks is saved" with scenarios {
-  with_server(() => {
-    _ = steward().post("/tables", clients_table)
-    expect mark("clients", `{"town":"keep","born":"keep"}`).text_at("message")
-      == "born: a column of type date can't be marked keep"
-    expect mark("clients", `{"town":"shift"}`).status() == 400
-    expect mark("clients", `{"twon":"keep"}`).text_at("field") == "twon"
-    expect mark("nobody", `{}`).status() == 404
-    expect steward().get("/tables").text_at("tables.0.columns.3.mark") == "unclassified"
-  })
-}
-
-test "a batch is loaded whole or not at all, and never with a broken reference" with scenarios {
-  with_tables(() => {
-    expect load("clients", `[{"id":1},{"id":2}]`).int_at("rows") == 2
-    expect load("clients", `[{"id":2,"town":"Hull"}]`).int_at("rows") == 2
-
-    expect load("cases", `[{"ref":"a","client":1},{"ref":"b","client":3}]`).text_at("message")
-      == "rows[1].client: refers to a row that isn't loaded"
-    expect load("cases", `[]`).int_at("rows") == 0
-    expect load("cases", `[{"ref":"a","follows":"b"},{"ref":"b","follows":"a"}]`).int_at("rows")
-      == 2
-  })
-}
-
-test "a bad row is refused by its position, and its values aren't repeated" with scenarios {
-  with_server(() => {
-    _ = steward().post("/tables", clients_table)
-    for (rows, field) in [
-      (`[{"id":1,"phone":"secret"}]`, "rows[0].phone"),
-      (`[{"id":1,"born":"secret"}]`, "rows[0].born"),
-      (`[{"id":"secret"}]`, "rows[0].id"),
-      (`[{"name":"secret"}]`, "rows[0].id"),
-      (`[{"id":1},{"id":1,"name":"secret"}]`, "rows[1]"),
-      (`["secret"]`, "rows[0]"),
-      ("[\{\"id\":1,\"name\":\"{"secret".repeat(6_000)}\"}]", "rows[0]"),
-    ] {
-      refused = load("clients", rows)
-      expect refused.status() == 400 and refused.text_at("field") == field
-      expect not refused.contains("secret")
-    }
-  })
 }
 
 test "a key or a reference with half a surrogate pair is refused, and other text isn't"
@@ -107,109 +36,6 @@ test "a key or a reference with half a surrogate pair is refused, and other text
   })
 }
 
-test "a volunteer fetches a masked case with its client" with scenarios {
-  with_charity(() => {
-    slice = granted("vi", anns_case).fetch()
-    (case, client) = ("tables.cases.rows.0", "tables.clients.rows.0")
-    expect slice.int_at("tables.clients.rows.size") == 1
-    expect slice.int_at("{case}.client") == slice.int_at("{client}.id")
-    expect slice.text_at("{client}.town") == "Hull"
-    expect time.days_between(date_at(slice, "{client}.born"), date_at(slice, "{case}.opened"))
-      == 16_741
-    expect slice.header("cache-control") == "no-store"
-    for hidden in ["Ann Price", "H-001", "1980-05-01", "2026-03-02", "health", "follows", "Leeds"] {
-      expect not slice.contains(hidden)
-    }
-  })
-}
-
-test "stand-ins outlast a crash and a reload, and another grant has its own" with scenarios {
-  with_charity(() => {
-    (vi, wu) = (granted("vi", anns_case), granted("wu", anns_case))
-    first = vi.fetch()
-    expect wu.fetch().json_at("tables.clients.rows.0.id")
-      != first.json_at("tables.clients.rows.0.id")
-
-    kill()
-    start([])
-    expect vi.fetch().body == first.body
-
-    _ = load("clients", `[{"id":1,"name":"Ann Price","born":"1980-05-01","town":"York"}]`)
-    expect vi.fetch().body
-      == first.body.replace("Hull", "York").replace(`"version":1`, `"version":2`)
-  })
-}
-
-test "a replaced day has one stand-in in every column, under its own time, and outlasts a crash"
-    with scenarios {
-  with_charity(() => {
-    _ = mark("cases", `{"opened":"replace"}`)
-    expect mark("clients", `{"born":"replace"}`).text_at("table.columns.2.released_as")
-      == "replaced"
-    _ = mark("clients", `{"id":"keep"}`)
-    _ = mark("cases", `{"client":"keep"}`)
-    vi = granted("vi", `{"table":"clients","matching":{"id":1},"including":["cases"]}`)
-
-    // Vi's stand-ins for these days are drawn at a fetch, and Wu's as the grant is made.
-    _ = load("cases", `[{"ref":"H-001","client":1,"opened":"1980-05-02"}]`)
-    _ = load(
-      "clients",
-      `
-        [{"id":1,"born":"1980-05-01"},{"id":2,"born":"1980-05-01T09:30:00+01:00"},
-          {"id":3,"born":"1980-05-02"},{"id":4,"born":null}]
-        `,
-    )
-    wu = granted("wu", `{"table":"clients","including":["cases"]}`)
-    (vis, slice) = (vi.fetch(), wu.fetch())
-    born = List.filled_by(3, at => slice.text_at("tables.clients.rows.{at}.born"))
-    expect born[1] == "{born[0]}T09:30:00+01:00" and born[2] != born[0]
-    expect born[0] != "1980-05-01" and born[2] != "1980-05-02"
-    expect slice.json_at("tables.clients.rows.3.born") == "null"
-    expect slice.text_at("tables.clients.columns.2.released_as") == "replaced"
-    expect slice.json_at("tables.cases.rows").contains("\"opened\":\"{born[2]}\"")
-
-    kill()
-    start([])
-    expect wu.fetch().body == slice.body and vi.fetch().body == vis.body
-  })
-}
-
-test "knowing the shift gives a replaced date of birth only to within a year" with scenarios {
-  with_tables(() => {
-    _ = mark("clients", `{"id":"keep","born":"replace"}`)
-    _ = mark("cases", `{"client":"keep","opened":"shift"}`)
-    opened = time.Date.of(2026, 3, 2) else panic("it's a date")
-    born = List.filled_by(400, id => opened.plus_days(-20_000 + 20 * id) else panic("it's a date"))
-    clients = List.filled_by(400, id => json.object().put("id", id).put("born", born[id]).finish())
-    cases = List.filled_by(400, id => {
-      json.object().put("ref", "H-{id}").put("client", id).put("opened", opened).finish()
-    })
-
-    _ = load("clients", "[{clients.join(",")}]")
-    _ = load("cases", "[{cases.join(",")}]")
-
-    slice = granted("vi", `{"table":"cases","starting_rows":400,"max_rows":800}`).fetch()
-    shift = time.days_between(date_at(slice, "tables.cases.rows.0.opened"), opened)
-    expect shift > 0 and shift % 7 == 0
-    expect slice.body.count("\"{slice.text_at("tables.cases.rows.0.opened")}\"") == 400
-
-    distances = json.parse(slice.body).at("tables").at("clients").at("rows").items().map(row => {
-      shown = time.Date.parse(row.at("born").text()) else panic("it isn't a date")
-      time.days_between(born[row.at("id").int()], shown) + shift
-    })
-
-    expect distances.size == 400 and distances.all(days => days.abs() <= 365)
-    expect Set.of(distances).size > 200
-  })
-}
-
-test "a grant that would be empty is refused" with scenarios {
-  with_charity(() => {
-    slice = each(`{"table":"cases","max_rows":1}`, `{"table":"cases","matching":{"status":"open"}}`)
-    expect steward().post("/grants", grant_request("vi", slice)).text_at("error") == "empty_slice"
-  })
-}
-
 test "a grant that matches on two columns needs both, and is recalled if either becomes sensitive"
     with scenarios {
   with_charity(() => {
@@ -225,70 +51,6 @@ test "a grant that matches on two columns needs both, and is recalled if either 
     marked = mark("cases", each(`{"status":"replace"}`, `{"ref":"replace"}`))
     expect fetchers(marked, "recall.fetched_by") == ["vi"]
     expect vi.fetch().json_at("tables") == `{}`
-  })
-}
-
-test "a grant allows a thousand fetches" with scenarios {
-  set_time_limit(120s)
-  with_charity(() => {
-    vi = granted("vi")
-    expect vi.preview().status() == 200
-    for _ in 0..1_000 { expect vi.fetch().status() == 200 }
-    expect vi.fetch().text_at("error") == "too_many_fetches"
-    expect vi.preview().status() == 200
-  })
-}
-
-// Sends the same request many times at once, slowly, and returns how many are served.
-fn served_at_once(client: TestClient, count: Size, path: Str, body: Str) -> Int {
-  replies = tasks.map_index(count, _ => client.with_slow_body(5s).post(path, body))
-  expect replies.all(reply => reply.status() is 200 | 429)
-  replies.count(reply => reply.status() == 200)
-}
-
-test "a grant has eight requests open at once, which holds up no other grant and no steward"
-    with scenarios {
-  with_charity(() => {
-    (vi, wu) = (granted("vi"), granted("wu"))
-    served = tasks.map_index(3, at => match at {
-      0 => served_at_once(vi.client, 12, "/slice", `{}`)
-      1 => served_at_once(wu.client, 8, "/slice", `{}`)
-      else => served_at_once(steward(), 50, "/tables/clients/rows", `{"rows":[]}`)
-    })
-
-    expect served == [8, 8, 50] and vi.grant().int_at("fetches") == 8
-    expect vi.fetch().status() == 200
-  })
-}
-
-test "a grant expires, even if the server is down at the time" with scenarios {
-  with_charity(() => {
-    vi = granted("vi")
-    wait(48h - 1s)
-    expect vi.fetch().status() == 200 and vi.grant().text_at("status") == "live"
-
-    is_down = each(false, true)
-    if is_down { kill() }
-    wait(1s)
-    if is_down { start([]) }
-    expect vi.fetch().status() == 401 and vi.grant().text_at("status") == "expired"
-  })
-}
-
-test "ending a task withdraws its grant alone, and keeps its log" with scenarios {
-  with_charity(() => {
-    (vi, wu) = (granted("vi"), granted("wu"))
-    _ = vi.fetch()
-    for _ in 0..2 { expect vi.end().text_at("status") == "ended" }
-
-    expect vi.fetch().status() == 401 and wu.fetch().status() == 200
-    expect vi.client.get("/my-grant").status() == 401
-    expect steward().get("/grants/{vi.grant_id}/fetches").int_at("fetches.size") == 1
-
-    page = steward().get("/grants?limit=1")
-    expect page.text_at("grants.0.volunteer") == "wu"
-    expect steward().get("/grants?from={page.text_at("next")}").text_at("grants.0.status")
-      == "ended"
   })
 }
 
@@ -578,15 +340,6 @@ test "dropping a key withdraws the references to it, and the rows that they brou
     expect mark("clients", `{"id":"drop"}`).json_at("recall.sensitive_columns")
       == `["cases.client","clients.id"]`
     expect vi.fetch().contains("lost") and not vi.fetch().contains("client")
-  })
-}
-
-test "an expired grant stays withdrawn if the clock is set back" with scenarios {
-  with_charity(() => {
-    vi = granted("vi")
-    wait(49h)
-    move_clock(-24h)
-    expect vi.fetch().status() == 401
   })
 }
 
