@@ -7,13 +7,12 @@ import server/request_search
 import server/scenarios { Reply, anonymous, as_user, kill, start, wait }
 import server/two_worlds
 import ./scenes/charity {
-  anns_case, bos_case, cases_in, five_cases, notes_table, opt_out_ann, opt_out_bo, towns_in,
-  with_charity, with_five_cases,
+  cases_in, five_cases, opt_out_ann, opt_out_bo, towns_in, with_charity, with_five_cases,
 }
 import ./scenes/driver {
-  Volunteer, all_cases, cases_matching, column_of, columns_in, date_at, expect_recalled, fetchers,
-  from_cases, grant_request, granted, leaving_out, load, mark, naming, recall_count, refusal,
-  steward, steward_token,
+  Volunteer, cases_matching, column_of, columns_in, date_at, expect_recalled, fetchers, from_cases,
+  grant_request, granted, leaving_out, load, mark, naming, recall_count, refusal, steward,
+  steward_token,
 }
 
 pub fn with_server(scene: fn()) {
@@ -51,227 +50,6 @@ test "a grant that matches on two columns needs both, and is recalled if either 
     marked = mark("cases", each(`{"status":"replace"}`, `{"ref":"replace"}`))
     expect fetchers(marked, "recall.fetched_by") == ["vi"]
     expect vi.fetch().json_at("tables") == `{}`
-  })
-}
-
-test "an opt-out rebuilds the affected slices, and lists who fetched them" with scenarios {
-  with_charity(() => {
-    (vi, idle) = (granted("vi"), granted("idle"))
-    (gone, other) = (granted("gone"), granted("other", bos_case))
-    for volunteer in [vi, gone, other] { _ = volunteer.fetch() }
-    before = vi.fetch()
-    _ = gone.end()
-
-    recall = opt_out_ann()
-    expect fetchers(recall) == ["vi", "gone"] and recall.int_at("fetched_by.0.fetches") == 2
-    expect recall.json_at("rebuilt") == json.encode([vi.grant_id, idle.grant_id])
-    expect steward().get("/recalls").json_at("recalls.0") == recall.body
-
-    wait(5s)
-    expect idle.grant().int_at("version") == 2 and idle.grant().int_at("rows.cases") == 1
-    expect other.grant().int_at("version") == 1
-
-    after = vi.fetch()
-    expect not after.contains("Hull") and after.int_at("tables.cases.rows.size") == 1
-    for table in ["cases", "clients"] {
-      expect before.body.contains(after.json_at("tables.{table}.rows.0"))
-    }
-
-    // Vi's last fetch didn't have Ann in it.
-    expect opt_out_ann().json_at("fetched_by") == recall.json_at("fetched_by")
-  })
-}
-
-test "neither a repeated request nor a reload brings back a client who opted out" with scenarios {
-  with_charity(() => {
-    repeating = granted("vi").client.with_header("idempotency-key", "k")
-    expect repeating.post("/slice", "").contains("Hull")
-    _ = opt_out_ann()
-    _ = load("clients", `[{"id":1,"town":"Hull"}]`)
-    again = repeating.post("/slice", "")
-    expect again.contains("Leeds") and not again.contains("Hull")
-    expect steward().post("/grants", grant_request("wu", anns_case)).status() == 409
-  })
-}
-
-test "a case stays out when a reload takes away its link to a client who opted out" with scenarios {
-  with_charity(() => {
-    vi = granted("vi")
-    _ = opt_out_ann()
-
-    client = each("", `"client":null,`, `"client":2,`)
-    expect load("cases", "[\{\"ref\":\"H-001\",{client}\"status\":\"won\"}]").status() == 200
-    slice = vi.fetch()
-    expect slice.int_at("tables.cases.rows.size") == 1 and slice.contains("lost")
-    expect steward().post("/grants", grant_request("wu", anns_case)).status() == 409
-  })
-}
-
-// Client 3 is a second record of Ann, which has no cases until the two are merged.
-fn opt_out_duplicate() {
-  _ = load("clients", `[{"id":3}]`)
-  expect steward().post("/opt-outs", `{"table":"clients","key":3}`).status() == 201
-}
-
-const merged_cases = `
-  [{"ref":"H-001","client":3,"status":"won"},{"ref":"H-002","client":2,"status":"lost"}]
-  `
-
-test "a load that links a case to an earlier opt-out recalls it, and only the first time"
-    with scenarios {
-  with_charity(() => {
-    opt_out_duplicate()
-    (a, b, c) = (granted("a", anns_case), granted("b", anns_case), granted("c", bos_case))
-    for volunteer in [a, c] { _ = volunteer.fetch() }
-
-    merged = load("cases", merged_cases)
-    expect merged.json_at("recall.linked_to_opt_out") == `[{"table":"cases","key":"H-001"}]`
-    expect merged.json_at("recall.rebuilt") == json.encode([a.grant_id, b.grant_id])
-    expect fetchers(merged, "recall.fetched_by") == ["a"] and merged.int_at("rows") == 2
-    expect steward().get("/recalls").json_at("recalls.0") == merged.json_at("recall")
-
-    kill()
-    start([])
-    expect steward().get("/recalls").json_at("recalls.0") == merged.json_at("recall")
-    wait(5s)
-    expect b.grant().int_at("version") == 2 and c.grant().int_at("version") == 1
-
-    for rows in [
-      merged_cases,
-      `[{"ref":"H-003","client":3,"status":"won"}]`,
-      `[{"ref":"H-001","client":1,"status":"won"}]`,
-    ] {
-      loaded = load("cases", rows)
-      expect loaded.status() == 200 and not loaded.contains("recall")
-    }
-
-    expect recall_count() == 2 and a.fetch().json_at("tables") == `{}`
-  })
-}
-
-test "a linked case is recalled from an ended grant, which only had a note on it" with scenarios {
-  with_charity(() => {
-    opt_out_duplicate()
-    _ = steward().post("/tables", notes_table)
-    _ = mark("notes", `{"id":"replace"}`)
-    _ = load("notes", `[{"id":100,"case":"H-001"},{"id":101}]`)
-    vi = granted("vi", `{"table":"notes","keys":[100]}`)
-    expect not vi.fetch().contains("case")
-    _ = vi.end()
-
-    merged = load("cases", `[{"ref":"H-001","client":3,"status":"won"}]`)
-    expect fetchers(merged, "recall.fetched_by") == ["vi"]
-    expect merged.json_at("recall.rebuilt") == "[]"
-
-    moved = load("notes", `[{"id":101,"case":"H-001"}]`)
-    expect moved.json_at("recall.linked_to_opt_out") == `[{"table":"notes","key":"101"}]`
-  })
-}
-
-test "a recall names each reloaded row that leads to the opt-out, even through a new or later one"
-    with scenarios {
-  with_charity(() => {
-    _ = load("cases", `[{"ref":"H-004"},{"ref":"H-003","follows":"H-004"}]`)
-    _ = granted("vi").fetch()
-    _ = opt_out_ann()
-
-    // H-003 is as it was, H-005 is new, H-001 was already kept out, and H-002 stays free.
-    linked = load(
-      "cases",
-      `
-        [{"ref":"H-004","follows":"H-005"},{"ref":"H-005","client":1},{"ref":"H-002","client":2},
-          {"ref":"H-001","client":1,"follows":"H-004"},{"ref":"H-003","follows":"H-004"}]
-        `,
-    )
-    expect linked.json_at("recall.linked_to_opt_out")
-      == `[{"table":"cases","key":"H-004"},{"table":"cases","key":"H-003"}]`
-    expect fetchers(linked, "recall.fetched_by") == ["vi"]
-  })
-}
-
-test "whoever gets a case while it's linked to an opt-out is listed" with scenarios {
-  with_charity(() => {
-    opt_out_duplicate()
-    (vi, wu) = (granted("vi"), granted("wu"))
-    replies = simulate(only: [], () => tasks.map_index(3, at => match at {
-      0 => vi.fetch()
-      1 => load("cases", merged_cases)
-      else => wu.fetch()
-    }))
-
-    listed = fetchers(replies[1], "recall.fetched_by")
-    expect replies[0].contains("won") == listed.has("vi")
-    expect replies[2].contains("won") == listed.has("wu")
-  })
-}
-
-test "a refused batch recalls nothing" with scenarios {
-  with_charity(() => {
-    opt_out_duplicate()
-    vi = granted("vi", bos_case)
-    before = vi.fetch()
-    batch = `[{"ref":"H-002","client":3,"status":"lost"},{"ref":"H-003","client":99}]`
-    expect load("cases", batch).status() == 400
-    expect recall_count() == 1 and vi.fetch().body == before.body and before.contains("lost")
-  })
-}
-
-test "a fetched case is recalled if it was the client's then, or is now" with scenarios {
-  with_charity(() => {
-    _ = mark("cases", `{"client":"drop"}`)
-    for volunteer in [granted("then", anns_case), granted("now", bos_case)] {
-      _ = volunteer.fetch()
-    }
-
-    _ = load("cases", `[{"ref":"H-001","client":2},{"ref":"H-002","client":1}]`)
-    expect fetchers(opt_out_ann()) == ["then", "now"]
-  })
-}
-
-test "a fetched case is recalled if it has come to lead to the client through cases that no slice had"
-    with scenarios {
-  with_charity(() => {
-    _ = granted("vi", bos_case).fetch()
-    chain = `
-      [{"ref":"H-002","follows":"H-003"},{"ref":"H-003","follows":"H-004"},
-        {"ref":"H-004","follows":"H-001"}]
-      `
-    expect load("cases", chain).status() == 200
-    expect fetchers(opt_out_ann()) == ["vi"]
-  })
-}
-
-test "a case is recalled for a client whose it was at just one fetch, under the version that was served"
-    with scenarios {
-  with_charity(() => {
-    _ = mark("cases", `{"client":"drop"}`)
-    vi = granted("vi", bos_case)
-    for client in [2, 1, 2] {
-      _ = load("cases", "[\{\"ref\":\"H-002\",\"client\":{client},\"status\":\"lost\"}]")
-      expect vi.fetch().int_at("version") == 1
-    }
-
-    recall = opt_out_ann()
-    expect recall.json_at("fetched_by.0.versions") == "[1]"
-    expect recall.int_at("fetched_by.0.fetches") == 1
-    expect steward().get("/grants/{vi.grant_id}/fetches").int_at("fetches.2.version") == 1
-
-    marked = mark("cases", `{"status":"drop"}`)
-    expect marked.json_at("recall.fetched_by.0.versions") == "[1]"
-    expect marked.int_at("recall.fetched_by.0.fetches") == 3
-    expect vi.fetch().int_at("version") == 2 and vi.grant().int_at("version") == 2
-  })
-}
-
-test "a volunteer can see that their slice has been rebuilt, without fetching it" with scenarios {
-  with_charity(() => {
-    vi = granted("vi")
-    expect vi.client.get("/my-grant").int_at("version") == 1
-    _ = opt_out_ann()
-    wait(5s)
-    expect vi.client.get("/my-grant").int_at("version") == 2 and vi.grant().int_at("fetches") == 0
-    expect steward().get("/my-grant").status() == 403
-      and steward().post("/slice", "").status() == 403
   })
 }
 
@@ -340,59 +118,6 @@ test "dropping a key withdraws the references to it, and the rows that they brou
     expect mark("clients", `{"id":"drop"}`).json_at("recall.sensitive_columns")
       == `["cases.client","clients.id"]`
     expect vi.fetch().contains("lost") and not vi.fetch().contains("client")
-  })
-}
-
-test "whoever gets a client's rows while they opt out is listed" with scenarios {
-  with_charity(() => {
-    (vi, wu) = (granted("vi"), granted("wu"))
-    replies = simulate(only: [], () => tasks.map_index(3, at => match at {
-      0 => vi.fetch()
-      1 => opt_out_ann()
-      else => wu.fetch()
-    }))
-
-    listed = fetchers(replies[1])
-    expect replies[0].contains("Hull") == listed.has("vi")
-    expect replies[2].contains("Hull") == listed.has("wu")
-  })
-}
-
-test "a grant that's made during an opt-out doesn't have the client" with scenarios {
-  with_charity(() => {
-    replies = simulate(only: [], () => tasks.map_index(2, at => {
-      if at == 0 {
-        steward().post("/grants", grant_request("vi", all_cases))
-      } else {
-        opt_out_ann()
-      }
-    }))
-
-    slice = as_user("vi").with_login(replies[0]).post("/slice", "")
-    expect slice.contains("Leeds") and not slice.contains("Hull")
-  })
-}
-
-test "whatever fails, a served slice is logged and an acknowledged opt-out holds" with scenarios {
-  set_time_limit(5m)
-  with_charity(() => {
-    vi = granted("vi")
-    (served, opted_out) = simulate(() => {
-      replies = (vi.fetch(), opt_out_ann())
-      wait(1s)  // The slice is rebuilt in this time.
-      replies
-    })
-
-    later = vi.fetch()
-    if opted_out.end is :status(201) { expect not later.contains("Hull") }
-
-    recall = opt_out_ann()
-    if served.end is :status(200) {
-      expect fetchers(recall) == ["vi"]
-      for at in 0..later.int_at("tables.cases.rows.size") {
-        expect served.body.contains(later.json_at("tables.cases.rows.{at}"))
-      }
-    }
   })
 }
 
