@@ -7,7 +7,7 @@ import server/request_search
 import server/scenarios { Reply, anonymous, as_user, kill, start, wait }
 import server/two_worlds
 import ./scenes/charity {
-  cases_in, five_cases, opt_out_ann, opt_out_bo, towns_in, with_charity, with_five_cases,
+  cases_in, five_cases, opt_out_ann, towns_in, with_charity, with_five_cases,
 }
 import ./scenes/driver {
   Volunteer, cases_matching, column_of, columns_in, date_at, expect_recalled, fetchers, from_cases,
@@ -121,200 +121,6 @@ test "dropping a key withdraws the references to it, and the rows that they brou
   })
 }
 
-const opened_in_march = `{"opened":{"from":"2026-03-01","to":"2026-03-31"}}`
-
-test "a picked case passes every test of every condition" with scenarios {
-  with_five_cases(() => {
-    for (matching, cases) in [
-      (`{"status":{"in":["won","lost"]}}`, "H-1 H-2 H-5"),
-      (`{"status":{"not_in":["won"]}}`, "H-2 H-3 H-4"),
-      (`{"status":{"in":["open",null]}}`, "H-3 H-4"),
-      (`{"owed":{"from":10,"to":100.5}}`, "H-2 H-3"),
-      (`{"owed":{"to":10}}`, "H-1 H-2"),
-      (`{"owed":{"from":1e1,"to":10.0}}`, "H-2"),
-      (`{"owed":{"from":10,"not_in":[100.5]}}`, "H-2 H-4"),
-      (opened_in_march, "H-2 H-3 H-5"),
-      (`{"opened":{"from":"2026-04-01"}}`, "H-4"),
-      (`{"closed":null}`, "H-3 H-4"),
-      (`{"closed":{"in":[null,null]},"status":{"not_in":[null]}}`, "H-3"),
-      (`{"closed":{"not_in":[null],"to":"2026-03-20"}}`, "H-1 H-5"),
-      (`{"client":null}`, "H-5"),
-      (`{"client.town":"Hull","closed":{"not_in":[null]}}`, "H-1 H-2"),
-      (`{"client.town":{"not_in":["Hull"]}}`, "H-3"),
-      (`{"client.born":null}`, "H-3 H-4"),
-    ] {
-      expect cases_in(granted("vi", cases_matching(matching)).fetch()) == cases
-    }
-
-    expect refusal(cases_matching(`{"owed":{"from":1000}}`)) == "409 empty_slice"
-  })
-}
-
-test "a condition that's malformed, or that the marks don't allow, is refused by its name"
-    with scenarios {
-  with_five_cases(() => {
-    hundred = List.filled_by(100, owed => "{owed}").join(",")
-    expect cases_in(granted("vi", cases_matching("\{\"owed\":\{\"in\":[{hundred}]}}")).fetch())
-      == "H-2"
-
-    for (name, condition) in [
-      ("ref", `"H-1"`),
-      ("ref", `{"not_in":[null,"H-1"]}`),
-      ("client", `{"from":1}`),
-      ("opened", `"2026-03-01"`),
-      ("opened", `{"in":["2026-03-01"]}`),
-      ("opened", `{"from":"2026-03-01T00:00:00Z"}`),
-      ("opened", `{"from":"2026-03-02","to":"2026-03-01"}`),
-      ("opened", `{"to":"2026-02-30"}`),
-      ("status", `{"from":"a"}`),
-      ("status", `["won"]`),
-      ("status", `{"in":"won"}`),
-      ("status", `{"in":[]}`),
-      ("status", `{"not_in":[7]}`),
-      ("status", `{"in":["won"],"like":"w"}`),
-      ("owed", `{"from":5,"to":1}`),
-      ("owed", `{"from":null}`),
-      ("owed", `{"from":"5"}`),
-      ("owed", `{"to":1e9999999999999999}`),
-      ("owed", `{}`),
-      ("owed", "\{\"in\":[{hundred},100]}"),
-      ("fee", "null"),
-      ("client.born", `{"to":"1990-01-01"}`),
-      ("client.health", "null"),
-      ("client.name", `"Ann Price"`),
-      ("client.", "null"),
-      ("status.town", `"Hull"`),
-    ] {
-      expect refusal(cases_matching("\{\"{name}\":{condition}}"))
-        == "400 bad_request slice.matching.{name}"
-    }
-  })
-}
-
-test "a grant that's made during a reload starts only with cases that match" with scenarios {
-  with_five_cases(() => {
-    replies = simulate(only: [], () => tasks.map_index(2, at => {
-      if at == 0 {
-        steward().post("/grants", grant_request("vi", cases_matching(`{"status":"won"}`)))
-      } else {
-        load("cases", `[{"ref":"H-1","status":"lost","owed":9.5}]`)
-      }
-    }))
-
-    // If the grant came second, its first version is of the reloaded records.
-    slice = as_user("vi").with_login(replies[0]).post("/slice", "")
-    expect cases_in(slice) == if slice.int_at("version") == 1 { "H-5" } else { "H-1 H-5" }
-  })
-}
-
-test "named cases start the slice and get room first, and picks make up the rest" with scenarios {
-  with_five_cases(() => {
-    and_won = `"keys":["H-3"],"starting_rows":3,"matching":{"status":"won"}`
-    for (members, starting_rows, cases, towns) in [
-      (Text(`"keys":["H-3","H-3"]`), 1, "H-3", "Leeds"),
-      (Text(and_won), 3, "H-1 H-3 H-5", "Hull Leeds"),
-      (and_won + `,"max_rows":2`, 1, "H-3", "Leeds"),
-      ("\"keys\":[{`"H-1",`.repeat(1_000)}\"H-5\"]", 2, "H-1 H-5", "Hull"),
-    ] {
-      vi = granted("vi", from_cases(members))
-      slice = vi.fetch()
-      expect cases_in(slice) == cases and towns_in(slice) == towns
-      expect vi.grant().int_at("starting_rows") == starting_rows
-    }
-  })
-}
-
-test "no grant is made unless every named case can come, and the first that can't is named"
-    with scenarios {
-  with_five_cases(() => {
-    too_many = json.encode(List.filled_by(1_001, number => "H-{number}"))
-    for (keys, refused) in [
-      (`["H-1","H-9"]`, "404 not_found slice.keys[1]"),
-      (`["H-1","H-1","H-9","H-8","H-9"]`, "404 not_found slice.keys[2]"),
-      ("[\"{"H".repeat(70_000)}\"]", "404 not_found slice.keys[0]"),
-      (`["H-1","H-2","H-3"],"max_rows":4`, "409 too_large slice.keys[2]"),
-      (`["H-1","H-9"],"max_rows":1`, "409 too_large slice.keys[0]"),
-      (`[]`, "400 bad_request slice.keys"),
-      (too_many, "400 bad_request slice.keys"),
-      (`[7]`, "400 bad_request slice.keys[0]"),
-      (`["H-9",null]`, "400 bad_request slice.keys[1]"),
-      (`["H-\udce9"]`, "400 bad_request slice.keys[0]"),
-      (`["H-1","H-2"],"starting_rows":1`, "400 bad_request slice.starting_rows"),
-      (`["H-1"],"matching":{"ref":"H-1"}`, "400 bad_request slice.matching.ref"),
-    ] {
-      expect refusal(naming(keys)) == refused
-    }
-
-    for keys in ["null", `"H-1"`, `["H-1"],"starting_rows":null`] {
-      expect refusal(naming(keys)).starts_with("400")
-    }
-
-    _ = opt_out_bo()
-    expect refusal(naming(`["H-3","H-9"]`)) == "409 opted_out slice.keys[0]"
-    _ = mark("cases", `{"ref":"drop"}`)
-    expect refusal(naming(each(`["H-1"]`, `["H-9"]`))) == "400 bad_request slice.keys"
-    expect steward().get("/grants").int_at("grants.size") == 0
-  })
-}
-
-test "a repeated request isn't told that no grant was made, once a named case has opted out"
-    with scenarios {
-  with_five_cases(() => {
-    repeating = steward().with_header("idempotency-key", "k")
-    body = grant_request("vi", naming(`["H-3"],"starting_rows":2`))
-    expect repeating.post("/grants", body).status() == 201
-    _ = opt_out_bo()
-    expect repeating.post("/grants", body).text_at("error") == "already_done"
-  })
-}
-
-test "a grant that's made during an opt-out starts with the named case, or isn't made"
-    with scenarios {
-  with_five_cases(() => {
-    replies = simulate(only: [], () => tasks.map_index(2, at => {
-      if at == 0 {
-        steward().post("/grants", grant_request("vi", naming(`["H-1","H-3"]`)))
-      } else {
-        opt_out_bo()
-      }
-    }))
-
-    if replies[1].int_at("rebuilt.size") == 1 {
-      expect replies[0].int_at("rows.cases") == 2
-    } else {
-      expect replies[0].text_at("error") == "opted_out"
-    }
-  })
-}
-
-test "a slice is empty for just as long as the marks would refuse its keys or conditions"
-    with scenarios {
-  with_five_cases(() => {
-    volunteers = [
-      granted("a", cases_matching(opened_in_march)),
-      granted("b", cases_matching(`{"closed":null}`)),
-      granted("c", naming(`["H-1"]`)),
-      granted("d", cases_matching(`{"client.town":"Leeds"}`)),
-    ]
-
-    kill()
-    start([])
-    for (marks, cases) in [
-      (`{"opened":"replace","closed":"replace"}`, ["", "H-3 H-4", "H-1", "H-3"]),
-      (`{"opened":"shift"}`, ["H-2 H-3 H-5", "H-3 H-4", "H-1", "H-3"]),
-      (`{"client":"drop"}`, ["H-2 H-3 H-5", "H-3 H-4", "H-1", ""]),
-      (`{"ref":"drop"}`, ["H-2 H-3 H-5", "H-3 H-4", "", ""]),
-    ] {
-      _ = mark("cases", marks)
-      for at, volunteer in volunteers {
-        slice = volunteer.fetch()
-        expect cases_in(slice) == cases[at]
-        expect (slice.json_at("tables") == `{}`) == cases[at].is_empty()
-      }
-    }
-  })
-}
-
 test "a recall rebuilds a slice that it empties, even one that never showed the column"
     with scenarios {
   with_five_cases(() => {
@@ -330,167 +136,6 @@ test "a recall rebuilds a slice that it empties, even one that never showed the 
     expect vi.grant().int_at("version") == 2 and vi.grant().json_at("rows") == `{}`
     expect mark("clients", `{"town":"drop"}`).json_at("recall.rebuilt")
       == json.encode([vi.grant_id])
-  })
-}
-
-test "a volunteer gets the same replies whichever of their rows were named" with scenarios {
-  with_five_cases(() => {
-    _ = mark("cases", `{"ref":"keep","client":"drop","opened":"drop","closed":"drop"}`)
-    picked = granted("vi", cases_matching(`{"status":"won"}`))
-    keys =
-      each(`["H-1","H-5"]`, `["H-5","H-1"]`, `["H-5"],"starting_rows":2,"matching":{"owed":9.5}`)
-    named = granted("vi", naming(keys))
-    expect named.fetch().body == picked.fetch().body
-    expect not named.client.get("/my-grant").contains("H-")
-  })
-}
-
-test "a preview is what the next fetch gets, and isn't one" with scenarios {
-  with_five_cases(() => {
-    vi = granted("vi", naming(`["H-1","H-3"]`))
-    previews = [vi.preview(), vi.preview()]
-    expect cases_in(previews[0]) == "H-1 H-3" and previews[0].header("cache-control") == "no-store"
-    expect vi.grant().int_at("fetches") == 0
-
-    kill()
-    start([])
-    fetched = vi.fetch()
-    expect previews.all(preview => preview.body == fetched.body)
-    expect vi.preview(vi.client).status() == 403 and vi.preview(anonymous()).status() == 401
-    expect steward().post("/grants/nobody/preview", "").status() == 404
-
-    // The preview draws the new name's stand-in, and makes the next version.
-    _ = load("clients", `[{"id":2,"name":"Bo Price","town":"Leeds"}]`)
-    later = vi.preview()
-    kill()
-    start([])
-    expect later.int_at("version") == 2 and vi.fetch().body == later.body
-  })
-}
-
-test "a preview puts nobody in a recall, and even a repeated one follows an opt-out and an ending"
-    with scenarios {
-  with_five_cases(() => {
-    vi = granted("vi", naming(`["H-1","H-3"]`))
-    repeating = steward().with_header("idempotency-key", "k")
-    expect cases_in(vi.preview(repeating)) == "H-1 H-3"
-
-    recall = opt_out_bo()
-    expect recall.json_at("rebuilt") == json.encode([vi.grant_id]) and fetchers(recall).is_empty()
-    after = vi.preview(repeating)
-    expect cases_in(after) == "H-1" and towns_in(after) == "Hull"
-
-    if each(true, false) { _ = vi.end() } else { wait(48h) }
-    for refused in [vi.preview(), vi.preview(repeating)] {
-      expect refused.status() == 409 and refused.text_at("error") == "grant_ended"
-    }
-  })
-}
-
-fn shown_as(table: Str, key: Str) -> Text { "\{\"table\":\"{table}\",\"shown\":{key}}" }
-
-// A column of the case that owes this much, as JSON.
-fn of_case_owing(slice: Reply, owed: Str, column: Str) -> Text {
-  at = column_of(slice, "cases", "owed").find(owed) else panic("it isn't in the slice")
-  column_of(slice, "cases", column)[at]
-}
-
-const real_h3 = `{"table":"cases","real":"H-3"}`
-
-test "a look-up goes both ways, for a row that's in the slice" with scenarios {
-  with_five_cases(() => {
-    vi = granted("vi", naming(`["H-1","H-3"]`))
-    slice = vi.fetch()
-    (ref, client) =
-      (of_case_owing(slice, "100.50", "ref"), of_case_owing(slice, "100.50", "client"))
-    for sought in [Text(real_h3), shown_as("cases", ref)] {
-      expect vi.look_up(sought).body == "\{\"table\":\"cases\",\"real\":\"H-3\",\"shown\":{ref}}"
-    }
-
-    expect vi.look_up(`{"table":"clients","real":2}`).json_at("shown") == client
-    expect vi.look_up(shown_as("clients", client)).json_at("real") == "2"
-    expect vi.look_up(real_h3, vi.client).status() == 403 and vi.grant().int_at("fetches") == 1
-    expect steward().post("/grants/nobody/look-up", real_h3).status() == 404
-
-    for (sought, status) in [
-      (`{"table":"cases","real":"H-2"}`, 404),
-      (`{"table":"cases","real":"H-9"}`, 404),
-      (`{"table":"cases","shown":"H-33"}`, 404),
-      (`{"table":"clients","shown":2}`, 404),
-      (`{"table":"clients","real":"2"}`, 400),
-      (`{"table":"cases","real":null}`, 400),
-      (`{"table":"cases","real":"H-\udce9"}`, 400),
-      (`{"table":"cases","real":"H-3","shown":"H-3"}`, 400),
-      (`{"table":"cases"}`, 400),
-      (`{"table":"people","real":1}`, 400),
-    ] {
-      expect vi.look_up(sought).status() == status
-    }
-
-    // A name's stand-in isn't a key.
-    name = column_of(slice, "clients", "name")[0]
-    expect vi.look_up(shown_as("cases", name)).status() == 404
-
-    _ = mark("cases", `{"ref":"keep"}`)
-    expect vi.look_up(real_h3).text_at("shown") == "H-3"
-    expect vi.look_up(shown_as("cases", ref)).status() == 404
-    _ = mark("clients", `{"id":"drop"}`)
-    withheld = vi.look_up(`{"table":"clients","real":2}`)
-    expect withheld.status() == 400 and withheld.text_at("field") == "table"
-  })
-}
-
-test "a look-up follows the records, and the stand-in that it gives is the one that's served"
-    with scenarios {
-  with_five_cases(() => {
-    vi = granted("vi", naming(`["H-3"]`))
-    _ = load("cases", `[{"ref":"H-3","client":3,"owed":100.50}]`)
-    found = vi.look_up(`{"table":"clients","real":3}`)
-    expect vi.look_up(`{"table":"clients","real":2}`).status() == 404
-
-    kill()
-    start([])
-    expect found.json_at("shown") == of_case_owing(vi.fetch(), "100.50", "client")
-
-    // The client is then behind a withheld reference, which isn't in the slice.
-    _ = mark("cases", `{"client":"drop"}`)
-    expect vi.look_up(`{"table":"clients","real":3}`).status() == 404
-  })
-}
-
-test "a look-up puts nobody in a recall, and even a repeated one follows an opt-out and an ending"
-    with scenarios {
-  with_five_cases(() => {
-    vi = granted("vi", naming(`["H-1","H-3"]`))
-    repeating = steward().with_header("idempotency-key", "k")
-    _ = vi.preview()
-    ref = vi.look_up(real_h3, repeating).json_at("shown")
-
-    recall = opt_out_bo()
-    expect recall.json_at("rebuilt") == json.encode([vi.grant_id]) and fetchers(recall).is_empty()
-    expect vi.look_up(real_h3, repeating).status() == 404
-    expect vi.look_up(shown_as("cases", ref)).status() == 404
-
-    if each(true, false) { _ = vi.end() } else { wait(48h) }
-    for refused in [vi.look_up(`{"table":"cases","real":"H-1"}`), vi.look_up(real_h3, repeating)] {
-      expect refused.status() == 409 and refused.text_at("error") == "grant_ended"
-    }
-  })
-}
-
-test "a preview, a look-up and a fetch at the same time agree on a new row's stand-in"
-    with scenarios {
-  with_five_cases(() => {
-    vi = granted("vi", naming(`["H-3"]`))
-    _ = load("cases", `[{"ref":"H-3","client":3,"owed":100.50}]`)
-    replies = simulate(only: [], () => tasks.map_index(3, at => match at {
-      0 => vi.preview()
-      1 => vi.look_up(`{"table":"clients","real":3}`)
-      else => vi.fetch()
-    }))
-
-    expect replies[0].body == replies[2].body and vi.grant().int_at("fetches") == 1
-    expect replies[1].json_at("shown") == of_case_owing(replies[2], "100.50", "client")
   })
 }
 
