@@ -1,4 +1,5 @@
-// These tests run the real server on a simulated network, disk and clock.
+// A scene runs the real server on a simulated network, disk and clock. scenes/ has a file of them
+// for each rule, and the two here try every route.
 import json
 import server/access_test { Customer }
 import server/request_search
@@ -12,7 +13,7 @@ pub fn with_server(scene: fn()) {
 
 // A customer is a volunteer, with a client of their own. The steward's requests here also show the
 // next two tests how to use each route. There are no `leavers`, who would share the customer's
-// records, since each token is a grant of its own. The scenes above test a withdrawn one.
+// records, since each token is a grant of its own. scenes/grants.tests has withdrawn ones.
 fn set_up_volunteer(name: Str) -> Customer {
   columns = [("id", "text"), ("fee", "number"), ("won", "boolean"), ("opened", "date")].map(
     ((column, kind)) => {
