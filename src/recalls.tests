@@ -1,33 +1,14 @@
 // model.tests checks each recall's exact lists. These are the cases that it can't reach.
 import json
 import tasks
-import ./grants { Grant }
 import ./marks { Mark }
 import ./sample
 
-fn grant_for(task: Task, now: Moment) -> Grant {
-  Grant {
-    volunteer: "vi",
-    purpose: "",
-    granted_by: "sam",
-    granted_at: now,
-    expires_at: now + 1h,
-    token_hash: "vi",
-    task,
-  }
-}
-
 test "a grant from before there were `keys` is recalled for a column that it matched" {
   var loaded = sample.charity(), all = Grants {}, now = Moment.epoch()
-  task = Task {
-    table: "clients",
-    start_keys: ["1"],
-    matched_positions: [2],
-    including: [],
-    max_rows: 9,
-  }
-
-  all.add(loaded, "vi", grant_for(task, now))
+  var earlier = sample.grant("vi", sample.row("clients", 1))
+  earlier.task.matched_positions = [2]
+  all.add(loaded, "vi", earlier)
 
   for new in [Mark.replace, Mark.drop] {
     _ = all.fetch(loaded, "vi", now)
@@ -44,15 +25,7 @@ fn with_crowd_of_notes(count: Size) -> (Records, Grants) {
   var loaded = sample.charity(), all = Grants {}, now = Moment.epoch()
   notes = List.filled_by(count, at => json.object().put("id", 10 + at).put("case", 3).finish())
   sample.load(edit loaded, "notes", "[{notes.join(",")}]")
-  task = Task {
-    table: "notes",
-    start_keys: ["{9 + count}"],
-    matched_positions: [],
-    including: [],
-    max_rows: 9,
-  }
-
-  all.add(loaded, "vi", grant_for(task, now))
+  all.add(loaded, "vi", sample.grant("vi", sample.row("notes", 9 + count)))
   _ = all.fetch(loaded, "vi", now)
   (loaded, all)
 }

@@ -1,8 +1,10 @@
 // A small legal aid charity, for tests that need no server.
 import json
+import ./grants { Grant }
 import ./marks { Mark }
 import ./records { Records, RowId }
 import ./schema { Column }
+import ./task { Task }
 
 fn declare(edit records: Records, name: Str, columns: [Column]) {
   records.declare(name, "id", columns)
@@ -53,4 +55,23 @@ pub fn row(table: Str, key: Int) -> RowId { RowId { table, key: "{key}" } }
 
 pub fn opt_out(edit records: Records, client: Int) {
   records.opted_out.put(("clients", "{client}"), Moment.epoch())
+}
+
+// A grant of one starting row, which lasts for an hour from the epoch.
+pub fn grant(volunteer: Str, start: RowId = row("cases", 3)) -> Grant {
+  Grant {
+    volunteer,
+    purpose: "",
+    granted_by: "sam",
+    granted_at: Moment.epoch(),
+    expires_at: Moment.epoch() + 1h,
+    token_hash: volunteer,
+    task: Task {
+      table: start.table,
+      start_keys: [start.key],
+      matched_positions: [],
+      including: [],
+      max_rows: 9,
+    },
+  }
 }

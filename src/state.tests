@@ -4,33 +4,15 @@ import ./disguise { Disguise }
 import ./marks { Mark }
 import ./sample
 import ./schema { Column }
-import ./task { Task }
 
-const expiry = Moment.epoch() + 1h
+const expiry = sample.grant("vi").expires_at
 
 // The grants "vi" and "wu" each have case 3, and have been fetched once. "wu" has ended, and
 // client 1 has opted out.
 fn with_grants() -> State {
   var state = State { records: sample.charity() }
-  task = Task {
-    table: "cases",
-    start_keys: ["3"],
-    matched_positions: [],
-    including: [],
-    max_rows: 9,
-  }
-
   for id in ["vi", "wu"] {
-    state.grants.add(state.records, id, Grant {
-      volunteer: id,
-      purpose: "",
-      granted_by: "sam",
-      granted_at: Moment.epoch(),
-      expires_at: expiry,
-      token_hash: id,
-      task,
-    })
-
+    state.grants.add(state.records, id, sample.grant(id))
     _ = state.grants.fetch(state.records, id, Moment.epoch())
   }
 
