@@ -1,14 +1,18 @@
 // A scene runs the real server on a simulated network, disk and clock. scenes/ has a file of them
-// for each rule, and the two here try every route.
+// for each rule, and those here are about the server as a whole.
 import json
 import server/access_test { Customer }
 import server/request_search
-import server/scenarios
+import server/scenarios { anonymous }
 import ./scenes/charity { with_charity }
 import ./scenes/driver { granted, load, mark, steward, steward_token }
 
 pub fn with_server(scene: fn()) {
   scenarios.run(main, settings: ["STEWARD_TOKENS=sam:{steward_token}"], scene)
+}
+
+test "the health check needs no token" with scenarios {
+  with_server(() => { expect anonymous().get("/healthz").status() == 200 })
 }
 
 // A customer is a volunteer, with a client of their own. The steward's requests here also show the

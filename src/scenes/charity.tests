@@ -23,13 +23,6 @@ const cases_table = `
     {"name":"closed","type":"date"}]}
   `
 
-// For the few scenes that need a third table.
-pub const notes_table = `
-  {"name":"notes","key":"id","columns":[
-    {"name":"id","type":"integer"},
-    {"name":"case","type":"text","references":"cases"}]}
-  `
-
 // The tables are empty, and no column is classified.
 pub fn with_tables(scene: fn()) {
   with_server(() => {
@@ -57,6 +50,19 @@ pub fn with_charity(scene: fn()) {
 
 pub const anns_case = `{"table":"cases","matching":{"status":"won"}}`
 pub const bos_case = `{"table":"cases","matching":{"status":"lost"}}`
+
+const notes_table = `
+  {"name":"notes","key":"id","columns":[
+    {"name":"id","type":"integer"},
+    {"name":"case","type":"text","references":"cases"}]}
+  `
+
+// Adds `notes`, whose `id` and `case` are marked `keep`. Note 1 is on H-001.
+pub fn add_notes() {
+  _ = steward().post("/tables", notes_table)
+  _ = mark("notes", `{"id":"keep","case":"keep"}`)
+  expect load("notes", `[{"id":1,"case":"H-001"}]`).status() == 200
+}
 
 pub const five_cases = `
   [{"ref":"H-1","client":1,"status":"won","owed":9.5,"opened":"2026-02-28","closed":"2026-03-10"},

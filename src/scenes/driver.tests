@@ -94,3 +94,7 @@ pub fn expect_recalled(marked: Reply, rebuilt: [Volunteer], fetched_by: [Text]) 
   expect marked.json_at("recall.rebuilt") == json.encode(rebuilt.map(it => it.grant_id))
   expect fetchers(marked, "recall.fetched_by") == fetched_by
 }
+
+pub fn expect_bad_field(refused: Reply, field: Str) {
+  expect refused.status() == 400 and refused.text_at("field") == field
+}

@@ -2,12 +2,27 @@
 import tasks
 import server/scenarios { TestClient, kill, move_clock, start, wait }
 import ./charity { with_charity }
-import ./driver { grant_request, granted, steward }
+import ./driver { all_cases, from_cases, grant_request, granted, refusal, steward }
 
 test "a grant that would be empty is refused" with scenarios {
   with_charity(() => {
     slice = each(`{"table":"cases","max_rows":1}`, `{"table":"cases","matching":{"status":"open"}}`)
     expect steward().post("/grants", grant_request("vi", slice)).text_at("error") == "empty_slice"
+  })
+}
+
+test "a grant lasts an hour to a year, has at most 1,000 rows, and includes only declared tables"
+    with scenarios {
+  with_charity(() => {
+    for (hours, is_allowed) in [(1, true), (8_760, true), (0, false), (8_761, false)] {
+      body = grant_request("vi", all_cases).replace(`"hours":48`, "\"hours\":{hours}")
+      reply = steward().post("/grants", body)
+      expect reply.status() == if is_allowed { 201 } else { 400 }
+      expect is_allowed or reply.text_at("field") == "hours"
+    }
+
+    expect refusal(from_cases(`"max_rows":1001`)) == "400 bad_request slice.max_rows"
+    expect refusal(from_cases(`"including":["bills"]`)) == "400 bad_request slice.including"
   })
 }
 

@@ -2,8 +2,11 @@
 import json
 import server/scenarios { Reply }
 import ../main { with_server }
-import ./charity { with_charity }
-import ./driver { column_of, grant_request, granted, load, mark, recall_count, refusal, steward }
+import ./charity { add_notes, with_charity }
+import ./driver {
+  cases_matching, column_of, expect_bad_field, grant_request, granted, load, mark, recall_count,
+  refusal, steward,
+}
 
 test "an opt-out has to name a loaded row" with scenarios {
   with_charity(() => {
@@ -25,7 +28,33 @@ test "a key or a reference with half a surrogate pair is refused, and other text
     )
 
     refused = load("cases", rows)
-    expect refused.status() == 400 and refused.text_at("field") == field
+    expect_bad_field(refused, field)
+  })
+}
+
+test "a key or a reference has at most 200 bytes" with scenarios {
+  with_charity(() => {
+    add_notes()
+    longest = "é".repeat(100)
+    expect load("cases", "[\{\"ref\":\"{longest}\"}]").status() == 200
+    expect_bad_field(load("cases", "[\{\"ref\":\"{longest}x\"}]"), "rows[0].ref")
+    expect_bad_field(load("notes", "[\{\"id\":2,\"case\":\"{longest}x\"}]"), "rows[0].case")
+  })
+}
+
+test "half a surrogate pair is a condition's first fault, but a lone key's type comes before it"
+    with scenarios {
+  with_charity(() => {
+    half = `"\udce9"`
+    expect load("clients", "[\{\"id\":{half}}]").contains("must be a whole number")
+    expect steward()
+      .post("/opt-outs", "\{\"table\":\"clients\",\"key\":{half}}")
+      .contains("must be a whole number")
+
+    for tests in [Text(half), "\{\"in\":[true,{half}]}", "\{\"from\":{half}}"] {
+      body = grant_request("vi", cases_matching("\{\"client\":{tests}}"))
+      expect steward().post("/grants", body).contains("half of a surrogate pair")
+    }
   })
 }
 

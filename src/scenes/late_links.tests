@@ -2,7 +2,7 @@
 import json
 import tasks
 import server/scenarios { kill, start, wait }
-import ./charity { anns_case, bos_case, notes_table, opt_out_ann, with_charity }
+import ./charity { add_notes, anns_case, bos_case, opt_out_ann, with_charity }
 import ./driver { fetchers, granted, load, mark, recall_count, steward }
 
 // Client 3 is a second record of Ann, which has no cases until the two are merged.
@@ -50,10 +50,10 @@ test "a load that links a case to an earlier opt-out recalls it, and only the fi
 test "a linked case is recalled from an ended grant, which only had a note on it" with scenarios {
   with_charity(() => {
     opt_out_duplicate()
-    _ = steward().post("/tables", notes_table)
-    _ = mark("notes", `{"id":"replace"}`)
-    _ = load("notes", `[{"id":100,"case":"H-001"},{"id":101}]`)
-    vi = granted("vi", `{"table":"notes","keys":[100]}`)
+    add_notes()
+    _ = mark("notes", `{"id":"replace","case":"unclassified"}`)
+    _ = load("notes", `[{"id":2}]`)
+    vi = granted("vi", `{"table":"notes","keys":[1]}`)
     expect not vi.fetch().contains("case")
     _ = vi.end()
 
@@ -61,8 +61,8 @@ test "a linked case is recalled from an ended grant, which only had a note on it
     expect fetchers(merged, "recall.fetched_by") == ["vi"]
     expect merged.json_at("recall.rebuilt") == "[]"
 
-    moved = load("notes", `[{"id":101,"case":"H-001"}]`)
-    expect moved.json_at("recall.linked_to_opt_out") == `[{"table":"notes","key":"101"}]`
+    moved = load("notes", `[{"id":2,"case":"H-001"}]`)
+    expect moved.json_at("recall.linked_to_opt_out") == `[{"table":"notes","key":"2"}]`
   })
 }
 

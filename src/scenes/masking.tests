@@ -100,3 +100,29 @@ test "knowing the shift gives a replaced date of birth only to within a year" wi
     expect Set.of(distances).size > 200
   })
 }
+
+test "a time of day is served as it was loaded, and a placeholder is shifted like any other day"
+    with scenarios {
+  with_charity(() => {
+    _ = mark("cases", `{"ref":"keep"}`)
+    opened = [
+      ("2026-03-01", "T09:31:07.123456+01:00"),
+      ("2016-12-31", "T23:59:60Z"),
+      ("1970-01-01", ""),
+    ]
+
+    for at, (day, time_of_day) in opened {
+      case = json.object().put("ref", "H-00{at + 1}").put("opened", day + time_of_day)
+      expect load("cases", "[{case.finish()}]").status() == 200
+    }
+
+    slice = granted("vi").fetch()
+    placeholder = time.Date.of(1970, 1, 1) else panic("it's a date")
+    shift = time.days_between(date_at(slice, "tables.cases.rows.2.opened"), placeholder)
+    expect shift % 7 == 0 and 4 <= shift / 7 <= 260
+    for at, (day, time_of_day) in opened {
+      moved = time.Date.parse(day)?.plus_days(-shift) else panic("it's a date")
+      expect slice.text_at("tables.cases.rows.{at}.opened") == "{moved}{time_of_day}"
+    }
+  })
+}

@@ -2,8 +2,11 @@
 import json
 import tasks
 import server/scenarios { as_user, wait }
-import ./charity { anns_case, bos_case, opt_out_ann, with_charity }
-import ./driver { all_cases, fetchers, grant_request, granted, load, mark, steward }
+import ./charity { anns_case, bos_case, opt_out_ann, opt_out_bo, with_charity }
+import ./driver {
+  all_cases, column_of, expect_bad_field, fetchers, grant_request, granted, load, mark, naming,
+  steward,
+}
 
 test "an opt-out rebuilds the affected slices, and lists who fetched them" with scenarios {
   with_charity(() => {
@@ -67,6 +70,51 @@ test "a case stays out when a reload takes away its link to a client who opted o
     slice = vi.fetch()
     expect slice.int_at("tables.cases.rows.size") == 1 and slice.contains("lost")
     expect steward().post("/grants", grant_request("wu", anns_case)).status() == 409
+  })
+}
+
+test "a recall lists an integer key as a text, and the same opt-out again makes a newer recall"
+    with scenarios {
+  with_charity(() => {
+    first = opt_out_bo()
+    expect first.text_at("by") == "sam"
+    expect first.json_at("opted_out") == `{"table":"clients","key":"2"}`
+    refused = steward().post("/opt-outs", first.json_at("opted_out"))
+    expect_bad_field(refused, "key")
+
+    second = opt_out_bo()
+    expect second.text_at("id") != first.text_at("id")
+    page = steward().get("/recalls?limit=1")
+    expect page.json_at("recalls") == "[{second.body}]"
+    expect steward().get("/recalls?limit=1&from={page.text_at("next")}").body
+      == "\{\"recalls\":[{first.body}]}"
+
+    for (limit, status) in [(200, 200), (0, 400), (201, 400)] {
+      expect steward().get("/recalls?limit={limit}").status() == status
+    }
+  })
+}
+
+test "a case that lost its client before they opted out is recalled, but is still served"
+    with scenarios {
+  with_charity(() => {
+    _ = mark("cases", `{"ref":"keep"}`)
+    vi = granted("vi", naming(`["H-001"]`))
+    _ = vi.fetch()
+    wait(1m)
+    _ = load("cases", `[{"ref":"H-001"}]`)
+
+    recall = opt_out_ann()
+    expect recall.json_at("rebuilt") == json.encode([vi.grant_id]) and fetchers(recall) == ["vi"]
+    expect recall.json_at("fetched_by.0.versions") == "[1]"
+    expect recall.int_at("fetched_by.0.fetches") == 1
+    expect recall.text_at("fetched_by.0.last_fetched_at")
+      == steward().get("/grants/{vi.grant_id}/fetches").text_at("fetches.0.at")
+
+    slice = vi.fetch()
+    expect slice.int_at("version") == 2 and column_of(slice, "cases", "ref") == [`"H-001"`]
+    expect column_of(slice, "cases", "client") == ["null"]
+    expect column_of(slice, "clients", "id").is_empty()
   })
 }
 

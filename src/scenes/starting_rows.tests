@@ -2,9 +2,10 @@
 import json
 import tasks
 import server/scenarios { as_user, kill, start }
-import ./charity { cases_in, opt_out_bo, towns_in, with_five_cases }
+import ./charity { add_notes, cases_in, opt_out_bo, towns_in, with_charity, with_five_cases }
 import ./driver {
-  cases_matching, from_cases, grant_request, granted, load, mark, naming, refusal, steward,
+  cases_matching, expect_bad_field, from_cases, grant_request, granted, load, mark, naming,
+  recall_count, refusal, steward,
 }
 
 test "named cases start the slice and get room first, and picks make up the rest" with scenarios {
@@ -65,6 +66,23 @@ test "a repeated request isn't told that no grant was made, once a named case ha
     expect repeating.post("/grants", body).status() == 201
     _ = opt_out_bo()
     expect repeating.post("/grants", body).text_at("error") == "already_done"
+  })
+}
+
+test "a repeated request is refused once the marks refuse it, though its grant was made"
+    with scenarios {
+  with_five_cases(() => {
+    repeating = steward().with_header("idempotency-key", "k")
+    body = grant_request("vi", naming(`["H-1"]`))
+    expect repeating.post("/grants", body).status() == 201
+    again = repeating.post("/grants", body)
+    expect again.status() == 409 and again.text_at("error") == "already_done"
+
+    _ = mark("cases", `{"ref":"drop"}`)
+    refused = repeating.post("/grants", body)
+    expect_bad_field(refused, "slice.keys")
+    listed = steward().get("/grants")
+    expect listed.int_at("grants.size") == 1 and listed.text_at("grants.0.status") == "live"
   })
 }
 
@@ -210,5 +228,31 @@ test "a slice is empty for just as long as the marks would refuse its keys or co
         expect (slice.json_at("tables") == `{}`) == cases[at].is_empty()
       }
     }
+  })
+}
+
+test "a starting row that outgrows the slice leaves it with no recall, and is back once it fits"
+    with scenarios {
+  with_charity(() => {
+    add_notes()
+    vi = granted("vi", naming(`["H-001"],"including":["notes"],"max_rows":3`))
+    first = vi.fetch()
+    expect first.int_at("version") == 1
+    expect vi.grant().json_at("rows") == `{"cases":1,"clients":1,"notes":1}`
+
+    expect load("notes", `[{"id":2,"case":"H-001"}]`).status() == 200 and recall_count() == 0
+    expect vi.fetch().body == `{"version":2,"tables":{}}`
+
+    _ = load("notes", `[{"id":2,"case":"H-002"}]`)
+    later = vi.fetch()
+    expect later.int_at("version") == 3 and later.json_at("tables") == first.json_at("tables")
+  })
+}
+
+test "an included table brings no rows unless they refer to a row that came" with scenarios {
+  with_charity(() => {
+    add_notes()
+    vi = granted("vi", `{"table":"clients","keys":[1],"including":["notes"]}`)
+    expect vi.grant().json_at("rows") == `{"clients":1}`
   })
 }

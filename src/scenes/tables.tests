@@ -1,8 +1,9 @@
 // Declaring tables, marking their columns and loading their rows.
-import server/scenarios { anonymous, kill, start }
+import json
+import server/scenarios { Reply, anonymous, kill, start }
 import ../main { with_server }
-import ./charity { clients_table, with_tables }
-import ./driver { load, mark, steward }
+import ./charity { add_notes, clients_table, with_charity, with_tables }
+import ./driver { expect_bad_field, load, mark, steward }
 
 test "only a steward declares a table, and it outlasts a crash" with scenarios {
   with_server(() => {
@@ -72,5 +73,40 @@ test "a bad row is refused by its position, and its values aren't repeated" with
       expect refused.status() == 400 and refused.text_at("field") == field
       expect not refused.contains("secret")
     }
+  })
+}
+
+fn notes_up_to(last: Size) -> Text {
+  "[{List.filled_by(last, at => json.object().put("id", at + 1).finish()).join(",")}]"
+}
+
+test "a batch has at most 5,000 rows" with scenarios {
+  set_time_limit(120s)
+  with_charity(() => {
+    add_notes()
+    expect_bad_field(load("notes", notes_up_to(5_001)), "rows")
+    expect load("notes", notes_up_to(5_000)).int_at("rows") == 5_000
+  })
+}
+
+fn declare(name: Str, column_count: Size) -> Reply {
+  columns = List.filled_by(column_count, at => {
+    json.object().put("name", "c{at}").put("type", "text").finish_raw()
+  })
+
+  table = json.object().put("name", name).put("key", "c0").put("columns", columns)
+  steward().post("/tables", table.finish())
+}
+
+test "there are at most 200 tables, of at most 100 columns" with scenarios {
+  set_time_limit(120s)
+  with_server(() => {
+    expect_bad_field(declare("wide", 101), "columns")
+    expect declare("wide", 100).status() == 201
+    added = steward().post("/tables/wide/columns", `{"name":"more","type":"text"}`)
+    expect_bad_field(added, "columns")
+
+    for number in 0..199 { expect declare("t{number}", 1).status() == 201 }
+    expect declare("more", 1).status() == 409
   })
 }
