@@ -7,8 +7,10 @@ import server/scenarios { anonymous }
 import ./scenes/charity { with_charity }
 import ./scenes/driver { granted, load, mark, steward, steward_token }
 
-pub fn with_server(scene: fn()) {
-  scenarios.run(main, settings: ["STEWARD_TOKENS=sam:{steward_token}"], scene)
+pub fn with_server(scene: fn()) { with_files([], scene) }
+
+pub fn with_files(files: [(Str, [u8])], scene: fn()) {
+  scenarios.run(main, settings: ["STEWARD_TOKENS=sam:{steward_token}"], files: files, scene)
 }
 
 test "the health check needs no token" with scenarios {
