@@ -1,24 +1,7 @@
-// model.tests checks each recall's exact lists. These are the cases that it can't reach.
+// model.tests checks each recall's exact lists. This checks the memory that one takes.
 import json
 import tasks
-import ./marks { Mark }
 import ./sample
-
-test "a grant from before there were `keys` is recalled for a column that it matched" {
-  var loaded = sample.charity(), all = Grants {}, now = Moment.epoch()
-  var earlier = sample.grant("vi", sample.row("clients", 1))
-  earlier.task.matched_positions = [2]
-  all.add(loaded, "vi", earlier)
-
-  for new in [Mark.replace, Mark.drop] {
-    _ = all.fetch(loaded, "vi", now)
-    before = loaded.schema()
-    sample.mark(edit loaded, "clients", "town", new)
-    recall =
-      after_marking(edit all, before, loaded.schema(), "sam", now) else panic("it's recalled")
-    expect recall.rebuilt == ["vi"] and recall.fetched_by.map(found => found.fetches) == [1]
-  }
-}
 
 // Notes 10 and up refer to case 3, and nothing refers to them. Only the last has been fetched.
 fn with_crowd_of_notes(count: Size) -> (Records, Grants) {

@@ -66,12 +66,6 @@ pub fn grant(volunteer: Str, start: RowId = row("cases", 3)) -> Grant {
     granted_at: Moment.epoch(),
     expires_at: Moment.epoch() + 1h,
     token_hash: volunteer,
-    task: Task {
-      table: start.table,
-      start_keys: [start.key],
-      matched_positions: [],
-      including: [],
-      max_rows: 9,
-    },
+    task: Task { table: start.table, start_keys: [start.key], including: [], max_rows: 9 },
   }
 }

@@ -2,7 +2,9 @@
 import error
 import json
 import random { Rng }
+import server/store
 import ./conditions { Condition, Need }
+import ./old_data
 import ./records { Records, Row, RowId, row_id }
 import ./references
 import ./schema { ColumnId, Name, Schema, invalid }
@@ -36,20 +38,20 @@ pub Wanted is json.Json { null_is_none = false }
 pub data Task {
   table: Text,
   start_keys: List<Text>,
-  matched_positions: List<Size>,  // only in a grant from before `needs`, where each must be kept
   including: List<Text>,
   max_rows: MaxRows,
   needs: List<Need> = [],
   left_out: List<ColumnId> = [],  // These aren't shown, but that doesn't change the choice of rows.
 }
 
+pub Task is store.Row {
+  version = 2
+  fn upgrade(take old: old_data.TaskV1) -> Task { old.upgraded() }
+}
+
 // Whether the marks still allow the way in which the starting rows were chosen.
 pub fn Task.is_allowed(self, tables: Schema) -> Bool {
-  claim if @matched_positions.is_empty() {
-    result == every need in @needs { need.is_met(tables) }
-  }
-
-  claim every need in @needs { need.is_met(tables) or not result }
+  claim result == every need in @needs { need.is_met(tables) }
 
   @refused_columns(tables).is_empty()
 }
@@ -57,19 +59,12 @@ pub fn Task.is_allowed(self, tables: Schema) -> Bool {
 pub fn Task.refused_columns(self, tables: Schema) -> List<ColumnId> {
   claim every column: ColumnId { result.has(column) == @is_refused_for(tables, column) }
 
-  kept = @matched_positions.map(position => {
-    Need { column: ColumnId { table: @table, position }, treatment: :kept }
-  })
-
-  (@needs + kept).filter(need => not need.is_met(tables)).map(need => need.column)
+  @needs.filter(need => not need.is_met(tables)).map(need => need.column)
 }
 
 // The marks would refuse the use that the keys or the conditions made of this column.
 pub spec fn Task.is_refused_for(self, tables: Schema, column: ColumnId) -> Bool {
   any need in @needs { need.column == column and not need.is_met(tables) }
-    or (column.table == @table
-      and @matched_positions.has(column.position)
-      and not Need { column, treatment: :kept }.is_met(tables))
 }
 
 // What's wanted, once it's been checked against the tables and their marks.
@@ -330,7 +325,6 @@ pub fn Task.new(records: Records, wanted: Wanted, picks: [Text]) -> Task {
   made = Task {
     table: terms.table,
     start_keys: named + matching,
-    matched_positions: [],
     including: terms.including,
     max_rows: terms.max_rows,
     needs: terms.needs,
@@ -364,8 +358,7 @@ pub fn Task.gather(self, records: Records) -> Gathered {
   claim references.are_closed(records.schema(), records, result.shown)
   claim result.shown.size <= @max_rows
   claim every need in @needs { need.is_met(records.schema()) or result.shown.is_empty() }
-  claim if @matched_positions.is_empty()
-      and every need in @needs { need.is_met(records.schema()) } {
+  claim if every need in @needs { need.is_met(records.schema()) } {
     spec walk = Paths(records.schema(), @including)
     every end in 0..@start_keys.size + 1 {
       every id in selected(records, walk, @table, @start_keys[..end], @max_rows).members {

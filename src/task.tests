@@ -143,18 +143,6 @@ test "a number matches by its value, however it's written" {
   expect picked(records, wanted).start_keys.sorted() == ["3", "4"]
 }
 
-test "a grant from before there were tests needs a kept column, even if it matched a null" {
-  var records = charity()
-  wanted = picked(records, clients_matching(`{"town":null}`))
-  earlier = Task { ..wanted, matched_positions: [2], needs: [] }
-  expect earlier.gather(records).shown.size == 1
-
-  mark(edit records, "clients", "town", :replace)
-  expect earlier.gather(records).shown.is_empty() and wanted.gather(records).shown.size == 1
-  mark(edit records, "clients", "town", :drop)
-  expect wanted.gather(records).shown.is_empty()
-}
-
 fn notes_matching(values: Str) -> Text { "\{\"table\":\"notes\",\"matching\":{values}}" }
 
 test "a condition follows up to three references, and fails at a null one" {
