@@ -26,7 +26,7 @@ pub data Grant {
   token_hash: Text,
   task: Task,
   ended_at: Moment? = none,
-  stale_since: Moment? = none,  // only set by a recall from before `Grants.stale`
+  stale_since: Moment? = none,  // only for old_data.stet, which clears it as the server starts
 }
 
 pub fn Grant.is_live(self, now: Moment) -> Bool {
@@ -62,21 +62,12 @@ pub spec fn Edition.describes(self, masked: Slice, rows: Set<RowId>) -> Bool {
   }
 }
 
-pub data Rebuild {}
-
-pub data GrantIndexes {
-  token_hash: store.Index<Text>,
-  expires: store.Due,
-  rebuilds: store.Due<Rebuild>,
-}
+pub data GrantIndexes { token_hash: store.Index<Text>, expires: store.Due }
 
 pub GrantIndexes is store.Indexes<Text, Grant> {
   fn add_keys(edit self, _id: Text, grant: Grant) {
     @token_hash.add_unique(grant.token_hash)
-    if grant.ended_at is none {
-      @expires.add(grant.expires_at)
-      @rebuilds.add(grant.stale_since)
-    }
+    if grant.ended_at is none { @expires.add(grant.expires_at) }
   }
 }
 
@@ -282,7 +273,6 @@ pub fn Grants.rebuild(edit self, records: Records, id: Str, now: Moment) -> Buil
 
   grant = @grants.get(id) else panic("a grant is never removed")
   @stale.remove(id)
-  if grant.stale_since is not none { @grants.put(id, Grant { ..grant, stale_since: none }) }
   gathered = grant.task.gather(records)
 
   var secrets = @disguises.get(id) else panic("a grant has a disguise until it ends")

@@ -23,11 +23,3 @@ test "a slice is due for a rebuild until it's built or its grant ends" {
   if each(true, false) { _ = all.fetch(records, "vi", now) } else { all.end("vi", now) }
   expect not all.stale.has("vi")
 }
-
-test "a rebuild also settles what an earlier build left to do" {
-  var records = sample.charity(), all = Grants {}, now = Moment.epoch()
-  all.add(records, "vi", sample.grant("vi"))
-  _ = all.grants.update("vi", grant => grant.stale_since = now)
-  _ = all.rebuild(records, "vi", now)
-  expect all.grants.get("vi") == sample.grant("vi")
-}

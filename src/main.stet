@@ -9,6 +9,7 @@ import server/config
 import server/http
 import server/saved_state
 import ./grant_routes
+import ./old_data
 import ./privacy
 import ./recall_routes
 import ./state { database, steward_role, volunteer_role }
@@ -52,6 +53,7 @@ fn main() {
   // Check the settings first, since opening the data may upgrade it, and that can't be undone.
   http_config.validate(host)
   with saved_state.Store = database.open() {
+    old_data.queue_unfinished_rebuilds()
     cores.each(config.core_count(port), _ => {
       http.serve(
         host,

@@ -1,8 +1,11 @@
 // What data from an earlier build needs. The other modules only see today's shapes.
+import server/rules
 import server/store
 import ./conditions { Need }
+import ./grants { Grants }
 import ./schema { ColumnId }
 import ./selection { MaxRows }
+import ./state { database }
 import ./task { Task }
 
 // A task as it used to be saved. Before there were `needs`, it listed the columns of its own table
@@ -46,4 +49,34 @@ pub fn TaskV1.upgraded(self) -> Task {
     needs: @needs + kept,
     left_out: @left_out,
   }
+}
+
+// A recall used to set `stale_since` in each grant that it affected. This moves those that are
+// still to be rebuilt to `Grants.stale`, before the server takes any request. An `upgrade`
+// couldn't, since it sees only its own row.
+pub fn queue_unfinished_rebuilds() {
+  // Each gets a change of its own, since together they may be more than one change can write.
+  for id in unfinished_rebuilds(database.state().grants) {
+    database.change(rules.no_caller(), (state, tx) => {
+      tx.allow_when_full()
+      queue_rebuild(edit state.grants, id)
+    }) catch e {
+      // A fetch builds its own slice, so the server can do without these until its next start.
+      Log.line("couldn't queue the rebuilds that an earlier build left: {e}")
+      return
+    }
+  }
+}
+
+// Ending a grant didn't clear its `stale_since`, but left nothing to rebuild.
+fn unfinished_rebuilds(all: Grants) -> List<Text> {
+  all.grants.all().keys().filter(id => {
+    all.grants.read(id, it => it.stale_since is not none and it.ended_at is none) == true
+  })
+}
+
+fn queue_rebuild(edit all: Grants, id: Str) {
+  since = all.grants.read(id, it => it.stale_since) else panic("a grant is never removed")
+  all.rebuild_soon(id, since else return)
+  _ = all.grants.update(id, grant => grant.stale_since = none)
 }

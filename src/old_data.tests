@@ -40,3 +40,15 @@ test "a grant from before there were `keys` is recalled for a column that it mat
     expect recall.rebuilt == ["vi"] and recall.fetched_by.map(found => found.fetches) == [1]
   }
 }
+
+test "a rebuild that an earlier build left is queued once, and the grant is otherwise unchanged" {
+  var records = sample.charity(), all = Grants {}, now = Moment.epoch()
+  for id in ["ended", "fresh", "stale"] { all.add(records, id, sample.grant(id)) }
+  for id in ["ended", "stale"] { _ = all.grants.update(id, grant => grant.stale_since = now) }
+  all.end("ended", now)
+  expect unfinished_rebuilds(all) == ["stale"]
+
+  queue_rebuild(edit all, "stale")
+  expect all.stale.all().to_list() == [("stale", now)] and unfinished_rebuilds(all).is_empty()
+  expect all.grants.get("stale") == sample.grant("stale")
+}

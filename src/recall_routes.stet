@@ -26,11 +26,6 @@ pub fn add_routes(edit router: http.Router<Text>) {
   router.background(() => {
     jobs.when_due(database, state => state.grants.stale.times(it => it.rebuilds), rebuild)
   })
-
-  // An earlier build may have left some to do.
-  router.background(() => {
-    jobs.when_due(database, state => state.grants.grants.times(it => it.rebuilds), rebuild)
-  })
 }
 
 fn rebuild(edit state: State, edit tx: Tx, id: Str) {
