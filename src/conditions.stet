@@ -65,7 +65,7 @@ pub spec fn reached(records: Records, row: Row, path: [ColumnId]) -> Value? {
   last = try path.last()
   if path.size == 1 { return row.holds(last.position) }
   id = try row_id(last.table, try reached(records, row, path[..path.size - 1]))
-  (try records.rows.row((id.table, id.key))).holds(last.position)
+  (try records.loaded(id)).holds(last.position)
 }
 
 pub fn Condition.is_met_by(self, records: Records, row: Row) -> Bool {

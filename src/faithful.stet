@@ -43,7 +43,7 @@ pub spec fn shows_row(
   secrets: Disguise,
 ) -> Bool {
   opaque
-  records.rows.row((id.table, id.key)) is some(row) and is_masked_row(cells, row, columns, secrets)
+  records.loaded(id) is some(row) and is_masked_row(cells, row, columns, secrets)
 }
 
 // There's a masked row for each of `ids` that's in the table `name`, and no other.

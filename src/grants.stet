@@ -5,7 +5,7 @@ import server/store
 import ./disguise { Disguise }
 import ./faithful
 import ./marks { Treatment }
-import ./records { Records, RowId }
+import ./records { Records, RowId, StoredId }
 import ./references
 import ./schema { ColumnId, Schema }
 import ./slice { Slice }
@@ -80,13 +80,13 @@ pub StaleIndexes is store.Indexes<Text, Moment> {
 pub type EditionId = (Text, Int)  // a grant's id, and a number that counts from 1
 
 pub data EditionIndexes {
-  concerns: store.Index<(Text, Text)>,      // a row's table and key
+  concerns: store.Index<StoredId>,
   columns: store.Index<(Text, Int, Text)>,  // a column's table and position, and its treatment
 }
 
 pub EditionIndexes is store.Indexes<EditionId, Edition> {
   fn add_keys(edit self, _id: EditionId, edition: Edition) {
-    claim every key: (Text, Text) {
+    claim every key: StoredId {
       @concerns.has(key)
         == ((old @concerns).has(key) or any row in edition.concerns { key == (row.table, row.key) })
     }
@@ -98,7 +98,7 @@ pub EditionIndexes is store.Indexes<EditionId, Edition> {
         })
     }
 
-    for row in edition.concerns { @concerns.add((row.table, row.key)) }
+    for row in edition.concerns { @concerns.add(row.stored()) }
     for (column, shown) in edition.columns {
       @columns.add((column.table, Int(column.position), shown.name))
     }
@@ -135,11 +135,11 @@ pub fn Grants.editions_about(self, row: RowId) -> List<EditionId> {
     result.has(id) == (@editions.row(id) is some(edition) and edition.concerns.has(row))
   }
 
-  @editions.all_with_key(it => it.concerns, (row.table, row.key)).keys()
+  @editions.all_with_key(it => it.concerns, row.stored()).keys()
 }
 
 pub fn Grants.has_edition_about(self, row: RowId) -> Bool {
-  @editions.count_by(it => it.concerns, (row.table, row.key)) > 0
+  @editions.count_by(it => it.concerns, row.stored()) > 0
 }
 
 pub fn Grants.editions_showing(self, column: ColumnId, shown: Treatment) -> List<EditionId> {
@@ -232,7 +232,7 @@ pub spec fn Grants.has_room(self, id: Str) -> Bool {
 pub fn Grants.rebuild(edit self, records: Records, id: Str, now: Moment) -> Built {
   // Nobody who has opted out is in a slice.
   claim before slice.build(_, ids, _, _) {
-    every row in ids { records.opted_out.row((row.table, row.key)) is none }
+    every row in ids { records.opted_out_at(row) is none }
   }
 
   claim if succeeds {

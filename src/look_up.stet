@@ -19,7 +19,7 @@ spec fn KeyPair.is_of(
   row: RowId,
 ) -> Bool {
   declared.get(row.table) is some(table)
-    and records.rows.row((row.table, row.key)) is some(loaded)
+    and records.loaded(row) is some(loaded)
     and @real == loaded.holds(table.key_position)
     and schema.treatment(declared, table.key()) is some(treatment)
     and all.disguises.row(id) is some(secrets)

@@ -16,8 +16,8 @@ pub spec fn differ_only_in_secret(
   id: RowId,
 ) -> Bool {
   declared.get(id.table) is some(table)
-    and first.rows.row((id.table, id.key)) is some(one)
-    and second.rows.row((id.table, id.key)) is some(other)
+    and first.loaded(id) is some(one)
+    and second.loaded(id) is some(other)
     and every position in 0..table.columns.size {
       table.columns[position].mark is :unclassified | :drop
         or one.holds(position) == other.holds(position)
@@ -91,7 +91,7 @@ proof fn tables_are_alike(
 // The two have the same rows, which differ only in columns that slices withhold.
 pub spec fn differ_only_in_withheld(declared: Schema, first: Records, second: Records) -> Bool {
   every id: RowId {
-    match (first.rows.row((id.table, id.key)), second.rows.row((id.table, id.key))) {
+    match (first.loaded(id), second.loaded(id)) {
       (some(one), some(other)) => rows_agree(declared, id.table, one, other)
       (none, none) => true
       else => false

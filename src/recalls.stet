@@ -48,7 +48,7 @@ pub spec fn Recall.covers_row(self, all: Grants, id: RowId) -> Bool {
 
 // Keeps this row, and all that lead to it, out of every slice from now on.
 pub fn opt_out(edit records: Records, edit all: Grants, id: RowId, by: Str, now: Moment) -> Recall {
-  claim records.opted_out.row((id.table, id.key)) is not none and result.at == now
+  claim records.opted_out_at(id) is not none and result.at == now
   claim result.covers_row(old all, id)
   claim every found in result.fetched_by {
     any edition: EditionId {
@@ -59,7 +59,7 @@ pub fn opt_out(edit records: Records, edit all: Grants, id: RowId, by: Str, now:
     }
   }
 
-  if not records.has_opted_out(id) { records.opted_out.insert((id.table, id.key), now) }
+  records.opt_out(id, now)
 
   // An edition knows whom it concerned when it was built. A row may have been linked to the client
   // only since, so this also looks for the rows that lead to them now.

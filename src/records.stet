@@ -13,6 +13,12 @@ pub const max_key_bytes = 200
 pub data RowId { table: Text, key: Text }
 pub RowId is Ordered
 
+// A row's key in the store. It's a pair, so that one table's rows can be walked or counted.
+pub type StoredId = (Text, Text)
+
+pub inline fn RowId.stored(self) -> StoredId { (@table, @key) }
+inline fn from_stored(take id: StoredId) -> RowId { RowId { table: take id.0, key: take id.1 } }
+
 // A reference that isn't null, from the column at `position`.
 pub data Link { position: Size, to: RowId }
 
@@ -51,29 +57,29 @@ pub spec fn Row.has_link(self, position: Int, target: Str) -> Bool {
 // `links` has the table and key that a row refers to, and then the column that does.
 pub data RowIndexes { links: store.Index<(Text, Text, Text, Int)> }
 
-pub RowIndexes is store.Indexes<(Text, Text), Row> {
-  fn add_keys(edit self, id: (Text, Text), row: Row) {
+pub RowIndexes is store.Indexes<StoredId, Row> {
+  fn add_keys(edit self, id: StoredId, row: Row) {
     for link in row.links {
       @links.add((link.to.table, link.to.key, id.0, link.position))
     }
   }
 }
 
-// Rows and opt-outs are found by their table and key.
 pub type Records {
   pub tables: store.Table<Text, Table> = store.Table(),
-  pub rows: store.Table<(Text, Text), Row, store.InMemory, RowIndexes> = store.Table(),
-  pub opted_out: store.Table<(Text, Text), Moment> = store.Table(),
+  pub rows: store.Table<StoredId, Row, store.InMemory, RowIndexes> = store.Table(),
+  pub opted_out: store.Table<StoredId, Moment> = store.Table(),
 }
 
 pub Records is store.Tables
 
+pub spec fn Records.loaded(self, id: RowId) -> Row? { @rows.row((id.table, id.key)) }
+pub spec fn Records.opted_out_at(self, id: RowId) -> Moment? { @opted_out.row((id.table, id.key)) }
+
 // Each row fits its table, and each reference has the type of the key that it points to.
 pub spec fn Records.is_valid(self) -> Bool {
   every id: RowId {
-    if @rows.row((id.table, id.key)) is some(row) {
-      @tables.row(id.table) is some(table) and row.fits(table, id)
-    }
+    if @loaded(id) is some(row) { @tables.row(id.table) is some(table) and row.fits(table, id) }
   }
     and every name: Text {
       if @tables.row(name) is some(table) {
@@ -96,7 +102,7 @@ pub spec fn Records.is_clear(self, id: RowId) -> Bool {
 pub spec fn Records.frees_no_row(self, before: Records) -> Bool {
   every id: RowId {
     before.is_clear(id)
-      or @opted_out.row((id.table, id.key)) is not none
+      or @opted_out_at(id) is not none
       or every link in links_of(before, id) { links_of(self, id).has(link) }
   }
 }
@@ -104,10 +110,10 @@ pub spec fn Records.frees_no_row(self, before: Records) -> Bool {
 // The row was loaded and clear `before`, and is now kept out by an opt-out or a new link of its
 // own. Any other row that has stopped being clear leads to such a one.
 pub spec fn Records.bars(self, before: Records, id: RowId) -> Bool {
-  before.rows.row((id.table, id.key)) is not none
+  before.loaded(id) is not none
     and before.is_clear(id)
     and not @is_clear(id)
-    and (@opted_out.row((id.table, id.key)) is not none
+    and (@opted_out_at(id) is not none
       or any link in links_of(self, id) { not links_of(before, id).has(link) })
 }
 
@@ -171,7 +177,7 @@ fn Records.replace_table(edit self, name: Str, table: Table) {
   @tables.put(name, table)
 }
 
-pub fn Records.has(self, id: RowId) -> Bool { @rows.has((id.table, id.key)) }
+pub fn Records.has(self, id: RowId) -> Bool { @rows.has(id.stored()) }
 
 // Returns none unless a row with this key is loaded.
 pub fn Records.find(self, table: Str, key: Value) -> RowId? {
@@ -180,21 +186,26 @@ pub fn Records.find(self, table: Str, key: Value) -> RowId? {
 }
 
 pub fn Records.row(self, id: RowId) -> Row {
-  @rows.get((id.table, id.key)) else panic("a row is never removed")
+  @rows.get(id.stored()) else panic("a row is never removed")
 }
 
 pub fn Records.cell(self, id: RowId, position: Size) -> Value {
-  claim @rows.row((id.table, id.key)) is some(row) and result == row.holds(position)
+  claim @loaded(id) is some(row) and result == row.holds(position)
 
-  @rows.read((id.table, id.key), row => row.cell(position)) else panic("a row is never removed")
+  @rows.read(id.stored(), row => row.cell(position)) else panic("a row is never removed")
 }
 
-pub fn Records.has_opted_out(self, id: RowId) -> Bool { @opted_out.has((id.table, id.key)) }
+pub fn Records.has_opted_out(self, id: RowId) -> Bool { @opted_out.has(id.stored()) }
+
+// A row that has already opted out keeps the time at which it did.
+pub fn Records.opt_out(edit self, id: RowId, now: Moment) {
+  if not @has_opted_out(id) { @opted_out.insert(id.stored(), now) }
+}
 
 // The rows that refer to `target` from this column.
 pub fn Records.referrers(self, target: RowId, column: ColumnId) -> List<RowId> {
   link = (target.table, target.key, column.table, Int(column.position))
-  @rows.all_with_key(it => it.links, link).keys().map(((table, key)) => RowId { table, key })
+  @rows.all_with_key(it => it.links, link).keys().map(id => from_stored(id))
 }
 
 // `targets`, and the rows that lead to one of them by a chain of references. There may be millions,
@@ -204,9 +215,8 @@ pub fn Records.rows_leading_to(self, targets: [RowId], is_wanted: fn(RowId) -> B
 
   var found = Set.of(targets), pending = copy targets
   while pending.pop() is some(id) {
-    for entry in @rows.all_by(it => it.links).under((id.table, id.key)) {
-      (table, key) = entry.key()
-      row = RowId { table, key }
+    for entry in @rows.all_by(it => it.links).under(id.stored()) {
+      row = from_stored(entry.key())
       if (is_wanted(row) or @is_referred_to(row)) and found.add(row) { pending.push(row) }
     }
   }
@@ -215,7 +225,7 @@ pub fn Records.rows_leading_to(self, targets: [RowId], is_wanted: fn(RowId) -> B
 }
 
 fn Records.is_referred_to(self, id: RowId) -> Bool {
-  @rows.all_by(it => it.links).under((id.table, id.key)).count() > 0
+  @rows.all_by(it => it.links).under(id.stored()).count() > 0
 }
 
 // Returns none if the value can't be a key.
@@ -235,7 +245,7 @@ pub fn Records.load(edit self, name: Str, sent: [json.RawJson], now: Moment) -> 
   claim if (old self).is_valid() { @is_valid() }
   claim if succeeds { @frees_no_row(old self) }
   claim every id: RowId {
-    if (old self).is_clear(id) { @opted_out.row((id.table, id.key)) is none }
+    if (old self).is_clear(id) { @opted_out_at(id) is none }
   }
 
   claim if succeeds {
@@ -246,9 +256,7 @@ pub fn Records.load(edit self, name: Str, sent: [json.RawJson], now: Moment) -> 
 
   claim if succeeds {
     every id in result {
-      (old @rows).row((id.table, id.key)) is not none
-        and (old self).is_clear(id)
-        and not @is_clear(id)
+      (old self).loaded(id) is not none and (old self).is_clear(id) and not @is_clear(id)
     }
   }
 
@@ -275,7 +283,7 @@ fn Records.newly_kept_out(self, before: Records, reloaded: [RowId]) -> List<RowI
   }
 
   claim every id in reloaded {
-    if @bars(before, id) and @opted_out.row((id.table, id.key)) is none { result.has(id) }
+    if @bars(before, id) and @opted_out_at(id) is none { result.has(id) }
   }
 
   // Most reloads add no link, and then nothing has to be searched.
@@ -294,11 +302,10 @@ fn Records.has_new_link(self, before: Records, id: RowId) -> Bool {
 
 fn Records.put_rows(edit self, batch: Map<RowId, Row>) {
   claim every id: RowId {
-    @rows.row((id.table, id.key))
-      == if batch.has(id) { batch.get(id) } else { (old @rows).row((id.table, id.key)) }
+    @loaded(id) == if batch.has(id) { batch.get(id) } else { (old self).loaded(id) }
   }
 
-  for id, row in batch { @rows.put((id.table, id.key), row) }
+  for id, row in batch { @rows.put(id.stored(), row) }
 }
 
 // A row is kept out of slices by its links to a client who has opted out. If the batch is about to
@@ -306,12 +313,12 @@ fn Records.put_rows(edit self, batch: Map<RowId, Row>) {
 fn Records.opt_out_unlinked(edit self, batch: Map<RowId, Row>, now: Moment) {
   claim every id, row in batch {
     (old self).is_clear(id)
-      or @opted_out.row((id.table, id.key)) is not none
+      or @opted_out_at(id) is not none
       or every link in links_of(old self, id) { row.links.has(link) }
   }
 
   claim every id: RowId {
-    if (old self).is_clear(id) { @opted_out.row((id.table, id.key)) is none }
+    if (old self).is_clear(id) { @opted_out_at(id) is none }
   }
 
   unlinked = batch.keys().filter(id => not @links(id).all(link => batch[id].links.has(link)))
@@ -319,10 +326,10 @@ fn Records.opt_out_unlinked(edit self, batch: Map<RowId, Row>, now: Moment) {
 
   for done, id in unlinked {
     invariant every at in 0..done {
-      clear.has(unlinked[at]) or @opted_out.row((unlinked[at].table, unlinked[at].key)) is not none
+      clear.has(unlinked[at]) or @opted_out_at(unlinked[at]) is not none
     }
 
-    if not clear.has(id) and not @has_opted_out(id) { @opted_out.insert((id.table, id.key), now) }
+    if not clear.has(id) { @opt_out(id, now) }
   }
 }
 
@@ -330,7 +337,7 @@ fn Records.opt_out_unlinked(edit self, batch: Map<RowId, Row>, now: Moment) {
 fn Records.links(self, id: RowId) -> List<Link> {
   claim result == links_of(self, id)
 
-  @rows.read((id.table, id.key), row => row.links) else []
+  @rows.read(id.stored(), row => row.links) else []
 }
 
 // These rows and all that they lead to, less those that lead to an opt-out.
@@ -345,10 +352,10 @@ fn Records.clear_rows_from(self, starts: [RowId]) -> Set<RowId> {
       clear.has(start) or opted_out.has(start) or pending.has(start)
     }
 
-    invariant every done in opted_out { @opted_out.row((done.table, done.key)) is not none }
+    invariant every done in opted_out { @opted_out_at(done) is not none }
     invariant @lists_only_referrers(referrers)
     invariant every done in clear {
-      @opted_out.row((done.table, done.key)) is none and every link in links_of(self, done) {
+      @opted_out_at(done) is none and every link in links_of(self, done) {
         referrers.get(link.to) is some(found)
           and found.has(done)
           and (clear.has(link.to) or opted_out.has(link.to) or pending.has(link.to))
@@ -369,7 +376,7 @@ fn Records.clear_rows_from(self, starts: [RowId]) -> Set<RowId> {
     invariant every next in barred { not @is_clear(next) }
     invariant every start in starts { clear.has(start) or not @is_clear(start) }
     invariant every done in clear {
-      @opted_out.row((done.table, done.key)) is none and every link in links_of(self, done) {
+      @opted_out_at(done) is none and every link in links_of(self, done) {
         referrers.get(link.to) is some(found)
           and found.has(done)
           and (clear.has(link.to) or barred.has(link.to))
@@ -382,7 +389,7 @@ fn Records.clear_rows_from(self, starts: [RowId]) -> Set<RowId> {
       invariant every start in starts { clear.has(start) or not @is_clear(start) }
       invariant every earlier in 0..at { not clear.has(leading_here[earlier]) }
       invariant every done in clear {
-        @opted_out.row((done.table, done.key)) is none and every link in links_of(self, done) {
+        @opted_out_at(done) is none and every link in links_of(self, done) {
           referrers.get(link.to) is some(found)
             and found.has(done)
             and (clear.has(link.to) or barred.has(link.to) or link.to == id)

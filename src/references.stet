@@ -99,7 +99,7 @@ proof fn one_resolves(
     it => it.table == name and shows_row(cells, masked.columns, records, it, secrets)
   ) else return
   released = masked.columns[at]
-  row = records.rows.row((id.table, id.key)) else return
+  row = records.loaded(id) else return
   table = declared.get(id.table) else return
   real = row.holds(released.position)
   prove faithful.is_masked(cells[at], real, released.treatment, secrets)
@@ -178,7 +178,7 @@ proof fn key_is_shown(
     and masked.columns[at].treatment == treatment
   cells =
     masked.rows.first_where(it => shows_row(it, masked.columns, records, id, secrets)) else return
-  row = records.rows.row((id.table, id.key)) else return
+  row = records.loaded(id) else return
   prove wide.get(id.table) is some(whole) and row.fits(whole, id)
   prove row.holds(table.key_position) == key
   prove cells.get(at) == cell

@@ -54,7 +54,7 @@ pub fn charity() -> Records {
 pub fn row(table: Str, key: Int) -> RowId { RowId { table, key: "{key}" } }
 
 pub fn opt_out(edit records: Records, client: Int) {
-  records.opted_out.put(("clients", "{client}"), Moment.epoch())
+  records.opt_out(row("clients", client), Moment.epoch())
 }
 
 // A grant of one starting row, which lasts for an hour from the epoch.

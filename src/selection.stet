@@ -46,14 +46,14 @@ pub fn Selection.new() -> Selection { Selection {} }
 pub type Obstacle = opted_out | too_large
 
 pub spec fn links_of(records: Records, id: RowId) -> [Link] {
-  if records.rows.row((id.table, id.key)) is some(row) { row.links } else { [] }
+  if records.loaded(id) is some(row) { row.links } else { [] }
 }
 
 // No row among `ids` has opted out, and each of their references leads to another of them, unless
 // it's in `skipped`. So no chain of those references leads to a row that has opted out.
 pub spec fn is_closed(records: Records, ids: Set<RowId>, skipped: Set<ColumnId>) -> Bool {
   every id in ids {
-    records.opted_out.row((id.table, id.key)) is none
+    records.opted_out_at(id) is none
       and every link in links_of(records, id) { is_skipped(id, link, skipped) or ids.has(link.to) }
   }
 }
@@ -77,7 +77,7 @@ fn missing_rows(
   claim if succeeds { held.has(from) or result.has(from) }
   claim if succeeds {
     every id in result {
-      records.opted_out.row((id.table, id.key)) is none and every link in links_of(records, id) {
+      records.opted_out_at(id) is none and every link in links_of(records, id) {
         is_skipped(id, link, skipped) or held.has(link.to) or result.has(link.to)
       }
     }
@@ -107,13 +107,12 @@ fn missing_rows(
     }
 
     invariant every done in found {
-      records.opted_out.row((done.table, done.key)) is none
-        and every link in links_of(records, done) {
-          is_skipped(done, link, skipped)
-            or held.has(link.to)
-            or found.has(link.to)
-            or pending.has(link.to)
-        }
+      records.opted_out_at(done) is none and every link in links_of(records, done) {
+        is_skipped(done, link, skipped)
+          or held.has(link.to)
+          or found.has(link.to)
+          or pending.has(link.to)
+      }
     }
 
     if held.has(id) or found.has(id) { continue }
