@@ -5,6 +5,7 @@ import json
 import random
 import time
 import ./grants { Built, Grant, Grants }
+import ./loading
 import ./look_up
 import ./marks { Mark }
 import ./recalls { Exposure, Recall, after_loading, after_marking, opt_out }
@@ -382,7 +383,7 @@ fn Place.row(self, cells: Cells) -> json.RawJson {
 fn World.load(edit self, sheet: Sheet, batch: Map<Small, Cells>) {
   places = batch.keys().map(key => Place { sheet, key })
   rows = places.map(place => place.row(batch[place.key]))
-  to_recall = @loaded.load(sheet.name, rows, @now)
+  to_recall = loading.load(edit @loaded, sheet.name, rows, @now)
   made = after_loading(edit @all, @loaded, to_recall, "sam", @now)
 
   were_free = places.filter(place => @model.rows.has(place) and not @model.is_barred(place))

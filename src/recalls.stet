@@ -2,6 +2,7 @@
 // sensitive: the affected slices are rebuilt, and those who fetched them are listed.
 import ./grants { Edition, EditionId, Grants }
 import ./marks { Treatment, shows_more }
+import ./opt_outs
 import ./records { Records, RowId }
 import ./schema { ColumnId, Schema }
 import ./task { Task }
@@ -99,7 +100,7 @@ pub fn after_loading(
 fn rows_to_recall(all: Grants, records: Records, targets: [RowId]) -> Set<RowId> {
   claim every id in targets { result.has(id) }
 
-  records.rows_leading_to(targets, row => all.has_edition_about(row))
+  opt_outs.rows_leading_to(records, targets, row => all.has_edition_about(row))
 }
 
 fn about_any(all: Grants, rows: Set<RowId>) -> Set<EditionId> {

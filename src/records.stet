@@ -1,11 +1,8 @@
-// The charity's real records.
+// The charity's real records: its tables, their rows, and which rows have opted out.
 import error
-import json
 import server/store
-import ./batch { read_batch }
 import ./marks { Mark }
-import ./schema { Column, ColumnId, Schema, Table, invalid }
-import ./selection { is_closed, links_of }
+import ./schema { Column, ColumnId, Schema, Table }
 import ./value { Value }
 
 pub const max_key_bytes = 200
@@ -76,6 +73,10 @@ pub Records is store.Tables
 pub spec fn Records.loaded(self, id: RowId) -> Row? { @rows.row((id.table, id.key)) }
 pub spec fn Records.opted_out_at(self, id: RowId) -> Moment? { @opted_out.row((id.table, id.key)) }
 
+pub spec fn links_of(records: Records, id: RowId) -> [Link] {
+  if records.loaded(id) is some(row) { row.links } else { [] }
+}
+
 // Each row fits its table, and each reference has the type of the key that it points to.
 pub spec fn Records.is_valid(self) -> Bool {
   every id: RowId {
@@ -90,31 +91,6 @@ pub spec fn Records.is_valid(self) -> Bool {
         }
       }
     }
-}
-
-// No chain of references leads from this row to one that has opted out.
-pub spec fn Records.is_clear(self, id: RowId) -> Bool {
-  any around: Set<RowId> { around.has(id) and is_closed(self, around, Set()) }
-}
-
-// A row that led to an opt-out `before` has all the links that it had, or has opted out itself. So
-// it still leads to one.
-pub spec fn Records.frees_no_row(self, before: Records) -> Bool {
-  every id: RowId {
-    before.is_clear(id)
-      or @opted_out_at(id) is not none
-      or every link in links_of(before, id) { links_of(self, id).has(link) }
-  }
-}
-
-// The row was loaded and clear `before`, and is now kept out by an opt-out or a new link of its
-// own. Any other row that has stopped being clear leads to such a one.
-pub spec fn Records.bars(self, before: Records, id: RowId) -> Bool {
-  before.loaded(id) is not none
-    and before.is_clear(id)
-    and not @is_clear(id)
-    and (@opted_out_at(id) is not none
-      or any link in links_of(self, id) { not links_of(before, id).has(link) })
 }
 
 pub spec fn Records.declares(self, declared: Schema) -> Bool {
@@ -195,6 +171,21 @@ pub fn Records.cell(self, id: RowId, position: Size) -> Value {
   @rows.read(id.stored(), row => row.cell(position)) else panic("a row is never removed")
 }
 
+// A row that isn't loaded has none.
+pub fn Records.links(self, id: RowId) -> List<Link> {
+  claim result == links_of(self, id)
+
+  @rows.read(id.stored(), row => row.links) else []
+}
+
+pub fn Records.put_rows(edit self, batch: Map<RowId, Row>) {
+  claim every id: RowId {
+    @loaded(id) == if batch.has(id) { batch.get(id) } else { (old self).loaded(id) }
+  }
+
+  for id, row in batch { @rows.put(id.stored(), row) }
+}
+
 pub fn Records.has_opted_out(self, id: RowId) -> Bool { @opted_out.has(id.stored()) }
 
 // A row that has already opted out keeps the time at which it did.
@@ -208,24 +199,15 @@ pub fn Records.referrers(self, target: RowId, column: ColumnId) -> List<RowId> {
   @rows.all_with_key(it => it.links, link).keys().map(id => from_stored(id))
 }
 
-// `targets`, and the rows that lead to one of them by a chain of references. There may be millions,
-// so one that nothing refers to is only kept if it `is_wanted`.
-pub fn Records.rows_leading_to(self, targets: [RowId], is_wanted: fn(RowId) -> Bool) -> Set<RowId> {
-  claim every id in targets { result.has(id) }
-
-  var found = Set.of(targets), pending = copy targets
-  while pending.pop() is some(id) {
-    for entry in @rows.all_by(it => it.links).under(id.stored()) {
-      row = from_stored(entry.key())
-      if (is_wanted(row) or @is_referred_to(row)) and found.add(row) { pending.push(row) }
-    }
-  }
-
-  found
+pub fn Records.is_referred_to(self, id: RowId) -> Bool {
+  @rows.all_by(it => it.links).under(id.stored()).count() > 0
 }
 
-fn Records.is_referred_to(self, id: RowId) -> Bool {
-  @rows.all_by(it => it.links).under(id.stored()).count() > 0
+// Visits the rows that refer to `target` from any column, without making a list of them.
+pub inline fn Records.each_referrer(self, target: RowId, visit: fn(take RowId)) {
+  for entry in @rows.all_by(it => it.links).under(target.stored()) {
+    visit(from_stored(entry.key()))
+  }
 }
 
 // Returns none if the value can't be a key.
@@ -235,194 +217,4 @@ pub fn row_id(table: Str, key: Value) -> RowId? {
     :text(text) if text.size <= max_key_bytes => RowId { table, key: text }
     else => none
   }
-}
-
-// Adds these rows, each in place of any that has its key. They may refer to one another in any
-// order. If this fails, the caller has to discard its edits, as a change to the store does.
-//
-// Returns those that were already loaded and free of any opt-out, and now lead to one.
-pub fn Records.load(edit self, name: Str, sent: [json.RawJson], now: Moment) -> List<RowId> {
-  claim if (old self).is_valid() { @is_valid() }
-  claim if succeeds { @frees_no_row(old self) }
-  claim every id: RowId {
-    if (old self).is_clear(id) { @opted_out_at(id) is none }
-  }
-
-  claim if succeeds {
-    every id: RowId {
-      if @bars(old self, id) { result.has(id) }
-    }
-  }
-
-  claim if succeeds {
-    every id in result {
-      (old self).loaded(id) is not none and (old self).is_clear(id) and not @is_clear(id)
-    }
-  }
-
-  table = error.found(@tables.get(name))
-  batch = read_batch(name, table, sent)
-  before = copy self
-  @opt_out_unlinked(batch, now)
-  @put_rows(batch)
-
-  for index, id in batch.keys() {
-    if batch[id].links.first_where(link => not @has(link.to)) is some(broken) {
-      column = table.columns[broken.position].name
-      fail invalid("rows[{index}].{column}", "refers to a row that isn't loaded")
-    }
-  }
-
-  @newly_kept_out(before, batch.keys().filter(id => before.has(id)))
-}
-
-// Those of the `reloaded` rows that were clear `before`, and aren't now.
-fn Records.newly_kept_out(self, before: Records, reloaded: [RowId]) -> List<RowId> {
-  claim every id in result {
-    reloaded.has(id) and before.is_clear(id) and not @is_clear(id)
-  }
-
-  claim every id in reloaded {
-    if @bars(before, id) and @opted_out_at(id) is none { result.has(id) }
-  }
-
-  // Most reloads add no link, and then nothing has to be searched.
-  if not reloaded.any(id => @has_new_link(before, id)) { return [] }
-
-  clear = @clear_rows_from(reloaded)
-  kept_out = reloaded.filter(id => not clear.has(id))
-  were_clear = before.clear_rows_from(kept_out)
-  kept_out.filter(id => were_clear.has(id))
-}
-
-fn Records.has_new_link(self, before: Records, id: RowId) -> Bool {
-  earlier = before.links(id)
-  @links(id).any(link => not earlier.has(link))
-}
-
-fn Records.put_rows(edit self, batch: Map<RowId, Row>) {
-  claim every id: RowId {
-    @loaded(id) == if batch.has(id) { batch.get(id) } else { (old self).loaded(id) }
-  }
-
-  for id, row in batch { @rows.put(id.stored(), row) }
-}
-
-// A row is kept out of slices by its links to a client who has opted out. If the batch is about to
-// take any of its links away, the row is opted out itself.
-fn Records.opt_out_unlinked(edit self, batch: Map<RowId, Row>, now: Moment) {
-  claim every id, row in batch {
-    (old self).is_clear(id)
-      or @opted_out_at(id) is not none
-      or every link in links_of(old self, id) { row.links.has(link) }
-  }
-
-  claim every id: RowId {
-    if (old self).is_clear(id) { @opted_out_at(id) is none }
-  }
-
-  unlinked = batch.keys().filter(id => not @links(id).all(link => batch[id].links.has(link)))
-  clear = @clear_rows_from(unlinked)
-
-  for done, id in unlinked {
-    invariant every at in 0..done {
-      clear.has(unlinked[at]) or @opted_out_at(unlinked[at]) is not none
-    }
-
-    if not clear.has(id) { @opt_out(id, now) }
-  }
-}
-
-// A row that isn't loaded has none.
-fn Records.links(self, id: RowId) -> List<Link> {
-  claim result == links_of(self, id)
-
-  @rows.read(id.stored(), row => row.links) else []
-}
-
-// These rows and all that they lead to, less those that lead to an opt-out.
-fn Records.clear_rows_from(self, starts: [RowId]) -> Set<RowId> {
-  claim is_closed(self, result, Set())
-  claim every id in starts { result.has(id) == @is_clear(id) }
-
-  var clear = Set<RowId>(), opted_out = Set<RowId>(), referrers = Map<RowId, List<RowId>>()
-  var pending = copy starts
-  while pending.pop() is some(id) {
-    invariant every start in starts {
-      clear.has(start) or opted_out.has(start) or pending.has(start)
-    }
-
-    invariant every done in opted_out { @opted_out_at(done) is not none }
-    invariant @lists_only_referrers(referrers)
-    invariant every done in clear {
-      @opted_out_at(done) is none and every link in links_of(self, done) {
-        referrers.get(link.to) is some(found)
-          and found.has(done)
-          and (clear.has(link.to) or opted_out.has(link.to) or pending.has(link.to))
-      }
-    }
-
-    if @has_opted_out(id) {
-      _ = opted_out.add(id)
-    } else if clear.add(id) {
-      targets = @links(id).map(link => link.to)
-      add_referrer(edit referrers, id, targets)
-      pending.append(targets)
-    }
-  }
-
-  var barred = opted_out.keys()
-  while barred.pop() is some(id) {
-    invariant every next in barred { not @is_clear(next) }
-    invariant every start in starts { clear.has(start) or not @is_clear(start) }
-    invariant every done in clear {
-      @opted_out_at(done) is none and every link in links_of(self, done) {
-        referrers.get(link.to) is some(found)
-          and found.has(done)
-          and (clear.has(link.to) or barred.has(link.to))
-      }
-    }
-
-    leading_here = referrers.get(id) else continue
-    for at, referrer in leading_here {
-      invariant every next in barred { not @is_clear(next) }
-      invariant every start in starts { clear.has(start) or not @is_clear(start) }
-      invariant every earlier in 0..at { not clear.has(leading_here[earlier]) }
-      invariant every done in clear {
-        @opted_out_at(done) is none and every link in links_of(self, done) {
-          referrers.get(link.to) is some(found)
-            and found.has(done)
-            and (clear.has(link.to) or barred.has(link.to) or link.to == id)
-        }
-      }
-
-      if clear.swap_remove(referrer) { barred.push(referrer) }
-    }
-  }
-
-  clear
-}
-
-spec fn Records.lists_only_referrers(self, referrers: Map<RowId, List<RowId>>) -> Bool {
-  every to, found in referrers {
-    every from in found {
-      any link in links_of(self, from) { link.to == to }
-    }
-  }
-}
-
-fn add_referrer(edit referrers: Map<RowId, List<RowId>>, from: RowId, targets: [RowId]) {
-  claim every to in targets { referrers.get(to) is some(found) and found.has(from) }
-  claim every to, earlier in old referrers {
-    every id in earlier { referrers.get(to) is some(found) and found.has(id) }
-  }
-
-  claim every to, found in referrers {
-    every id in found {
-      (id == from and targets.has(to))
-        or ((old referrers).get(to) is some(earlier) and earlier.has(id))
-    }
-  }
-
-  for to in targets { referrers.get_or_insert(to, []).push(from) }
 }

@@ -4,9 +4,8 @@ import ./disguise { Disguise }
 import ./faithful { is_slice_of, is_table_of, shows_row }
 import ./marks
 import ./narrowing
-import ./records { Records, RowId, row_id }
+import ./records { Records, RowId, links_of, row_id }
 import ./schema { ColumnId, Schema, Table }
-import ./selection
 import ./slice { MaskedTable }
 import ./value { Value }
 
@@ -39,7 +38,7 @@ pub spec fn all_resolve(tables: Map<Text, MaskedTable>) -> Bool {
 // Each of these rows' references leads to another of them, unless slices withhold it.
 pub spec fn are_closed(declared: Schema, records: Records, ids: Set<RowId>) -> Bool {
   every id in ids {
-    every link in selection.links_of(records, id) {
+    every link in links_of(records, id) {
       ids.has(link.to)
         or schema.withholds(declared, ColumnId { table: id.table, position: link.position })
     }
@@ -112,7 +111,7 @@ proof fn one_resolves(
   ) else return
   if not ids.has(link.to) {
     column = ColumnId { table: id.table, position: released.position }
-    prove link.position == released.position and selection.links_of(records, id).has(link)
+    prove link.position == released.position and links_of(records, id).has(link)
     prove schema.withholds(wide, column)
     marked = whole.columns[released.position]
     prove whole.columns.get(released.position) == marked

@@ -1,6 +1,7 @@
 // A small legal aid charity, for tests that need no server.
 import json
 import ./grants { Grant }
+import ./loading
 import ./marks { Mark }
 import ./records { Records, RowId }
 import ./schema { Column }
@@ -11,7 +12,7 @@ fn declare(edit records: Records, name: Str, columns: [Column]) {
 }
 
 pub fn load(edit records: Records, table: Str, rows: Str) {
-  _ = records.load(table, json.decode<List<json.RawJson>>(rows), Moment.epoch())
+  _ = loading.load(edit records, table, json.decode<List<json.RawJson>>(rows), Moment.epoch())
 }
 
 pub fn mark(edit records: Records, table: Str, column: Str, new: Mark) {

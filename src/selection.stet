@@ -1,5 +1,6 @@
 // Finds the rows of a slice, by following references from its starting rows.
-import ./records { Link, Records, RowId }
+import ./opt_outs { is_closed, is_skipped }
+import ./records { Records, RowId, links_of }
 import ./schema { ColumnId, Schema }
 
 pub type MaxRows = Int where 1 <= it <= 1_000
@@ -45,25 +46,8 @@ pub fn Selection.new() -> Selection { Selection {} }
 
 pub type Obstacle = opted_out | too_large
 
-pub spec fn links_of(records: Records, id: RowId) -> [Link] {
-  if records.loaded(id) is some(row) { row.links } else { [] }
-}
-
-// No row among `ids` has opted out, and each of their references leads to another of them, unless
-// it's in `skipped`. So no chain of those references leads to a row that has opted out.
-pub spec fn is_closed(records: Records, ids: Set<RowId>, skipped: Set<ColumnId>) -> Bool {
-  every id in ids {
-    records.opted_out_at(id) is none
-      and every link in links_of(records, id) { is_skipped(id, link, skipped) or ids.has(link.to) }
-  }
-}
-
 pub spec fn Selection.is_sound(self, records: Records) -> Bool {
   is_closed(records, @concerns, Set())
-}
-
-fn is_skipped(from: RowId, link: Link, skipped: Set<ColumnId>) -> Bool {
-  skipped.has(ColumnId { table: from.table, position: link.position })
 }
 
 // Returns the rows that `held` lacks of `from` and all that it leads to. Fails if one of them has

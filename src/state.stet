@@ -2,6 +2,7 @@
 import server/saved_state { Tx }
 import server/store
 import ./grants { Grant, Grants }
+import ./opt_outs
 import ./recalls { Recall }
 import ./records { Records, RowId }
 
@@ -65,7 +66,7 @@ pub State is saved_state.Stored {
     guard_slices(before, after, edit tx)
 
     if not tx.skips_proof {
-      proved require after.records.frees_no_row(before.records)
+      proved require opt_outs.frees_no_row(before.records, after.records)
       proved require recalls_what_it_bars(before, after)
 
       // A change may write only so much, and a recall has to fit however large the slices are.
@@ -86,7 +87,7 @@ pub State is saved_state.Stored {
 // However a change comes to keep a row out, it saves a recall that lists whoever fetched the row.
 spec fn recalls_what_it_bars(before: State, after: State) -> Bool {
   every id: RowId {
-    if after.records.bars(before.records, id) {
+    if opt_outs.bars(before.records, after.records, id) {
       any key: Text {
         before.recalls.row(key) is none
           and after.recalls.row(key) is some(made)

@@ -3,6 +3,7 @@ import format { Flat }
 import json { Json }
 import server/http { Created, Reply, Request, Response, Staff }
 import server/verbs { Verbs }
+import ./loading
 import ./marks { Mark, Treatment }
 import ./recall_routes { RecallView, recall_limits, recall_view }
 import ./recalls
@@ -101,7 +102,7 @@ data Loaded is Json { table: Flat<TableView>, recall: RecallView? = none }
 
 fn load_rows(steward: Staff<Text>, request: Request, name: Str, new: NewRows) -> Response {
   database.write(request, steward, (state, tx) => {
-    linked = state.records.load(name, new.rows, tx.now)
+    linked = loading.load(edit state.records, name, new.rows, tx.now)
 
     var loaded = Loaded { table: Flat(view_of(state.records, name)) }
     made = recalls.after_loading(edit state.grants, state.records, linked, tx.user_id, tx.now)

@@ -5,6 +5,7 @@ import random { Rng }
 import server/store
 import ./conditions { Condition, Need }
 import ./old_data
+import ./opt_outs
 import ./records { Records, Row, RowId, row_id }
 import ./references
 import ./schema { ColumnId, Name, Schema, invalid }
@@ -353,7 +354,7 @@ pub data Gathered { shown: Set<RowId>, concerns: Set<RowId> }
 // Finds the task's rows as the records are now. A starting row that no longer may be shown, or no
 // longer fits, is left out, and no other takes its place.
 pub fn Task.gather(self, records: Records) -> Gathered {
-  claim selection.is_closed(records, result.concerns, Set())
+  claim opt_outs.is_closed(records, result.concerns, Set())
   claim every id in result.shown { result.concerns.has(id) }
   claim references.are_closed(records.schema(), records, result.shown)
   claim result.shown.size <= @max_rows
