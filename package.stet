@@ -12,6 +12,9 @@ limits src/main.stet
   only src/grant_routes may use src/grants.Grants.fetch, src/look_up.key_pairs
   only src/grant_routes, src/look_up may use src/grants.Grants.preview
 
+  // Whatever is sent for a column is read in one place, which checks keys and references.
+  only src/cell may use src/value.read
+
   // A seeded generator can be predicted, so it may pick rows but not invent stand-ins.
   only src/grant_routes, src/task, deps/otlp may use random
   nobody may use saved_state.Tx.skip_proof

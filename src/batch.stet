@@ -1,5 +1,7 @@
 // Reads a batch of rows from JSON. An error names a row's position and column, and never a value.
+import error
 import json
+import ./cell
 import ./records { Link, Row, RowId, max_key_bytes, row_id }
 import ./schema { Table, invalid }
 import ./value { Value }
@@ -38,10 +40,9 @@ fn read_row(table: Table, text: Str, path: Str) -> Row {
     name = member.name
     position =
       table.position_of(name) else fail invalid("{path}.{name}", "isn't a column of this table")
-    kind = table.columns[position].kind
-    cells[position] = value.read(member.value, kind)
-      else fail invalid("{path}.{name}", "must be {value.expected(kind)}")
-    if table.holds_keys(position) { value.check_key_text("{path}.{name}", member.value.json()) }
+    cells[position] = cell.read(member.value, table, position) catch e {
+      fail error.with_field(e, "{path}.{name}")
+    }
   }
 
   var links = List<Link>()

@@ -1,9 +1,11 @@
 // The conditions that a picked row has to meet, and what they need of the marks.
+import error
 import json
+import ./cell { parse_values, read_field }
 import ./marks { Treatment }
 import ./records { Records, Row, row_id }
-import ./schema { ColumnId, Schema, invalid }
-import ./value { Kind, Value }
+import ./schema { ColumnId, Schema, Table, invalid }
+import ./value { Value }
 
 const max_values = 100
 const max_references = 3
@@ -116,8 +118,8 @@ pub fn read(tables: Schema, table: Str, name: Str, raw: json.RawJson) -> Conditi
   field = "slice.matching.{name}"
   path = read_path(field, tables, table, name)
   tested = path[path.size - 1]
-  if tables[tested.table].holds_keys(tested.position) { value.check_key_text(field, raw.text()) }
-  condition = Condition { path, tests: read_tests(field, raw, schema.column(tables, tested).kind) }
+  tests = read_tests(field, raw, tables[tested.table], tested.position)
+  condition = Condition { path, tests }
 
   if condition.needs().first_where(need => not need.is_met(tables)) is some(unmet) {
     treatment = unmet.treatment else fail invalid(field, "must name only released columns")
@@ -146,17 +148,18 @@ fn read_path(field: Str, tables: Schema, start: Str, name: Str) -> Path {
   path
 }
 
-fn read_tests(field: Str, raw: json.RawJson, kind: Kind) -> List<Test> {
-  document = json.parse(raw.text()) catch _ { fail invalid(field, "isn't valid JSON") }
-  members = document.root().as_object() else return [:one_of([value.read_field(field, raw, kind)])]
+fn read_tests(field: Str, raw: json.RawJson, table: Table, position: Size) -> List<Test> {
+  document = parse_values(field, raw, table, position)
+  members = document.root().as_object()
+    else return [:one_of([read_field(field, document.root(), table, position)])]
 
   var tests = List<Test>(), from: Value? = none, to: Value? = none
   for member in members {
     match member.name {
-      "in" => tests.push(:one_of(read_values(field, member.value, kind)))
-      "not_in" => tests.push(:none_of(read_values(field, member.value, kind)))
-      "from" => from = read_bound(field, member.value, kind)
-      "to" => to = read_bound(field, member.value, kind)
+      "in" => tests.push(:one_of(read_values(field, member.value, table, position)))
+      "not_in" => tests.push(:none_of(read_values(field, member.value, table, position)))
+      "from" => from = read_bound(field, member.value, table, position)
+      "to" => to = read_bound(field, member.value, table, position)
       else => fail invalid(field, "can only have the tests in, not_in, from and to")
     }
   }
@@ -171,12 +174,10 @@ fn read_tests(field: Str, raw: json.RawJson, kind: Kind) -> List<Test> {
   tests
 }
 
-fn read_values(field: Str, list: json.Node, kind: Kind) -> List<Value> {
+fn read_values(field: Str, list: json.Node, table: Table, position: Size) -> List<Value> {
   items = list.as_list() else fail invalid(field, "needs a list for `in` or `not_in`")
   var values = List<Value>()
-  for item in items {
-    values.push(value.read(item, kind) else fail invalid(field, "must be {value.expected(kind)}"))
-  }
+  for item in items { values.push(read_field(field, item, table, position)) }
 
   if not (1 <= values.size <= max_values) {
     fail invalid(field, "must list 1 to {max_values} values")
@@ -185,14 +186,15 @@ fn read_values(field: Str, list: json.Node, kind: Kind) -> List<Value> {
   values
 }
 
-fn read_bound(field: Str, node: json.Node, kind: Kind) -> Value {
-  match value.read(node, kind) {
-    some(:date(_, time_of_day)) if not time_of_day.is_empty() => {}
-    some(bound) if bound.is_at_most(bound) => return bound
-    else => {}
-  }
+fn read_bound(field: Str, node: json.Node, table: Table, position: Size) -> Value {
+  bound = read_field(field, node, table, position) catch _ { fail bad_bound(field) }
+  has_time = bound is :date(_, time_of_day) and not time_of_day.is_empty()
+  if has_time or not bound.has_order() { fail bad_bound(field) }
+  bound
+}
 
-  fail invalid(
+fn bad_bound(field: Str) -> error.Error {
+  invalid(
     field,
     "a bound must be an integer, a number or a plain day in 1901 to 2199, as its column is",
   )

@@ -7,6 +7,7 @@ import server/auth
 import server/http { Request, Response, SignedIn, Staff }
 import server/jobs
 import server/verbs { Verbs }
+import ./cell
 import ./grants { Built, Grant, Grants, Status }
 import ./look_up
 import ./schema { Name }
@@ -201,10 +202,10 @@ data KeyView is Json { table: Text, real: json.RawJson, shown: json.RawJson }
 fn look_up_key(steward: Staff<Text>, id: Str, sought: Sought) -> KeyView {
   found = database.change(steward, (state, tx) => {
     pairs = look_up.key_pairs(edit state.grants, state.records, id, sought.table, tx.now)
-    kind = state.records.schema()[sought.table].key().kind
+    table = state.records.tables.get(sought.table) else panic("`key_pairs` found the table")
     place = match (sought.real, sought.shown) {
-      (some(raw), none) => pairs.map(it => it.real).find(value.read_key("real", raw, kind))
-      (none, some(raw)) => pairs.map(it => it.shown).find(value.read_key("shown", raw, kind))
+      (some(raw), none) => pairs.map(it => it.real).find(cell.read_key("real", raw, table))
+      (none, some(raw)) => pairs.map(it => it.shown).find(cell.read_key("shown", raw, table))
       else => fail error.bad_request("send exactly one of `real` and `shown`")
     }
 

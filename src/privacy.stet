@@ -6,7 +6,6 @@ import ./faithful { is_slice_of, is_table_of, shows_row }
 import ./records { Records, Row, RowId }
 import ./schema { ColumnId, Schema }
 import ./slice { MaskedTable }
-import ./value { Value }
 
 // This reads the marks itself, or a mistake in `schema.treatment` would change the rule too.
 pub spec fn differ_only_in_secret(

@@ -6,12 +6,12 @@ import server/http { Created, Reply, Request, Response, Staff }
 import server/jobs
 import server/saved_state { Tx }
 import server/verbs { Verbs }
+import ./cell
 import ./grant_routes { Paging }
 import ./recalls { Recall }
 import ./records { Records, RowId }
 import ./schema { Name, invalid }
 import ./state { State, database }
-import ./value
 
 // For the routes that make recalls. A steward can't ask for less than one opt-out or mark, so these
 // may take all of a request's time, and whatever memory the server has free.
@@ -77,11 +77,11 @@ pub fn recall_view(id: Str, recall: Recall) -> RecallView {
 
 data OptOut is Json { table: Name, key: json.RawJson }
 
-// A key that isn't loaded is refused, or a typing mistake would leave the real client in.
+// A key that isn't loaded is refused, or a typing mistake would leave the real client in. A null
+// key gets that 404 too, and not the 400 that it gets in a grant or a look-up.
 fn find_row(loaded: Records, wanted: OptOut) -> RowId {
   table = loaded.tables.get(wanted.table) else fail invalid("table", "isn't a declared table")
-  key = value.read_field("key", wanted.key, table.key().kind)
-  value.check_key_text("key", wanted.key.text())
+  key = cell.read_key_or_null("key", wanted.key, table)
   loaded.find(wanted.table, key) else fail error.not_found("no row has that key")
 }
 

@@ -3,12 +3,13 @@ import error
 import json
 import random { Rng }
 import server/store
+import ./cell
 import ./conditions { Condition, Need }
 import ./old_data
 import ./opt_outs
 import ./records { Records, Row, RowId, row_id }
 import ./references
-import ./schema { ColumnId, Name, Schema, invalid }
+import ./schema { ColumnId, Name, Schema, Table, invalid }
 import ./selection { MaxRows, Paths, Selection }
 import ./value { Value }
 
@@ -115,7 +116,7 @@ fn Wanted.terms(self, tables: Schema) -> Terms {
     }
 
     needs.push(key)
-    named = read_keys(sent, tables[@table].key().kind)
+    named = read_keys(sent, tables[@table])
   }
 
   starting_rows = @starting_rows else if @keys is none { default_starting_rows } else { named.size }
@@ -158,10 +159,10 @@ fn read_left_out(tables: Schema, names: [Text]) -> List<ColumnId> {
   columns.keys()
 }
 
-fn read_keys(sent: [json.RawJson], kind: value.Kind) -> Map<Value, Size> {
+fn read_keys(sent: [json.RawJson], table: Table) -> Map<Value, Size> {
   var named = Map<Value, Size>()
   for at, raw in sent {
-    _ = named.get_or_insert(value.read_key("slice.keys[{at}]", raw, kind), at)
+    _ = named.get_or_insert(cell.read_key("slice.keys[{at}]", raw, table), at)
   }
 
   if not (1 <= named.size <= max_named) {

@@ -1,7 +1,6 @@
 // What a column can hold, and how that's read from JSON.
 import json
 import time { Date }
-import ./schema
 
 pub type Kind = text | integer | number | boolean | date
 
@@ -30,7 +29,8 @@ pub spec fn Value.is_of(self, kind: Kind) -> Bool {
   }
 }
 
-// Returns none if the JSON isn't null or a value of this kind.
+// Returns none if the JSON isn't null or a value of this kind. Requests are read through cell.stet,
+// which knows the column too.
 pub fn read(node: json.Node, kind: Kind) -> Value? {
   claim if result is some(found) { found.is_of(kind) }
 
@@ -42,28 +42,6 @@ pub fn read(node: json.Node, kind: Kind) -> Value? {
     (:bool(flag), :boolean) => Value.boolean(flag)
     (:text(text), :date) => read_date(text)
     else => none
-  }
-}
-
-// Like `read`, but refuses the request, and names its `field`.
-pub fn read_field(field: Str, raw: json.RawJson, kind: Kind) -> Value {
-  document = json.parse(raw.text()) catch _ { fail schema.invalid(field, "isn't valid JSON") }
-  read(document.root(), kind) else fail schema.invalid(field, "must be {expected(kind)}")
-}
-
-// Like `read_field`, for a key that can't be null.
-pub fn read_key(field: Str, raw: json.RawJson, kind: Kind) -> Value {
-  key = read_field(field, raw, kind)
-  if key is :null { fail schema.invalid(field, "must be {expected(kind)}") }
-  check_key_text(field, raw.text())
-  key
-}
-
-// Half a surrogate pair is read as U+FFFD, which would name another row. So any JSON that has keys
-// or references has to pass this.
-pub fn check_key_text(field: Str, sent: Str) {
-  if json.has_lone_surrogate(sent) {
-    fail schema.invalid(field, "can't have half of a surrogate pair")
   }
 }
 
@@ -91,6 +69,16 @@ pub fn Value.is_at_most(self, other: Value) -> Bool {
     (:number(own), :number(others)) => as_number(own).compare(as_number(others)) is some(-1 | 0)
     (:date(own, _), :date(others, _)) => own <= others
     else => false
+  }
+}
+
+// Whether `is_at_most` can compare this with others of its kind.
+pub fn Value.has_order(self) -> Bool {
+  match self {
+    :integer(_) | :date(_, _) => true
+    // A number whose exponent has over 15 digits can't be compared, even with itself.
+    :number(digits) => as_number(digits).compare(as_number(digits)) is not none
+    :null | :text(_) | :boolean(_) => false
   }
 }
 

@@ -31,3 +31,13 @@ test "numbers are ordered by their exact values, and dates by the day that's wri
   expect is_at_most(low, low, kind)
   expect not is_at_most("null", high, kind) and not is_at_most(low, "null", kind)
 }
+
+test "a value has an order just if it can be compared" (found: Value) {
+  is_json = found is not :number(digits) or json.Number.of(digits) is not none
+  if is_json { expect found.has_order() == found.is_at_most(found) }
+}
+
+test "a number has an order unless its exponent has over 15 digits" {
+  expect Value.number("1e999999999999999").has_order()
+  expect not Value.number("1e9999999999999999").has_order()
+}
