@@ -1,5 +1,5 @@
 // What a slice has to be, given the records, the chosen rows and a grant's secrets. Only claims use
-// this, and `slice.build` is proved to meet it.
+// this, and `slice.build` is proved to meet it. `visible` is the tables as the grant sees them.
 import time { Date }
 import ./disguise { Disguise, fingerprint, shifted }
 import ./marks { Treatment }
@@ -72,44 +72,44 @@ pub spec fn is_in_order(rows: [List<Value>]) -> Bool {
 }
 
 // These are just the table's columns that aren't withheld, in order, each with its treatment.
-pub spec fn lists_columns(columns: [Released], declared: Schema, table: Table) -> Bool {
+pub spec fn lists_columns(columns: [Released], visible: Schema, table: Table) -> Bool {
   every released in columns {
     table.columns.get(released.position) == released.column
-      and schema.treatment(declared, released.column) == released.treatment
+      and schema.treatment(visible, released.column) == released.treatment
       and marks.allows(released.column.mark, released.treatment)
   }
     and columns.map(released => released.position)
-      == released_positions(declared, table, table.columns.size)
+      == released_positions(visible, table, table.columns.size)
 }
 
-pub spec fn released_positions(declared: Schema, table: Table, end: Int) -> [Int] {
+pub spec fn released_positions(visible: Schema, table: Table, end: Int) -> [Int] {
   range_list(0, end).filter(
     position => table.columns.get(position) is some(column)
-      and schema.treatment(declared, column) is not none
+      and schema.treatment(visible, column) is not none
   )
 }
 
-pub spec fn has_columns(masked: MaskedTable, name: Str, declared: Schema) -> Bool {
-  declared.get(name) is some(table)
-    and lists_columns(masked.columns, declared, table)
+pub spec fn has_columns(masked: MaskedTable, name: Str, visible: Schema) -> Bool {
+  visible.get(name) is some(table)
+    and lists_columns(masked.columns, visible, table)
     and masked.key == masked.columns.find_where(released => released.position == table.key_position)
 }
 
-pub spec fn releases_a_column(declared: Schema, name: Str) -> Bool {
-  declared.get(name) is some(table)
-    and any column in table.columns { schema.treatment(declared, column) is not none }
+pub spec fn releases_a_column(visible: Schema, name: Str) -> Bool {
+  visible.get(name) is some(table)
+    and any column in table.columns { schema.treatment(visible, column) is not none }
 }
 
 pub spec fn is_table_of(
   masked: MaskedTable,
   name: Str,
-  declared: Schema,
+  visible: Schema,
   records: Records,
   ids: Set<RowId>,
   secrets: Disguise,
 ) -> Bool {
   opaque
-  has_columns(masked, name, declared)
+  has_columns(masked, name, visible)
     and has_rows(masked, name, records, ids, secrets)
     and masked.rows.size == ids.keys().count(id => id.table == name)
     and masked.rows.size > 0
@@ -119,29 +119,29 @@ pub spec fn is_table_of(
 
 pub spec fn is_slice_of(
   tables: Map<Text, MaskedTable>,
-  declared: Schema,
+  visible: Schema,
   records: Records,
   ids: Set<RowId>,
   secrets: Disguise,
 ) -> Bool {
-  every name, masked in tables { is_table_of(masked, name, declared, records, ids, secrets) }
+  every name, masked in tables { is_table_of(masked, name, visible, records, ids, secrets) }
     and every id in ids {
-      if releases_a_column(declared, id.table) { tables.has(id.table) }
+      if releases_a_column(visible, id.table) { tables.has(id.table) }
     }
 }
 
 pub proof fn more_stand_ins(
   masked: MaskedTable,
   name: Str,
-  declared: Schema,
+  visible: Schema,
   records: Records,
   ids: Set<RowId>,
   earlier: Disguise,
   later: Disguise,
 ) {
-  require later.extends(earlier), is_table_of(masked, name, declared, records, ids, earlier)
+  require later.extends(earlier), is_table_of(masked, name, visible, records, ids, earlier)
 
-  claim is_table_of(masked, name, declared, records, ids, later)
+  claim is_table_of(masked, name, visible, records, ids, later)
 
   prove every cells in masked.rows {
     every id in ids {

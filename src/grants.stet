@@ -209,12 +209,12 @@ pub spec fn Grants.is_masked(
   self,
   id: Str,
   masked: Slice,
-  declared: Schema,
+  visible: Schema,
   records: Records,
   rows: Set<RowId>,
 ) -> Bool {
   @disguises.row(id) is some(secrets)
-    and faithful.is_slice_of(masked.tables, declared, records, rows, secrets)
+    and faithful.is_slice_of(masked.tables, visible, records, rows, secrets)
 }
 
 pub spec fn Grants.keeps_secrets(self, before: Grants, id: Str) -> Bool {
@@ -240,7 +240,7 @@ pub fn Grants.rebuild(edit self, records: Records, id: Str, now: Moment) -> Buil
       and @is_masked(
         id,
         result.slice,
-        schema.without(records.schema(), grant.task.left_out),
+        records.visible_tables(grant.task.left_out),
         records,
         grant.task.gather(records).shown,
       )
@@ -340,7 +340,7 @@ pub fn Grants.fetch(edit self, records: Records, id: Str, now: Moment) -> Built 
       and @is_masked(
         id,
         result.slice,
-        schema.without(records.schema(), grant.task.left_out),
+        records.visible_tables(grant.task.left_out),
         records,
         grant.task.gather(records).shown,
       )
@@ -393,7 +393,7 @@ pub fn Grants.preview(edit self, records: Records, id: Str, now: Moment) -> Buil
       and @is_masked(
         id,
         result.slice,
-        schema.without(records.schema(), grant.task.left_out),
+        records.visible_tables(grant.task.left_out),
         records,
         result.rows,
       )

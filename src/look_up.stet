@@ -14,14 +14,14 @@ spec fn KeyPair.is_of(
   self,
   all: Grants,
   id: Str,
-  declared: Schema,
+  visible: Schema,
   records: Records,
   row: RowId,
 ) -> Bool {
-  declared.get(row.table) is some(table)
+  visible.get(row.table) is some(table)
     and records.loaded(row) is some(loaded)
     and @real == loaded.holds(table.key_position)
-    and schema.treatment(declared, table.key()) is some(treatment)
+    and schema.treatment(visible, table.key()) is some(treatment)
     and all.disguises.row(id) is some(secrets)
     and faithful.is_masked(@shown, @real, treatment, secrets)
 }
@@ -41,7 +41,7 @@ pub fn key_pairs(
   }
 
   claim if succeeds and (old all).grants.row(id) is some(grant) {
-    spec visible = schema.without(records.schema(), grant.task.left_out)
+    spec visible = records.visible_tables(grant.task.left_out)
     spec served = grant.task.gather(records).shown
     every pair in result {
       any row in served {
@@ -58,14 +58,14 @@ pub fn key_pairs(
   rows = all.preview(records, id, now).rows.keys().filter(row => row.table == table)
 
   left_out = all.grants.read(id, it => it.task.left_out) else panic("a grant is never removed")
-  tables = schema.without(records.schema(), left_out)
-  declared = tables.get(table) else fail invalid("table", "isn't a declared table")
-  treatment = schema.treatment(tables, declared.key())
+  tables = records.visible_tables(left_out)
+  found = tables.get(table) else fail invalid("table", "isn't a declared table")
+  treatment = schema.treatment(tables, found.key())
     else fail invalid("table", "needs its key to be released, and not left out of the grant")
   secrets = all.disguises.get(id) else panic("a grant has a disguise until it ends")
 
   rows.map(row => {
-    real = records.cell(row, declared.key_position)
+    real = records.cell(row, found.key_position)
     KeyPair { real, shown: shown_key(real, treatment, secrets) }
   })
 }

@@ -9,12 +9,12 @@ import ./slice { MaskedTable }
 
 // This reads the marks itself, or a mistake in `schema.treatment` would change the rule too.
 pub spec fn differ_only_in_secret(
-  declared: Schema,
+  visible: Schema,
   first: Records,
   second: Records,
   id: RowId,
 ) -> Bool {
-  declared.get(id.table) is some(table)
+  visible.get(id.table) is some(table)
     and first.loaded(id) is some(one)
     and second.loaded(id) is some(other)
     and every position in 0..table.columns.size {
@@ -33,7 +33,7 @@ pub spec fn is_alike(one: MaskedTable, other: MaskedTable) -> Bool {
 
 // The two may be swapped, so neither slice has a table or a row that the other lacks.
 pub proof fn hidden_values_change_no_slice(
-  declared: Schema,
+  visible: Schema,
   ids: Set<RowId>,
   secrets: Disguise,
   first: Records,
@@ -41,24 +41,24 @@ pub proof fn hidden_values_change_no_slice(
   second: Records,
   second_slice: Map<Text, MaskedTable>,
 ) {
-  require every id in ids { differ_only_in_secret(declared, first, second, id) }
-  require is_slice_of(first_slice, declared, first, ids, secrets)
-  require is_slice_of(second_slice, declared, second, ids, secrets)
+  require every id in ids { differ_only_in_secret(visible, first, second, id) }
+  require is_slice_of(first_slice, visible, first, ids, secrets)
+  require is_slice_of(second_slice, visible, second, ids, secrets)
 
   claim every name, one in first_slice {
     second_slice.get(name) is some(other) and is_alike(one, other)
   } by {
-    prove is_table_of(one, name, declared, first, ids, secrets)
-    prove faithful.releases_a_column(declared, name)
+    prove is_table_of(one, name, visible, first, ids, secrets)
+    prove faithful.releases_a_column(visible, name)
     prove any id in ids { id.table == name }
     if second_slice.get(name) is some(other) {
-      tables_are_alike(declared, name, ids, secrets, first, one, second, other)
+      tables_are_alike(visible, name, ids, secrets, first, one, second, other)
     }
   }
 }
 
 proof fn tables_are_alike(
-  declared: Schema,
+  visible: Schema,
   name: Str,
   ids: Set<RowId>,
   secrets: Disguise,
@@ -67,9 +67,9 @@ proof fn tables_are_alike(
   second: Records,
   other: MaskedTable,
 ) {
-  require every id in ids { differ_only_in_secret(declared, first, second, id) }
-  require is_table_of(one, name, declared, first, ids, secrets)
-  require is_table_of(other, name, declared, second, ids, secrets)
+  require every id in ids { differ_only_in_secret(visible, first, second, id) }
+  require is_table_of(one, name, visible, first, ids, secrets)
+  require is_table_of(other, name, visible, second, ids, secrets)
 
   claim is_alike(one, other)
 

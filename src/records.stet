@@ -2,6 +2,7 @@
 import error
 import server/store
 import ./marks { Mark }
+import ./narrowing
 import ./schema { Column, ColumnId, Schema, Table }
 import ./value { Value }
 
@@ -101,6 +102,13 @@ pub fn Records.schema(self) -> Schema {
   claim @declares(result)
 
   @tables.all().to_map()
+}
+
+// The tables as a grant sees them, where the columns that it leaves out count as dropped.
+pub fn Records.visible_tables(self, left_out: [ColumnId]) -> Schema {
+  claim narrowing.drops_just(result, @schema(), left_out)
+
+  schema.without(@schema(), left_out)
 }
 
 pub proof fn new_records_are_valid() { claim Records {}.is_valid() }

@@ -85,13 +85,7 @@ pub fn build(
   left_out: [ColumnId],
   edit secrets: Disguise,
 ) -> Slice {
-  claim faithful.is_slice_of(
-    result.tables,
-    schema.without(records.schema(), left_out),
-    records,
-    ids,
-    secrets,
-  )
+  claim faithful.is_slice_of(result.tables, records.visible_tables(left_out), records, ids, secrets)
   claim result.leaves_out(left_out)
   claim if records.is_valid() {
     secrets.stand_in_count() <= (old secrets).stand_in_count() + schema.max_columns * ids.size
@@ -104,44 +98,43 @@ pub fn build(
 
   claim secrets.grew_from(old secrets)
 
-  marked = records.schema()
-  spec wide = marked
-  declared = schema.without(marked, left_out)
+  spec marked = records.schema()
+  visible = records.visible_tables(left_out)
   var tables = Map<Text, MaskedTable>()
-  for name, table in declared {
+  for name, table in visible {
     invariant secrets.grew_from(old secrets)
     invariant if records.is_valid() {
       secrets.stand_in_count()
         <= (old secrets).stand_in_count()
           + schema.max_columns * ids.keys()
-            .count(id => declared.has(id.table) and not _rest.has(id.table))
+            .count(id => visible.has(id.table) and not _rest.has(id.table))
     }
 
     invariant every done, masked in tables {
-      faithful.is_table_of(masked, done, declared, records, ids, secrets)
+      faithful.is_table_of(masked, done, visible, records, ids, secrets)
     }
 
     invariant every id in ids {
-      if faithful.releases_a_column(declared, id.table) {
+      if faithful.releases_a_column(visible, id.table) {
         tables.has(id.table) or _rest.has(id.table)
       }
     }
 
     spec earlier = secrets
-    found = mask_table(declared, name, table, records, ids, edit secrets)
+    found = mask_table(visible, name, table, records, ids, edit secrets)
     prove every done, masked in tables {
-      faithful.is_table_of(masked, done, declared, records, ids, secrets)
+      faithful.is_table_of(masked, done, visible, records, ids, secrets)
     } by {
-      faithful.more_stand_ins(masked, done, declared, records, ids, earlier, secrets)
+      faithful.more_stand_ins(masked, done, visible, records, ids, earlier, secrets)
     }
 
     if take found is some(masked) { tables[name] = masked }
   }
 
-  prove if records.is_valid() and references.are_closed(wide, records, ids) {
+  prove if records.is_valid() and references.are_closed(marked, records, ids) {
     references.all_resolve(tables)
   } by {
-    references.masking_keeps_them(tables, declared, wide, records, ids, secrets)
+    references.masking_keeps_them(tables, visible, marked, records, ids, secrets)
   }
 
   if not has_no_loose_reference(tables) { refuse_loose_reference() }
@@ -152,14 +145,14 @@ pub fn refuse_loose_reference() -> never { panic("a reference points outside the
 
 // Returns none if the table has none of these rows, or releases no column.
 fn mask_table(
-  declared: Schema,
+  visible: Schema,
   name: Str,
   table: Table,
   records: Records,
   ids: Set<RowId>,
   edit secrets: Disguise,
 ) -> MaskedTable? {
-  proved require declared.get(name) == table
+  proved require visible.get(name) == table
   claim if table.columns.size <= schema.max_columns {
     secrets.stand_in_count()
       <= (old secrets).stand_in_count()
@@ -168,7 +161,7 @@ fn mask_table(
 
   claim secrets.grew_from(old secrets)
   claim if result is some(masked) {
-    faithful.is_table_of(masked, name, declared, records, ids, secrets)
+    faithful.is_table_of(masked, name, visible, records, ids, secrets)
   }
 
   claim if result is some(masked) {
@@ -176,12 +169,12 @@ fn mask_table(
   }
 
   claim every id in ids {
-    if id.table == name and faithful.releases_a_column(declared, name) { result is not none }
+    if id.table == name and faithful.releases_a_column(visible, name) { result is not none }
   }
 
   var own_ids = ids.filter(id => id.table == name).keys()
   if own_ids.is_empty() { return none }
-  columns = released_columns(declared, table)
+  columns = released_columns(visible, table)
   if columns.is_empty() { return none }
 
   // Short codes run out, so a later row may get a longer stand-in. That mustn't follow its key.
