@@ -7,7 +7,7 @@ import ./faithful
 import ./marks { Treatment }
 import ./records { Records, RowId, StoredId }
 import ./references
-import ./schema { ColumnId, Schema }
+import ./schema { ColumnId }
 import ./slice { Slice }
 import ./task { Task }
 
@@ -204,17 +204,25 @@ pub fn Grants.rebuild_soon(edit self, id: Str, now: Moment) { @stale.put(id, now
 
 pub data Built { edition: Int, version: Int, rows: Set<RowId>, slice: Slice, json: Text }
 
-// Whether the slice is these rows, masked by the secrets that are saved for the grant.
-pub spec fn Grants.is_masked(
-  self,
-  id: Str,
-  masked: Slice,
-  visible: Schema,
-  records: Records,
-  rows: Set<RowId>,
-) -> Bool {
-  @disguises.row(id) is some(secrets)
-    and faithful.is_slice_of(masked.tables, visible, records, rows, secrets)
+// What a rebuild, a fetch and a preview all give. The slice is the task's rows, masked by the
+// secrets that are saved for the grant, and it has an edition. The grant keeps the stand-ins and
+// the left-out columns that it had `before`.
+spec fn Grants.has_built(self, before: Grants, records: Records, id: Str, built: Built) -> Bool {
+  opaque
+  grant = before.grants.row(id) else return false
+  secrets = @disguises.row(id) else return false
+  edition = @editions.row((id, built.edition)) else return false
+  gathered = grant.task.gather(records)
+  visible = records.visible_tables(grant.task.left_out)
+
+  identical(built.rows, gathered.shown)
+    and faithful.is_slice_of(built.slice.tables, visible, records, gathered.shown, secrets)
+    and built.slice.leaves_out(grant.task.left_out)
+    and references.all_resolve(built.slice.tables)
+    and built.json == built.slice.json()
+    and edition.describes(built.slice, gathered.concerns)
+    and @keeps_secrets(before, id)
+    and @grants.row(id)?.task.left_out == grant.task.left_out
 }
 
 pub spec fn Grants.keeps_secrets(self, before: Grants, id: Str) -> Bool {
@@ -235,39 +243,7 @@ pub fn Grants.rebuild(edit self, records: Records, id: Str, now: Moment) -> Buil
     every row in ids { records.opted_out_at(row) is none }
   }
 
-  claim if succeeds {
-    (old @grants).row(id) is some(grant)
-      and @is_masked(
-        id,
-        result.slice,
-        records.visible_tables(grant.task.left_out),
-        records,
-        grant.task.gather(records).shown,
-      )
-  }
-
-  claim if succeeds {
-    result.json == result.slice.json() and @keeps_secrets(old self, id)
-  }
-
-  claim if succeeds {
-    (old @grants).row(id) is some(grant)
-      and result.slice.leaves_out(grant.task.left_out)
-      and @grants.row(id)?.task.left_out == grant.task.left_out
-  }
-
-  claim if succeeds {
-    (old @grants).row(id) is some(grant)
-      and @editions.row((id, result.edition)) is some(saved)
-      and saved.describes(result.slice, grant.task.gather(records).concerns)
-  }
-
-  claim if succeeds {
-    (old @grants).row(id) is some(grant)
-      and identical(result.rows, grant.task.gather(records).shown)
-  }
-
-  claim if succeeds { references.all_resolve(result.slice.tables) }
+  claim if succeeds { @has_built(old self, records, id, result) }
   claim if records.is_valid() { slice.refuse_loose_reference never called }
   claim if records.is_valid() and (old self).has_room(id) { succeeds }
 
@@ -327,40 +303,12 @@ fn new_edition(masked: Slice, json: Str, concerns: Set<RowId>, now: Moment) -> E
 // Returns the grant's slice, and logs the fetch. No masked copy is kept, so a slice can't be served
 // as it was before an opt-out or a new mark.
 pub fn Grants.fetch(edit self, records: Records, id: Str, now: Moment) -> Built {
-  claim if succeeds {
-    (old @grants).row(id) is some(grant) and now < grant.expires_at and grant.ended_at is none
-  }
-
+  claim if succeeds { @has_built(old self, records, id, result) }
+  claim if succeeds { (old self).is_live(id, now) }
   claim if succeeds {
     any number: Int { @fetches.row((id, result.edition, number)) == now }
   }
 
-  claim if succeeds {
-    (old @grants).row(id) is some(grant)
-      and @is_masked(
-        id,
-        result.slice,
-        records.visible_tables(grant.task.left_out),
-        records,
-        grant.task.gather(records).shown,
-      )
-  }
-
-  claim if succeeds {
-    result.json == result.slice.json() and @keeps_secrets(old self, id)
-  }
-
-  claim if succeeds {
-    (old @grants).row(id) is some(grant) and result.slice.leaves_out(grant.task.left_out)
-  }
-
-  claim if succeeds {
-    (old @grants).row(id) is some(grant)
-      and @editions.row((id, result.edition)) is some(saved)
-      and saved.describes(result.slice, grant.task.gather(records).concerns)
-  }
-
-  claim if succeeds { references.all_resolve(result.slice.tables) }
   claim if records.is_valid() { slice.refuse_loose_reference never called }
 
   // A valid fetch isn't refused.
@@ -384,31 +332,9 @@ pub fn Grants.fetch(edit self, records: Records, id: Str, now: Moment) -> Built 
 
 // Returns what a fetch would now, for a steward. It isn't logged, so no recall counts it.
 pub fn Grants.preview(edit self, records: Records, id: Str, now: Moment) -> Built {
+  claim if succeeds { @has_built(old self, records, id, result) }
+  claim if succeeds { (old self).is_live(id, now) }
   claim identical(@fetches, old @fetches)
-  claim if succeeds {
-    (old @grants).row(id) is some(grant)
-      and now < grant.expires_at
-      and grant.ended_at is none
-      and identical(result.rows, grant.task.gather(records).shown)
-      and @is_masked(
-        id,
-        result.slice,
-        records.visible_tables(grant.task.left_out),
-        records,
-        result.rows,
-      )
-  }
-
-  claim if succeeds {
-    result.json == result.slice.json() and @keeps_secrets(old self, id)
-  }
-
-  claim if succeeds {
-    (old @grants).row(id) is some(grant)
-      and result.slice.leaves_out(grant.task.left_out)
-      and @grants.row(id)?.task.left_out == grant.task.left_out
-  }
-
   claim if records.is_valid() and (old self).is_live(id, now) and (old self).has_room(id) {
     succeeds
   }
