@@ -1,11 +1,10 @@
 // A recall is what follows an opt-out, a row's being linked to one, or a column's becoming
 // sensitive: the affected slices are rebuilt, and those who fetched them are listed.
-import ./grants { Edition, EditionId, Grants }
-import ./marks { Treatment, shows_more }
+import ./grants { EditionId, Grants }
 import ./opt_outs
+import ./readers { reveals_too_much }
 import ./records { Records, RowId }
-import ./schema { ColumnId, Schema }
-import ./task { Task }
+import ./schema { Schema }
 
 pub type Cause =
   | opt_out(RowId)
@@ -96,6 +95,39 @@ pub fn after_loading(
   recall(edit all, affected, :linked_to_opt_out(copy linked), by, now)
 }
 
+// Recalls what gave away more of a column than the marks in `after` allow, or returns none if no
+// column shows less than it did `before`.
+pub fn after_marking(
+  edit all: Grants,
+  before: Schema,
+  after: Schema,
+  by: Str,
+  now: Moment,
+) -> Recall? {
+  claim if result is some(made) { made.at == now }
+  claim every edition: EditionId {
+    if reveals_too_much(old all, edition, before, after) {
+      result is some(made) and made.covers(old all, edition)
+    }
+  }
+
+  claim if result is some(made) {
+    every found in made.fetched_by {
+      any edition: EditionId {
+        edition.0 == found.grant_id
+          and (old all).was_fetched(edition)
+          and reveals_too_much(old all, edition, before, after)
+      }
+    }
+  }
+
+  sensitive = readers.sensitive_columns(before, after)
+  if sensitive.is_empty() { return none }
+  affected = readers.editions_revealing(all, before, after, sensitive)
+  names = sensitive.map(id => "{id.table}.{schema.column(before, id).name}")
+  recall(edit all, affected, :sensitive_columns(names), by, now)
+}
+
 // `targets`, and rows that lead to them, including every such row that an edition is about.
 fn rows_to_recall(all: Grants, records: Records, targets: [RowId]) -> Set<RowId> {
   claim every id in targets { result.has(id) }
@@ -119,229 +151,6 @@ fn about_any(all: Grants, rows: Set<RowId>) -> Set<EditionId> {
 
     affected.extend(all.editions_about(row))
   }
-
-  affected
-}
-
-// The column shows less than it did `before`, and less than it does when it's `shown` like this.
-pub spec fn is_withdrawn(before: Schema, after: Schema, id: ColumnId, shown: Treatment) -> Bool {
-  earlier = before.get(id.table)?.columns.get(id.position) else return false
-  later = after.get(id.table)?.columns.get(id.position) else return false
-  permitted = schema.treatment(after, later)
-  schema.treatment(before, earlier) is some(was)
-    and shows_more(was, permitted)
-    and shows_more(shown, permitted)
-}
-
-// The edition's rows tell of this column, shown or not. Either it chose them in a way that's now
-// refused, or it's a reference of one of them that the task leaves out, and that's now withheld.
-spec fn tells_of(
-  edition: Edition,
-  task: Task,
-  before: Schema,
-  after: Schema,
-  id: ColumnId,
-) -> Bool {
-  (task.is_refused_for(after, id) and not edition.row_counts.is_empty())
-    or (is_withheld_reference(after, id)
-      and is_left_out(task, before, id)
-      and any row in edition.concerns { row.table == id.table })
-}
-
-spec fn is_withheld_reference(tables: Schema, id: ColumnId) -> Bool {
-  schema.withholds(tables, id)
-    and tables.get(id.table)?.columns.get(id.position)?.references is not none
-}
-
-// Whether the task's slices lack this released reference, by its own name or that of its key.
-spec fn is_left_out(task: Task, tables: Schema, id: ColumnId) -> Bool {
-  not task.left_out.is_empty() and is_withheld_reference(schema.without(tables, task.left_out), id)
-}
-
-// The edition showed more of a column than the new marks allow, or its rows tell of one that now
-// shows less.
-spec fn is_too_open(all: Grants, edition: EditionId, before: Schema, after: Schema) -> Bool {
-  all.editions.row(edition) is some(saved)
-    and (any seen in saved.columns { is_withdrawn(before, after, seen.0, seen.1) }
-      or (all.grants.row(edition.0) is some(grant) and any id: ColumnId {
-        is_withdrawn(before, after, id, :kept) and tells_of(saved, grant.task, before, after, id)
-      }))
-}
-
-// Recalls what gave away more of a column than the marks in `after` allow, or returns none if no
-// column shows less than it did `before`. It looks at every table, since a key's mark also decides
-// how the references to it are shown.
-pub fn after_marking(
-  edit all: Grants,
-  before: Schema,
-  after: Schema,
-  by: Str,
-  now: Moment,
-) -> Recall? {
-  claim if result is some(made) { made.at == now }
-  claim every edition: EditionId {
-    if is_too_open(old all, edition, before, after) {
-      result is some(made) and made.covers(old all, edition)
-    }
-  }
-
-  claim if result is some(made) {
-    every found in made.fetched_by {
-      any edition: EditionId {
-        edition.0 == found.grant_id
-          and (old all).was_fetched(edition)
-          and is_too_open(old all, edition, before, after)
-      }
-    }
-  }
-
-  var sensitive = List<ColumnId>(), withdrawn = List<(ColumnId, Treatment)>()
-  columns = schema.column_ids(before)
-  for done, id in columns {
-    invariant every found in sensitive { is_withdrawn(before, after, found, :kept) }
-    invariant every seen in withdrawn { is_withdrawn(before, after, seen.0, seen.1) }
-    invariant every at in 0..done {
-      every shown: Treatment {
-        if is_withdrawn(before, after, columns[at], shown) {
-          withdrawn.has((columns[at], shown)) and sensitive.has(columns[at])
-        }
-      }
-    }
-
-    ways = withdrawn_ways(before, after, id)
-    if ways.is_empty() { continue }
-    sensitive.push(id)
-    withdrawn.append(ways)
-  }
-
-  if sensitive.is_empty() { return none }
-  affected = showing_any(all, withdrawn).union(telling_of_any(all, before, after, sensitive))
-  names = sensitive.map(id => "{id.table}.{schema.column(before, id).name}")
-  recall(edit all, affected, :sensitive_columns(names), by, now)
-}
-
-// The editions whose rows tell of one of the `sensitive` columns. It depends on the grant, so no
-// index has them.
-fn telling_of_any(
-  all: Grants,
-  before: Schema,
-  after: Schema,
-  sensitive: [ColumnId],
-) -> Set<EditionId> {
-  claim every id: EditionId {
-    result.has(id)
-      == (all.editions.row(id) is some(edition)
-        and all.grants.row(id.0) is some(grant)
-        and any column in sensitive { tells_of(edition, grant.task, before, after, column) })
-  }
-
-  columns = Set.of(sensitive)
-  lost_references = withheld_references(after, sensitive)
-
-  var affected = Set<EditionId>()
-  grant_ids = all.grants.all().keys()
-  for done, grant_id in grant_ids {
-    invariant every id: EditionId {
-      affected.has(id)
-        == (grant_ids[..done].has(id.0)
-          and all.editions.row(id) is some(edition)
-          and all.grants.row(id.0) is some(grant)
-          and any column in sensitive { tells_of(edition, grant.task, before, after, column) })
-    }
-
-    task = all.grants.get(grant_id)?.task else panic("a grant is never removed")
-    clues = Clues(task, before, after, columns, lost_references)
-    if clues.chose_rows or not clues.linked_tables.is_empty() {
-      affected.extend(editions_with(all, grant_id, clues))
-    }
-  }
-
-  affected
-}
-
-// How a task's rows tell of the sensitive columns.
-data Clues {
-  chose_rows: Bool,          // One of them did, in a way that's now refused.
-  linked_tables: Set<Text>,  // Each has a reference that's left out, and now withheld.
-}
-
-fn Clues.new(
-  task: Task,
-  before: Schema,
-  after: Schema,
-  sensitive: Set<ColumnId>,
-  lost_references: [ColumnId],
-) -> Clues {
-  claim result.chose_rows == any id in sensitive { task.is_refused_for(after, id) }
-  claim every table: Text {
-    result.linked_tables.has(table)
-      == any id in lost_references { id.table == table and is_left_out(task, before, id) }
-  }
-
-  chose_rows = task.refused_columns(after).any(id => sensitive.has(id))
-  if task.left_out.is_empty() or lost_references.is_empty() {
-    return Clues { chose_rows, linked_tables: Set() }
-  }
-
-  left_out = withheld_references(schema.without(before, task.left_out), lost_references)
-  Clues { chose_rows, linked_tables: Set.of(left_out.map(id => id.table)) }
-}
-
-fn withheld_references(tables: Schema, columns: [ColumnId]) -> List<ColumnId> {
-  claim every id: ColumnId {
-    result.has(id) == (columns.has(id) and is_withheld_reference(tables, id))
-  }
-
-  var withheld = List<ColumnId>()
-  for id in columns {
-    column = schema.column(tables, id)
-    if column.references is not none and schema.treatment(tables, column) is none {
-      withheld.push(id)
-    }
-  }
-
-  withheld
-}
-
-fn Clues.are_in(self, edition: Edition) -> Bool {
-  (@chose_rows and not edition.row_counts.is_empty())
-    or edition.concerns.any(row => @linked_tables.has(row.table))
-}
-
-fn editions_with(all: Grants, grant_id: Str, clues: Clues) -> List<EditionId> {
-  claim every id: EditionId {
-    result.has(id)
-      == (id.0 == grant_id and all.editions.row(id) is some(edition) and clues.are_in(edition))
-  }
-
-  all.editions.all().under(grant_id).keys().filter(id => {
-    clues.are_in(all.editions.get(id) else panic("an edition is never removed"))
-  })
-}
-
-// The ways of showing a column that its new treatment rules out, if that shows less than the old.
-fn withdrawn_ways(before: Schema, after: Schema, id: ColumnId) -> List<(ColumnId, Treatment)> {
-  claim every shown: Treatment {
-    if is_withdrawn(before, after, id, shown) { result.has((id, shown)) }
-  }
-
-  claim every seen in result { is_withdrawn(before, after, seen.0, seen.1) }
-
-  permitted = schema.treatment(after, after[id.table].columns[id.position])
-  was = schema.treatment(before, before[id.table].columns[id.position]) else return []
-  if not shows_more(was, permitted) { return [] }
-  Treatment.all.filter(shown => shows_more(shown, permitted)).map(shown => (id, shown))
-}
-
-fn showing_any(all: Grants, columns: [(ColumnId, Treatment)]) -> Set<EditionId> {
-  claim every id: EditionId {
-    result.has(id)
-      == (all.editions.row(id) is some(edition)
-        and any seen in edition.columns { columns.has(seen) })
-  }
-
-  var affected = Set<EditionId>()
-  for (column, shown) in columns { affected.extend(all.editions_showing(column, shown)) }
 
   affected
 }
