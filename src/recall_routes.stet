@@ -56,7 +56,7 @@ pub data RecallView is Json {
   fetched_by: List<ExposureView>,
 }
 
-pub fn recall_view(id: Str, recall: Recall) -> RecallView {
+fn recall_view(id: Str, recall: Recall) -> RecallView {
   fetched_by = recall.fetched_by.map(exposure => ExposureView {
     volunteer: exposure.volunteer,
     grant: exposure.grant_id,
@@ -75,6 +75,13 @@ pub fn recall_view(id: Str, recall: Recall) -> RecallView {
   view
 }
 
+// Saves a recall in the change that caused it, and returns it as the reply shows it.
+pub fn save_recall(edit state: State, edit tx: Tx, recall: Recall) -> RecallView {
+  id = tx.new_id()
+  state.recalls.insert(id, recall)
+  recall_view(id, recall)
+}
+
 data OptOut is Json { table: Name, key: json.RawJson }
 
 // A key that isn't loaded is refused, or a typing mistake would leave the real client in. A null
@@ -90,9 +97,7 @@ fn opt_out(steward: Staff<Text>, request: Request, wanted: OptOut) -> Response {
     tx.allow_when_full()
     row = find_row(state.records, wanted)
     recall = recalls.opt_out(edit state.records, edit state.grants, row, tx.user_id, tx.now)
-    id = tx.new_id()
-    state.recalls.insert(id, recall)
-    Created(recall_view(id, recall)).respond()
+    Created(save_recall(edit state, edit tx, recall)).respond()
   })
 }
 

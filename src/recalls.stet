@@ -1,5 +1,7 @@
 // A recall is what follows an opt-out, a row's being linked to one, or a column's becoming
-// sensitive: the affected slices are rebuilt, and those who fetched them are listed.
+// sensitive: the affected slices are rebuilt, and those who fetched them are listed. `opt_out`,
+// `after_loading` and `after_marking` each find the editions that their cause affects, and `recall`
+// does the rest.
 import ./grants { EditionId, Grants }
 import ./opt_outs
 import ./readers { reveals_too_much }
@@ -46,18 +48,23 @@ pub spec fn Recall.covers_row(self, all: Grants, id: RowId) -> Bool {
   }
 }
 
+// Nobody is listed unless they fetched an edition that had one of these rows, or led to one.
+spec fn Recall.lists_only_fetchers_of(self, all: Grants, rows: Set<RowId>) -> Bool {
+  every found in @fetched_by {
+    any edition: EditionId {
+      edition.0 == found.grant_id
+        and all.was_fetched(edition)
+        and all.editions.row(edition) is some(saved)
+        and any row in saved.concerns { rows.has(row) }
+    }
+  }
+}
+
 // Keeps this row, and all that lead to it, out of every slice from now on.
 pub fn opt_out(edit records: Records, edit all: Grants, id: RowId, by: Str, now: Moment) -> Recall {
   claim records.opted_out_at(id) is not none and result.at == now
   claim result.covers_row(old all, id)
-  claim every found in result.fetched_by {
-    any edition: EditionId {
-      edition.0 == found.grant_id
-        and (old all).was_fetched(edition)
-        and (old all).editions.row(edition) is some(saved)
-        and any row in saved.concerns { rows_to_recall(old all, records, [id]).has(row) }
-    }
-  }
+  claim result.lists_only_fetchers_of(old all, rows_to_recall(old all, records, [id]))
 
   records.opt_out(id, now)
 
@@ -80,14 +87,7 @@ pub fn after_loading(
   }
 
   claim if result is some(made) {
-    every found in made.fetched_by {
-      any edition: EditionId {
-        edition.0 == found.grant_id
-          and (old all).was_fetched(edition)
-          and (old all).editions.row(edition) is some(saved)
-          and any row in saved.concerns { rows_to_recall(old all, records, linked).has(row) }
-      }
-    }
+    made.lists_only_fetchers_of(old all, rows_to_recall(old all, records, linked))
   }
 
   if linked.is_empty() { return none }

@@ -5,7 +5,7 @@ import server/http { Created, Reply, Request, Response, Staff }
 import server/verbs { Verbs }
 import ./loading
 import ./marks { Mark, Treatment }
-import ./recall_routes { RecallView, recall_limits, recall_view }
+import ./recall_routes { RecallView, recall_limits, save_recall }
 import ./recalls
 import ./records { Records }
 import ./schema { Column, Name, Schema }
@@ -86,11 +86,8 @@ fn mark_columns(steward: Staff<Text>, request: Request, name: Str, new: NewMarks
 
     var marked = Marked { table: view_of(state.records, name) }
     after = state.records.schema()
-    if recalls.after_marking(edit state.grants, before, after, tx.user_id, tx.now) is some(recall) {
-      id = tx.new_id()
-      state.recalls.insert(id, recall)
-      marked.recall = recall_view(id, recall)
-    }
+    made = recalls.after_marking(edit state.grants, before, after, tx.user_id, tx.now)
+    if made is some(recall) { marked.recall = save_recall(edit state, edit tx, recall) }
 
     http.json_of(200, marked)
   })
@@ -106,11 +103,7 @@ fn load_rows(steward: Staff<Text>, request: Request, name: Str, new: NewRows) ->
 
     var loaded = Loaded { table: Flat(view_of(state.records, name)) }
     made = recalls.after_loading(edit state.grants, state.records, linked, tx.user_id, tx.now)
-    if made is some(recall) {
-      id = tx.new_id()
-      state.recalls.insert(id, recall)
-      loaded.recall = recall_view(id, recall)
-    }
+    if made is some(recall) { loaded.recall = save_recall(edit state, edit tx, recall) }
 
     http.json_of(200, loaded)
   })
