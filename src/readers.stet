@@ -18,7 +18,8 @@ spec fn is_ruled_out(tables: Schema, id: ColumnId, shown: Treatment) -> Bool {
   shows_more(shown, schema.treatment(tables, column))
 }
 
-// Whoever has this edition could read more of a column that shows less than its marks now allow.
+// A column has become sensitive, and this edition either showed it in a way that's now ruled out,
+// or has rows that reveal it.
 pub spec fn reveals_too_much(
   all: Grants,
   edition: EditionId,
@@ -88,29 +89,29 @@ pub fn editions_revealing(
   proved require every id: ColumnId { sensitive.has(id) == shows_less(before, after, id) }
   claim every id: EditionId { result.has(id) == reveals_too_much(all, id, before, after) }
 
-  editions_showing_any(all, ruled_out_ways(after, sensitive))
+  editions_showing_any(all, ruled_out_treatments(after, sensitive))
     .union(editions_whose_rows_reveal(all, before, after, sensitive))
 }
 
 // Each of these columns, with each way of showing it that its marks rule out.
-fn ruled_out_ways(tables: Schema, columns: [ColumnId]) -> List<(ColumnId, Treatment)> {
-  claim every way: (ColumnId, Treatment) {
-    result.has(way) == (columns.has(way.0) and is_ruled_out(tables, way.0, way.1))
+fn ruled_out_treatments(tables: Schema, columns: [ColumnId]) -> List<(ColumnId, Treatment)> {
+  claim every pair: (ColumnId, Treatment) {
+    result.has(pair) == (columns.has(pair.0) and is_ruled_out(tables, pair.0, pair.1))
   }
 
-  var ways = List<(ColumnId, Treatment)>()
+  var pairs = List<(ColumnId, Treatment)>()
   for done, id in columns {
-    invariant every way: (ColumnId, Treatment) {
-      ways.has(way) == (columns[..done].has(way.0) and is_ruled_out(tables, way.0, way.1))
+    invariant every pair: (ColumnId, Treatment) {
+      pairs.has(pair) == (columns[..done].has(pair.0) and is_ruled_out(tables, pair.0, pair.1))
     }
 
     permitted = schema.treatment(tables, schema.column(tables, id))
     for shown in Treatment.all {
-      if shows_more(shown, permitted) { ways.push((id, shown)) }
+      if shows_more(shown, permitted) { pairs.push((id, shown)) }
     }
   }
 
-  ways
+  pairs
 }
 
 fn editions_showing_any(all: Grants, columns: [(ColumnId, Treatment)]) -> Set<EditionId> {
@@ -157,7 +158,7 @@ fn editions_whose_rows_reveal(
     task = all.grants.get(grant_id)?.task else panic("a grant is never removed")
     ways = WaysToRead(task, before, after, columns, lost_references)
     if ways.chose_rows or not ways.linked_tables.is_empty() {
-      affected.extend(editions_readable_by(all, grant_id, ways))
+      affected.extend(ways.readable_editions(all, grant_id))
     }
   }
 
@@ -213,13 +214,13 @@ fn WaysToRead.work_on(self, edition: Edition) -> Bool {
     or edition.concerns.any(row => @linked_tables.has(row.table))
 }
 
-fn editions_readable_by(all: Grants, grant_id: Str, ways: WaysToRead) -> List<EditionId> {
+fn WaysToRead.readable_editions(self, all: Grants, grant_id: Str) -> List<EditionId> {
   claim every id: EditionId {
     result.has(id)
-      == (id.0 == grant_id and all.editions.row(id) is some(edition) and ways.work_on(edition))
+      == (id.0 == grant_id and all.editions.row(id) is some(edition) and @work_on(edition))
   }
 
   all.editions.all().under(grant_id).keys().filter(id => {
-    ways.work_on(all.editions.get(id) else panic("an edition is never removed"))
+    @work_on(all.editions.get(id) else panic("an edition is never removed"))
   })
 }
