@@ -4,59 +4,52 @@
 None.
 
 ## What must always hold
-1. A column that nobody has classified, or that is dropped, is never released, and only a kept column shows real values.
+1. A column that's unclassified or dropped is never released, and only a kept column shows real values. A column that's left out of a grant is never served under it, and that affects no other grant.
 2. Every reference in a slice points to a row in that slice.
-3. One value gets the same stand-in throughout a grant, and two values never share one.
-4. The days between shifted dates are preserved, and no date is the real one.
-5. Once a client has opted out, none of their rows is served again, however it's reloaded.
-6. Nothing is served under a grant that has expired or been ended, and a volunteer reaches nothing but their own slice.
-7. Everyone who fetched a slice is listed when it's recalled, even if their grant is over.
-8. Nothing that a volunteer gets depends on a dropped or unclassified value, and the order of rows doesn't depend on a hidden key. The one exception is that a withheld reference still decides whether a row fits or has opted out, so a volunteer may see that row come or go.
+3. One value, or one replaced day, gets the same stand-in throughout a grant, and two never share one.
+4. No date that's shown is the real one, and the days between shifted dates are preserved.
+5. An opt-out keeps out the very row that was named, with all that lead to it, however they're reloaded. It's never taken for another row's.
+6. A volunteer reaches nothing but their own slice, and only a steward previews one or looks into it. Each gets only what's in the slice at that moment, and nothing once the grant has expired or been ended.
+7. Everyone who fetched what's recalled is listed, even if their grant is over. That's a row that an opt-out now keeps out, whether the opt-out or the link to it came first, or a column that has become sensitive, or the rows that a dropped column chose. The one exception is a link that was loaded before loads made recalls.
+8. No row is named or picked by a value that the marks withhold, nothing that a volunteer gets depends on a dropped or unclassified value, and the order of rows doesn't depend on a hidden key. The one exception is that a withheld reference still decides whether a row fits or has opted out, so a volunteer may see that row come or go.
 9. A fetch under a live grant is served, within the grant's limits on fetches, requests at once and stand-ins.
-10. Whoever fetched a row that's now kept out by an opt-out is listed in a recall, whether the opt-out or the link to it came first. The one exception is a link that was loaded before loads made recalls.
-11. A replaced date is never the real one, stays the same throughout a grant, and is shared by no other day.
-12. A grant starts with every row that the steward named, and otherwise only with rows that meet all its conditions, or it isn't made.
-13. No row is named or picked by a withheld value.
-14. A preview or a look-up shows only what's in a live grant's slice at that moment, and only to a steward.
-15. A column that's left out of a grant is never served under it.
-16. Leaving columns out of one grant changes no other grant's slice.
-17. When a column is dropped, everyone who fetched it, or fetched rows that it chose, is listed.
-18. An opt-out keeps out the very row that was named, with all that lead to it, and is never taken for another's.
+10. A grant starts with every row that the steward named, and otherwise only with rows that meet all its conditions, or it isn't made.
 
 ## Other rules
-- A reference is shown just as the key that it points to is. It's withheld if that key is, or if it's marked `replace` while the key is kept. A withheld reference brings no rows into a slice.
-- Rows behind a withheld reference still count toward `max_rows`, and their opt-outs still apply. So loading an unclassified reference can shrink a live slice.
-- A starting row comes with all that it needs, or not at all. Picking stops once 100 that would fit by themselves have found no room, or 10,000 have been too large by themselves. A grant whose slice would be empty is refused.
-- An included row that leads to someone who has opted out is left out, and the row that it refers to stays. It takes no room, unless it leads to over 1,000 other rows, where the search for an opt-out stops.
-- A slice isn't topped up: a rebuild never picks new starting rows. The steward can make another grant.
-- A slice follows the records: each fetch builds it from the current rows and marks. Its version goes up when a build shows something other than the last did, and not when only a withheld value has changed.
-- Named rows get room first, in the order given, and are then starting rows like any other. A volunteer is never sent the list, the conditions, or a sign of which rows were named.
-- A repeated key counts once, also toward the 1,000. The `i` of `slice.keys[i]` is its first place in the list as it was sent. Any 400 comes before a 404 or a 409.
-- Conditions apply only when rows are picked, so a row stays if it's reloaded and no longer matches. A pick that stops matching while the grant is being made is left out.
+
+### Tables and rows
+- Tables, columns and rows can't be removed, and a column's type and reference can't be changed.
+- Rows are loaded after those that they refer to, or in the same batch. For tables that refer to each other, add the second reference as a column later, and load the rows again.
+- A date outside 1901 to 2199 is refused, since a shifted placeholder such as 9999-12-31 would give the shift away.
+- A key or a reference with half a surrogate pair, such as a lone `\udce9`, is refused wherever it's sent. In other text the half becomes U+FFFD.
+
+### Asking for a grant
+- A grant whose slice would be empty is refused, even if that's because it leaves out every column.
+- Any 400 comes before a 404 or a 409. An item of `without` that isn't a text is refused before any name is checked.
+- A repeated key counts once, also toward the 1,000. The `i` of `slice.keys[i]` is its first place in the list as it was sent.
 - A bound has its column's type, so an integer's is whole, and a date's is a day in 1901 to 2199. A number whose exponent has over 15 digits is in no range, and can't be a bound.
-- While the marks would refuse a grant's `keys` or any of its conditions, its slice is empty, since the choice of rows would give a value away. A grant from before there were `keys` needs every column in its `matching` to be kept, even one that it matched with null.
-- A preview or a look-up is a build, so it may raise the version, add stand-ins and put the grant in a recall's `rebuilt`. Neither is a fetch: it isn't logged, puts nobody in `fetched_by`, and works after the 1,000 fetches are used up.
-- A reference to a key that a grant leaves out is left out too, even one that's added later, and so is a reference to a key that's such a reference. It would point to nothing, and show the key's values. A look-up in a table whose key is left out gets 400.
-- A grant's rows go by the marks alone, whatever it leaves out. So a left-out reference still brings the rows that it points to. Reloading it can change those rows, which raises the version, and dropping it takes them away.
-- `keys` and `matching` may use a column that the grant leaves out, since "withheld" in rule 13 goes by the marks.
+
+### Which rows come
+- Named rows get room first, in the order given, and are then starting rows like any other.
+- A starting row comes with all that it needs, or not at all. Rows behind a withheld reference count toward `max_rows` too.
+- Picking stops once 100 rows that would fit by themselves have found no room, or 10,000 have been too large by themselves.
+- Rows are picked only when the grant is made, and one that stops matching meanwhile is left out. After that, a row stays even if it no longer matches, and none takes the place of one that has gone.
+- An included row that leads to an opt-out is left out, and the row that it refers to stays. It takes no room, unless it leads to over 1,000 other rows, where the search for an opt-out stops.
+- A grant from before there were `keys` is empty unless every column in its `matching` is kept, even one that it matched with null.
+
+### What a slice shows
+- A text's or an integer's stand-in depends on the value's look, and not its column: nine digits for an integer, an address at example.org for an email, the same pattern for a short code in capitals and digits, and otherwise a two-word name. Null stays null. Values are told apart exactly, so 7 and "7", or two spellings of a name, get different stand-ins.
+- A replaced day's stand-in is drawn at random from the free days in its range, separately for each day. A crowded range never stops a fetch.
+- A grant holds at most 200,000 stand-ins, counting those of days, which only reloads can reach. Past that its fetches get 409, and it takes a new grant. A left-out value gets no stand-in, and a grant's are erased when it ends.
+- A left-out key takes along even a reference that's added later, and a reference to a key that's such a reference. A look-up in a table whose key is left out gets 400.
+- A preview or a look-up builds the slice, so it may raise the version, add stand-ins and put the grant in a recall's `rebuilt`. It puts nobody in `fetched_by`, and works after the 1,000 fetches are used up.
+
+### Opt-outs and recalls
+- An opt-out is final, has to name a loaded row, and doesn't erase that row from the service. Sending it again makes a new recall.
+- A row that the client only points to, such as an adviser or an address, stays available unless the steward opts it out too.
+- A row that has led to an opt-out stays out even if it's reloaded with another client or none, so a case that was filed under the wrong client is lost as practice data.
+- Sending an opt-out again doesn't recall a row that was linked to it before loads made recalls, and has lost that link since. Such a row has to be named in an opt-out itself.
+- A load's recall names each row of the batch that was loaded and free of any opt-out, and now leads to one, even if it was sent unchanged and leads there through another. It lists grants as if those rows had just opted out, and is made even if there are none. A refused batch makes none.
+- `replace` shows less than `shift`. Going from `shift` to `replace` recalls those who fetched the column shifted, and going back recalls nothing.
 - A use of a column that the marks refuse is recalled each time that the column shows less, so `replace` and then `drop` list the same volunteer twice. A fetch that had no tables doesn't count toward it.
 - A slice has used a row if it had it, or led to it by any references, even withheld ones. A left-out reference is recalled from just the versions that used a row of its table, and a grant that has built none isn't in `rebuilt`.
-- An item of `without` that isn't a text is refused before any name is checked.
-- A left-out value gets no stand-in. A grant that leaves out every column that its slice would have is refused as empty.
-- A column's becoming sensitive ends no grant. That's up to the steward.
-- A text's or an integer's stand-in depends on the value's look, and not its column: nine digits for an integer, an address at example.org for an email, the same pattern for a short code in capitals and digits, and otherwise a two-word name. Null stays null. Values are told apart exactly, so 7 and "7", or two spellings of a name, get different stand-ins.
-- A date is shifted, replaced or dropped, and never kept. A time of day and its offset are shown as they were loaded, on the day that's shown.
-- A grant has one shift, of 4 to 260 whole weeks back, for all its shifted dates.
-- A replaced day's stand-in is drawn at random, separately for each day, from the free days within 365 of where the grant's shift would put it. It's the same in all the grant's replaced columns. The days to or from it aren't preserved.
-- Only if half of those 731 days or more are taken may the stand-in lie further away. A crowded range never stops a fetch.
-- `replace` shows less than `shift`. Going from `shift` to `replace` recalls those who fetched the column shifted, and going back recalls nothing.
-- A date outside 1901 to 2199 is refused, since a shifted placeholder such as 9999-12-31 would give the shift away.
-- A grant holds at most 200,000 stand-ins, counting those of days, which only reloads can reach. Past that its fetches get 409, and it takes a new grant. Its stand-ins are erased when it ends.
-- A client's rows are the one that opts out, and every row whose references lead to it. A row that the client only points to, such as an adviser or an address, stays available unless the steward opts it out too.
-- A reload frees no row. One that has led to an opt-out stays out, even if it's reloaded with no client or another one, so a case that was filed under the wrong client is lost as practice data.
-- An opt-out is final, has to name a loaded row, and doesn't erase that row from the service. Sending it again makes a new recall.
-- A load's recall names each row of the batch that was loaded and free of any opt-out, and now leads to one, even if it was sent unchanged and leads there through another. It lists grants as if those rows had just opted out, and is made even if there are none. New rows, rows that were already kept out and a refused batch make none.
-- A link that was loaded before loads made recalls isn't recalled by itself. Sending each opt-out again lists who fetched the rows that lead to it. A row that has lost such a link since has to be named in an opt-out itself.
-- A key or a reference with half a surrogate pair, such as a lone `\udce9`, is refused, whether it's loaded, named, tested by a condition, looked up or opted out. In other text the half becomes U+FFFD.
-- Rows are loaded after those that they refer to, or in the same batch. For tables that refer to each other, add the second reference as a column later, and load the rows again.
-- Tables, columns and rows can't be removed, and a column's type and reference can't be changed.
